@@ -1,0 +1,88 @@
+// What's on the panel's table: one schedule of work, two bids for it, and the panel's decisions.
+// The bids stay as they were written. Corrections are worked out from them, in corrections.stet.
+import json { Json }
+import ./figures { Cents, Estimate, Money, Price, Quantity }
+
+pub type Side = a | b
+
+pub fn Side.other(self) -> Side {
+  if self == :a { :b } else { :a }
+}
+
+// One value for each bidder.
+pub data Pair<T> { a: T, b: T }
+pub Pair<T: Json> is Json
+
+pub fn Pair.of(self, side: Side) -> edit T {
+  if side == :a { @a } else { @b }
+}
+
+// One line of a bid. A figure that was left out is none, and never zero. `quantity` is there only
+// if the bidder wrote one of their own.
+pub data Quote { rate: Money? = none, amount: Money? = none, quantity: Estimate? = none }
+
+// Which figure stands when a rate and its amount disagree.
+pub type SlipRule = rate | amount
+
+// Where the price of a blank item comes from.
+pub type BlankRule = included | rival | engineer
+
+// A tender has one policy, so neither bidder can be given a different one. There's no rule for
+// blanks until the panel chooses it.
+pub data Policy { slips: SlipRule = :rate, blanks: BlankRule? = none }
+
+pub type Basis = written(SlipRule) | filled(BlankRule)
+
+// A correction holds the figures that it was made from. So once those or the policy change, the one
+// that the panel agreed to no longer matches, and the line is open again.
+pub data Correction { quote: Quote, quantity: Estimate, basis: Basis, price: Price }
+
+pub data Range { low: Quantity, high: Quantity } where low <= high
+
+pub fn Range.holds(self, quantity: Quantity) -> Bool { @low <= quantity <= @high }
+
+// An item has one quantity, which both bids are evaluated on.
+pub data Item {
+  code: Text,
+  description: Text,
+  unit: Text,
+  quantity: Estimate,
+  engineer_rate: Money? = none,
+  range: Range? = none,
+  quotes: Pair<Quote>,
+  agreed: Pair<Correction?> = Pair { a: none, b: none },
+} where fits(range, quantity)
+
+pub fn fits(range: Range?, estimate: Estimate) -> Bool {
+  if range is some(given) { given.holds(estimate) } else { true }
+}
+
+// The total on a bid's cover, and what the amounts inside it really add up to.
+pub data Addition { stated: Money, sum: Cents }
+
+pub data Bidder { name: Text, stated_total: Money? = none, agreed: Addition? = none }
+
+pub table Currency | symbol: Str {
+  dollar           | "$"
+  euro             | "€"
+  pound            | "£"
+}
+
+pub data Tender {
+  title: Text,
+  currency: Currency = :dollar,
+  bidders: Pair<Bidder>,
+  items: List<Item> = [],
+  policy: Policy = Policy {},
+}
+
+pub Tender is Json
+
+pub fn Tender.empty() -> Tender {
+  Tender {
+    title: "Untitled tender",
+    bidders: Pair { a: Bidder { name: "Bidder A" }, b: Bidder { name: "Bidder B" } },
+  }
+}
+
+pub fn Tender.name(self, side: Side) -> Str { @bidders.of(side).name }
