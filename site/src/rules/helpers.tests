@@ -1,4 +1,5 @@
-import ./figures { Estimate, Money, Price }
+import ./comparison { Comparison, compare }
+import ./figures { Estimate, Money }
 import ./tender { Item, Pair, Quote, Tender }
 
 pub fn quote(rate: Money, amount: Money) -> Quote { Quote { rate, amount } }
@@ -8,3 +9,12 @@ pub fn item(quantity: Estimate, a: Quote, b: Quote) -> Item {
 }
 
 pub fn tender_of(items: List<Item>) -> Tender { Tender { ..Tender.empty(), items } }
+
+// An item that both bidders gave just a rate for.
+pub fn rated(quantity: Estimate, a: Money, b: Money) -> Item {
+  item(quantity, Quote { rate: a }, Quote { rate: b })
+}
+
+pub fn compared(items: List<Item>) -> Comparison {
+  compare(tender_of(items)) else panic("the test has left an item unpriced")
+}
