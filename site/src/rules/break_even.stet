@@ -1,0 +1,118 @@
+// How far one item's quantity has to move, by itself, for the low bid to lose.
+import ./comparison { Comparison, Line, Scenario, recalculated, reverses }
+import ./figures { Cents, Estimate, Quantity, Thousandths, max_quantity }
+import ./tender { Side }
+
+// The ranking holds at `last_safe`, and is reversed at `quantity`, which is one step further.
+pub data BreakEven { key at: Int, estimate: Estimate, last_safe: Quantity, quantity: Quantity }
+
+pub fn BreakEven.grows(self) -> Bool { @quantity > @estimate }
+
+// The size of the change, as a share of the estimate.
+pub fn BreakEven.share(self) -> F64 { (F64(@quantity) - F64(@estimate)).abs() / F64(@estimate) }
+
+// The scenario in which one item has this quantity, and the rest are as estimated.
+pub fn only(at: Int, quantity: Quantity) -> Scenario {
+  claim every other: Int {
+    result.get(other) == if other == at { some(quantity) } else { none }
+  }
+
+  var scenario = Scenario()
+  scenario[at] = quantity
+  scenario
+}
+
+// As far as a quantity can go in the direction that hurts the low bidder.
+fn furthest(line: Line, low: Side) -> Quantity {
+  if line.is_dearer(low) { max_quantity } else { 0 }
+}
+
+// Halves the distance between a quantity where the low bid holds and one where it loses. `cushion`
+// is its lead on all the other items. Each trial is rounded as the totals are, which a formula for
+// the crossing point wouldn't be.
+fn search(line: Line, step: Estimate, low: Side, cushion: Cents) -> BreakEven? {
+  require cushion + line.lead(low, line.estimate) >= 0
+  claim (result is none) == (cushion + line.lead(low, furthest(line, low)) >= 0)
+  claim if result is some(found) {
+    found.at == line.at
+      and found.estimate == line.estimate
+      and cushion + line.lead(low, found.quantity) < 0
+      and cushion + line.lead(low, found.last_safe) >= 0
+      and (found.quantity - found.last_safe).abs() <= step
+  }
+
+  var safe: Quantity = line.estimate, lost: Quantity = furthest(line, low)
+  if cushion + line.lead(low, lost) >= 0 { return none }
+  while (lost - safe).abs() > step {
+    invariant cushion + line.lead(low, safe) >= 0 and cushion + line.lead(low, lost) < 0
+
+    stride = step * max((lost - safe).abs().units / step.units / 2, 1)
+    middle: Quantity = if lost > safe { safe + stride } else { safe - stride }
+    if cushion + line.lead(low, middle) < 0 { lost = middle } else { safe = middle }
+  }
+
+  BreakEven { at: line.at, estimate: line.estimate, last_safe: safe, quantity: lost }
+}
+
+// It's none for a tie, for a lump sum, and for an item that can't reverse the ranking alone.
+pub fn break_even(comparison: Comparison, at: Size) -> BreakEven? {
+  require at < comparison.lines.size
+  spec lines = comparison.lines
+  claim if result is some(found) {
+    found.at == at
+      and reverses(lines, only(at, found.quantity))
+      and not reverses(lines, only(at, found.last_safe))
+      and lines[at].step is some(step)
+      and (found.quantity - found.last_safe).abs() <= step
+  }
+
+  claim if result is none
+      and lines[at].step is not none
+      and comparison.estimated.low() is some(low) {
+    not reverses(lines, only(at, furthest(lines[at], low)))
+  }
+
+  line = comparison.lines[at]
+  low = try comparison.estimated.low()
+  cushion = comparison.estimated.lead(low) - line.lead(low, line.estimate)
+  prove every quantity: Quantity {
+    reverses(lines, only(at, quantity)) == (cushion + line.lead(low, quantity) < 0)
+  } by {
+    one_line_moves(comparison, at, quantity, :a)
+    one_line_moves(comparison, at, quantity, :b)
+  }
+
+  search(line, try line.step, low, cushion)
+}
+
+// Changing one quantity changes a total by just that line's cost, so a search needn't add up the
+// whole bid at each trial.
+proof fn one_line_moves(comparison: Comparison, at: Size, quantity: Quantity, side: Side) {
+  require at < comparison.lines.size
+
+  spec line = comparison.lines[at]
+  claim recalculated(comparison.lines, only(at, quantity), side)
+    == comparison.estimated.of(side)
+      - line.prices.of(side).cost(line.estimate)
+      + line.prices.of(side).cost(quantity)
+
+  sum_differs_at(
+    comparison.lines,
+    at,
+    it => it.prices.of(side).cost(only(at, quantity).get(it.at) else it.estimate),
+    it => it.prices.of(side).cost(Scenario().get(it.at) else it.estimate),
+  )
+}
+
+// Every item's break-even, with the smallest change first.
+pub fn break_evens(comparison: Comparison) -> List<BreakEven> {
+  claim every found in result { reverses(comparison.lines, only(found.at, found.quantity)) }
+
+  var all = List<BreakEven>()
+  for at in 0..comparison.lines.size {
+    if break_even(comparison, at) is some(found) { all.push(found) }
+  }
+
+  all.sort_with((one, other) => one.share() < other.share())
+  all
+}

@@ -1,0 +1,48 @@
+import ./helpers { compared, rated }
+import ./figures { Money }
+import ./tender { Item }
+
+fn quantities(items: List<Item>) -> List<(Int, Quantity)> {
+  break_evens(compared(items)).map(found => (found.at, found.quantity))
+}
+
+test "the low bid loses one step past the tie, and the smallest change is listed first" {
+  // A leads by 100. It loses 10 on each extra unit of the first, and 2 on each lost of the second.
+  expect quantities([rated(10, 30, 20), rated(100, 10, 12)]) == [(1, 49.99), (0, 20.01)]
+  expect quantities([rated(10, 20, 30), rated(100, 12, 10)]) == [(1, 49.99), (0, 20.01)]
+}
+
+test "things that are counted break even at a whole number" {
+  manholes = Item { ..rated(6, 1300, 1000), unit: "each" }
+  expect quantities([manholes, rated(100, 10, 38)])[1] == (0, 10)
+  expect quantities([manholes, rated(100, 10, 37)])[1] == (0, 10)
+}
+
+test "a lump sum, equal rates, or a saving that's too small has no break-even" {
+  lump = Item { ..rated(1, 100, 900), unit: "LS" }
+  expect quantities([lump, rated(10, 5, 5), rated(10, 5, 6)]).is_empty()
+}
+
+test "an item that can only bring the bids level has none, and nor has a tie" {
+  expect quantities([rated(10, 5, 6)]).is_empty()
+  expect quantities([rated(10, 5, 6), rated(10, 6, 5)]).is_empty()
+}
+
+type Small = Int where 1 <= it <= 30
+
+// With whole quantities and rates nothing is rounded, so the model can just count outward.
+test "matches trying each quantity in turn" (first: (Small, Small, Small), rest: (Small, Small)) {
+  (estimate, rate_a, rate_b) = first
+  counted = Item { ..rated(Estimate(estimate), Money(rate_a), Money(rate_b)), unit: "each" }
+  comparison = compared([counted, rated(7, Money(rest.0), Money(rest.1))])
+  base = (rate_b - rate_a) * estimate + (rest.1 - rest.0) * 7
+  var expected: Quantity? = none
+  for distance in reverse 1..=2000 {
+    for quantity in [estimate - distance, estimate + distance] {
+      gap = base + (rate_b - rate_a) * (quantity - estimate)
+      if quantity >= 0 and gap * base < 0 { expected = Quantity(quantity) }
+    }
+  }
+
+  expect break_even(comparison, 0)?.quantity == expected
+}
