@@ -117,3 +117,36 @@ pub fn Comparison.is_reversed(self, totals: Totals) -> Bool {
 pub proof fn reversed_means_reversed(comparison: Comparison, scenario: Scenario) {
   claim comparison.is_reversed(comparison.totals(scenario)) == reverses(comparison.lines, scenario)
 }
+
+// Moving a quantity against a bidder never wins them back more than the cent that rounding can
+// give.
+pub proof fn lead_falls(line: Line, side: Side, from: Quantity, to: Quantity) {
+  require (from <= to and not line.is_dearer(side.other()))
+    or (from >= to and not line.is_dearer(side))
+  claim line.lead(side, to) <= line.lead(side, from) + 1
+
+  spec own = line.prices.of(side)
+  spec rival = line.prices.of(side.other())
+  spec change = to.units - from.units
+
+  // Each cost changes by less than a cent more, or less, than it would without rounding.
+  spec own_above = own.cost(to) - own.cost(from) + 1
+  spec rival_below = rival.cost(to) - rival.cost(from) - 1
+  prove own_above * own.per.units > own.money.units * change
+  prove rival_below * rival.per.units < rival.money.units * change
+  prove rival.money.units * change * own.per.units <= own.money.units * change * rival.per.units
+  across_fractions(
+    rival_below,
+    rival.money.units * change,
+    rival.per.units,
+    own.money.units * change,
+    own.per.units,
+    own_above,
+  )
+}
+
+// If below < n/d <= m/e < above, then below < above.
+proof fn across_fractions(below: Int, n: Int, d: Int, m: Int, e: Int, above: Int) {
+  require d > 0 and e > 0 and below * d < n and n * e <= m * d and m < above * e
+  claim below < above
+}

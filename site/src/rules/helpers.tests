@@ -1,6 +1,6 @@
 import ./comparison { Comparison, compare }
-import ./figures { Estimate, Money }
-import ./tender { Item, Pair, Quote, Tender }
+import ./figures { Estimate, Money, Quantity }
+import ./tender { Item, Pair, Quote, Range, Tender }
 
 pub fn quote(rate: Money, amount: Money) -> Quote { Quote { rate, amount } }
 
@@ -17,4 +17,8 @@ pub fn rated(quantity: Estimate, a: Money, b: Money) -> Item {
 
 pub fn compared(items: List<Item>) -> Comparison {
   compare(tender_of(items)) else panic("the test has left an item unpriced")
+}
+
+pub fn ranged(item: Item, low: Quantity, high: Quantity) -> Item {
+  Item { ..item, range: Range { low, high } }
 }
