@@ -1,0 +1,18 @@
+// Helpers for the page tests.
+import json
+import test_tabs { BrowserTab, css, open_blank_tab }
+import ./rules/helpers { tender_of }
+import ./rules/tender { Item, Tender }
+
+pub fn open_tender(tender: Tender) -> BrowserTab {
+  tab = open_blank_tab()
+  tab.store(:local, "tender", json.encode(tender))
+  tab.visit("/")
+  tab
+}
+
+pub fn open_items(items: List<Item>) -> BrowserTab { open_tender(tender_of(items)) }
+
+pub fn headline(tab: BrowserTab) -> Text { tab.texts(css(".verdict h1")).join("") }
+
+pub fn totals(tab: BrowserTab) -> List<Text> { tab.texts(css(".bid-total .figure")) }

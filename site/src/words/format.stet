@@ -1,0 +1,71 @@
+// Writes figures for people. Money and quantities are written exactly.
+import ../rules/figures { Cents, Estimate, Money, Price, Quantity }
+import ../rules/tender { Currency, Item, Range }
+
+const longest_name = 48
+
+fn with_commas(digits: Str) -> Text {
+  var grouped = ""
+  for at in 0..digits.size {
+    if at > 0 and (digits.size - at) % 3 == 0 { grouped.add(",") }
+    grouped.add(digits[at..at + 1])
+  }
+
+  grouped
+}
+
+pub fn money(cents: Cents, currency: Currency) -> Text {
+  sign = if cents < 0 { "−" } else { "" }
+  (whole, part) = (cents.abs() / 100, Int(cents.abs() % 100))
+  "{sign}{currency.symbol}{with_commas("{whole}")}.{part.zero_pad(2)}"
+}
+
+pub fn written(figure: Money, currency: Currency) -> Text { money(figure.units, currency) }
+
+// A rate that isn't a whole number of cents says so, since it won't multiply out exactly.
+pub fn rate(price: Price, currency: Currency) -> Text {
+  is_exact = price.money.units * 1000 % price.per.units == 0
+  "{if is_exact { "" } else { "≈" }}{money(price.rate(), currency)}"
+}
+
+pub fn quantity(amount: Quantity) -> Text {
+  whole = (amount.units / 1000).with_commas()
+  var part = amount.units % 1000, places = 3
+  if part == 0 { return whole }
+  while part % 10 == 0 { (part, places) = (part / 10, places - 1) }
+  "{whole}.{part.zero_pad(places)}"
+}
+
+pub fn measure(amount: Quantity, unit: Str) -> Text { "{quantity(amount)} {unit}".trim() }
+
+pub fn range(range: Range, unit: Str) -> Text {
+  "{quantity(range.low)} to {measure(range.high, unit)}"
+}
+
+// The size of a change. It's rounded up, so that a change said to be enough is never too small.
+pub fn percent(estimate: Estimate, changed: Quantity) -> Text {
+  tenths = ((changed - estimate).abs().units * 1000).ceil_div(estimate.units)
+  "{(tenths / 10).with_commas()}.{tenths % 10}%"
+}
+
+pub fn change(estimate: Estimate, changed: Quantity) -> Text {
+  "{if changed < estimate { "−" } else { "+" }}{percent(estimate, changed)}"
+}
+
+// An item's description, cut short enough to stand in a sentence.
+pub fn name(item: Item) -> Text {
+  if item.description.size <= longest_name { return item.description }
+  start = item.description.first_bytes(longest_name)
+  "{start.cut_last(' ').0}…"
+}
+
+pub fn label(item: Item) -> Text { "{item.code} {name(item)}".trim() }
+
+expect money(123_456_789, :dollar) == "$1,234,567.89"
+expect money(-5, :euro) == "−€0.05"
+expect money(100_000, :pound) == "£1,000.00"
+expect rate(Price { money: 100, per: 3 }, :dollar) == "≈$33.33"
+expect rate(Price { money: 100, per: 4 }, :dollar) == "$25.00"
+expect [quantity(1200), quantity(0.05), quantity(12.345)] == ["1,200", "0.05", "12.345"]
+expect change(380, 450.82) == "+18.7%"
+expect change(100, 50) == "−50.0%"
