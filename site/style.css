@@ -23,3 +23,30 @@ body { background: var(--paper) }
 .side-a { --side: var(--bidder-a) }
 .side-b { --side: var(--bidder-b) }
 .bidder { color: var(--side); font-weight: 600 }
+
+.steps { margin-top: 0.5rem }
+.steps [role=tab] { gap: 0.5rem; padding-block: 0.8rem; font-size: 1rem }
+
+.step-number {
+  display: inline-grid;
+  place-items: center;
+  width: 1.4rem;
+  height: 1.4rem;
+  border: 1px solid;
+  border-radius: 50%;
+  font-size: 0.75rem;
+}
+
+[aria-selected=true] .step-number { background: var(--foreground); color: var(--paper) }
+.step { display: grid; grid-template-columns: minmax(0, 1fr); gap: 1.25rem; padding-block: 1.25rem 4rem }
+.step-header { display: flex; flex-wrap: wrap; gap: 0.75rem 2rem; align-items: end; justify-content: space-between }
+.step h2 { font: 400 1.5rem var(--font-heading) }
+
+.panel {
+  --row-background: var(--sheet);
+  --background: var(--sheet);
+  padding: clamp(0.9rem, 2vw, 1.25rem);
+  border: 1px solid var(--border);
+  border-radius: 12px;
+  background: var(--sheet);
+}

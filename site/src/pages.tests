@@ -1,6 +1,6 @@
 // Helpers for the page tests.
 import json
-import test_tabs { BrowserTab, css, open_blank_tab }
+import test_tabs { BrowserTab, css, open_blank_tab, open_tab }
 import ./rules/helpers { tender_of }
 import ./rules/tender { Item, Tender }
 
@@ -16,3 +16,17 @@ pub fn open_items(items: List<Item>) -> BrowserTab { open_tender(tender_of(items
 pub fn headline(tab: BrowserTab) -> Text { tab.texts(css(".verdict h1")).join("") }
 
 pub fn totals(tab: BrowserTab) -> List<Text> { tab.texts(css(".bid-total .figure")) }
+
+// Opens the example at one of the steps.
+pub fn open_step(title: Str) -> BrowserTab {
+  tab = open_tab("/")
+  go_to(tab, title)
+  tab
+}
+
+pub fn go_to(tab: BrowserTab, title: Str) { tab.click(css("[role=tab]", showing: title)) }
+
+// The cells of a table's row, counting from 1.
+pub fn row(tab: BrowserTab, number: Int) -> List<Text> {
+  tab.texts(css("tbody tr:nth-child({number}) td"))
+}

@@ -37,7 +37,7 @@ h1 {
 h1 em { display: block; color: var(--highlight) }
 .detail { max-width: 42rem; color: var(--muted-foreground) }
 .bid-totals { display: grid; grid-template-columns: 1fr 1fr; gap: 1.75rem }
-.bid-total { max-width: 16rem; padding-top: 0.6rem; border-top: 3px solid var(--side) }
+.bid-total { display: grid; gap: 0.1rem; align-content: start; max-width: 16rem; padding-top: 0.6rem; border-top: 3px solid var(--side) }
 
 h2 {
   display: flex;
@@ -48,9 +48,9 @@ h2 {
   font: 600 0.9375rem var(--font-sans);
 }
 
-.figure { font-size: clamp(1.2rem, 2.2vw, 1.7rem); font-variant-numeric: tabular-nums }
+.figure { margin: 0; font-size: clamp(1.2rem, 2.2vw, 1.7rem); font-variant-numeric: tabular-nums }
 .pending, .submitted { color: var(--muted-foreground) }
-.submitted { font-size: 0.8125rem }
+.submitted { margin: 0; font-size: 0.8125rem }
 
 @media (width < 56rem) {
   .verdict { grid-template-columns: minmax(0, 1fr) }

@@ -1,0 +1,8 @@
+// Which step of the panel's work is showing.
+pub table Step | title: Str {
+  bids         | "Line up"
+}
+
+pub var current = Step.bids
+
+pub fn go_to(step: Step) { @current = step }

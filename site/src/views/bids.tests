@@ -1,0 +1,40 @@
+import test_tabs { css }
+import ../pages { go_to, open_items, open_step, row }
+import ../rules/helpers { item, quote }
+import ../rules/tender { Quote }
+
+with test_tabs
+
+test "a row has both bidders' figures, and marks a high rate" {
+  expect row(open_step("Line up"), 3) == [
+    "2.2",
+    "Rock excavation",
+    "380 m³",
+    "$115.00",
+    "High $248.00",
+    "$94,240.00",
+    "$112.00",
+    "$42,560.00",
+    "Okafor Works by $51,680.00",
+  ]
+}
+
+test "each correction stands beside what was written" {
+  tab = open_step("Line up")
+  expect tab.texts(css("del")) == ["blank", "blank", "$32,837.50", "$54,908.00", "$36,750.00"]
+  expect tab.texts(css(".corrected"))
+    == ["$465.00", "$13,950.00", "$38,237.50", "$59,408.00", "$37,800.00"]
+}
+
+test "an unsettled blank shows no price, and no difference" {
+  tab = open_items([item(10, Quote {}, quote(5, 50))])
+  go_to(tab, "Line up")
+  expect row(tab, 1)[4..] == ["Blank", "No price", "$5.00", "$50.00", ""]
+}
+
+test "the search finds an item" {
+  tab = open_step("Line up")
+  tab.type("Find an item", "asphalt")
+  tab.press("enter")
+  expect tab.count(css("tbody tr")) == 1 and row(tab, 1)[8] == "Harlow Civil by $19,600.00"
+}
