@@ -1,6 +1,8 @@
 import widgets/tabs
+import ./desk
 import ./steps { Step }
 import ./views/bids { Bids }
+import ./views/settle { Settle }
 import ./views/verdict { Verdict }
 
 view Page() {
@@ -22,11 +24,17 @@ view Page() {
         view label(step) {
           <span class="step-number" aria-hidden="true">"{Int(step) + 1}"</span>
           {step.title}
+          if step == :settle and desk.open_count > 0 {
+            <span class="badge warning">
+              "{desk.open_count}" <span class="sr-only">" open"</span>
+            </span>
+          }
         }
       </tabs.Tabs>
       <tabs.Panel id="steps" class="step">
         match steps.current {
           :bids => <Bids/>
+          :settle => <Settle/>
         }
       </tabs.Panel>
     </main>

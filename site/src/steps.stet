@@ -1,6 +1,7 @@
 // Which step of the panel's work is showing.
 pub table Step | title: Str {
   bids         | "Line up"
+  settle       | "Settle"
 }
 
 pub var current = Step.bids

@@ -1,7 +1,8 @@
 // The panel's agenda: every irregularity in a tender, and settling or reopening each.
+import ./comparison { Totals, compare }
 import ./corrections { Fault, fault, is_settled, proposal }
 import ./figures { Cents }
-import ./tender { Addition, Side, Tender }
+import ./tender { Addition, Policy, Side, Tender }
 
 // `at` is the item's position in the schedule.
 pub type Place = line(at: Int, fault: Fault) | total(Addition)
@@ -53,4 +54,16 @@ pub fn reopen(edit tender: Tender, finding: Finding) {
     :line(at, _) => tender.items[at].agreed.of(finding.side) = none
     :total(_) => tender.bidders.of(finding.side).agreed = none
   }
+}
+
+pub fn can_settle(tender: Tender, finding: Finding) -> Bool {
+  :line(at, _) = finding.place else return true
+  proposal(tender.items[at], finding.side, tender.policy) is not none
+}
+
+// The totals that a policy would give, if the panel adopted it and agreed to all its corrections.
+pub fn totals_under(tender: Tender, policy: Policy) -> Totals? {
+  var supposed = Tender { ..tender, policy }
+  for finding in findings(supposed) { settle(edit supposed, finding) }
+  compare(supposed)?.estimated
 }
