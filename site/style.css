@@ -10,13 +10,14 @@
   --sheet: light-dark(#fffefb, #1c2025);
   --highlight: light-dark(#7a5600, #ffd466);
   --highlight-wash: light-dark(#fdf0c8, #3b3217);
+  --range-wash: light-dark(#14212e10, #ffffff12);
 
   /* Each bidder has one color throughout. Orange and blue stay apart for color-blind readers. */
   --bidder-a: light-dark(#b8480f, #ff9d5c);
   --bidder-b: light-dark(#14679e, #6cc0f5);
 }
 
-body { background: var(--paper) }
+html, body { background: var(--paper) }
 .page-width { max-width: 78rem; margin-inline: auto; padding-inline: clamp(1rem, 3vw, 2rem) }
 .masthead { background: var(--ink); color: var(--foreground) }
 

@@ -4,6 +4,7 @@ import ./steps { Step }
 import ./views/bids { Bids }
 import ./views/settle { Settle }
 import ./views/verdict { Verdict }
+import ./views/what_if { WhatIf }
 
 view Page() {
   <div class="app">
@@ -35,6 +36,7 @@ view Page() {
         match steps.current {
           :bids => <Bids/>
           :settle => <Settle/>
+          :what_if => <WhatIf/>
         }
       </tabs.Panel>
     </main>

@@ -2,8 +2,10 @@
 pub table Step | title: Str {
   bids         | "Line up"
   settle       | "Settle"
+  what_if      | "What if"
 }
 
-pub var current = Step.bids
+// A visit begins at the chart, which is what the page is for.
+pub var current = Step.what_if
 
 pub fn go_to(step: Step) { @current = step }

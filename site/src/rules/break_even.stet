@@ -116,3 +116,10 @@ pub fn break_evens(comparison: Comparison) -> List<BreakEven> {
   all.sort_with((one, other) => one.share() < other.share())
   all
 }
+
+// The items whose quantity can change: those with a break-even in the order given, then the rest.
+pub fn measured_lines(comparison: Comparison, found: [BreakEven]) -> List<Line> {
+  listed = Set.of(found.map(it => it.at))
+  rest = comparison.lines.filter(line => line.step is not none and not listed.has(line.at))
+  found.map(it => comparison.lines[it.at]) + rest
+}

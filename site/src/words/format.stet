@@ -28,6 +28,10 @@ pub fn rate(price: Price, currency: Currency) -> Text {
   "{if is_exact { "" } else { "≈" }}{money(price.rate(), currency)}"
 }
 
+pub fn unit_rate(price: Price, currency: Currency, unit: Str) -> Text {
+  if unit.is_empty() { rate(price, currency) } else { "{rate(price, currency)} / {unit}" }
+}
+
 pub fn quantity(amount: Quantity) -> Text {
   whole = (amount.units / 1000).with_commas()
   var part = amount.units % 1000, places = 3

@@ -1,6 +1,6 @@
 // The result in sentences.
 import ../rules/break_even { BreakEven }
-import ../rules/comparison { Totals }
+import ../rules/comparison { Scenario, Totals }
 import ../rules/corrections { price }
 import ../rules/stress { Outlook }
 import ../rules/tender { Side, Tender }
@@ -33,6 +33,16 @@ pub fn prospects(tender: Tender, outlook: Outlook) -> Text {
       "Within the panel's ranges the lead can fall to {gap}, which is too close to call."
     :can_reverse => "Within the panel's ranges the low bid can end up {gap} dearer."
   }
+}
+
+// Names every quantity that a scenario changes, so that a reader can recalculate it.
+pub fn scenario(tender: Tender, changes: Scenario) -> Text {
+  parts = changes.keys().sorted().filter_map(at => {
+    item = try tender.items.get(at)
+    some("{format.name(item)} at {format.measure(try changes.get(at), item.unit)}")
+  })
+
+  parts.join(", ")
 }
 
 pub fn why_unranked(tender: Tender) -> Text {

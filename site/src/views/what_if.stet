@@ -1,0 +1,120 @@
+// Every item's break-even, and a chart on which to try other quantities.
+import ../desk
+import ../rules/break_even { measured_lines }
+import ../rules/comparison { Comparison, Line }
+import ../rules/tender { Side }
+import ../trial
+import ../words/format
+import ../words/verdict
+import ./chart { Chart }
+import ./waiting { Waiting }
+
+pub view WhatIf() {
+  if desk.comparison is some(comparison) { <Explorer comparison={comparison}/> } else { <Waiting/> }
+}
+
+view Explorer(comparison: Comparison) {
+  live lines = measured_lines(comparison, desk.break_evens)
+  live charted = @lines.first_where(line => (trial.charted else line.at) == line.at)
+
+  if @charted is some(line) {
+    <div class="explorer">
+      <section class="items">
+        <h2>"Nearest break-even first"</h2>
+        <ul>
+          for each in @lines {
+            <ItemChoice line={each} is_charted={each.at == line.at}/>
+          }
+        </ul>
+      </section>
+      <section class="bench panel" id="bench">
+        <ItemHeading line={line}/>
+        <Chart
+          key={line.at}
+          comparison={comparison}
+          line={line}
+          unit={desk.tender.items[line.at].unit}
+        />
+        <Scoreboard comparison={comparison}/>
+      </section>
+    </div>
+  } else {
+    <p class="empty">"Every item is a lump sum, so there's no quantity to change."</p>
+  }
+}
+
+view ItemChoice(line: Line, is_charted: Bool) {
+  item = desk.tender.items.get(line.at) else return
+  found = desk.break_evens.first_where(it => it.at == line.at)
+
+  <li>
+    <button
+      class="plain"
+      aria-label="Chart {format.label(item)}"
+      aria-pressed={is_charted}
+      on.click={trial.chart(line.at)}
+    >
+      <span class="item-name">{format.name(item)}</span>
+      if found is some(point) {
+        <span class="change" class.in-range={line.range?.holds(point.quantity) == some(true)}>
+          {format.change(point.estimate, point.quantity)}
+        </span>
+      } else {
+        <span class="change muted">"None"</span>
+      }
+      <small>
+        {format.measure(line.estimate, item.unit)}
+        if line.range is some(range) { " · could be {format.range(range, "")}" }
+      </small>
+    </button>
+  </li>
+}
+
+view ItemHeading(line: Line) {
+  item = desk.tender.items.get(line.at) else return
+
+  <header>
+    <hgroup>
+      <h2>{format.label(item)}</h2>
+      <p>"Drag across the chart to change the quantity in both bids."</p>
+    </hgroup>
+    <dl class="rates">
+      for side in Side.all {
+        <div class="side-{side.name}">
+          <dt class="bidder">{desk.tender.name(side)}</dt>
+          <dd>{format.unit_rate(line.prices.of(side), desk.tender.currency, item.unit)}</dd>
+        </div>
+      }
+    </dl>
+  </header>
+}
+
+// Both totals, recalculated on whatever quantities are being tried.
+view Scoreboard(comparison: Comparison) {
+  live totals = comparison.totals(trial.scenario)
+
+  <div class="scoreboard" class.reversed={comparison.is_reversed(@totals)}>
+    <div role="status">
+      <p class="outcome">
+        if comparison.is_reversed(@totals) { "The low bid loses. " }
+        "{verdict.ranking(desk.tender, @totals)}."
+      </p>
+      <p class="tried">
+        if trial.scenario.is_empty() {
+          "Every quantity is as estimated."
+        } else {
+          "With {verdict.scenario(desk.tender, trial.scenario)}. "
+          <button class="link" on.click={trial.try_scenario(Map())}>"Back to the estimate"</button>
+        }
+      </p>
+    </div>
+    <dl class="rates">
+      for side in Side.all {
+        <div class="side-{side.name}">
+          <dt class="bidder">{desk.tender.name(side)}</dt>
+          <dd>{desk.money(@totals.of(side))}</dd>
+        </div>
+      }
+    </dl>
+  </div>
+}
