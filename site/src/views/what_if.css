@@ -35,6 +35,7 @@ header, .scoreboard { display: flex; gap: 0.5rem 2rem; align-items: center; just
 .reversed { background: var(--highlight-wash) }
 .outcome { font-size: 1.05rem; font-weight: 700 }
 .tried { font-size: 0.8125rem }
+.forms { display: flex; flex-wrap: wrap; gap: 0.75rem 2rem; align-items: start; justify-content: space-between }
 
 @media (width < 56rem) {
   .explorer { grid-template-columns: minmax(0, 1fr) }

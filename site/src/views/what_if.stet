@@ -7,6 +7,7 @@ import ../trial
 import ../words/format
 import ../words/verdict
 import ./chart { Chart }
+import ./range_form { RangeForm, TrialForm }
 import ./waiting { Waiting }
 
 pub view WhatIf() {
@@ -18,6 +19,7 @@ view Explorer(comparison: Comparison) {
   live charted = @lines.first_where(line => (trial.charted else line.at) == line.at)
 
   if @charted is some(line) {
+    unit = desk.tender.items.get(line.at)?.unit else ""
     <div class="explorer">
       <section class="items">
         <h2>"Nearest break-even first"</h2>
@@ -29,13 +31,12 @@ view Explorer(comparison: Comparison) {
       </section>
       <section class="bench panel" id="bench">
         <ItemHeading line={line}/>
-        <Chart
-          key={line.at}
-          comparison={comparison}
-          line={line}
-          unit={desk.tender.items[line.at].unit}
-        />
+        <Chart key={line.at} comparison={comparison} line={line} unit={unit}/>
         <Scoreboard comparison={comparison}/>
+        <div class="forms" key={line.at}>
+          <RangeForm line={line} unit={unit}/>
+          <TrialForm line={line}/>
+        </div>
       </section>
     </div>
   } else {

@@ -1,0 +1,64 @@
+// Reads money and quantities as people type them. Anything doubtful is refused, and not guessed at.
+import unicode
+import ../rules/figures { Estimate, Hundredths, Money, Quantity, Thousandths }
+import ../rules/tender { Currency }
+
+// Why something that was typed or pasted can't be used, in a sentence for the person.
+pub data Unreadable { why: Text }
+
+// What bidders write in place of a price. None of them is a number, so each is a blank to settle.
+const no_price: List<Text> = [
+  "", "-", "–", "—", "n/a", "na", "nil", "incl", "incl.", "included", "tbc", "tba",
+]
+
+// Takes out the commas between thousands. It's none if one is misplaced, as a decimal comma is.
+fn plain_digits(text: Str, places: Int) -> Text? {
+  (whole, fraction) = text.cut('.')
+  groups = whole.split(',').list()
+  for at, group in groups {
+    is_grouped = if at == 0 { 1 <= group.size <= 3 and group[0] != '0' } else { group.size == 3 }
+    if groups.size > 1 and not is_grouped { return none }
+  }
+
+  (before, after) = (groups.join(""), fraction else "")
+  digits = before + after
+  if digits.is_empty() or after.size > places or not digits.bytes.all(c => c.is_digit()) {
+    return none
+  }
+
+  "0{before}.{after.pad_end(places, fill: '0')}"
+}
+
+fn without_symbol(text: Str) -> Text {
+  for currency in Currency.all {
+    if text.strip_prefix(currency.symbol) is some(rest) { return unicode.trim(rest) }
+  }
+
+  text
+}
+
+// It's none if there's no price there.
+pub fn read_money(typed: Str) -> Money? {
+  text = without_symbol(unicode.trim(typed))
+  if no_price.has(text.lower_ascii()) { return none }
+  digits = plain_digits(text, 2) else fail Unreadable {
+    why: "“{typed.trim()}” isn't a price. Write it like 1,234.50, with no sign.",
+  }
+
+  some(Money.of(Hundredths.read(digits) else fail too_large(text)) else fail too_large(text))
+}
+
+pub fn read_quantity(typed: Str) -> Quantity {
+  text = unicode.trim(typed)
+  if text.is_empty() { fail Unreadable { why: "A quantity is needed." } }
+  digits = plain_digits(text, 3)
+    else fail Unreadable { why: "“{text}” isn't a quantity. Write it like 1,234.5, with no sign." }
+  Quantity.of(Thousandths.read(digits) else fail too_large(text)) else fail too_large(text)
+}
+
+pub fn read_estimate(typed: Str) -> Estimate {
+  Estimate.of(read_quantity(typed))
+    else fail Unreadable { why: "A quantity can't be 0. Give a rate-only item a nominal one." }
+}
+
+fn too_large(text: Str) -> Unreadable { Unreadable { why: "“{text}” is too large." } }
