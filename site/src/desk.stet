@@ -7,6 +7,7 @@ import ./rules/comparison { compare }
 import ./rules/figures { Cents }
 import ./rules/findings as agenda
 import ./rules/high_rates as rates
+import ./rules/reversals as ways
 import ./rules/stress
 import ./rules/tender { Tender }
 import ./words/format
@@ -23,6 +24,7 @@ pub live high_rates = rates.high_rates(@tender)
 pub live comparison = if @tender.items.is_empty() { none } else { compare(@tender) }
 pub live break_evens = @comparison.map(it => break_even.break_evens(it)) else []
 pub live outlook = if @comparison is some(compared) { stress.outlook(compared) } else { none }
+pub live reversals = @comparison.map(it => ways.reversals(it, @break_evens.first())) else []
 
 pub live can_undo = @history.can_undo()
 pub live can_redo = @history.can_redo()

@@ -5,10 +5,14 @@ import ./tender { Side }
 
 pub data Outcome { scenario: Scenario, totals: Totals }
 
-// Every scenario that this file calls a reversal has been recalculated here.
-fn confirm(comparison: Comparison, take scenario: Scenario) -> Outcome? {
+// Recalculates a scenario, and returns it only if it reverses the ranking.
+pub fn confirm(comparison: Comparison, take scenario: Scenario) -> Outcome? {
   claim (result is not none) == reverses(comparison.lines, scenario)
-  claim if result is some(outcome) { identical(outcome.scenario, scenario) }
+  claim if result is some(outcome) {
+    identical(outcome.scenario, scenario) and every side: Side {
+      outcome.totals.of(side) == recalculated(comparison.lines, scenario, side)
+    }
+  }
 
   totals = comparison.totals(scenario)
   if comparison.is_reversed(totals) { Outcome { scenario, totals } } else { none }

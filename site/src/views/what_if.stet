@@ -2,12 +2,15 @@
 import ../desk
 import ../rules/break_even { measured_lines }
 import ../rules/comparison { Comparison, Line }
+import ../rules/reversals { Reversal }
 import ../rules/tender { Side }
 import ../trial
 import ../words/format
+import ../words/reversals as reversal_words
 import ../words/verdict
 import ./chart { Chart }
 import ./range_form { RangeForm, TrialForm }
+import ./reversal_cards { Reversals }
 import ./waiting { Waiting }
 
 pub view WhatIf() {
@@ -39,9 +42,23 @@ view Explorer(comparison: Comparison) {
         </div>
       </section>
     </div>
+    <Reversals>
+      view footer(reversal) {
+        <button aria-label="Try it: {reversal_words.title(reversal)}" on.click={try_out(reversal)}>
+          "Try it"
+        </button>
+      }
+    </Reversals>
   } else {
     <p class="empty">"Every item is a lump sum, so there's no quantity to change."</p>
   }
+}
+
+// Loads a scenario, and charts the first item that it changes.
+fn try_out(reversal: Reversal) {
+  trial.try_scenario(reversal.outcome.scenario)
+  if reversal.outcome.scenario.keys().first() is some(at) { trial.chart(at) }
+  Window.scroll_into_view("bench")
 }
 
 view ItemChoice(line: Line, is_charted: Bool) {

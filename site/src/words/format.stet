@@ -40,7 +40,14 @@ pub fn quantity(amount: Quantity) -> Text {
   "{whole}.{part.zero_pad(places)}"
 }
 
-pub fn measure(amount: Quantity, unit: Str) -> Text { "{quantity(amount)} {unit}".trim() }
+// "50 each" would read as a price, so that unit is left off.
+pub fn measure(amount: Quantity, unit: Str) -> Text {
+  if unit.lower_ascii() is "" | "each" | "ea" {
+    quantity(amount)
+  } else {
+    "{quantity(amount)} {unit}"
+  }
+}
 
 pub fn range(range: Range, unit: Str) -> Text {
   "{quantity(range.low)} to {measure(range.high, unit)}"
