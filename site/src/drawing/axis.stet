@@ -31,7 +31,7 @@ pub fn short(value: F64) -> Text {
     (value / 1e9, "B")
   } else if value >= 1e6 {
     (value / 1e6, "M")
-  } else if value >= 1e4 {
+  } else if value >= 1e3 {
     (value / 1e3, "k")
   } else {
     (value, "")

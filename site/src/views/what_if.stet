@@ -9,6 +9,7 @@ import ../words/format
 import ../words/reversals as reversal_words
 import ../words/verdict
 import ./chart { Chart }
+import ./odds { Odds }
 import ./range_form { RangeForm, TrialForm }
 import ./reversal_cards { Reversals }
 import ./waiting { Waiting }
@@ -49,6 +50,7 @@ view Explorer(comparison: Comparison) {
         </button>
       }
     </Reversals>
+    <Odds comparison={comparison}/>
   } else {
     <p class="empty">"Every item is a lump sum, so there's no quantity to change."</p>
   }
