@@ -51,3 +51,6 @@ html, body { background: var(--paper) }
   border-radius: 12px;
   background: var(--sheet);
 }
+
+/* One column for each bidder. */
+.both { display: grid; grid-template-columns: repeat(auto-fit, minmax(min(19rem, 100%), 1fr)); gap: 0.75rem }

@@ -1,7 +1,9 @@
 import widgets/tabs
+import widgets/toasts
 import ./desk
 import ./steps { Step }
 import ./views/bids { Bids }
+import ./views/report { Report }
 import ./views/settle { Settle }
 import ./views/verdict { Verdict }
 import ./views/what_if { WhatIf }
@@ -37,8 +39,10 @@ view Page() {
           :bids => <Bids/>
           :settle => <Settle/>
           :what_if => <WhatIf/>
+          :report => <Report/>
         }
       </tabs.Panel>
     </main>
+    <toasts.ToastList/>
   </div>
 }

@@ -3,6 +3,7 @@ pub table Step | title: Str {
   bids         | "Line up"
   settle       | "Settle"
   what_if      | "What if"
+  report       | "Report"
 }
 
 // A visit begins at the chart, which is what the page is for.
