@@ -39,7 +39,7 @@ html, body { background: var(--paper) }
 }
 
 [aria-selected=true] .step-number { background: var(--foreground); color: var(--paper) }
-.step { display: grid; grid-template-columns: minmax(0, 1fr); gap: 1.25rem; padding-block: 1.25rem 4rem }
+.step { display: grid; grid-template-columns: minmax(0, 1fr); gap: 2rem; padding-block: 1.25rem 4rem }
 .step-header { display: flex; flex-wrap: wrap; gap: 0.75rem 2rem; align-items: end; justify-content: space-between }
 .step h2 { font: 400 1.5rem var(--font-heading) }
 
@@ -54,3 +54,11 @@ html, body { background: var(--paper) }
 
 /* One column for each bidder. */
 .both { display: grid; grid-template-columns: repeat(auto-fit, minmax(min(19rem, 100%), 1fr)); gap: 0.75rem }
+
+@media print {
+  html, body { background: none }
+  .steps, .screen-only { display: none }
+  .masthead.dark, .masthead.dark * { color-scheme: light }
+  .masthead { background: none }
+  hgroup { break-after: avoid }
+}

@@ -1,12 +1,14 @@
 // How far one item's quantity has to move, by itself, for the low bid to lose.
 import ./comparison { Comparison, Line, Scenario, recalculated, reverses }
 import ./figures { Cents, Estimate, Quantity, Thousandths, max_quantity }
-import ./tender { Side }
+import ./tender { Range, Side }
 
 // The ranking holds at `last_safe`, and is reversed at `quantity`, which is one step further.
 pub data BreakEven { key at: Int, estimate: Estimate, last_safe: Quantity, quantity: Quantity }
 
 pub fn BreakEven.grows(self) -> Bool { @quantity > @estimate }
+
+pub fn BreakEven.is_within(self, range: Range?) -> Bool { range?.holds(@quantity) else false }
 
 // The size of the change, as a share of the estimate.
 pub fn BreakEven.share(self) -> F64 { (F64(@quantity) - F64(@estimate)).abs() / F64(@estimate) }

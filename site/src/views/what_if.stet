@@ -76,7 +76,7 @@ view ItemChoice(line: Line, is_charted: Bool) {
     >
       <span class="item-name">{format.name(item)}</span>
       if found is some(point) {
-        <span class="change" class.in-range={line.range?.holds(point.quantity) == some(true)}>
+        <span class="change" class.in-range={point.is_within(line.range)}>
           {format.change(point.estimate, point.quantity)}
         </span>
       } else {

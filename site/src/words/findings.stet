@@ -3,7 +3,7 @@ import ../rules/corrections { proposal, quoted_quantity }
 import ../rules/figures { Money, Price }
 import ../rules/findings { Finding }
 import ../rules/high_rates { HighRate }
-import ../rules/tender { BlankRule, Currency, Item, Side, SlipRule, Tender }
+import ../rules/tender { BlankRule, Currency, Item, Policy, Side, SlipRule, Tender }
 import ./format
 
 pub table slip_rule(rule: SlipRule) -> Str {
@@ -15,6 +15,11 @@ pub table blank_rule(rule: BlankRule) -> Str {
   :rival    => "Use the other bidder's rate"
   :engineer => "Use the engineer's rate"
   :included => "Deem it included in other rates"
+}
+
+pub fn policy(chosen: Policy) -> Text {
+  slips = "For slips in either bid: {slip_rule(chosen.slips).lower_ascii()}."
+  "{slips} For blanks: {blank_rule(chosen.blanks else return slips).lower_ascii()}."
 }
 
 pub fn kind(finding: Finding) -> Str {

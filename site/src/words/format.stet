@@ -20,6 +20,13 @@ pub fn money(cents: Cents, currency: Currency) -> Text {
   "{sign}{currency.symbol}{with_commas("{whole}")}.{part.zero_pad(2)}"
 }
 
+// A sum with no symbol or commas, for a spreadsheet.
+pub fn plain(cents: Cents) -> Text {
+  require cents >= 0
+
+  "{cents / 100}.{Int(cents % 100).zero_pad(2)}"
+}
+
 pub fn written(figure: Money, currency: Currency) -> Text { money(figure.units, currency) }
 
 // A rate that isn't a whole number of cents says so, since it won't multiply out exactly.
