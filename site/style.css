@@ -55,6 +55,13 @@ html, body { background: var(--paper) }
 /* One column for each bidder. */
 .both { display: grid; grid-template-columns: repeat(auto-fit, minmax(min(19rem, 100%), 1fr)); gap: 0.75rem }
 
+dialog.roomy { width: min(38rem, 100vw - 1.5rem); max-width: none }
+dialog form { max-width: none }
+dialog footer .apart { margin-inline-end: auto }
+.field-row { display: grid; grid-template-columns: repeat(3, minmax(0, 1fr)); gap: 0.75rem; align-items: end }
+.field-row .double { grid-column: span 2 }
+.field-row input { min-width: 0 }
+
 @media print {
   html, body { background: none }
   .steps, .screen-only { display: none }

@@ -7,6 +7,8 @@ import ../rules/corrections { is_blank, price }
 import ../rules/figures { Cents, Money, Quantity }
 import ../rules/tender { Item, Policy, Side }
 import ../words/format
+import ./details_dialog { DetailsDialog }
+import ./item_dialog { ItemDialog, Opened }
 
 // What the table sorts and searches by. The cells are drawn from the item itself.
 data Row {
@@ -50,19 +52,37 @@ fn row_for(at: Int, item: Item, policy: Policy) -> Row {
   }
 }
 
+type Editor = new_item | item(Opened) | details
+
 pub view Bids() {
+  var editor: Editor? = none
+
   <header class="step-header">
     <hgroup>
       <h2>"The bids, side by side"</h2>
       <p>
-        "Both are priced on the council's quantities. What a bidder wrote is struck through where it's been corrected."
+        "Both are priced on the council's quantities. Corrected figures are struck through. Click an item to edit it."
       </p>
     </hgroup>
+    <div class="row">
+      <button on.click={@editor = :details}>"Names and totals"</button>
+      <button on.click={@editor = :new_item}><Icon name={icons.plus}/>"Add an item"</button>
+    </div>
   </header>
-  <Schedule/>
+  if desk.tender.items.is_empty() {
+    <p class="empty">"There are no items yet."</p>
+  } else {
+    <Schedule on.open={@editor = :item(value)}/>
+  }
+  match @editor {
+    some(:new_item) => <ItemDialog opened={none} on.close={@editor = none}/>
+    some(:item(opened)) => <ItemDialog opened={opened} on.close={@editor = none}/>
+    some(:details) => <DetailsDialog on.close={@editor = none}/>
+    none => {}
+  }
 }
 
-view Schedule() {
+view Schedule(on.open: Opened) {
   live rows = List.filled_by(desk.tender.items.size, at => {
     row_for(at, desk.tender.items[at], desk.tender.policy)
   })
@@ -88,7 +108,15 @@ view Schedule() {
         item = desk.tender.items.get(row.at) else return
         match field {
           "code" => <span class="muted">{item.code}</span>
-          "description" => "{item.description}"
+          "description" => {
+            <button
+              class="plain row-link"
+              aria-label="Edit {format.label(item)}"
+              on.click={on.open(Opened { at: row.at, item })}
+            >
+              {item.description}
+            </button>
+          }
           "quantity" => "{format.measure(item.quantity, item.unit)}"
           "engineer_rate" => <span class="muted">
             {item.engineer_rate.map(it => desk.money(it.units)) else ""}
