@@ -1,0 +1,147 @@
+// Reads one bid, or the council's schedule, from CSV or from cells pasted out of a spreadsheet.
+import csv
+import unicode
+import ../rules/figures { Estimate, Money }
+import ../rules/units
+import ./numbers { Unreadable, read_estimate, read_money }
+
+pub data SheetItem {
+  code: Text,
+  description: Text,
+  unit: Text,
+  quantity: Estimate,
+  rate: Money?,
+  amount: Money?,
+}
+
+// `subtotals` names the rows that have an amount but were left out, so that a person can check
+// them.
+pub data Sheet { items: List<SheetItem> = [], total: Money? = none, subtotals: List<Text> = [] }
+
+type Column = code | description | unit | quantity | rate | amount
+
+// Where a row has several of a column's headings, the earliest here is taken.
+table headings(column: Column) -> Str {
+  :code        => "itemno itemnumber no ref code item biditem payitem"
+  :description => "description itemdescription descriptionofwork work item"
+  :unit        => "unit units uom"
+  :quantity    => "quantity qty estimatedquantity estqty"
+  :rate        => "rate unitrate unitprice unitcost engineersrate price"
+  :amount      => "amount extension extendedprice totalprice totalamount total"
+}
+
+const grand_totals: List<Text> = [
+  "grandtotal", "bidtotal", "totalbid", "tendertotal", "totaltender",
+]
+
+fn letters(text: Str) -> Text {
+  text.lower_ascii().bytes.filter(c => c is 'a'..='z').utf8_lossy()
+}
+
+// "Unit Price (USD)" becomes "unitprice".
+fn heading_key(cell: Str) -> Text { letters(cell.cut('(').0) }
+
+data Header { positions: Map<Column, Int>, width: Int }
+
+fn header_in(cells: [Text]) -> Header? {
+  names = cells.map(cell => heading_key(cell))
+  var positions = Map<Column, Int>()
+  for column in Column.all {
+    found = headings(column)
+      .split(' ')
+      .list()
+      .filter_map(heading => names.find_where(it => it == heading))
+    positions[column] = found.first() else continue
+  }
+
+  if not positions.has(:description) or not positions.has(:quantity) { return none }
+
+  // With no other description, a column called "Item" is that, and not a number.
+  if positions.get(:code) == positions.get(:description) { _ = positions.swap_remove(:code) }
+  Header { positions, width: cells.size }
+}
+
+// A sheet that has two bids side by side would otherwise be read as just the first.
+fn check_headings(cells: [Text], header: Header) {
+  for _, at in header.positions {
+    if cells.count(cell => heading_key(cell) == heading_key(cells[at])) > 1 {
+      fail Unreadable { why: "It has two columns called “{cells[at]}”. Give each bid by itself." }
+    }
+  }
+}
+
+fn Header.cell(self, cells: [Text], column: Column) -> Text {
+  at = @positions.get(column) else return ""
+  unicode.trim(cells.get(at) else "")
+}
+
+type Row = heading | sum(label: Text, amount: Money) | item(SheetItem)
+
+fn read_row(header: Header, cells: [Text]) -> Row {
+  if cells.size > header.width {
+    fail Unreadable {
+      why: "It has more cells than the headings. Does a number have a comma in it?",
+    }
+  }
+
+  (code, description) = (header.cell(cells, :code), header.cell(cells, :description))
+  (unit, counted) = (header.cell(cells, :unit), header.cell(cells, :quantity))
+  (rate, amount) = (read_money(header.cell(cells, :rate)), read_money(header.cell(cells, :amount)))
+  label = "{code} {description}".trim()
+  if counted.is_empty() and unit.is_empty() and rate is none {
+    sum = amount else return :heading
+    if letters(label).contains("total") or letters(label).contains("forward") {
+      return :sum(label, sum)
+    }
+  }
+
+  if description.is_empty() { fail Unreadable { why: "It has no description." } }
+  is_lump_sum = counted.is_empty() and units.step(unit, 1) is none
+  quantity: Estimate = if is_lump_sum { 1 } else { read_estimate(counted) }
+  :item(SheetItem { code, description, unit, quantity, rate, amount })
+}
+
+// A plain "Total" is the bid's only if there's no other, since each section may have one.
+fn is_grand_total(label: Str, sums: [(Text, Money)]) -> Bool {
+  grand_totals.has(letters(label))
+    or (letters(label) == "total" and sums.count(it => letters(it.0) == "total") == 1)
+}
+
+pub fn read_sheet(text: Str) -> Sheet {
+  separator = if text.has('\t') { '\t' } else { csv.guess_separator(text) }
+  rows = csv.rows(
+    csv.repair(text, separator, csv.Leniency { quotes: :allow_stray }),
+    separator,
+  ) catch e {
+    fail Unreadable { why: "It isn't a table: {e}" }
+  }
+
+  first = rows.find_where(cells => header_in(cells) is not none) else fail Unreadable {
+    why: "It needs a row of headings, such as Item, Description, Unit, Quantity, Rate and Amount.",
+  }
+
+  header = header_in(rows[first]) else panic("it was just found")
+  check_headings(rows[first], header)
+  var sheet = Sheet {}, sums = List<(Text, Money)>()
+  for cells in rows[first + 1..] {
+    // A long schedule repeats its headings on each page.
+    if cells == rows[first] { continue }
+    row = read_row(header, cells) catch e {
+      fail Unreadable { why: "In the row “{cells.join(" ").trim().first_bytes(40)}”: {e.why}" }
+    }
+
+    match row {
+      :heading => {}
+      :sum(label, amount) => sums.push((label, amount))
+      :item(item) => sheet.items.push(item)
+    }
+  }
+
+  if sheet.items.is_empty() { fail Unreadable { why: "It has headings, but no items." } }
+  if sums.find_last_where(it => is_grand_total(it.0, sums)) is some(at) {
+    sheet.total = sums.remove(at).1
+  }
+
+  sheet.subtotals = sums.map(it => it.0)
+  sheet
+}
