@@ -1,0 +1,47 @@
+import ./sheet { read_sheet }
+
+fn sheet(rows: Str) -> Sheet {
+  read_sheet("Item,Description,Unit,Quantity,Rate,Amount\n{rows}")
+}
+
+fn lined_up(a: Str, b: Str, council: Str? = none) -> LinedUp {
+  bids = Pair { a: Bid { name: "Ash", sheet: sheet(a) }, b: Bid { name: "Birch", sheet: sheet(b) } }
+  line_up(bids, if council is some(rows) { sheet(rows) } else { none })
+}
+
+fn why(a: Str, b: Str, council: Str? = none) -> Text {
+  _ = lined_up(a, b, council: council) catch e { return e.why }
+  "They lined up."
+}
+
+test "items are matched in any order, and one that's left out is a blank" {
+  items =
+    lined_up("1,Dig,m3,5,2,10\n2,Fill,m,4,3,12", "3,Pave,m,1,9,9\n1,Dig,m³,5,4,20").tender.items
+  expect items.map(it => (it.code, it.quotes.a.rate, it.quotes.b.rate))
+    == [("1", some(2), some(4)), ("2", some(3), none), ("3", none, some(9))]
+  expect items.all(it => it.engineer_rate is none)
+}
+
+test "without numbers, items are matched by description" {
+  items = lined_up(",Dig,m,5,2,10\n,Fill,m,4,3,12", "8,FILL,m,4,1,4\n9,dig,m,5,4,20").tender.items
+  expect items.map(it => it.quotes.b.rate) == [some(4), some(1)]
+}
+
+test "neither bidder's quantity is preferred, so only the schedule can settle a difference" {
+  (a, b) = ("1,Dig,m,5,2,10", "1,Dig,m,6,2,12")
+  expect why(a, b).contains("quantities of 5 and 6")
+  item = lined_up(a, b, council: "1,Dig,m,6,2.50,").tender.items[0]
+  expect item.quantity == 6 and item.engineer_rate == some(2.50)
+  expect item.quotes.a.quantity == some(5) and item.quotes.b.quantity is none
+}
+
+test "a repeated item, another unit or an extra item is refused" {
+  dig = "1,Dig,m,5,2,10\n"
+  expect why(dig, dig + dig).contains("Birch lists “1” twice")
+  expect why(dig, "1,Dig,ft,5,2,10").contains("in ft, and not in m")
+  expect why(dig + "2,Extra,m,1,1,1", dig, council: dig).contains("Ash prices “2 Extra”")
+}
+
+test "a different description is matched by its number, and noted" {
+  expect lined_up("1,Dig,m,5,2,10", "1,Pave,m,5,2,10").notes == ["Birch calls “1 Dig” “Pave”."]
+}
