@@ -64,7 +64,7 @@ dialog footer .apart { margin-inline-end: auto }
 
 @media print {
   html, body { background: none }
-  .steps, .screen-only { display: none }
+  .steps, .screen-only { display: none !important }
   .masthead.dark, .masthead.dark * { color-scheme: light }
   .masthead { background: none }
   hgroup { break-after: avoid }

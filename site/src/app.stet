@@ -1,10 +1,13 @@
+import widgets/dialog
 import widgets/tabs
 import widgets/toasts
+import widgets/tooltips
 import ./desk
 import ./steps { Step }
 import ./views/bids { Bids }
 import ./views/report { Report }
 import ./views/settle { Settle }
+import ./views/toolbar { Toolbar }
 import ./views/verdict { Verdict }
 import ./views/what_if { WhatIf }
 
@@ -12,10 +15,16 @@ view Page() {
   <div class="app">
     <header class="masthead dark">
       <div class="page-width">
+        <Toolbar/>
         <Verdict/>
       </div>
     </header>
     <main class="page-width">
+      if desk.is_unreadable {
+        <p class="alert warning" role="alert">
+          "The tender that was saved in this browser couldn't be read, so this is the example."
+        </p>
+      }
       <tabs.Tabs
         id="steps"
         class="steps"
@@ -43,6 +52,8 @@ view Page() {
         }
       </tabs.Panel>
     </main>
+    <dialog.ConfirmDialog/>
     <toasts.ToastList/>
+    <tooltips.Tooltips/>
   </div>
 }

@@ -18,6 +18,7 @@ var history = undo.History<Tender>.new(max_steps: 100)
 live saved = storage.slot("tender", example(), on.outside_change: @history.clear())
 
 pub live tender = @saved.value
+pub live is_unreadable = @saved.is_unreadable
 pub live findings = agenda.findings(@tender)
 pub live open_count = @findings.count(finding => not finding.is_settled)
 pub live high_rates = rates.high_rates(@tender)
