@@ -5,6 +5,7 @@ import widgets/tooltips
 import ./desk
 import ./steps { Step }
 import ./views/bids { Bids }
+import ./views/import_dialog { ImportDialog }
 import ./views/report { Report }
 import ./views/settle { Settle }
 import ./views/toolbar { Toolbar }
@@ -52,6 +53,7 @@ view Page() {
         }
       </tabs.Panel>
     </main>
+    <ImportDialog/>
     <dialog.ConfirmDialog/>
     <toasts.ToastList/>
     <tooltips.Tooltips/>

@@ -8,6 +8,7 @@ import ../rules/figures { Cents, Money, Quantity }
 import ../rules/tender { Item, Policy, Side }
 import ../words/format
 import ./details_dialog { DetailsDialog }
+import ./import_dialog
 import ./item_dialog { ItemDialog, Opened }
 
 // What the table sorts and searches by. The cells are drawn from the item itself.
@@ -70,7 +71,12 @@ pub view Bids() {
     </div>
   </header>
   if desk.tender.items.is_empty() {
-    <p class="empty">"There are no items yet."</p>
+    <div class="empty">
+      <p>
+        "There are no items yet. Add them one by one, or bring in both bids from a spreadsheet."
+      </p>
+      <button class="primary" on.click={import_dialog.open()}>"Paste two bids"</button>
+    </div>
   } else {
     <Schedule on.open={@editor = :item(value)}/>
   }

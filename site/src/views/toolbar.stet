@@ -5,6 +5,7 @@ import ../desk
 import ../documents { replace_tender, save_file }
 import ../example { example }
 import ../rules/tender { Tender }
+import ./import_dialog
 
 pub view Toolbar() {
   <div class="toolbar">
@@ -48,6 +49,7 @@ pub view Toolbar() {
         <menus.MenuItem on.click={start(Tender.empty())}>"An empty tender"</menus.MenuItem>
         <menus.MenuItem on.click={start(example())}>"The example"</menus.MenuItem>
       </menus.Menu>
+      <button class="primary" on.click={import_dialog.open()}>"Import bids"</button>
     </div>
   </div>
 }

@@ -1,0 +1,80 @@
+// The text in the import form, and the tender that it makes.
+import csv
+import ../rules/corrections { quoted_quantity }
+import ../rules/tender { Pair, Side, Tender }
+import ../words/format
+import ./drafts { money_text, read_names }
+import ./line_up { Bid, LinedUp, line_up }
+import ./numbers { Unreadable }
+import ./sheet { Sheet, read_sheet }
+
+pub data Pasted {
+  title: Text = "",
+  names: Pair<Text> = Pair { a: "Bidder A", b: "Bidder B" },
+  bids: Pair<Text> = Pair { a: "", b: "" },
+  schedule: Text = "",
+}
+
+fn sheet_of(whose: Str, text: Str) -> Sheet {
+  read_sheet(text) catch e { fail Unreadable { why: "{whose} can't be read. {e.why}" } }
+}
+
+pub fn Pasted.read(self) -> LinedUp {
+  names = read_names(@names)
+  bids = Pair {
+    a: Bid { name: names.a, sheet: sheet_of("{names.a}'s bid", @bids.a) },
+    b: Bid { name: names.b, sheet: sheet_of("{names.b}'s bid", @bids.b) },
+  }
+
+  council = if @schedule.is_blank() { none } else { some(sheet_of("The schedule", @schedule)) }
+  var lined_up = line_up(bids, council)
+  if not @title.is_blank() { lined_up.tender.title = @title.trim() }
+  lined_up
+}
+
+// A tender written out as it would be pasted in, to show the layout.
+pub fn as_pasted(tender: Tender) -> Pasted {
+  Pasted {
+    title: tender.title,
+    names: Pair { a: tender.bidders.a.name, b: tender.bidders.b.name },
+    bids: Pair { a: bid_text(tender, :a), b: bid_text(tender, :b) },
+    schedule: schedule_text(tender),
+  }
+}
+
+fn bid_text(tender: Tender, side: Side) -> Text {
+  var out = csv.Writer.for_programs(',', line_ending: :lf)
+  out.write_row(["Item", "Description", "Unit", "Quantity", "Rate", "Amount"])
+  for item in tender.items {
+    quote = item.quotes.of(side)
+    quantity = format.quantity(quoted_quantity(item, side))
+    out.write_row([
+      item.code,
+      item.description,
+      item.unit,
+      quantity,
+      money_text(quote.rate),
+      money_text(quote.amount),
+    ])
+  }
+
+  out.write_row(["", "Total", "", "", "", money_text(tender.bidders.of(side).stated_total)])
+  out.take_text()
+}
+
+fn schedule_text(tender: Tender) -> Text {
+  var out = csv.Writer.for_programs(',', line_ending: :lf)
+  out.write_row(["Item", "Description", "Unit", "Quantity", "Rate"])
+  for item in tender.items {
+    quantity = format.quantity(item.quantity)
+    out.write_row([
+      item.code,
+      item.description,
+      item.unit,
+      quantity,
+      money_text(item.engineer_rate),
+    ])
+  }
+
+  out.take_text()
+}

@@ -1,0 +1,142 @@
+// Takes two bids, pasted or from files, and says how they line up before anything is replaced.
+import uploads
+import widgets/dialog
+import ../desk
+import ../documents { replace_tender }
+import ../example { example }
+import ../reading/line_up { LinedUp }
+import ../reading/pasted { Pasted, as_pasted }
+import ../rules/findings { findings }
+import ../rules/tender { Tender }
+
+type Preview = incomplete | refused(Text) | ready(LinedUp)
+
+var is_open = false
+
+// What was pasted outlasts the dialog, so that closing it by mistake loses nothing.
+var form = Pasted {}
+
+pub fn open() { @is_open = true }
+
+fn preview_of(typed: Pasted) -> Preview {
+  if typed.bids.a.is_blank() or typed.bids.b.is_blank() { return :incomplete }
+  :ready(typed.read() catch e { return :refused(e.why) })
+}
+
+action accept(tender: Tender) {
+  skip if running
+
+  next = Tender { ..tender, currency: desk.tender.currency }
+  if await replace_tender(next, if findings(next).is_empty() { :what_if } else { :settle }) {
+    @is_open = false
+  }
+}
+
+pub view ImportDialog() {
+  if not @is_open { return }
+  <dialog.AlertDialog class="vast" aria-label="Import bids" on.close={@is_open = false}>
+    <ImportForm/>
+  </dialog.AlertDialog>
+}
+
+view ImportForm() {
+  live preview = preview_of(@form)
+
+  <form on.submit={if @preview is :ready(lined_up) { accept(lined_up.tender) }}>
+    <hgroup>
+      <h2>"Import bids"</h2>
+      <p>
+        "Paste each from a spreadsheet, with its headings, or choose a CSV file. Nothing leaves this browser."
+      </p>
+    </hgroup>
+    <label>"Title" <input placeholder="Untitled tender" value={edit @form.title}/></label>
+    <div class="sources">
+      <Source label="First bid" text={edit @form.bids.a}>
+        <label class="side-a">
+          <span class="bidder">"First bidder"</span><input value={edit @form.names.a}/>
+        </label>
+      </Source>
+      <Source label="Second bid" text={edit @form.bids.b}>
+        <label class="side-b">
+          <span class="bidder">"Second bidder"</span><input value={edit @form.names.b}/>
+        </label>
+      </Source>
+      <Source label="Schedule" text={edit @form.schedule}>
+        <p>
+          <strong>"The council's schedule"</strong>
+          <small>
+            "Optional. It fixes the quantities, and its rates are taken as the engineer's."
+          </small>
+        </p>
+      </Source>
+    </div>
+    <Summary preview={@preview}/>
+    <footer>
+      if @form.bids == Pasted {}.bids and @form.schedule.is_empty() {
+        <button type="button" class="ghost apart" on.click={@form = as_pasted(example())}>
+          "Fill in a sample"
+        </button>
+      } else {
+        <button type="button" class="ghost apart" on.click={@form = Pasted {}}>
+          "Clear the form"
+        </button>
+      }
+      <button type="button" on.click={@is_open = false}>"Close"</button>
+      <button class="primary" disabled={@preview is not :ready(_)}>"Compare these bids"</button>
+    </footer>
+  </form>
+}
+
+view Source(label: Str, edit text: Text, children: view()) {
+  var has_failed = false
+
+  action load(files: List<File>) {
+    restart if running
+
+    contents = await Files.read_text(files.first() else return)
+    @has_failed = contents is none
+    if contents is some(read) { @text = read }
+  }
+
+  <uploads.DropZone class="source" on.files={load(value)}>
+    children()
+    <textarea
+      aria-label={label}
+      wrap="off"
+      spellcheck="false"
+      placeholder="Item, Description, Unit, Quantity, Rate, Amount"
+      value={edit @text}
+    ></textarea>
+    <uploads.FileButton
+      class="small"
+      aria-label="{label}: choose a file"
+      accept=".csv,.tsv,.txt"
+      multiple={false}
+      on.files={load(value)}
+    >
+      "Choose a file"
+    </uploads.FileButton>
+    if @has_failed {
+      <small class="danger" role="alert">
+        "That file isn't UTF-8 text. Save it as CSV UTF-8, or paste its cells."
+      </small>
+    }
+  </uploads.DropZone>
+}
+
+view Summary(preview: Preview) {
+  <div class="summary" role="status">
+    match preview {
+      :incomplete => <p class="alert">"Waiting for both bids."</p>
+      :refused(why) => <p class="alert danger">{why}</p>
+      :ready(lined_up) => {
+        items = lined_up.tender.items.size.with_noun("item lines", "items line")
+        irregular = findings(lined_up.tender).size.with_noun("irregularity", "irregularities")
+        <p class="alert success">"{items} up, with {irregular} to settle."</p>
+        <ul>
+          for at, note in lined_up.notes key at { <li>{note}</li> }
+        </ul>
+      }
+    }
+  </div>
+}

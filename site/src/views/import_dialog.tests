@@ -1,0 +1,68 @@
+import test_tabs { css, open_tab }
+import ../pages { headline, open_step, totals }
+
+with test_tabs
+
+const first_bid =
+  "Item\tDescription\tUnit\tQty\tRate\tAmount\n1\tDig\tm\t100\t10\t1,000\n2\tRock\tm\t10\t30\t300\n"
+
+const second_bid =
+  "Item,Description,Unit,Qty,Rate,Amount\r\n2,Rock,m,10,20,200\r\n1,Dig,m,100,12,1200\r\n"
+
+test "one bid pasted and one from a file are compared" {
+  tab = open_tab("/")
+  tab.click("Import bids")
+  tab.type("First bidder", "Ash")
+  tab.type("First bid", first_bid)
+  expect tab.is_disabled("Compare these bids")
+  tab.add_file("birch.csv", "text/csv", second_bid.bytes)
+  tab.drop_files("Second bid", ["birch.csv"])
+  expect tab.is_visible("2 items line up, with 0 irregularities to settle.")
+  tab.click("Compare these bids")
+  expect headline(tab) == "Ash is $100.00 cheaper, until Dig shrinks by 50.1%."
+  expect totals(tab) == ["$1,300.00", "$1,400.00"]
+}
+
+test "the sample comes in with nothing settled, and reaches the example's totals" {
+  tab = open_tab("/")
+  tab.click("Import bids")
+  tab.click("Fill in a sample")
+  expect tab.is_visible("13 items line up, with 5 irregularities to settle.")
+  tab.click("Compare these bids")
+  expect totals(tab) == ["No total yet", "No total yet"]
+  tab.click("Use the other bidder's rate")
+  tab.click("Settle 2.4 Dewatering for Harlow Civil")
+  expect totals(tab) == ["$954,427.50", "$964,058.00"]
+}
+
+test "a mistake says whose bid and which row, and closing the form keeps what was pasted" {
+  tab = open_tab("/")
+  tab.click("Import bids")
+  tab.type("First bid", first_bid)
+  tab.type("Second bid", second_bid.replace("20,200", "2O,200"))
+  expect tab.has_text(css(".summary"), "Bidder B's bid can't be read. In the row “2 Rock")
+  expect tab.is_disabled("Compare these bids")
+  tab.press("escape")
+  tab.click("Import bids")
+  expect tab.value("First bid") == first_bid
+}
+
+test "declining to replace earlier work keeps both it and the form" {
+  tab = open_step("Settle")
+  tab.click("The amount prevails")
+  tab.click("Import bids")
+  tab.click("Fill in a sample")
+  tab.click("Compare these bids")
+  tab.click("Cancel")
+  expect tab.is_enabled("Compare these bids")
+  tab.click("Close")
+  expect totals(tab) == ["$949,027.50", "$959,558.00"]
+}
+
+test "a file that isn't text is refused" {
+  tab = open_tab("/")
+  tab.click("Import bids")
+  tab.add_file("bid.xlsx", "application/zip", [0x50, 0x4b, 0xff, 0xfe])
+  tab.drop_files("First bid", ["bid.xlsx"])
+  expect tab.has_text(css("dialog"), "isn't UTF-8 text") and tab.value("First bid") == ""
+}
