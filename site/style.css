@@ -41,7 +41,7 @@ html, body { background: var(--paper) }
 [aria-selected=true] .step-number { background: var(--foreground); color: var(--paper) }
 .step { display: grid; grid-template-columns: minmax(0, 1fr); gap: 2rem; padding-block: 1.25rem 4rem }
 .step-header { display: flex; flex-wrap: wrap; gap: 0.75rem 2rem; align-items: end; justify-content: space-between }
-.step h2 { font: 400 1.5rem var(--font-heading) }
+.step h2, form h2 { font: 400 1.5rem var(--font-heading) }
 
 .panel {
   --row-background: var(--sheet);
@@ -62,10 +62,14 @@ dialog footer .apart { margin-inline-end: auto }
 .field-row .double { grid-column: span 2 }
 .field-row input { min-width: 0 }
 
+@media (width < 30rem) {
+  .steps { justify-content: space-between }
+  .step-number { display: none }
+}
+
 @media print {
-  html, body { background: none }
+  :root, .masthead.dark { color-scheme: light }
+  html, body, .masthead { background: none }
   .steps, .screen-only { display: none !important }
-  .masthead.dark, .masthead.dark * { color-scheme: light }
-  .masthead { background: none }
   hgroup { break-after: avoid }
 }

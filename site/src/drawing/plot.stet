@@ -29,7 +29,7 @@ pub fn to_quantity(value: F64) -> Quantity {
 // The axis takes in the estimate, the range and the break-even, with some room to each side.
 fn quantity_axis(line: Line, step: Estimate, break_even: Quantity?) -> Axis {
   estimate = F64(line.estimate)
-  var marks: List<F64> = [estimate * 0.75, estimate * 1.25]
+  var marks: List<F64> = [estimate * 0.75, min(estimate * 1.25, F64(max_quantity))]
   if line.range is some(range) { marks.extend([F64(range.low), F64(range.high)]) }
   if break_even is some(quantity) {
     marks.push((estimate + (F64(quantity) - estimate) * 1.15).clamp(0.0, F64(max_quantity)))

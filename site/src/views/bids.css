@@ -11,3 +11,7 @@ del { color: var(--muted-foreground); font-size: 0.75rem }
 .high :global(svg) { display: inline; margin-right: 0.15rem; vertical-align: -0.15em }
 .difference { display: inline-grid; min-width: 6rem; justify-items: end; color: var(--side) }
 .bar { min-width: 2px; height: 4px; border-radius: 2px; background: var(--side) }
+
+@media (width < 40rem) {
+  .figures, .difference { justify-items: start }
+}

@@ -62,7 +62,7 @@ pub view Bids() {
     <hgroup>
       <h2>"The bids, side by side"</h2>
       <p>
-        "Both are priced on the council's quantities. Corrected figures are struck through. Click an item to edit it."
+        "Both are priced on the council's quantities, with corrections in yellow. Click an item to edit it."
       </p>
     </hgroup>
     <div class="row">

@@ -17,15 +17,27 @@ line { stroke: var(--foreground); vector-effect: non-scaling-stroke }
 .mark { inset-block: 0; border-left: 1px dashed var(--muted-foreground) }
 .mark span { position: absolute; left: 0; padding: 0.1rem 0.4rem; white-space: nowrap }
 .mark.leftward span { right: 0; left: auto }
-.estimate span { bottom: 0 }
+.estimate { z-index: 1 }
+.estimate span { bottom: 0; background: color-mix(in srgb, var(--sheet) 85%, transparent) }
 .break-even { top: -1.4rem; border-left: 2px solid var(--highlight) }
 .break-even span { background: var(--highlight-wash); color: var(--highlight); font-weight: 700 }
 
-.zone { left: 0; max-width: 50%; padding: 0.2rem 0.5rem; overflow: hidden; text-overflow: ellipsis; white-space: nowrap }
-.zone.upper { translate: 0 -100% }
-.zone.leftward { right: 0; left: auto }
+.zone {
+  left: 0;
+  max-width: 42%;
+  margin: 0.25rem;
+  padding: 0.15rem 0.4rem;
+  border-radius: 4px;
+  background: var(--sheet);
+  line-height: 1.2;
+  overflow-wrap: anywhere;
+}
+
+.zone.upper { translate: 0 calc(-100% - 0.5rem) }
+.zone.leftward { right: 0; left: auto; text-align: end }
 
 .dot {
+  z-index: 2;
   width: 1.1rem;
   height: 1.1rem;
   border: 3px solid var(--sheet);

@@ -41,8 +41,7 @@ pub view RangeForm(line: Line, unit: Str) {
     class="fields"
     on.submit={set_range(read_range(@low, @high, line.estimate)) catch e { @problem = e.why }}
   >
-    <span class="swatch"></span>
-    <span>"The panel's range"</span>
+    <span class="caption"><span class="swatch"></span>"The panel's range"</span>
     <input aria-label="Lowest quantity" inputmode="decimal" value={edit @low}/>
     "to"
     <input aria-label="Highest quantity" inputmode="decimal" value={edit @high}/>

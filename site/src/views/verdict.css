@@ -24,7 +24,7 @@
 }
 
 .provisional { border: 1px solid var(--highlight); color: var(--highlight) }
-.low-mark { background: var(--side); color: var(--ink) }
+.low-mark { background: var(--side); color: var(--paper); print-color-adjust: exact }
 
 h1 {
   margin-block: 0.4rem 0.5rem;

@@ -41,7 +41,7 @@ header, .scoreboard { display: flex; gap: 0.5rem 2rem; align-items: center; just
   .explorer { grid-template-columns: minmax(0, 1fr) }
   .items { contain: none }
   ul { display: flex; overflow-x: auto }
-  li { flex: 0 0 14.5rem }
+  li { flex: none; max-width: 19rem }
   header, .scoreboard { flex-direction: column; align-items: start }
   .rates { flex-wrap: wrap; row-gap: 0.25rem; text-align: start }
 }

@@ -26,7 +26,7 @@ view Explorer(comparison: Comparison) {
     unit = desk.tender.items.get(line.at)?.unit else ""
     <div class="explorer">
       <section class="items">
-        <h2>"Nearest break-even first"</h2>
+        <h2>"Change needed for the low bid to lose"</h2>
         <ul>
           for each in @lines {
             <ItemChoice line={each} is_charted={each.at == line.at}/>
@@ -96,7 +96,13 @@ view ItemHeading(line: Line) {
   <header>
     <hgroup>
       <h2>{format.label(item)}</h2>
-      <p>"Drag across the chart to change the quantity in both bids."</p>
+      <p>
+        if trial.scenario.any((at, _) => at != line.at) {
+          "The break-even and the dashed line leave out your other changes."
+        } else {
+          "Drag across the chart to change the quantity in both bids."
+        }
+      </p>
     </hgroup>
     <dl class="rates">
       for side in Side.all {

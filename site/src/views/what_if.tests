@@ -36,7 +36,7 @@ test "changes to several items add up, and the chart keeps the estimate's line a
   tab.type("Slide the quantity", "5000000")
   expect outcome(tab)[0] == "Harlow Civil is $4,810.50 cheaper."
   expect tab.has_text(css(".tried"), "Rock excavation at 400 m³, Asphalt paving at 5,000 m².")
-  expect tab.count(css(".ghost-line")) == 1
+  expect tab.count(css(".ghost-line")) == 1 and tab.has_text(css(".bench"), "the dashed line")
 }
 
 test "the chart puts the estimate, the crossing and the dot where the figures say" {
