@@ -60,7 +60,7 @@ pub fn example() -> Tender {
 
   // The panel has got as far as the blank, so there's a ranking to show.
   for finding in findings(tender) {
-    if finding.place is :line(_, :blank) { settle(edit tender, finding) }
+    if finding.is_blank() { settle(edit tender, finding) }
   }
 
   tender

@@ -9,6 +9,8 @@ pub type Place = line(at: Int, fault: Fault) | total(Addition)
 
 pub data Finding { side: Side, place: Place, is_settled: Bool }
 
+pub fn Finding.is_blank(self) -> Bool { @place is :line(_, :blank) }
+
 // The sum of the amounts that a bidder wrote. It checks their addition, and is never ranked.
 pub fn written_sum(tender: Tender, side: Side) -> Cents {
   tender.items.filter_map(item => item.quotes.of(side).amount).sum(amount => i128(amount.units))
@@ -46,6 +48,13 @@ pub fn settle(edit tender: Tender, finding: Finding) {
       tender.items[at].agreed.of(finding.side) = correction
     }
     :total(addition) => tender.bidders.of(finding.side).agreed = addition
+  }
+}
+
+// Blanks are left out, so that each gets its price by a decision of its own.
+pub fn settle_all_but_blanks(edit tender: Tender) {
+  for finding in findings(tender) {
+    if not finding.is_blank() { settle(edit tender, finding) }
   }
 }
 

@@ -1,7 +1,9 @@
 // The panel chooses its policy, and settles each irregularity under it.
 import icons { Icon }
 import ../desk
-import ../rules/findings { Finding, can_settle, reopen, settle, totals_under }
+import ../rules/findings {
+  Finding, can_settle, reopen, settle, settle_all_but_blanks, totals_under,
+}
 import ../rules/tender { BlankRule, Policy, SlipRule }
 import ../words/findings as words
 import ../words/format
@@ -77,22 +79,37 @@ view Irregularities() {
   count = desk.findings.size
 
   <section class="stack">
-    <hgroup>
-      <h2>"Irregularities"</h2>
-      <p role="status">
-        if count == 0 {
-          "Every item is priced, and the arithmetic is right to the cent."
-        } else {
-          "{count - desk.open_count} of {count} settled. A blank has no price until it's settled."
-        }
-      </p>
-    </hgroup>
+    <header class="step-header">
+      <hgroup>
+        <h2>"Irregularities"</h2>
+        <p role="status">
+          if count == 0 {
+            "Every item is priced, and the arithmetic is right to the cent."
+          } else {
+            "{count - desk.open_count} of {count} settled. A blank has no price until it's settled."
+          }
+        </p>
+      </hgroup>
+      if desk.findings.count(it => not it.is_settled and not it.is_blank()) > 1 {
+        <button on.click={desk.change(tender => settle_all_but_blanks(edit tender))}>
+          "Settle all but blanks"
+        </button>
+      }
+    </header>
     <ul class="cards">
       for finding in desk.findings key (finding.side, finding.place) {
         <Irregularity finding={finding}/>
       }
     </ul>
   </section>
+}
+
+// The second half of a double click would take back what the first had just done.
+fn toggle(finding: Finding, click: PointerEvent) {
+  if click.click_count > 1 { return }
+  desk.change(tender => {
+    if finding.is_settled { reopen(edit tender, finding) } else { settle(edit tender, finding) }
+  })
 }
 
 view Irregularity(finding: Finding) {
@@ -116,11 +133,7 @@ view Irregularity(finding: Finding) {
       class={if finding.is_settled { "ghost" } else { "primary" }}
       aria-label="{verb} {subject} for {name}"
       disabled={not can_settle(tender, finding)}
-      on.click={desk.change(it => if finding.is_settled {
-        reopen(edit it, finding)
-      } else {
-        settle(edit it, finding)
-      })}
+      on.click={toggle(finding, event)}
     >
       {verb}
     </button>

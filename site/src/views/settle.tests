@@ -69,3 +69,17 @@ test "a blank that the policy can't price can't be settled, and the page says wh
   expect tab.has_text(css(".remedy"), "no engineer's rate")
   expect tab.is_disabled("Settle 1 Digging for Bidder A")
 }
+
+test "settling everything at once leaves a blank open" {
+  tab = open_step("Settle")
+  tab.click("Reopen 2.4 Dewatering for Harlow Civil")
+  tab.click("Settle all but blanks")
+  expect tab.texts(css(".finding:not(.settled) h3")) == ["2.4 Dewatering"]
+  expect totals(tab) == ["No total yet", "No total yet"]
+}
+
+test "a double click settles once" {
+  tab = open_step("Settle")
+  tab.double_click("Settle 3.3 Pipe bedding for Harlow Civil")
+  expect tab.is_visible("Provisional: 3 to settle")
+}
