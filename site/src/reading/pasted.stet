@@ -1,7 +1,7 @@
 // The text in the import form, and the tender that it makes.
 import csv
 import ../rules/corrections { quoted_quantity }
-import ../rules/tender { Pair, Side, Tender }
+import ../rules/tender { Currency, Pair, Side, Tender }
 import ../words/format
 import ./drafts { money_text, read_names }
 import ./line_up { Bid, LinedUp, line_up }
@@ -19,7 +19,21 @@ fn sheet_of(whose: Str, text: Str) -> Sheet {
   read_sheet(text) catch e { fail Unreadable { why: "{whose} can't be read. {e.why}" } }
 }
 
-pub fn Pasted.read(self) -> LinedUp {
+// The currency whose symbol appears in the text, if any does.
+fn Pasted.currency(self) -> Currency? {
+  text = @bids.a + @bids.b + @schedule
+  used = Currency.all.filter(currency => text.contains(currency.symbol))
+  if used is [one, other, ..] {
+    fail Unreadable {
+      why: "Both {one.symbol} and {other.symbol} appear. Give every price in one currency.",
+    }
+  }
+
+  used.first()
+}
+
+// `usual` is the currency for prices that have no symbol.
+pub fn Pasted.read(self, usual: Currency) -> LinedUp {
   names = read_names(@names)
   bids = Pair {
     a: Bid { name: names.a, sheet: sheet_of("{names.a}'s bid", @bids.a) },
@@ -28,6 +42,7 @@ pub fn Pasted.read(self) -> LinedUp {
 
   council = if @schedule.is_blank() { none } else { some(sheet_of("The schedule", @schedule)) }
   var lined_up = line_up(bids, council)
+  lined_up.tender.currency = @currency() else usual
   if not @title.is_blank() { lined_up.tender.title = @title.trim() }
   lined_up
 }

@@ -20,14 +20,13 @@ pub fn open() { @is_open = true }
 
 fn preview_of(typed: Pasted) -> Preview {
   if typed.bids.a.is_blank() or typed.bids.b.is_blank() { return :incomplete }
-  :ready(typed.read() catch e { return :refused(e.why) })
+  :ready(typed.read(desk.tender.currency) catch e { return :refused(e.why) })
 }
 
 action accept(tender: Tender) {
   skip if running
 
-  next = Tender { ..tender, currency: desk.tender.currency }
-  if await replace_tender(next, if findings(next).is_empty() { :what_if } else { :settle }) {
+  if await replace_tender(tender, if findings(tender).is_empty() { :what_if } else { :settle }) {
     @is_open = false
   }
 }
@@ -100,12 +99,14 @@ view Source(label: Str, edit text: Text, children: view()) {
 
   <uploads.DropZone class="source" on.files={load(value)}>
     children()
+    // Copied cells come with a picture of themselves, which the drop zone would take as a file.
     <textarea
       aria-label={label}
       wrap="off"
       spellcheck="false"
       placeholder="Item, Description, Unit, Quantity, Rate, Amount"
       value={edit @text}
+      on.paste={event.stop_propagation()}
     ></textarea>
     <uploads.FileButton
       class="small"

@@ -66,3 +66,14 @@ test "a file that isn't text is refused" {
   tab.drop_files("First bid", ["bid.xlsx"])
   expect tab.has_text(css("dialog"), "isn't UTF-8 text") and tab.value("First bid") == ""
 }
+
+test "the bids' own currency is used, and two currencies aren't compared" {
+  tab = open_tab("/")
+  tab.click("Import bids")
+  tab.type("First bid", first_bid.replace("1,000", "£1,000"))
+  tab.type("Second bid", second_bid.replace("1200", "€1200"))
+  expect tab.has_text(css(".summary"), "Both € and £ appear.")
+  tab.type("Second bid", second_bid)
+  tab.click("Compare these bids")
+  expect totals(tab) == ["£1,300.00", "£1,400.00"]
+}
