@@ -1,5 +1,5 @@
 // How far one item's quantity has to move, by itself, for the low bid to lose.
-import ./comparison { Comparison, Line, Scenario, recalculated, reverses }
+import ./comparison { Comparison, Line, Scenario, lead_falls, recalculated, reverses }
 import ./figures { Cents, Estimate, Quantity, Thousandths, max_quantity }
 import ./tender { Range, Side }
 
@@ -85,6 +85,32 @@ pub fn break_even(comparison: Comparison, at: Size) -> BreakEven? {
   }
 
   search(line, try line.step, low, cushion)
+}
+
+// A break-even is never overstated. Short of it, or anywhere if there's none, the low bid is dearer
+// by no more than the one cent that rounding can cost it.
+pub proof fn nothing_nearer(comparison: Comparison, at: Size, low: Side, quantity: Quantity) {
+  require at < comparison.lines.size and comparison.lines[at].step is not none
+  require comparison.estimated.low() == some(low)
+
+  spec line = comparison.lines[at]
+  spec safe_end = if break_even(comparison, at) is some(found) {
+    found.last_safe
+  } else {
+    furthest(line, low)
+  }
+
+  spec is_short = if line.is_dearer(low) { quantity <= safe_end } else { quantity >= safe_end }
+  claim if break_even(comparison, at) is none or is_short {
+    recalculated(comparison.lines, only(at, quantity), low)
+      <= recalculated(comparison.lines, only(at, quantity), low.other()) + 1
+  }
+
+  if is_short { lead_falls(line, low, quantity, safe_end) }
+  one_line_moves(comparison, at, quantity, :a)
+  one_line_moves(comparison, at, quantity, :b)
+  one_line_moves(comparison, at, safe_end, :a)
+  one_line_moves(comparison, at, safe_end, :b)
 }
 
 // Changing one quantity changes a total by just that line's cost, so a search needn't add up the

@@ -87,6 +87,7 @@ pub fn compare(tender: Tender) -> Comparison? {
   claim if result is some(made) {
     made.lines.size == tender.items.size and every at, item in tender.items {
       made.lines[at].estimate == item.quantity
+        and (made.lines[at].step is none or made.lines[at].range == item.range)
         and some(made.lines[at].prices.a) == price(item, :a, tender.policy)
         and some(made.lines[at].prices.b) == price(item, :b, tender.policy)
     }

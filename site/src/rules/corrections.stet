@@ -87,9 +87,18 @@ pub fn price(item: Item, side: Side, policy: Policy) -> Price? {
     result == some(Price { money: rate })
   }
 
-  claim if policy.slips == :amount and fault(item, side) == some(:slip) {
+  claim if fault(item, side) == some(:no_rate)
+      or (policy.slips == :amount and fault(item, side) == some(:slip)) {
     quote.amount is some(amount)
       and result == some(Price { money: amount, per: quoted_quantity(item, side) })
+  }
+
+  claim if is_blank(quote) and result is some(given) and policy.blanks is some(rule) {
+    match rule {
+      :included => given.money == 0
+      :engineer => item.engineer_rate == some(given.money) and given.per == 1
+      :rival => own_price(item, side.other(), policy.slips) is some((_, theirs)) and given == theirs
+    }
   }
 
   if is_blank(item.quotes.of(side)) and not is_settled(item, side, policy) { return none }
