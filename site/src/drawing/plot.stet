@@ -32,7 +32,7 @@ fn quantity_axis(line: Line, step: Estimate, break_even: Quantity?) -> Axis {
   var marks: List<F64> = [estimate * 0.75, min(estimate * 1.25, F64(max_quantity))]
   if line.range is some(range) { marks.extend([F64(range.low), F64(range.high)]) }
   if break_even is some(quantity) {
-    marks.push((estimate + (F64(quantity) - estimate) * 1.15).clamp(0.0, F64(max_quantity)))
+    marks.push((estimate + (F64(quantity) - estimate) * 1.4).clamp(0.0, F64(max_quantity)))
   }
 
   covering(marks, 8.0, F64(step))

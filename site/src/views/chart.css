@@ -28,7 +28,7 @@ line { stroke: var(--foreground); vector-effect: non-scaling-stroke }
   margin: 0.25rem;
   padding: 0.15rem 0.4rem;
   border-radius: 4px;
-  background: var(--sheet);
+  background: color-mix(in srgb, var(--sheet) 80%, transparent);
   line-height: 1.2;
   overflow-wrap: anywhere;
 }

@@ -122,7 +122,7 @@ view Lines(shape: Plot) {
       class.leftward={is_upper != (shape.tried.left >= shape.tried.right)}
       style.top="{shape.y(0.0)}%"
     >
-      "{desk.tender.name(side)} cheaper"
+      "{format.shortened(desk.tender.name(side), 20)} cheaper"
     </span>
   }
 }

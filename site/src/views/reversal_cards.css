@@ -10,8 +10,8 @@ ul {
 li { display: flex; flex-direction: column; gap: 0.5rem; align-items: start; margin: 0; break-inside: avoid }
 h3 { font-size: 1rem }
 p { margin: 0 }
-.quantities { flex: 1; max-height: 9rem; overflow-y: auto; color: var(--muted-foreground); font-size: 0.8125rem }
-.result { color: var(--side); font-weight: 700 }
+.quantities { max-height: 9rem; overflow-y: auto; color: var(--muted-foreground); font-size: 0.8125rem }
+.reversal .result { margin-top: auto; color: var(--side); font-weight: 700 }
 
 @media print {
   .quantities { max-height: none }

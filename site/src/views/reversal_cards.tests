@@ -13,7 +13,7 @@ test "each way names its quantities and its result" {
     "Rock excavation at 450.82 m³.",
     "Okafor Works is $1.02 cheaper.",
     "Each doubtful quantity goes about 35% of the way to its bad end.",
-    "Rock excavation at 443 m³, 900 mm pipe at 399.5 m, House connections at 50, Asphalt paving at 5,460 m².",
+    "Rock excavation at 443 m³; 900 mm pipe at 399.5 m; House connections at 50; Asphalt paving at 5,460 m².",
     "Okafor Works is $137.00 cheaper.",
   ]
   expect tab.texts(css(".result"))[2..]

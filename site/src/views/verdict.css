@@ -36,8 +36,16 @@ h1 {
 
 h1 em { display: block; color: var(--highlight) }
 .detail { max-width: 42rem; color: var(--muted-foreground) }
-.bid-totals { display: grid; grid-template-columns: 1fr 1fr; gap: 1.75rem }
-.bid-total { display: grid; gap: 0.1rem; align-content: start; max-width: 16rem; padding-top: 0.6rem; border-top: 3px solid var(--side) }
+.bid-totals { display: grid; grid-template-columns: 1fr 1fr; gap: 0.1rem 1.75rem }
+
+.bid-total {
+  display: grid;
+  grid-row: span 3;
+  grid-template-rows: subgrid;
+  max-width: 16rem;
+  padding-top: 0.6rem;
+  border-top: 3px solid var(--side);
+}
 
 h2 {
   display: flex;
@@ -54,5 +62,5 @@ h2 {
 
 @media (width < 56rem) {
   .verdict { grid-template-columns: minmax(0, 1fr) }
-  .bid-totals { gap: 1rem }
+  .bid-totals { column-gap: 1rem }
 }

@@ -9,6 +9,7 @@ import ../words/format
 import ../words/reversals as reversal_words
 import ../words/verdict
 import ./chart { Chart }
+import ./item_list { ItemList }
 import ./odds { Odds }
 import ./range_form { RangeForm, TrialForm }
 import ./reversal_cards { Reversals }
@@ -25,14 +26,7 @@ view Explorer(comparison: Comparison) {
   if @charted is some(line) {
     unit = desk.tender.items.get(line.at)?.unit else ""
     <div class="explorer">
-      <section class="items">
-        <h2>"Change needed for the low bid to lose"</h2>
-        <ul>
-          for each in @lines {
-            <ItemChoice line={each} is_charted={each.at == line.at}/>
-          }
-        </ul>
-      </section>
+      <ItemList lines={@lines} charted={line.at}/>
       <section class="bench panel" id="bench">
         <ItemHeading line={line}/>
         <Chart key={line.at} comparison={comparison} line={line} unit={unit}/>
@@ -61,33 +55,6 @@ fn try_out(reversal: Reversal) {
   trial.try_scenario(reversal.outcome.scenario)
   if reversal.outcome.scenario.keys().first() is some(at) { trial.chart(at) }
   Window.scroll_into_view("bench")
-}
-
-view ItemChoice(line: Line, is_charted: Bool) {
-  item = desk.tender.items.get(line.at) else return
-  found = desk.break_evens.first_where(it => it.at == line.at)
-
-  <li>
-    <button
-      class="plain"
-      aria-label="Chart {format.label(item)}"
-      aria-pressed={is_charted}
-      on.click={trial.chart(line.at)}
-    >
-      <span class="item-name">{format.name(item)}</span>
-      if found is some(point) {
-        <span class="change" class.in-range={point.is_within(line.range)}>
-          {format.change(point.estimate, point.quantity)}
-        </span>
-      } else {
-        <span class="change muted">"None"</span>
-      }
-      <small>
-        {format.measure(line.estimate, item.unit)}
-        if line.range is some(range) { " · could be {format.range(range, "")}" }
-      </small>
-    </button>
-  </li>
 }
 
 view ItemHeading(line: Line) {
@@ -129,8 +96,8 @@ view Scoreboard(comparison: Comparison) {
         if trial.scenario.is_empty() {
           "Every quantity is as estimated."
         } else {
-          "With {verdict.scenario(desk.tender, trial.scenario)}. "
           <button class="link" on.click={trial.try_scenario(Map())}>"Back to the estimate"</button>
+          " Now trying {verdict.scenario(desk.tender, trial.scenario)}."
         }
       </p>
     </div>

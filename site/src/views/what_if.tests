@@ -35,21 +35,21 @@ test "changes to several items add up, and the chart keeps the estimate's line a
   tab.click("Chart 4.2 Asphalt paving")
   tab.type("Slide the quantity", "5000000")
   expect outcome(tab)[0] == "Harlow Civil is $4,810.50 cheaper."
-  expect tab.has_text(css(".tried"), "Rock excavation at 400 m³, Asphalt paving at 5,000 m².")
+  expect tab.has_text(css(".tried"), "Rock excavation at 400 m³; Asphalt paving at 5,000 m².")
   expect tab.count(css(".ghost-line")) == 1 and tab.has_text(css(".bench"), "the dashed line")
 }
 
 test "the chart puts the estimate, the crossing and the dot where the figures say" {
-  // B leads by 200 less 5 for each unit. The axes run from 15 to 45, and from -50 to 150.
+  // B leads by 200 less 5 for each unit. The axes run from 15 to 50, and from -50 to 150.
   tab = open_items([rated(20, 10, 15), Item { ..rated(1, 300, 100), unit: "LS" }])
-  expect tab.texts(css(".quantity-tick")) == ["15", "20", "25", "30", "35", "40", "45"]
+  expect tab.texts(css(".quantity-tick")) == ["15", "20", "25", "30", "35", "40", "45", "50"]
   expect tab.texts(css(".lead-tick")) == ["$50", "$0", "$50", "$100", "$150"]
   expect tab.texts(css(".zone.upper")) == ["Bidder B cheaper"]
   expect tab.texts(css(".mark")) == ["Estimate 20 m³", "Break-even 40.01 m³"]
-  expect style(tab, ".break-even").starts_with("left: 83.36")
-  expect style(tab, ".dot").starts_with("left: 16.66") and style(tab, ".dot").contains("top: 25%")
+  expect style(tab, ".break-even").starts_with("left: 71.45")
+  expect style(tab, ".dot").starts_with("left: 14.28") and style(tab, ".dot").contains("top: 25%")
   points = tab.attribute(css("polygon.side-b"), "points") else ""
-  expect points.starts_with("0,75") and points.contains(" 0,12.5 83.33")
+  expect points.starts_with("0,75") and points.contains(" 0,12.5 71.42")
 }
 
 test "dragging on the chart changes the quantity only while the button is down" {
@@ -69,4 +69,19 @@ test "with a blank open there's no chart, and a button leads to the blank" {
   tab = open_items([item(10, Quote {}, quote(5, 50))])
   tab.click("Settle the blanks")
   expect tab.is_visible("Irregularities")
+}
+
+test "a schedule of 600 items can be searched and charted" {
+  // A saves 100 on each of the 599 pipes, and loses 100 on each unit of rock.
+  pipes =
+    List.filled_by(599, at => Item { ..rated(100, 10, 11), code: "P{at}", description: "Pipe" })
+  tab = open_items(pipes + [Item { ..rated(500, 150, 50), code: "R", description: "Rock" }])
+  tab.type("Find an item", "p598")
+  tab.click("Chart P598 Pipe")
+  expect tab.texts(css(".change")) == ["None"]
+  tab.type("Find an item", "rock")
+  tab.click("Chart R Rock")
+  tab.type("Slide the quantity", "600000")
+  expect outcome(tab)
+    == ["The low bid loses. Bidder B is $100.00 cheaper.", "$689,000.00", "$688,900.00"]
 }

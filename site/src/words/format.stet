@@ -70,14 +70,20 @@ pub fn change(estimate: Estimate, changed: Quantity) -> Text {
   "{if changed < estimate { "−" } else { "+" }}{percent(estimate, changed)}"
 }
 
-// An item's description, cut short enough to stand in a sentence.
-pub fn name(item: Item) -> Text {
-  if item.description.size <= longest_name { return item.description }
-  start = item.description.first_bytes(longest_name)
-  "{start.cut_last(' ').0}…"
+// Cuts text short at the end of a word.
+pub fn shortened(text: Str, longest: Size) -> Text {
+  if text.size <= longest { text } else { "{text.first_bytes(longest).cut_last(' ').0}…" }
 }
 
-pub fn label(item: Item) -> Text { "{item.code} {name(item)}".trim() }
+pub fn label(item: Item) -> Text {
+  "{item.code} {shortened(item.description, longest_name)}".trim()
+}
+
+// What to call an item in a sentence. Long descriptions often begin alike, so those get their
+// number.
+pub fn name(item: Item) -> Text {
+  if item.description.size <= longest_name { item.description } else { label(item) }
+}
 
 expect money(123_456_789, :dollar) == "$1,234,567.89"
 expect money(-5, :euro) == "−€0.05"
@@ -87,3 +93,4 @@ expect rate(Price { money: 100, per: 4 }, :dollar) == "$25.00"
 expect [quantity(1200), quantity(0.05), quantity(12.345)] == ["1,200", "0.05", "12.345"]
 expect change(380, 450.82) == "+18.7%"
 expect change(100, 50) == "−50.0%"
+expect shortened("Northern Roads Ltd", 16) == "Northern Roads…"

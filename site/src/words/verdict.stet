@@ -42,7 +42,7 @@ pub fn scenario(tender: Tender, changes: Scenario) -> Text {
     some("{format.name(item)} at {format.measure(try changes.get(at), item.unit)}")
   })
 
-  parts.join(", ")
+  parts.join("; ")
 }
 
 pub fn why_unranked(tender: Tender) -> Text {
