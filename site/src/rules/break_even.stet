@@ -46,6 +46,7 @@ fn search(line: Line, step: Estimate, low: Side, cushion: Cents) -> BreakEven? {
   var safe: Quantity = line.estimate, lost: Quantity = furthest(line, low)
   if cushion + line.lead(low, lost) >= 0 { return none }
   while (lost - safe).abs() > step {
+    // The break-even is always somewhere between the two.
     invariant cushion + line.lead(low, safe) >= 0 and cushion + line.lead(low, lost) < 0
 
     stride = step * max((lost - safe).abs().units / step.units / 2, 1)
@@ -107,10 +108,10 @@ pub proof fn nothing_nearer(comparison: Comparison, at: Size, low: Side, quantit
   }
 
   if is_short { lead_falls(line, low, quantity, safe_end) }
+
+  // What holds of this line then holds of both totals.
   one_line_moves(comparison, at, quantity, :a)
   one_line_moves(comparison, at, quantity, :b)
-  one_line_moves(comparison, at, safe_end, :a)
-  one_line_moves(comparison, at, safe_end, :b)
 }
 
 // Changing one quantity changes a total by just that line's cost, so a search needn't add up the
@@ -124,6 +125,7 @@ proof fn one_line_moves(comparison: Comparison, at: Size, quantity: Quantity, si
       - line.prices.of(side).cost(line.estimate)
       + line.prices.of(side).cost(quantity)
 
+  // The two sums have the same terms, except on this line.
   sum_differs_at(
     comparison.lines,
     at,

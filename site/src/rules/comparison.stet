@@ -133,9 +133,6 @@ pub proof fn lead_falls(line: Line, side: Side, from: Quantity, to: Quantity) {
   // Each cost changes by less than a cent more, or less, than it would without rounding.
   spec own_above = own.cost(to) - own.cost(from) + 1
   spec rival_below = rival.cost(to) - rival.cost(from) - 1
-  prove own_above * own.per.units > own.money.units * change
-  prove rival_below * rival.per.units < rival.money.units * change
-  prove rival.money.units * change * own.per.units <= own.money.units * change * rival.per.units
   across_fractions(
     rival_below,
     rival.money.units * change,
