@@ -1,6 +1,6 @@
 import test_tabs { css }
 import ../pages { go_to, open_items, open_step, row }
-import ../rules/helpers { item, quote }
+import ../rules/helpers { item, quote, rated }
 import ../rules/tender { Quote }
 
 with test_tabs
@@ -37,4 +37,17 @@ test "the search finds an item" {
   tab.type("Find an item", "asphalt")
   tab.press("enter")
   expect tab.count(css("tbody tr")) == 1 and row(tab, 1)[8] == "Harlow Civil by $19,600.00"
+}
+
+test "each column of figures sorts by its own bidder's" {
+  tab = open_items([rated(1, 3, 20), rated(10, 2, 10), rated(3, 9, 5)])
+  go_to(tab, "Line up")
+  (heading, order) = each(
+    ("Bidder A rate", "10 m³, 1 m³, 3 m³"),
+    ("Bidder A amount", "1 m³, 10 m³, 3 m³"),
+    ("Bidder B rate", "3 m³, 10 m³, 1 m³"),
+    ("Bidder B amount", "3 m³, 1 m³, 10 m³"),
+  )
+  tab.click(heading)
+  expect tab.texts(css("tbody td:nth-child(3)")).join(", ") == order
 }

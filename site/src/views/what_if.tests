@@ -1,6 +1,6 @@
 import test_tabs { BrowserTab, css, open_tab }
 import ../pages { open_items }
-import ../rules/helpers { item, quote, rated }
+import ../rules/helpers { item, quote, ranged, rated }
 import ../rules/tender { Item, Quote }
 
 with test_tabs
@@ -15,6 +15,9 @@ test "the items are listed by how little they have to change, without the lump s
   expect tab.texts(css(".change"))
     == ["+18.7%", "−49.2%", "−60.3%", "+78.9%", "+280.5%", "+297.3%"] + List<Text>.filled(6, "None")
   expect tab.texts(css(".in-range")) == ["+18.7%"]
+  expect tab.texts(css(".items small"))[0] == "380 m³ · could be 300 to 560"
+  expect tab.texts(css(".bench header .rates :is(dt, dd)"))
+    == ["Harlow Civil", "$248.00 / m³", "Okafor Works", "$112.00 / m³"]
 }
 
 test "sliding a quantity recalculates both bids, and going back restores them" {
@@ -41,13 +44,15 @@ test "changes to several items add up, and the chart keeps the estimate's line a
 
 test "the chart puts the estimate, the crossing and the dot where the figures say" {
   // B leads by 200 less 5 for each unit. The axes run from 15 to 50, and from -50 to 150.
-  tab = open_items([rated(20, 10, 15), Item { ..rated(1, 300, 100), unit: "LS" }])
+  tab = open_items([ranged(rated(20, 10, 15), 18.5, 43), Item { ..rated(1, 300, 100), unit: "LS" }])
   expect tab.texts(css(".quantity-tick")) == ["15", "20", "25", "30", "35", "40", "45", "50"]
   expect tab.texts(css(".lead-tick")) == ["$50", "$0", "$50", "$100", "$150"]
   expect tab.texts(css(".zone.upper")) == ["Bidder B cheaper"]
   expect tab.texts(css(".mark")) == ["Estimate 20 m³", "Break-even 40.01 m³"]
   expect style(tab, ".break-even").starts_with("left: 71.45")
   expect style(tab, ".dot").starts_with("left: 14.28") and style(tab, ".dot").contains("top: 25%")
+  expect style(tab, ".band").contains("left: 10%") and style(tab, ".band").contains("right: 20%")
+  expect ["y1", "y2"].map(end => tab.attribute(css("line.lead"), end) else "") == ["12.5", "100"]
   points = tab.attribute(css("polygon.side-b"), "points") else ""
   expect points.starts_with("0,75") and points.contains(" 0,12.5 71.42")
 }
