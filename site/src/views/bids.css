@@ -1,5 +1,5 @@
 .schedule :global(table) { font-size: 0.875rem }
-.schedule :global(th), .schedule :global(th button) { height: auto; white-space: normal; text-align: inherit }
+.schedule :global(th), .schedule :global(th button) { height: auto; white-space: normal; text-align: end }
 .schedule :global(td.side-a), .schedule :global(td.side-b) {
   background: color-mix(in srgb, var(--side) 6%, transparent);
 }
