@@ -1,5 +1,5 @@
-import test_tabs { css, open_tab }
-import ../pages { headline, open_step, totals }
+import test_tabs { BrowserTab, css, open_tab }
+import ../pages { go_to, headline, open_step, totals }
 
 with test_tabs
 
@@ -76,4 +76,48 @@ test "the bids' own currency is used, and two currencies aren't compared" {
   tab.type("Second bid", second_bid)
   tab.click("Compare these bids")
   expect totals(tab) == ["£1,300.00", "£1,400.00"]
+}
+
+const headings = "Item,Description,Unit,Quantity,Rate,Amount\n"
+const dig = "1,Dig,m3,100,10,1000\n"
+const rock = "2,Rock,m3,10,30,300\n"
+
+const in_sections =
+  headings + dig + ",Total Section A,,,,1000\n" + rock + ",Total Section B,,,,300\n"
+
+// Fills in the form with this bid from Ash, and one of 1,400 from Birch that has no total.
+fn paste_from_ash(bid: Str) -> BrowserTab {
+  tab = open_tab("/")
+  tab.click("Import bids")
+  tab.type("First bidder", "Ash")
+  tab.type("Second bidder", "Birch")
+  tab.type("First bid", bid)
+  tab.type("Second bid", headings + "1,Dig,m3,100,12,1200\n2,Rock,m3,10,20,200\n")
+  tab
+}
+
+fn expect_addition_slip_of_50(tab: BrowserTab) {
+  expect tab.is_visible("2 items line up, with 1 irregularity to settle.")
+  tab.click("Compare these bids")
+  expect tab.texts(css(".finding .byline")) == ["Ash · Addition slip"]
+  go_to(tab, "Report")
+  expect tab.texts(css(".audit.side-a dt"))[0] == "As submitted"
+  expect tab.texts(css(".audit.side-a dd")) == ["$1,250.00", "+$50.00", "$1,300.00"]
+  expect tab.count(css(".questions li")) == 1
+  expect tab.has_text(
+    css(".questions.side-a li"),
+    "The amounts add up to $1,300.00, but the bid's total is $1,250.00.",
+  )
+}
+
+test "a wrong total is found, whatever its row is called" {
+  label = each("Total Base Bid", "TOTAL BID PRICE", "Total Tender Sum", "Total (excl. VAT)")
+  tab = paste_from_ash(headings + dig + rock + ",{label},,,,1250\n")
+  expect_addition_slip_of_50(tab)
+}
+
+test "a wrong total is found below the sections' totals" {
+  tab = paste_from_ash(in_sections + ",Total Tender Sum,,,,1250\n")
+  expect tab.is_visible("Left out of Ash's items, as subtotals: Total Section A, Total Section B.")
+  expect_addition_slip_of_50(tab)
 }
