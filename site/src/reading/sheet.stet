@@ -101,10 +101,25 @@ fn read_row(header: Header, cells: [Text]) -> Row {
   :item(SheetItem { code, description, unit, quantity, rate, amount })
 }
 
+data Sum { label: Text, amount: Money, items_above: Int }
+
 // A plain "Total" is the bid's only if there's no other, since each section may have one.
-fn is_grand_total(label: Str, sums: [(Text, Money)]) -> Bool {
+fn is_grand_total(label: Str, sums: [Sum]) -> Bool {
   grand_totals.has(letters(label))
-    or (letters(label) == "total" and sums.count(it => letters(it.0) == "total") == 1)
+    or (letters(label) == "total" and sums.count(it => letters(it.label) == "total") == 1)
+}
+
+// No list of wordings is complete, so a total that isn't known by its name is known by its place.
+// A last sum that has items between it and the one before may be just the last section's.
+fn find_total(sums: [Sum], item_count: Int) -> Int? {
+  if sums.find_last_where(it => is_grand_total(it.label, sums)) is some(at) { return at }
+  is_at_foot = match sums {
+    [] => false
+    [only] => only.items_above == item_count
+    [.., previous, _] => previous.items_above == item_count
+  }
+
+  if is_at_foot { sums.size - 1 } else { none }
 }
 
 pub fn read_sheet(text: Str) -> Sheet {
@@ -122,7 +137,7 @@ pub fn read_sheet(text: Str) -> Sheet {
 
   header = header_in(rows[first]) else panic("it was just found")
   check_headings(rows[first], header)
-  var sheet = Sheet {}, sums = List<(Text, Money)>()
+  var sheet = Sheet {}, sums = List<Sum>()
   for cells in rows[first + 1..] {
     // A long schedule repeats its headings on each page.
     if cells == rows[first] { continue }
@@ -132,16 +147,13 @@ pub fn read_sheet(text: Str) -> Sheet {
 
     match row {
       :heading => {}
-      :sum(label, amount) => sums.push((label, amount))
+      :sum(label, amount) => sums.push(Sum { label, amount, items_above: sheet.items.size })
       :item(item) => sheet.items.push(item)
     }
   }
 
   if sheet.items.is_empty() { fail Unreadable { why: "It has headings, but no items." } }
-  if sums.find_last_where(it => is_grand_total(it.0, sums)) is some(at) {
-    sheet.total = sums.remove(at).1
-  }
-
-  sheet.subtotals = sums.map(it => it.0)
+  if find_total(sums, sheet.items.size) is some(at) { sheet.total = sums.remove(at).amount }
+  sheet.subtotals = sums.map(it => it.label)
   sheet
 }

@@ -103,11 +103,11 @@ fn expect_addition_slip_of_50(tab: BrowserTab) {
   go_to(tab, "Report")
   expect tab.texts(css(".audit.side-a dt"))[0] == "As submitted"
   expect tab.texts(css(".audit.side-a dd")) == ["$1,250.00", "+$50.00", "$1,300.00"]
-  expect tab.count(css(".questions li")) == 1
-  expect tab.has_text(
-    css(".questions.side-a li"),
-    "The amounts add up to $1,300.00, but the bid's total is $1,250.00.",
-  )
+
+  // The question on rock is about its high rate.
+  expect tab.texts(css(".questions strong")) == ["Bid total.", "2 Rock."]
+  expect tab.texts(css(".questions.side-a li"))[0]
+    .contains("The amounts add up to $1,300.00, but the bid's total is $1,250.00.")
 }
 
 test "a wrong total is found, whatever its row is called" {
