@@ -4,12 +4,12 @@ import ../rules/tender { Bidder, Item, Pair, Quote, Side, Tender }
 import ../rules/units { unit_key }
 import ../words/format
 import ./numbers { Unreadable }
-import ./sheet { Sheet, SheetItem }
+import ./sheet { Sheet, SheetItem, Sum }
 
 pub data Bid { name: Text, sheet: Sheet }
 
-// `notes` are things to check by eye, which don't stop the comparison.
-pub data LinedUp { tender: Tender, notes: List<Text> }
+// `total_rows` and `notes` are things to check by eye, which don't stop the comparison.
+pub data LinedUp { tender: Tender, total_rows: Pair<Sum?>, notes: List<Text> }
 
 type ByKey = Map<Text, SheetItem>
 
@@ -108,7 +108,9 @@ pub fn line_up(bids: Pair<Bid>, council: Sheet?) -> LinedUp {
     tender.items.push(Item { code, description, unit, quantity, engineer_rate: rate, quotes })
   }
 
-  LinedUp { tender, notes }
+  LinedUp { tender, total_rows: Pair { a: bids.a.sheet.total, b: bids.b.sheet.total }, notes }
 }
 
-fn bidder(bid: Bid) -> Bidder { Bidder { name: bid.name, stated_total: bid.sheet.total } }
+fn bidder(bid: Bid) -> Bidder {
+  Bidder { name: bid.name, stated_total: bid.sheet.total?.amount }
+}

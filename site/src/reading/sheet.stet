@@ -14,9 +14,12 @@ pub data SheetItem {
   amount: Money?,
 }
 
+// A row that adds up others.
+pub data Sum { label: Text, amount: Money, items_above: Int }
+
 // `subtotals` names the rows that have an amount but were left out, so that a person can check
 // them.
-pub data Sheet { items: List<SheetItem> = [], total: Money? = none, subtotals: List<Text> = [] }
+pub data Sheet { items: List<SheetItem> = [], total: Sum? = none, subtotals: List<Text> = [] }
 
 type Column = code | description | unit | quantity | rate | amount
 
@@ -101,8 +104,6 @@ fn read_row(header: Header, cells: [Text]) -> Row {
   :item(SheetItem { code, description, unit, quantity, rate, amount })
 }
 
-data Sum { label: Text, amount: Money, items_above: Int }
-
 // A plain "Total" is the bid's only if there's no other, since each section may have one.
 fn is_grand_total(label: Str, sums: [Sum]) -> Bool {
   grand_totals.has(letters(label))
@@ -153,7 +154,7 @@ pub fn read_sheet(text: Str) -> Sheet {
   }
 
   if sheet.items.is_empty() { fail Unreadable { why: "It has headings, but no items." } }
-  if find_total(sums, sheet.items.size) is some(at) { sheet.total = sums.remove(at).amount }
+  if find_total(sums, sheet.items.size) is some(at) { sheet.total = sums.remove(at) }
   sheet.subtotals = sums.map(it => it.label)
   sheet
 }

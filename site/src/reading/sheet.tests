@@ -33,7 +33,7 @@ test "a pasted bid is read past its title, its headings and its subtotals" {
       amount: 900,
     },
   ]
-  expect sheet.total == some(6300) and sheet.subtotals == ["Subtotal"]
+  expect sheet.total?.amount == some(6300) and sheet.subtotals == ["Subtotal"]
 }
 
 test "an empty or missing cell is a blank" {
@@ -44,7 +44,7 @@ test "an empty or missing cell is a blank" {
 test "a section's total isn't taken for the bid's" {
   text = heading + "1,Dig,m,5,1,5\n,Total,,,,5\n2,Fill,m,5,1,5\n,Total,,,,5\n"
   expect read_sheet(text).total is none
-  expect read_sheet(text + ",Grand total,,,,10\n").total == some(10)
+  expect read_sheet(text + ",Grand total,,,,10\n").total?.amount == some(10)
 }
 
 test "money is never dropped or misread without a word" {

@@ -7,7 +7,8 @@ import ../example { example }
 import ../reading/line_up { LinedUp }
 import ../reading/pasted { Pasted, as_pasted }
 import ../rules/findings { findings }
-import ../rules/tender { Tender }
+import ../rules/tender { Side, Tender }
+import ../words/format
 
 type Preview = incomplete | refused(Text) | ready(LinedUp)
 
@@ -134,10 +135,25 @@ view Summary(preview: Preview) {
         items = lined_up.tender.items.size.with_noun("item lines", "items line")
         irregular = findings(lined_up.tender).size.with_noun("irregularity", "irregularities")
         <p class="alert success">"{items} up, with {irregular} to settle."</p>
+        for side in Side.all { <TotalRow lined_up={lined_up} side={side}/> }
         <ul>
           for at, note in lined_up.notes key at { <li>{note}</li> }
         </ul>
       }
     }
   </div>
+}
+
+// It stays out of the notes, where a long list would scroll it out of sight.
+view TotalRow(lined_up: LinedUp, side: Side) {
+  name = lined_up.tender.name(side)
+
+  <p class="total-row">
+    if lined_up.total_rows.of(side) is some(row) {
+      amount = format.written(row.amount, lined_up.tender.currency)
+      "The row “{row.label}”, {amount}, was taken as {name}'s total."
+    } else {
+      "No row was taken as {name}'s total."
+    }
+  </p>
 }

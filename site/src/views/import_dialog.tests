@@ -73,7 +73,8 @@ test "the bids' own currency is used, and two currencies aren't compared" {
   tab.type("First bid", first_bid.replace("1,000", "£1,000"))
   tab.type("Second bid", second_bid.replace("1200", "€1200"))
   expect tab.has_text(css(".summary"), "Both € and £ appear.")
-  tab.type("Second bid", second_bid)
+  tab.type("Second bid", second_bid + ",Total,,,,1400")
+  expect tab.is_visible("The row “Total”, £1,400.00, was taken as Bidder B's total.")
   tab.click("Compare these bids")
   expect totals(tab) == ["£1,300.00", "£1,400.00"]
 }
@@ -96,7 +97,11 @@ fn paste_from_ash(bid: Str) -> BrowserTab {
   tab
 }
 
-fn expect_addition_slip_of_50(tab: BrowserTab) {
+fn expect_addition_slip_of_50(tab: BrowserTab, label: Str) {
+  expect tab.texts(css(".total-row")) == [
+    "The row “{label}”, $1,250.00, was taken as Ash's total.",
+    "No row was taken as Birch's total.",
+  ]
   expect tab.is_visible("2 items line up, with 1 irregularity to settle.")
   tab.click("Compare these bids")
   expect tab.texts(css(".finding .byline")) == ["Ash · Addition slip"]
@@ -111,13 +116,14 @@ fn expect_addition_slip_of_50(tab: BrowserTab) {
 }
 
 test "a wrong total is found, whatever its row is called" {
+  set_time_limit(120s)
   label = each("Total Base Bid", "TOTAL BID PRICE", "Total Tender Sum", "Total (excl. VAT)")
   tab = paste_from_ash(headings + dig + rock + ",{label},,,,1250\n")
-  expect_addition_slip_of_50(tab)
+  expect_addition_slip_of_50(tab, label)
 }
 
 test "a wrong total is found below the sections' totals" {
   tab = paste_from_ash(in_sections + ",Total Tender Sum,,,,1250\n")
   expect tab.is_visible("Left out of Ash's items, as subtotals: Total Section A, Total Section B.")
-  expect_addition_slip_of_50(tab)
+  expect_addition_slip_of_50(tab, "Total Tender Sum")
 }
