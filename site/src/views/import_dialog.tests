@@ -127,3 +127,33 @@ test "a wrong total is found below the sections' totals" {
   expect tab.is_visible("Left out of Ash's items, as subtotals: Total Section A, Total Section B.")
   expect_addition_slip_of_50(tab, "Total Tender Sum")
 }
+
+test "a bid's addition is said to be unchecked until its total is entered" {
+  tab = paste_from_ash(in_sections)
+  expect tab.texts(css(".total-row"))
+    == ["No row was taken as Ash's total.", "No row was taken as Birch's total."]
+  expect tab.is_visible("2 items line up, with 0 irregularities to settle.")
+  tab.click("Compare these bids")
+  go_to(tab, "Settle")
+  expect tab.texts(css(".agenda [role=status]"))
+    == ["Every item is priced, and each amount is right to the cent."]
+  expect tab.texts(css(".unchecked")) == ["Ash", "Birch"].map(
+    name => "{name}'s addition wasn't checked, since the page has no stated total for that bid. Enter it under “Names and totals”, in the Line up step."
+  )
+  expect tab.count(css(".finding")) == 0 and tab.count(css(".provisional")) == 0
+  go_to(tab, "Report")
+  expect tab.texts(css(".audit dl > :first-child > *"))
+    == ["Sum of the amounts", "$1,300.00", "Sum of the amounts", "$1,400.00"]
+
+  go_to(tab, "Line up")
+  tab.click("Names and totals")
+  tab.type("First bid's total", "1,300")
+  tab.type("Second bid's total", "1,400")
+  tab.click("Save")
+  go_to(tab, "Settle")
+  expect tab.is_visible("Every item is priced, and the arithmetic is right to the cent.")
+  expect tab.count(css(".unchecked")) == 0
+  go_to(tab, "Report")
+  expect tab.texts(css(".audit dl > :first-child > *"))
+    == ["As submitted", "$1,300.00", "As submitted", "$1,400.00"]
+}
