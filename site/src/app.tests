@@ -1,9 +1,9 @@
 import test_tabs { css, open_tab }
 import ./pages { go_to, open_tender }
-import ./rules/figures { Estimate }
+import ./rules/figures { Estimate, Money }
 import ./rules/findings { findings, settle }
-import ./rules/helpers { item, ranged }
-import ./rules/tender { Policy, Quote, Range, SlipRule, Tender }
+import ./rules/helpers { item, quote, ranged, tender_of }
+import ./rules/tender { Pair, Policy, Quote, Range, Side, SlipRule, Tender }
 
 with test_tabs
 
@@ -40,5 +40,34 @@ test "any figures can be drawn, and every way to lose does lose when it's tried"
   for title in tab.texts(css(".reversal h3")) {
     tab.click("Try it: {title}")
     expect tab.has_text(css(".outcome"), "The low bid loses.")
+  }
+}
+
+// It reads all that shows, so that it covers any view that's added later.
+test "no step vouches for a total that the page doesn't have" {
+  set_time_limit(120s)
+
+  // Both bids' amounts add up to 50.
+  choices: List<Money?> = [none, some(50), some(0)]
+  stated = Pair { a: choices[each(0..3)], b: choices[each(0..3)] }
+  has_slip = each(false, true)
+  var tender = tender_of([item(10, quote(5, 50), quote(if has_slip { 6 } else { 5 }, 50))])
+  for side in Side.all { tender.bidders.of(side).stated_total = stated.of(side) }
+
+  is_right = stated.a == some(50) and stated.b == some(50) and not has_slip
+  stated_count = Side.all.count(side => stated.of(side) is not none)
+  tab = open_tender(tender)
+  for step in Step.all {
+    go_to(tab, step.title)
+    screen = tab.screen()
+    expect screen.contains("arithmetic is right") == (step == :settle and is_right)
+    for side in Side.all {
+      expect screen.contains("{tender.name(side)}'s addition wasn't checked")
+        == (step == :settle and stated.of(side) is none)
+    }
+
+    // A stated total is in the masthead, and again in the report.
+    mentions = screen.lower_ascii().split_text("submitted").list().size - 1
+    expect mentions == stated_count * (if step == :report { 2 } else { 1 })
   }
 }
