@@ -15,5 +15,5 @@ test "the adjustments lead from the submitted total to the corrected one" (
   for finding in findings(tender) { settle(edit tender, finding) }
   comparison = compare(tender) else return
   trail = audit(tender, comparison, side)
-  expect trail.submitted + trail.adjustments.sum(it => it.cents) == comparison.estimated.of(side)
+  expect trail.start.cents() + trail.adjustments.sum(it => it.cents) == comparison.estimated.of(side)
 }

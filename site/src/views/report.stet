@@ -57,7 +57,15 @@ view AuditTrail(comparison: Comparison, side: Side) {
   <section class="audit panel side-{side.name}">
     <h3 class="bidder">{desk.tender.name(side)}</h3>
     <dl>
-      <div><dt>"As submitted"</dt><dd>{desk.money(trail.submitted)}</dd></div>
+      <div>
+        <dt>
+          match trail.start {
+            :submitted(_) => "As submitted"
+            :summed(_) => "Sum of the amounts"
+          }
+        </dt>
+        <dd>{desk.money(trail.start.cents())}</dd>
+      </div>
       for at, adjustment in trail.adjustments key at {
         finding = adjustment.finding
         <div>

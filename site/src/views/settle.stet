@@ -4,7 +4,7 @@ import ../desk
 import ../rules/findings {
   Finding, can_settle, reopen, settle, settle_all_but_blanks, totals_under,
 }
-import ../rules/tender { BlankRule, Policy, SlipRule }
+import ../rules/tender { BlankRule, Policy, Side, SlipRule }
 import ../words/findings as words
 import ../words/format
 import ../words/verdict
@@ -77,14 +77,17 @@ view Rule(group: HtmlName, title: Str, policy: Policy) {
 
 view Irregularities() {
   count = desk.findings.size
+  unchecked = Side.all.filter(side => desk.tender.bidders.of(side).stated_total is none)
 
   <section class="stack">
     <header class="step-header">
       <hgroup>
         <h2>"Irregularities"</h2>
         <p role="status">
-          if count == 0 {
+          if count == 0 and unchecked.is_empty() {
             "Every item is priced, and the arithmetic is right to the cent."
+          } else if count == 0 {
+            "Every item is priced, and each amount is right to the cent."
           } else {
             "{count - desk.open_count} of {count} settled. A blank has no price until it's settled."
           }
@@ -96,6 +99,12 @@ view Irregularities() {
         </button>
       }
     </header>
+    for side in unchecked {
+      <p class="unchecked alert warning">
+        "{desk.tender.name(side)}'s addition wasn't checked, since the page has no stated total for that bid. "
+        "Enter it under “Names and totals”, in the Line up step."
+      </p>
+    }
     <ul class="cards">
       for finding in desk.findings key (finding.side, finding.place) {
         <Irregularity finding={finding}/>
