@@ -157,3 +157,39 @@ test "a bid's addition is said to be unchecked until its total is entered" {
   expect tab.texts(css(".audit dl > :first-child > *"))
     == ["As submitted", "$1,300.00", "As submitted", "$1,400.00"]
 }
+
+// Ash wrote 100 at 12, with an amount of 1,000.
+fn slip_under(price_headings: Str) -> Text {
+  "Item,Description,Unit,Quantity,{price_headings}\n1,Dig,m3,100,12,1000\n{rock}"
+}
+
+test "prices under a heading that isn't known are refused, and count once it's changed" {
+  tab = paste_from_ash(slip_under("Tendered Rate,Amount"))
+  expect tab.is_disabled("Compare these bids")
+  expect tab.texts(css(".summary")) == [
+    "Ash's bid can't be read. No column of rates was found. There are unread figures in “Tendered Rate”. Use the heading “Rate” for rates.",
+  ]
+  tab.type("First bid", slip_under("Unit Price,Extended Amount"))
+  expect tab.texts(css(".summary")) == [
+    "Ash's bid can't be read. No column of amounts was found. There are unread figures in “Extended Amount”. Use the heading “Amount” for amounts.",
+  ]
+  tab.type("First bid", slip_under("Bid Unit Price,Bid Amount"))
+  expect tab.texts(css(".summary")) == [
+    "Ash's bid can't be read. No column of rates or amounts was found. There are unread figures in “Bid Unit Price” and “Bid Amount”. Use the heading “Rate” for rates and “Amount” for amounts.",
+  ]
+
+  tab.type("First bid", slip_under("Rate,Amount"))
+  tab.click("Compare these bids")
+  expect tab.texts(css(".finding .byline")) == ["Ash · Arithmetic slip"]
+  expect totals(tab) == ["$1,500.00", "$1,400.00"]
+  expect headline(tab).starts_with("Birch is $100.00 cheaper")
+}
+
+test "a bid with only rates comes in, and so does one with a further column of numbers" {
+  tab = paste_from_ash("{headings.trim()},Spec\n{dig.trim()},2301\n{rock.trim()},2302\n")
+  expect tab.is_visible("2 items line up, with 0 irregularities to settle.")
+  tab.type("First bid", "Item,Description,Unit,Quantity,Rate\n1,Dig,m3,100,10\n2,Rock,m3,10,30\n")
+  tab.click("Compare these bids")
+  expect tab.texts(css(".finding .byline")) == ["Ash · Missing amount", "Ash · Missing amount"]
+  expect totals(tab) == ["$1,300.00", "$1,400.00"]
+}
