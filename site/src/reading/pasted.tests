@@ -1,4 +1,5 @@
 import ../rules/figures { Money }
+import ../rules/tender { Quote }
 
 const headings = "Item,Description,Unit,Quantity,Rate,Amount\n"
 
@@ -62,4 +63,96 @@ test "the row that's taken as the total agrees with a plain model" (drawn: Lines
   }
 
   expect stated_total(bid).map(it => it.units / 100) == model_total(lines)
+}
+
+fn refusal(bid: Str) -> Text {
+  _ = import_from_ash(bid) catch e { return e.why }
+  "It came in."
+}
+
+type Heading = known | unknown | blank | no_column
+type Extra = no_column | words | numbers
+
+// `name` is what a refusal calls the column, if it holds figures that the page can't place.
+data DrawnColumn { heading: Text, cell: Text, name: Text? = none }
+
+fn price_column(heading: Heading, known: Str, price: Money, position: Int) -> List<DrawnColumn> {
+  cell = format.written(price, :dollar)
+  match heading {
+    :known => [DrawnColumn { heading: known, cell }]
+    :unknown => [DrawnColumn { heading: "Our {known}", cell, name: "“Our {known}”" }]
+    :blank => [DrawnColumn { heading: "", cell, name: "column {position}" }]
+    :no_column => []
+  }
+}
+
+test "a bid is read as written, or refused with the columns at fault" (
+  rate: Money,
+  amount: Money,
+  rates: Heading,
+  amounts: Heading,
+  extra: Extra,
+) {
+  var columns: List<DrawnColumn> = match extra {
+    :no_column => []
+    :words => [DrawnColumn { heading: "Spec", cell: "See drawing 12" }]
+    :numbers => [DrawnColumn { heading: "Spec", cell: "2301", name: "“Spec”" }]
+  }
+
+  columns += price_column(rates, "Rate", rate, 5 + columns.size)
+  columns += price_column(amounts, "Amount", amount, 5 + columns.size)
+
+  // Only the middle item is priced, so a look at just the first or the last would miss it.
+  bid = "Item\tDescription\tUnit\tQuantity{columns.map(it => "\t{it.heading}").join("")}\n"
+    + "2\tRock\tm3\t10\n"
+    + "1\tDig\tm3\t100{columns.map(it => "\t{it.cell}").join("")}\n"
+    + "3\tFill\tm3\t10\n"
+  names = columns.filter_map(it => it.name)
+  found = [rates, amounts].count(it => it == :known)
+  if found == 2 or (found == 1 and names.is_empty()) {
+    expect import_from_ash(bid).tender.items[1].quotes.a == Quote {
+      rate: if rates == :no_column { none } else { some(rate) },
+      amount: if amounts == :no_column { none } else { some(amount) },
+    }
+  } else {
+    why = refusal(bid)
+    expect why.starts_with("Ash's bid") and names.all(name => why.contains(name))
+    expect why.contains("“Spec”") == (extra == :numbers)
+    expect why.contains("“Rate” for rates") == (rates != :known)
+    expect why.contains("“Amount” for amounts") == (amounts != :known)
+  }
+}
+
+const rates_only = "Item\tDescription\tUnit\tQuantity\tRate\tOther\n1\tDig\tm3\t100\t10\t"
+
+test "an unread figure counts even if it's written in a way that the page wouldn't accept" {
+  cell = each(
+    "0",
+    ".5",
+    " 1,200.50 ",
+    "£ 12",
+    "12.3456",
+    "-500",
+    "(500)",
+    "-$500",
+    "12,50 €",
+    "1.200,50",
+    "1 200",
+    "$12/m3",
+    "999999999999999999999",
+  )
+  expect refusal(rates_only + cell).contains("“Other”")
+}
+
+test "words, references and numbers outside an item's row aren't unread figures" {
+  cell = each("", "-", "$ -", "incl", "A12", "2.1.3", "03 30 00", "2027-01-09", "\n\tPage\t\t\t\t2")
+  expect refusal(rates_only + cell) == "It came in."
+}
+
+test "the council's schedule needs no prices, whatever other columns it has" {
+  bid = headings + item_row(1)
+  schedule = "Item,Description,Unit,Quantity"
+    + each("\n1,Dig,m3,100", ",Budget\n1,Dig,m3,100,9", ",Rate,Spec\n1,Dig,m3,100,,2301")
+  tender = Pasted { bids: Pair { a: bid, b: bid }, schedule }.read(:dollar).tender
+  expect tender.items.map(it => it.engineer_rate) == [none]
 }
