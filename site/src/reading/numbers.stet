@@ -61,4 +61,23 @@ pub fn read_estimate(typed: Str) -> Estimate {
     else fail Unreadable { why: "A quantity can't be 0. Give a rate-only item a nominal one." }
 }
 
+// What may come between the digits of one number, somewhere in the world.
+const digit_marks: List<Text> = [".", "'", " ", "\u{a0}", "\u{202f}"]
+
+// Whether a cell holds a price or a plain number. That includes those that `read_money` refuses,
+// such as a discount or a decimal comma, but not a reference such as "2.1.3" or "A12".
+pub fn is_figure(cell: Str) -> Bool {
+  var text: Text = unicode.trim(cell)
+  if not text.bytes.any(c => c.is_digit()) { return false }
+  if without_symbol(text) != text { return true }
+
+  for currency in Currency.all { text = text.replace(currency.symbol, "") }
+  text = text.replace("(", "").replace(")", "").replace("−", "-")
+  text = unicode.trim(text.strip_prefix("-") else text.strip_prefix("+") else text)
+  for mark in digit_marks { text = text.replace(mark, ",") }
+  groups = text.split(',').list()
+  groups.all(group => group.bytes.all(c => c.is_digit()))
+    and (groups.size <= 2 or groups[1..groups.size - 1].all(group => group.size == 3))
+}
+
 fn too_large(text: Str) -> Unreadable { Unreadable { why: "“{text}” is too large." } }

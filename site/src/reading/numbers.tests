@@ -30,3 +30,8 @@ test "whatever the page writes reads back the same" (
   expect read_money(format.written(money, currency)) == some(money)
   expect read_quantity(format.quantity(quantity)) == quantity
 }
+
+test "a price is a figure, however it's written" (price: Money, currency: Currency) {
+  expect is_figure("{price}") and is_figure(format.written(price, currency))
+  expect is_figure(format.money(-price.units, currency))
+}

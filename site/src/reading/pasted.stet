@@ -6,7 +6,7 @@ import ../words/format
 import ./drafts { money_text, read_names }
 import ./line_up { Bid, LinedUp, line_up }
 import ./numbers { Unreadable }
-import ./sheet { Sheet, read_sheet }
+import ./sheet { Kind, Sheet, read_sheet }
 
 pub data Pasted {
   title: Text = "",
@@ -15,8 +15,8 @@ pub data Pasted {
   schedule: Text = "",
 }
 
-fn sheet_of(whose: Str, text: Str) -> Sheet {
-  read_sheet(text) catch e { fail Unreadable { why: "{whose} can't be read. {e.why}" } }
+fn sheet_of(whose: Str, kind: Kind, text: Str) -> Sheet {
+  read_sheet(text, kind: kind) catch e { fail Unreadable { why: "{whose} can't be read. {e.why}" } }
 }
 
 // The currency whose symbol appears in the text, if any does.
@@ -36,11 +36,16 @@ fn Pasted.currency(self) -> Currency? {
 pub fn Pasted.read(self, usual: Currency) -> LinedUp {
   names = read_names(@names)
   bids = Pair {
-    a: Bid { name: names.a, sheet: sheet_of("{names.a}'s bid", @bids.a) },
-    b: Bid { name: names.b, sheet: sheet_of("{names.b}'s bid", @bids.b) },
+    a: Bid { name: names.a, sheet: sheet_of("{names.a}'s bid", :bid, @bids.a) },
+    b: Bid { name: names.b, sheet: sheet_of("{names.b}'s bid", :bid, @bids.b) },
   }
 
-  council = if @schedule.is_blank() { none } else { some(sheet_of("The schedule", @schedule)) }
+  council = if @schedule.is_blank() {
+    none
+  } else {
+    some(sheet_of("The schedule", :schedule, @schedule))
+  }
+
   var lined_up = line_up(bids, council)
   lined_up.tender.currency = @currency() else usual
   if not @title.is_blank() { lined_up.tender.title = @title.trim() }

@@ -3,7 +3,7 @@ import csv
 import unicode
 import ../rules/figures { Estimate, Money }
 import ../rules/units
-import ./numbers { Unreadable, read_estimate, read_money }
+import ./numbers { Unreadable, is_figure, read_estimate, read_money }
 
 pub data SheetItem {
   code: Text,
@@ -123,7 +123,44 @@ fn find_total(sums: [Sum], item_count: Int) -> Int? {
   if is_at_foot { sums.size - 1 } else { none }
 }
 
-pub fn read_sheet(text: Str) -> Sheet {
+// Names each column that wasn't read, and that has a figure in one of the rows.
+fn unread_figures(cells: [Text], header: Header, rows: [List<Text>]) -> List<Text> {
+  var names = List<Text>()
+  for at, cell in cells {
+    if header.positions.any((_, position) => position == at) { continue }
+    if not rows.any(row => row.get(at) is some(value) and is_figure(value)) { continue }
+    heading = unicode.trim(cell)
+    names.push(if heading.is_empty() { "column {at + 1}" } else { "“{heading}”" })
+  }
+
+  names
+}
+
+// A column that isn't found reads as empty cells, which the bidder would be blamed for. So a bid
+// may lack rates or amounts only if none of its unread figures could be them.
+fn check_price_columns(cells: [Text], header: Header, item_rows: [List<Text>]) {
+  (missing, advice) = match (header.positions.has(:rate), header.positions.has(:amount)) {
+    (true, true) => return
+    (false, true) => ("rates", "“Rate” for rates")
+    (true, false) => ("amounts", "“Amount” for amounts")
+    (false, false) => ("rates or amounts", "“Rate” for rates and “Amount” for amounts")
+  }
+
+  unread = unread_figures(cells, header, item_rows)
+  if unread.is_empty() and (header.positions.has(:rate) or header.positions.has(:amount)) { return }
+  found = if unread.is_empty() {
+    ""
+  } else {
+    " There are unread figures in {unread.join(" and ")}."
+  }
+
+  fail Unreadable { why: "No column of {missing} was found.{found} Use the heading {advice}." }
+}
+
+// Only a bid has to have prices.
+pub type Kind = bid | schedule
+
+pub fn read_sheet(text: Str, kind: Kind = :bid) -> Sheet {
   separator = if text.has('\t') { '\t' } else { csv.guess_separator(text) }
   rows = csv.rows(
     csv.repair(text, separator, csv.Leniency { quotes: :allow_stray }),
@@ -138,7 +175,7 @@ pub fn read_sheet(text: Str) -> Sheet {
 
   header = header_in(rows[first]) else panic("it was just found")
   check_headings(rows[first], header)
-  var sheet = Sheet {}, sums = List<Sum>()
+  var sheet = Sheet {}, sums = List<Sum>(), item_rows = List<List<Text>>()
   for cells in rows[first + 1..] {
     // A long schedule repeats its headings on each page.
     if cells == rows[first] { continue }
@@ -149,11 +186,15 @@ pub fn read_sheet(text: Str) -> Sheet {
     match row {
       :heading => {}
       :sum(label, amount) => sums.push(Sum { label, amount, items_above: sheet.items.size })
-      :item(item) => sheet.items.push(item)
+      :item(item) => {
+        sheet.items.push(item)
+        item_rows.push(cells)
+      }
     }
   }
 
   if sheet.items.is_empty() { fail Unreadable { why: "It has headings, but no items." } }
+  if kind == :bid { check_price_columns(rows[first], header, item_rows) }
   if find_total(sums, sheet.items.size) is some(at) { sheet.total = sums.remove(at) }
   sheet.subtotals = sums.map(it => it.label)
   sheet
