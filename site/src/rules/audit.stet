@@ -20,14 +20,19 @@ pub data Audit { start: Start, adjustments: List<Adjustment> }
 // `comparison` is this tender's.
 pub fn audit(tender: Tender, comparison: Comparison, side: Side) -> Audit {
   claim match result.start {
-    :submitted(cents) => tender.bidders.of(side).stated_total is some(total) and cents == total.units
+    :submitted(cents) =>
+      tender.bidders.of(side).stated_total is some(total) and cents == total.units
     :summed(_) => tender.bidders.of(side).stated_total is none
   }
 
   stated = tender.bidders.of(side).stated_total
   own = findings(tender).filter(finding => finding.side == side)
   Audit {
-    start: if stated is some(total) { :submitted(total.units) } else { :summed(written_sum(tender, side)) },
+    start: if stated is some(total) {
+      :submitted(total.units)
+    } else {
+      :summed(written_sum(tender, side))
+    },
     adjustments: own.map(finding => Adjustment {
       finding,
       cents: effect(tender, comparison, finding),

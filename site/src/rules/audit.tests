@@ -15,5 +15,6 @@ test "the adjustments lead from the submitted total to the corrected one" (
   for finding in findings(tender) { settle(edit tender, finding) }
   comparison = compare(tender) else return
   trail = audit(tender, comparison, side)
-  expect trail.start.cents() + trail.adjustments.sum(it => it.cents) == comparison.estimated.of(side)
+  expect trail.start.cents() + trail.adjustments.sum(it => it.cents)
+    == comparison.estimated.of(side)
 }
