@@ -10,8 +10,12 @@ pub fn BreakEven.grows(self) -> Bool { @quantity > @estimate }
 
 pub fn BreakEven.is_within(self, range: Range?) -> Bool { range?.holds(@quantity) else false }
 
-// The size of the change, as a share of the estimate.
-pub fn BreakEven.share(self) -> F64 { (F64(@quantity) - F64(@estimate)).abs() / F64(@estimate) }
+// Whether this is a smaller share of its estimate than the other is of its own. Floating point
+// would get close ones wrong, so the fractions are multiplied out.
+fn BreakEven.is_nearer(self, other: BreakEven) -> Bool {
+  i128((@quantity - @estimate).abs().units) * other.estimate.units
+    < i128((other.quantity - other.estimate).abs().units) * @estimate.units
+}
 
 // The scenario in which one item has this quantity, and the rest are as estimated.
 pub fn only(at: Int, quantity: Quantity) -> Scenario {
@@ -143,7 +147,7 @@ pub fn break_evens(comparison: Comparison) -> List<BreakEven> {
     if break_even(comparison, at) is some(found) { all.push(found) }
   }
 
-  all.sort_with((one, other) => one.share() < other.share())
+  all.sort_with((one, other) => one.is_nearer(other))
   all
 }
 

@@ -12,6 +12,21 @@ test "the low bid loses one step past the tie, and the smallest change is listed
   expect quantities([rated(10, 20, 30), rated(100, 12, 10)]) == [(1, 49.99), (0, 20.01)]
 }
 
+test "changes that are too close for floating point are still in order" {
+  // A leads by a cent, so 0.01 more of either item is enough. That's a smaller share of the second.
+  lump = Item { ..rated(1, 0, 1_000_000_003.01), unit: "LS" }
+  expect quantities([rated(5_000_000.01, 100, 0), rated(5_000_000.02, 100, 0), lump])
+    == [(1, 5_000_000.03), (0, 5_000_000.02)]
+}
+
+test "equal changes keep the schedule's order" {
+  // A leads by 0.59, so each item has to grow by a tenth.
+  lump = Item { ..rated(1, 0, 12.59), unit: "LS" }
+  items = [rated(0.3, 20, 0), rated(0.1, 60, 0)]
+  expect quantities([items[0], items[1], lump]) == [(0, 0.33), (1, 0.11)]
+  expect quantities([items[1], items[0], lump]) == [(0, 0.11), (1, 0.33)]
+}
+
 test "things that are counted break even at a whole number" {
   manholes = Item { ..rated(6, 1300, 1000), unit: "each" }
   expect quantities([manholes, rated(100, 10, 38)])[1] == (0, 10)
