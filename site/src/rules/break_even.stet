@@ -33,6 +33,10 @@ fn furthest(line: Line, low: Side) -> Quantity {
   if line.is_dearer(low) { max_quantity } else { 0 }
 }
 
+spec fn is_between(one: Quantity, middle: Quantity, other: Quantity) -> Bool {
+  one <= middle <= other or other <= middle <= one
+}
+
 // Halves the distance between a quantity where the low bid holds and one where it loses. `cushion`
 // is its lead on all the other items. Each trial is rounded as the totals are, which a formula for
 // the crossing point wouldn't be.
@@ -45,6 +49,7 @@ fn search(line: Line, step: Estimate, low: Side, cushion: Cents) -> BreakEven? {
       and cushion + line.lead(low, found.quantity) < 0
       and cushion + line.lead(low, found.last_safe) >= 0
       and (found.quantity - found.last_safe).abs() <= step
+      and is_between(line.estimate, found.last_safe, furthest(line, low))
   }
 
   var safe: Quantity = line.estimate, lost: Quantity = furthest(line, low)
@@ -52,6 +57,8 @@ fn search(line: Line, step: Estimate, low: Side, cushion: Cents) -> BreakEven? {
   while (lost - safe).abs() > step {
     // The break-even is always somewhere between the two.
     invariant cushion + line.lead(low, safe) >= 0 and cushion + line.lead(low, lost) < 0
+    invariant is_between(line.estimate, safe, lost)
+      and is_between(line.estimate, lost, furthest(line, low))
 
     stride = step * max((lost - safe).abs().units / step.units / 2, 1)
     middle: Quantity = if lost > safe { safe + stride } else { safe - stride }
@@ -67,6 +74,7 @@ pub fn break_even(comparison: Comparison, at: Size) -> BreakEven? {
   spec lines = comparison.lines
   claim if result is some(found) {
     found.at == at
+      and found.estimate == lines[at].estimate
       and reverses(lines, only(at, found.quantity))
       and not reverses(lines, only(at, found.last_safe))
       and lines[at].step is some(step)
@@ -138,12 +146,47 @@ proof fn one_line_moves(comparison: Comparison, at: Size, quantity: Quantity, si
   )
 }
 
+// How far a quantity is from an estimate, in thousandths.
+spec fn distance(estimate: Estimate, quantity: Quantity) -> Int {
+  (quantity.units - estimate.units).abs()
+}
+
+// As a share of its estimate, the break-even's change is no more than `change` is of `estimate`.
+spec fn is_at_most(found: BreakEven, change: Int, estimate: Estimate) -> Bool {
+  distance(found.estimate, found.quantity) * estimate.units <= change * found.estimate.units
+}
+
 // Every item's break-even, with the smallest change first.
 pub fn break_evens(comparison: Comparison) -> List<BreakEven> {
   claim every found in result { reverses(comparison.lines, only(found.at, found.quantity)) }
 
+  // It has each item's break-even just once, and nothing else.
+  claim every at in 0..comparison.lines.size {
+    break_even(comparison, at) returns _
+      and (if break_even(comparison, at) is some(found) { result.has(found) })
+  }
+
+  claim every found in result {
+    0 <= found.at < comparison.lines.size and break_even(comparison, found.at) == some(found)
+  }
+
+  claim every later, found in result {
+    every earlier in result[..later] { earlier.at != found.at }
+  }
+
+  claim every later, found in result {
+    every earlier in result[..later] {
+      is_at_most(earlier, distance(found.estimate, found.quantity), found.estimate)
+    }
+  }
+
   var all = List<BreakEven>()
   for at in 0..comparison.lines.size {
+    invariant every done in 0..at {
+      break_even(comparison, done) returns _
+        and (if break_even(comparison, done) is some(found) { all.has(found) })
+    }
+
     if break_even(comparison, at) is some(found) { all.push(found) }
   }
 
@@ -151,8 +194,64 @@ pub fn break_evens(comparison: Comparison) -> List<BreakEven> {
   all
 }
 
+// The headline takes the first break-even as the smallest change. If any one quantity makes the low
+// bid dearer by more than rounding can, then there is a first, and it's no further, to within a
+// step.
+pub proof fn first_is_nearest(comparison: Comparison, at: Size, low: Side, quantity: Quantity) {
+  require at < comparison.lines.size and comparison.estimated.low() == some(low)
+
+  spec lines = comparison.lines
+  spec estimate = lines[at].estimate
+  spec loss = recalculated(lines, only(at, quantity), low)
+    - recalculated(lines, only(at, quantity), low.other())
+  claim if lines[at].step is some(step) and loss > 1 {
+    break_evens(comparison).first() is some(nearest)
+      and is_at_most(nearest, distance(estimate, quantity) + step.units, estimate)
+  }
+
+  if lines[at].step is some(step) and loss > 1 {
+    nothing_nearer(comparison, at, low, quantity)
+    prove break_even(comparison, at) is not none
+    if break_even(comparison, at) is some(found) {
+      prove break_evens(comparison).has(found)
+      prove distance(estimate, found.quantity) <= distance(estimate, quantity) + step.units
+      prove is_at_most(break_evens(comparison)[0], distance(estimate, found.quantity), estimate)
+    }
+  }
+}
+
+// With no break-evens, the headline says that no one item can change the ranking. That's so even to
+// the cent, unless the largest quantity that the page accepts brings the bids exactly level.
+pub proof fn none_means_none(comparison: Comparison, at: Size, quantity: Quantity) {
+  require at < comparison.lines.size and comparison.lines[at].step is not none
+
+  spec lines = comparison.lines
+  spec largest = only(at, max_quantity)
+  claim if break_evens(comparison).is_empty()
+      and recalculated(lines, largest, :a) != recalculated(lines, largest, :b) {
+    not reverses(lines, only(at, quantity))
+  }
+
+  if break_evens(comparison).is_empty() and comparison.estimated.low() is some(low) {
+    prove break_even(comparison, at) is none
+    if lines[at].is_dearer(low) {
+      lead_falls(lines[at], low, quantity, max_quantity)
+    } else {
+      prove lines[at].lead(low, 0) == 0
+      prove lines[at].lead(low, quantity) >= 0
+    }
+
+    one_line_moves(comparison, at, quantity, :a)
+    one_line_moves(comparison, at, quantity, :b)
+    one_line_moves(comparison, at, furthest(lines[at], low), :a)
+    one_line_moves(comparison, at, furthest(lines[at], low), :b)
+  }
+}
+
 // The items whose quantity can change: those with a break-even in the order given, then the rest.
 pub fn measured_lines(comparison: Comparison, found: [BreakEven]) -> List<Line> {
+  claim every line in comparison.lines { line.step is none or result.has(line) }
+
   listed = Set.of(found.map(it => it.at))
   rest = comparison.lines.filter(line => line.step is not none and not listed.has(line.at))
   found.map(it => comparison.lines[it.at]) + rest
