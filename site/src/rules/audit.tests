@@ -1,6 +1,5 @@
-import ./comparison { compare }
 import ./figures { Estimate, Money }
-import ./findings { settle }
+import ./findings { findings, settle }
 import ./helpers { item, tender_of }
 import ./tender { Policy, Quote }
 

@@ -2,7 +2,7 @@
 import ./comparison { Totals, compare }
 import ./corrections { Fault, fault, is_settled, proposal }
 import ./figures { Cents }
-import ./tender { Addition, Policy, Side, Tender }
+import ./tender { Addition, Item, Policy, Side, Tender }
 
 // `at` is the item's position in the schedule.
 pub type Place = line(at: Int, fault: Fault) | total(Addition)
@@ -11,8 +11,15 @@ pub data Finding { side: Side, place: Place, is_settled: Bool }
 
 pub fn Finding.is_blank(self) -> Bool { @place is :line(_, :blank) }
 
+// What a line put into its bid's sum. An amount that wasn't written put in nothing.
+pub spec fn written_cents(item: Item, side: Side) -> Int {
+  if item.quotes.of(side).amount is some(amount) { amount.units } else { 0 }
+}
+
 // The sum of the amounts that a bidder wrote. It checks their addition, and is never ranked.
 pub fn written_sum(tender: Tender, side: Side) -> Cents {
+  claim result == tender.items.sum(item => written_cents(item, side))
+
   tender.items.filter_map(item => item.quotes.of(side).amount).sum(amount => i128(amount.units))
 }
 
@@ -22,21 +29,65 @@ fn wrong_addition(tender: Tender, side: Side) -> Addition? {
   if sum == stated.units { none } else { Addition { stated, sum } }
 }
 
+// Whether the tender really has this irregularity, and it's marked as the panel left it.
+pub spec fn is_true_of(tender: Tender, finding: Finding) -> Bool {
+  side = finding.side
+  match finding.place {
+    :line(at, kind) => 0 <= at < tender.items.size
+      and fault(tender.items[at], side) == some(kind)
+      and finding.is_settled == is_settled(tender.items[at], side, tender.policy)
+    :total(addition) => tender.bidders.of(side).stated_total == some(addition.stated)
+      and addition.sum == tender.items.sum(item => written_cents(item, side))
+      and addition.sum != addition.stated.units
+      and finding.is_settled == (tender.bidders.of(side).agreed == some(addition))
+  }
+}
+
+pub fn line_finding(tender: Tender, at: Int, side: Side) -> Finding? {
+  item = tender.items[at]
+  place: Place = :line(at, try fault(item, side))
+  Finding { side, place, is_settled: is_settled(item, side, tender.policy) }
+}
+
+pub fn addition_finding(tender: Tender, side: Side) -> Finding? {
+  addition = try wrong_addition(tender, side)
+  is_agreed = tender.bidders.of(side).agreed == some(addition)
+  Finding { side, place: :total(addition), is_settled: is_agreed }
+}
+
 pub fn findings(tender: Tender) -> List<Finding> {
-  var found = List<Finding>()
-  for at, item in tender.items {
-    for side in Side.all {
-      place: Place = :line(at, fault(item, side) else continue)
-      found.push(Finding { side, place, is_settled: is_settled(item, side, tender.policy) })
+  // It lists every faulty line and every wrong addition, each just once, and nothing else.
+  claim every finding: Finding { result.has(finding) == is_true_of(tender, finding) }
+  claim every later, finding in result { not result[..later].has(finding) }
+
+  // So when Settle says that all is right, it is.
+  claim if result.is_empty() {
+    every side: Side {
+      (every item in tender.items { fault(item, side) is none })
+        and (if tender.bidders.of(side).stated_total is some(stated) {
+          stated.units == tender.items.sum(item => written_cents(item, side))
+        })
     }
   }
 
-  for side in Side.all {
-    addition = wrong_addition(tender, side) else continue
-    is_agreed = tender.bidders.of(side).agreed == some(addition)
-    found.push(Finding { side, place: :total(addition), is_settled: is_agreed })
+  var found = List<Finding>()
+  for at in 0..tender.items.size {
+    invariant every finding: Finding {
+      found.has(finding)
+        == (is_true_of(tender, finding) and finding.place is :line(done, _) and done < at)
+    }
+
+    invariant every later, finding in found { not found[..later].has(finding) }
+    invariant if found.is_empty() {
+      every item in tender.items[..at] { fault(item, :a) is none and fault(item, :b) is none }
+    }
+
+    if line_finding(tender, at, :a) is some(finding) { found.push(finding) }
+    if line_finding(tender, at, :b) is some(finding) { found.push(finding) }
   }
 
+  if addition_finding(tender, :a) is some(finding) { found.push(finding) }
+  if addition_finding(tender, :b) is some(finding) { found.push(finding) }
   found
 }
 
