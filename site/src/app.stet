@@ -1,8 +1,12 @@
+import json
 import widgets/dialog
 import widgets/tabs
 import widgets/toasts
 import widgets/tooltips
 import ./desk
+import ./example { example }
+import ./rules/agreements { agrees_to_no_blank, has_no_agreement }
+import ./rules/tender { Tender }
 import ./steps { Step }
 import ./views/bids { Bids }
 import ./views/import_dialog { ImportDialog }
@@ -11,6 +15,20 @@ import ./views/settle { Settle }
 import ./views/toolbar { Toolbar }
 import ./views/verdict { Verdict }
 import ./views/what_if { WhatIf }
+
+// A blank's price is agreed only when the panel settles that blank. These cover every control,
+// including any that's added later. First, there are only these ways to save a tender.
+claim never uses Storage.set except [desk.keep, desk.undo_change, desk.redo_change]
+claim never uses desk.keep except [desk.keep_change, desk.settle, desk.replace]
+
+// No ordinary change agrees to one, and only a line's own button settles it.
+claim before desk.keep_change(next) { agrees_to_no_blank(desk.tender, next) }
+claim never uses desk.settle except [settle.Irregularity]
+
+// A tender arrives with no agreements, unless it's the example or it was saved in a file.
+claim before desk.replace(next) {
+  has_no_agreement(next) or next == example() or json.try_decode<Tender> returned some(next)
+}
 
 view Page() {
   <div class="app">

@@ -5,7 +5,7 @@ import ./example { example }
 import ./rules/break_even
 import ./rules/comparison { compare }
 import ./rules/figures { Cents }
-import ./rules/findings as agenda
+import ./rules/findings as agenda { Finding, settles_only }
 import ./rules/high_rates as rates
 import ./rules/reversals as ways
 import ./rules/stress
@@ -32,10 +32,31 @@ pub live can_redo = @history.can_redo()
 
 pub fn money(cents: Cents) -> Text { format.money(cents, @tender.currency) }
 
-// Makes a change as one step that can be undone.
+// Makes any change but settling a line or replacing the tender.
 pub fn change(make_change: fn(edit Tender)) {
   var next = copy @tender
   make_change(edit next)
+  keep_change(next)
+}
+
+// It's here so that app.stet can claim that no such change agrees to a blank's price.
+fn keep_change(next: Tender) { keep(next) }
+
+pub fn settle(finding: Finding) { keep_settled(@tender, finding) }
+
+fn keep_settled(was: Tender, finding: Finding) {
+  claim before keep(next) { settles_only(finding, was, next) }
+
+  var next = copy was
+  agenda.settle(edit next, finding)
+  keep(next)
+}
+
+// The new tender brings its own decisions.
+pub fn replace(next: Tender) { keep(next) }
+
+// Saves the tender as one step that can be undone.
+fn keep(next: Tender) {
   if next == @tender { return }
   @history.record(@tender)
   @saved.set(next)

@@ -22,7 +22,7 @@ pub fn replace_tender(next: Tender, first_step: Step) -> Bool {
     }
   }
 
-  desk.change(tender => tender = copy next)
+  desk.replace(next)
   steps.go_to(first_step)
   true
 }

@@ -1,6 +1,7 @@
 // Matches the items of two bids, which may be in different orders, against one schedule.
 import unicode
-import ../rules/tender { Bidder, Item, Pair, Quote, Side, Tender }
+import ../rules/agreements { has_no_agreement }
+import ../rules/tender { Bidder, Currency, Item, Pair, Quote, Side, Tender }
 import ../rules/units { unit_key }
 import ../words/format
 import ./numbers { Unreadable }
@@ -9,7 +10,15 @@ import ./sheet { Sheet, SheetItem, Sum }
 pub data Bid { name: Text, sheet: Sheet }
 
 // `total_rows` and `notes` are things to check by eye, which don't stop the comparison.
-pub data LinedUp { tender: Tender, total_rows: Pair<Sum?>, notes: List<Text> }
+pub type LinedUp {
+  pub readonly tender: Tender,
+  pub readonly total_rows: Pair<Sum?>,
+  pub readonly notes: List<Text>,
+}
+  claim has_no_agreement(@tender)
+
+pub fn LinedUp.set_currency(edit self, currency: Currency) { @tender.currency = currency }
+pub fn LinedUp.set_title(edit self, title: Str) { @tender.title = title }
 
 type ByKey = Map<Text, SheetItem>
 

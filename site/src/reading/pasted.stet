@@ -47,8 +47,8 @@ pub fn Pasted.read(self, usual: Currency) -> LinedUp {
   }
 
   var lined_up = line_up(bids, council)
-  lined_up.tender.currency = @currency() else usual
-  if not @title.is_blank() { lined_up.tender.title = @title.trim() }
+  lined_up.set_currency(@currency() else usual)
+  if not @title.is_blank() { lined_up.set_title(@title.trim()) }
   lined_up
 }
 

@@ -1,4 +1,5 @@
 // The panel's agenda: every irregularity in a tender, and settling or reopening each.
+import ./agreements { agrees_to_no_blank }
 import ./comparison { Totals, compare }
 import ./corrections { Fault, fault, is_settled, proposal }
 import ./figures { Cents }
@@ -91,8 +92,23 @@ pub fn findings(tender: Tender) -> List<Finding> {
   found
 }
 
+// The price that the policy proposes is now agreed for this line of this bid. No other line's
+// agreement has changed, and nor has any figure or rule that a price comes from.
+pub spec fn settles_only(finding: Finding, was: Tender, now: Tender) -> Bool {
+  now.policy == was.policy and now.items.size == was.items.size and every at, item in was.items {
+    agreed = now.items[at].agreed
+    now.items[at] == Item { ..item, agreed } and every side: Side {
+      is_chosen = side == finding.side and finding.place is :line(chosen, _) and chosen == at
+      agreed.of(side)
+        == if is_chosen { proposal(item, side, was.policy) } else { item.agreed.of(side) }
+    }
+  }
+}
+
 // Agrees to what the policy proposes. A blank that it has no price for stays open.
 pub fn settle(edit tender: Tender, finding: Finding) {
+  claim settles_only(finding, old tender, tender)
+
   match finding.place {
     :line(at, _) => {
       correction = proposal(tender.items[at], finding.side, tender.policy)
@@ -104,6 +120,8 @@ pub fn settle(edit tender: Tender, finding: Finding) {
 
 // Blanks are left out, so that each gets its price by a decision of its own.
 pub fn settle_all_but_blanks(edit tender: Tender) {
+  claim agrees_to_no_blank(old tender, tender)
+
   for finding in findings(tender) {
     if not finding.is_blank() { settle(edit tender, finding) }
   }

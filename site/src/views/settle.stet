@@ -1,9 +1,7 @@
 // The panel chooses its policy, and settles each irregularity under it.
 import icons { Icon }
 import ../desk
-import ../rules/findings {
-  Finding, can_settle, reopen, settle, settle_all_but_blanks, totals_under,
-}
+import ../rules/findings { Finding, can_settle, reopen, settle_all_but_blanks, totals_under }
 import ../rules/tender { BlankRule, Policy, Side, SlipRule }
 import ../words/findings as words
 import ../words/format
@@ -116,9 +114,11 @@ view Irregularities() {
 // The second half of a double click would take back what the first had just done.
 fn toggle(finding: Finding, click: PointerEvent) {
   if click.click_count > 1 { return }
-  desk.change(tender => {
-    if finding.is_settled { reopen(edit tender, finding) } else { settle(edit tender, finding) }
-  })
+  if finding.is_settled {
+    desk.change(tender => reopen(edit tender, finding))
+  } else {
+    desk.settle(finding)
+  }
 }
 
 view Irregularity(finding: Finding) {

@@ -83,3 +83,36 @@ test "a double click settles once" {
   tab.double_click("Settle 3.3 Pipe bedding for Harlow Civil")
   expect tab.is_visible("Provisional: 3 to settle")
 }
+
+test "Undo takes back the settling of a blank, and Redo can't bring it back after another change" {
+  tab = open_items([item(10, Quote {}, quote(5, 50))])
+  go_to(tab, "Settle")
+  tab.click("Use the other bidder's rate")
+  tab.click("Settle 1 Digging for Bidder A")
+  tab.click("Undo")
+  expect totals(tab) == ["No total yet", "No total yet"]
+  tab.click("Redo")
+  expect totals(tab) == ["$50.00", "$50.00"]
+  tab.click("Undo")
+  tab.click("Deem it included in other rates")
+  expect tab.is_disabled("Redo") and totals(tab) == ["No total yet", "No total yet"]
+}
+
+test "two tabs each settle a blank, and neither settles the other's or loses it" {
+  first = open_items([item(10, Quote {}, quote(5, 50)), item(10, quote(7, 70), Quote {})])
+  go_to(first, "Settle")
+  first.click("Use the other bidder's rate")
+  second = open_step("Settle")
+  first.click("Settle 1 Digging for Bidder A")
+  expect totals(second) == ["No total yet", "No total yet"]
+  second.click("Settle 1 Digging for Bidder B")
+  expect totals(first) == ["$120.00", "$120.00"] and first.is_disabled("Undo")
+}
+
+test "a blank's agreement lapses under another rule, and holds again if the panel goes back" {
+  tab = open_step("Settle")
+  tab.click("Use the engineer's rate")
+  expect totals(tab) == ["No total yet", "No total yet"]
+  tab.click("Use the other bidder's rate")
+  expect totals(tab) == ["$954,427.50", "$964,058.00"]
+}

@@ -1,0 +1,23 @@
+// What it means for the panel to have agreed to a blank's price. The claims in app.stet use this to
+// say which of the page's controls may put such an agreement on record.
+import ./tender { Item, Side, Tender }
+
+spec fn has_agreed_blank(item: Item, side: Side) -> Bool {
+  item.agreed.of(side) is some(agreed) and agreed.basis is :filled(_)
+}
+
+pub spec fn has_no_agreement(tender: Tender) -> Bool {
+  every item in tender.items { item.agreed.a is none and item.agreed.b is none }
+}
+
+// Each blank's price that's agreed after a change was agreed before it, for that item and bidder.
+// Removing an item moves the later ones up, so that's a case of its own.
+pub spec fn agrees_to_no_blank(was: Tender, now: Tender) -> Bool {
+  (every at, item in now.items {
+    every side: Side {
+      if has_agreed_blank(item, side) {
+        at < was.items.size and was.items[at].agreed.of(side) == item.agreed.of(side)
+      }
+    }
+  }) or any removed in 0..was.items.size { now.items == was.items.without(removed) }
+}
