@@ -1,9 +1,9 @@
 // An item as the text in a form's fields, and back again.
 import unicode
 import ../rules/figures { Estimate, Money }
-import ../rules/tender { Item, Pair, Quote, fits }
+import ../rules/tender { Item, Pair, Quote, Side, fits }
 import ../words/format
-import ./numbers { Unreadable, read_estimate, read_money }
+import ./numbers { Unreadable, has_digit, read_estimate, read_money }
 
 pub data QuoteDraft { rate: Text = "", amount: Text = "", quantity: Text = "" }
 
@@ -42,6 +42,15 @@ fn read_quote(draft: QuoteDraft) -> Quote {
 // `earlier` is the item that's being edited. Its decisions are kept, and so is its range if that
 // still includes the quantity.
 pub fn read_item(draft: ItemDraft, earlier: Item?) -> Item {
+  // A field with no figure in it leaves a gap, and one that has a figure doesn't.
+  claim if succeeds {
+    every side: Side {
+      (typed, quote) = (draft.quotes.of(side), result.quotes.of(side))
+      (quote.rate is not none) == has_digit(typed.rate)
+        and (quote.amount is not none) == has_digit(typed.amount)
+    }
+  }
+
   description = unicode.trim(draft.description)
   if description.is_empty() { fail Unreadable { why: "The item needs a description." } }
   quantity = read_estimate(draft.quantity)

@@ -11,8 +11,12 @@ const no_price: List<Text> = [
   "", "-", "–", "—", "n/a", "na", "nil", "incl", "incl.", "included", "tbc", "tba",
 ]
 
+pub spec fn has_digit(text: [u8]) -> Bool { text.any(c => c.is_digit()) }
+
 // Takes out the commas between thousands. It's none if one is misplaced, as a decimal comma is.
 fn plain_digits(text: Str, places: Int) -> Text? {
+  claim if result is not none { has_digit(text) }
+
   (whole, fraction) = text.cut('.')
   groups = whole.split(',').list()
   for at, group in groups {
@@ -30,6 +34,8 @@ fn plain_digits(text: Str, places: Int) -> Text? {
 }
 
 fn without_symbol(text: Str) -> Text {
+  claim has_digit(result) == has_digit(text)
+
   for currency in Currency.all {
     if text.strip_prefix(currency.symbol) is some(rest) { return unicode.trim(rest) }
   }
@@ -39,6 +45,11 @@ fn without_symbol(text: Str) -> Text {
 
 // It's none if there's no price there.
 pub fn read_money(typed: Str) -> Money? {
+  claim if unicode.trim(typed).is_empty() { succeeds and result is none }
+
+  // No price is made up, not even a zero, and none that was written is passed over.
+  claim if succeeds { (result is not none) == has_digit(typed) }
+
   text = without_symbol(unicode.trim(typed))
   if no_price.has(text.lower_ascii()) { return none }
   digits = plain_digits(text, 2) else fail Unreadable {

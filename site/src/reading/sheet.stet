@@ -3,7 +3,7 @@ import csv
 import unicode
 import ../rules/figures { Estimate, Money }
 import ../rules/units
-import ./numbers { Unreadable, is_figure, read_estimate, read_money }
+import ./numbers { Unreadable, has_digit, is_figure, read_estimate, read_money }
 
 pub data SheetItem {
   code: Text,
@@ -73,14 +73,36 @@ fn check_headings(cells: [Text], header: Header) {
   }
 }
 
+// The column may not be there, and a row may stop short of it.
+spec fn has_figure(header: Header, cells: [Text], column: Column) -> Bool {
+  header.positions.get(column) is some(at) and 0 <= at < cells.size and has_digit(cells[at])
+}
+
 fn Header.cell(self, cells: [Text], column: Column) -> Text {
+  claim has_digit(result) == has_figure(self, cells, column)
+
   at = @positions.get(column) else return ""
   unicode.trim(cells.get(at) else "")
 }
 
 type Row = heading | sum(label: Text, amount: Money) | item(SheetItem)
 
+// The item is this row's, and has a rate or an amount just if the row has a figure in that column.
+spec fn is_read_from(item: SheetItem, header: Header, cells: [Text]) -> Bool {
+  item.code == header.cell(cells, :code)
+    and item.description == header.cell(cells, :description)
+    and (item.rate is not none) == has_figure(header, cells, :rate)
+    and (item.amount is not none) == has_figure(header, cells, :amount)
+}
+
+spec fn has_work(header: Header, cells: [Text]) -> Bool {
+  has_figure(header, cells, :quantity) or has_figure(header, cells, :rate)
+}
+
 fn read_row(header: Header, cells: [Text]) -> Row {
+  claim if succeeds and result is :item(item) { is_read_from(item, header, cells) }
+  claim if succeeds and has_work(header, cells) { result is :item(_) }
+
   if cells.size > header.width {
     fail Unreadable {
       why: "It has more cells than the headings. Does a number have a comma in it?",
@@ -160,15 +182,37 @@ fn check_price_columns(cells: [Text], header: Header, item_rows: [List<Text>]) {
 // Only a bid has to have prices.
 pub type Kind = bid | schedule
 
-pub fn read_sheet(text: Str, kind: Kind = :bid) -> Sheet {
+fn table_in(text: Str) -> List<List<Text>> {
   separator = if text.has('\t') { '\t' } else { csv.guess_separator(text) }
-  rows = csv.rows(
-    csv.repair(text, separator, csv.Leniency { quotes: :allow_stray }),
-    separator,
-  ) catch e {
+  csv.rows(csv.repair(text, separator, csv.Leniency { quotes: :allow_stray }), separator) catch e {
     fail Unreadable { why: "It isn't a table: {e}" }
   }
+}
 
+spec fn are_read_from(
+  items: [SheetItem],
+  header: Header,
+  headings: [Text],
+  rows: [List<Text>],
+) -> Bool {
+  (every item in items { rows.any(cells => is_read_from(item, header, cells)) })
+    and every cells in rows {
+      if cells != headings and has_work(header, cells) {
+        items.any(item => is_read_from(item, header, cells))
+      }
+    }
+}
+
+pub fn read_sheet(text: Str, kind: Kind = :bid) -> Sheet {
+  // Every item is read from a row below the headings, and no row with a quantity or a rate is lost.
+  claim if succeeds {
+    rows = table_in(text)
+    rows.find_where(cells => header_in(cells) is not none) is some(first)
+      and header_in(rows[first]) is some(header)
+      and are_read_from(result.items, header, rows[first], rows[first + 1..])
+  }
+
+  rows = table_in(text)
   first = rows.find_where(cells => header_in(cells) is not none) else fail Unreadable {
     why: "It needs a row of headings, such as Item, Description, Unit, Quantity, Rate and Amount.",
   }
@@ -176,7 +220,9 @@ pub fn read_sheet(text: Str, kind: Kind = :bid) -> Sheet {
   header = header_in(rows[first]) else panic("it was just found")
   check_headings(rows[first], header)
   var sheet = Sheet {}, sums = List<Sum>(), item_rows = List<List<Text>>()
-  for cells in rows[first + 1..] {
+  for at, cells in rows[first + 1..] {
+    invariant are_read_from(sheet.items, header, rows[first], rows[first + 1..][..at])
+
     // A long schedule repeats its headings on each page.
     if cells == rows[first] { continue }
     row = read_row(header, cells) catch e {
