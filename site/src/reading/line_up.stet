@@ -24,7 +24,24 @@ type ByKey = Map<Text, SheetItem>
 
 fn label(item: SheetItem) -> Text { "“{"{item.code} {item.description}".trim()}”" }
 
+// What an item is matched by.
+spec fn key_of(code: Str, description: Str, uses_codes: Bool) -> Str {
+  unicode.name_key(if uses_codes { code } else { description })
+}
+
+spec fn is_keyed(items: ByKey, uses_codes: Bool) -> Bool {
+  every key, item in items { key == key_of(item.code, item.description, uses_codes) }
+}
+
 fn by_key(sheet: Sheet, whose: Str, uses_codes: Bool) -> ByKey {
+  claim if succeeds {
+    is_keyed(result, uses_codes)
+      and (every _, item in result { sheet.items.has(item) })
+      and every item in sheet.items {
+        result.get(key_of(item.code, item.description, uses_codes)) == some(item)
+      }
+  }
+
   var items = ByKey()
   for item in sheet.items {
     key = unicode.name_key(if uses_codes { item.code } else { item.description })
@@ -38,11 +55,25 @@ fn by_key(sheet: Sheet, whose: Str, uses_codes: Bool) -> ByKey {
   items
 }
 
+spec fn is_drawn_from(schedule: ByKey, bids: Pair<ByKey>) -> Bool {
+  every key, item in schedule {
+    any side: Side {
+      bids.of(side).get(key) is some(offered) and item == SheetItem { ..offered, rate: none }
+    }
+  }
+}
+
 // With no schedule from the council, the bids stand in for one, but only where they agree.
 fn schedule_from(bids: Pair<ByKey>) -> ByKey {
+  claim if succeeds { is_drawn_from(result, bids) }
+
   var schedule = ByKey()
   for side in Side.all {
+    invariant is_drawn_from(schedule, bids)
+
     for key, item in bids.of(side) {
+      invariant is_drawn_from(schedule, bids)
+
       first = schedule.get_or_insert(key, SheetItem { ..item, rate: none })
       if first.quantity != item.quantity {
         quantities = "{format.quantity(first.quantity)} and {format.quantity(item.quantity)}"
@@ -56,8 +87,18 @@ fn schedule_from(bids: Pair<ByKey>) -> ByKey {
   schedule
 }
 
+spec fn is_quote_of(quote: Quote, offered: SheetItem?) -> Bool {
+  if offered is some(item) {
+    quote.rate == item.rate and quote.amount == item.amount
+  } else {
+    quote == Quote {}
+  }
+}
+
 // An item that a bid leaves out is a blank.
 fn quote_for(scheduled: SheetItem, offered: SheetItem?, whose: Str) -> Quote {
+  claim if succeeds { is_quote_of(result, offered) }
+
   item = offered else return Quote {}
   if not item.unit.is_empty()
       and not scheduled.unit.is_empty()
@@ -72,6 +113,10 @@ fn quote_for(scheduled: SheetItem, offered: SheetItem?, whose: Str) -> Quote {
 }
 
 fn notes_on(bid: Bid, offered: ByKey, schedule: ByKey) -> List<Text> {
+  claim if succeeds {
+    every key, _ in offered { schedule.has(key) }
+  }
+
   var notes = List<Text>()
   for key, item in offered {
     scheduled = schedule.get(key)
@@ -88,8 +133,46 @@ fn notes_on(bid: Bid, offered: ByKey, schedule: ByKey) -> List<Text> {
   notes
 }
 
+spec fn is_same_work(item: Item, offered: SheetItem, uses_codes: Bool) -> Bool {
+  key_of(item.code, item.description, uses_codes)
+    == key_of(offered.code, offered.description, uses_codes)
+}
+
+// Each item has the rate and the amount that this bid gave it, gaps and all, and has no figures if
+// the bid left it out. Nothing in the bid is missing from the tender.
+spec fn has_bid(items: [Item], side: Side, sheet: Sheet, uses_codes: Bool) -> Bool {
+  (every item in items {
+    quote = item.quotes.of(side)
+    (quote == Quote {} or sheet.items.any(offered => is_same_work(item, offered, uses_codes)))
+      and every offered in sheet.items {
+        if is_same_work(item, offered, uses_codes) {
+          quote.rate == offered.rate and quote.amount == offered.amount
+        }
+      }
+  }) and every offered in sheet.items { items.any(item => is_same_work(item, offered, uses_codes)) }
+}
+
+// The tender has both bids as they were read, and every item of the council's schedule.
+pub spec fn is_lined_up(items: [Item], a: Sheet, b: Sheet, council: Sheet?) -> Bool {
+  opaque
+
+  any uses_codes: Bool {
+    has_bid(items, :a, a, uses_codes)
+      and has_bid(items, :b, b, uses_codes)
+      and (if council is some(sheet) {
+        every scheduled in sheet.items {
+          items.any(item => is_same_work(item, scheduled, uses_codes))
+        }
+      })
+  }
+}
+
 // Items are matched by number if every one has a number, and otherwise by description.
 pub fn line_up(bids: Pair<Bid>, council: Sheet?) -> LinedUp {
+  claim if succeeds {
+    is_lined_up(result.tender.items, bids.a.sheet, bids.b.sheet, council)
+  }
+
   all_items = bids.a.sheet.items + bids.b.sheet.items + (council?.items else [])
   uses_codes = all_items.all(item => not item.code.is_empty())
   offered = Pair {
@@ -107,7 +190,19 @@ pub fn line_up(bids: Pair<Bid>, council: Sheet?) -> LinedUp {
 
   var tender = Tender.empty()
   tender.bidders = Pair { a: bidder(bids.a), b: bidder(bids.b) }
+  prove is_keyed(schedule, uses_codes)
   for key, item in schedule {
+    invariant every added in tender.items {
+      own_key = key_of(added.code, added.description, uses_codes)
+      is_quote_of(added.quotes.a, offered.a.get(own_key))
+        and is_quote_of(added.quotes.b, offered.b.get(own_key))
+    }
+
+    invariant every done, _ in schedule {
+      _rest.has(done)
+        or tender.items.any(added => key_of(added.code, added.description, uses_codes) == done)
+    }
+
     SheetItem { code, description, unit, quantity, rate, .. } = item
     quotes = Pair {
       a: quote_for(item, offered.a.get(key), bids.a.name),
@@ -117,6 +212,8 @@ pub fn line_up(bids: Pair<Bid>, council: Sheet?) -> LinedUp {
     tender.items.push(Item { code, description, unit, quantity, engineer_rate: rate, quotes })
   }
 
+  prove has_bid(tender.items, :a, bids.a.sheet, uses_codes)
+  prove has_bid(tender.items, :b, bids.b.sheet, uses_codes)
   LinedUp { tender, total_rows: Pair { a: bids.a.sheet.total, b: bids.b.sheet.total }, notes }
 }
 

@@ -4,7 +4,7 @@ import ../rules/corrections { quoted_quantity }
 import ../rules/tender { Currency, Pair, Side, Tender }
 import ../words/format
 import ./drafts { money_text, read_names }
-import ./line_up { Bid, LinedUp, line_up }
+import ./line_up { Bid, LinedUp, is_lined_up, line_up }
 import ./numbers { Unreadable }
 import ./sheet { Kind, Sheet, read_sheet }
 
@@ -16,6 +16,8 @@ pub data Pasted {
 }
 
 fn sheet_of(whose: Str, kind: Kind, text: Str) -> Sheet {
+  claim if succeeds { identical(result, read_sheet(text, kind: kind)) }
+
   read_sheet(text, kind: kind) catch e { fail Unreadable { why: "{whose} can't be read. {e.why}" } }
 }
 
@@ -34,6 +36,11 @@ fn Pasted.currency(self) -> Currency? {
 
 // `usual` is the currency for prices that have no symbol.
 pub fn Pasted.read(self, usual: Currency) -> LinedUp {
+  claim if succeeds {
+    council = if @schedule.is_blank() { none } else { some(read_sheet(@schedule, kind: :schedule)) }
+    is_lined_up(result.tender.items, read_sheet(@bids.a), read_sheet(@bids.b), council)
+  }
+
   names = read_names(@names)
   bids = Pair {
     a: Bid { name: names.a, sheet: sheet_of("{names.a}'s bid", :bid, @bids.a) },
@@ -47,8 +54,13 @@ pub fn Pasted.read(self, usual: Currency) -> LinedUp {
   }
 
   var lined_up = line_up(bids, council)
+  spec items = lined_up.tender.items
+  prove is_lined_up(items, bids.a.sheet, bids.b.sheet, council)
+  prove identical(bids.a.sheet, read_sheet(@bids.a))
+  prove identical(bids.b.sheet, read_sheet(@bids.b))
   lined_up.set_currency(@currency() else usual)
   if not @title.is_blank() { lined_up.set_title(@title.trim()) }
+  prove identical(items, lined_up.tender.items)
   lined_up
 }
 

@@ -1,3 +1,4 @@
+import ../rules/findings { findings }
 import ../rules/figures { Money }
 import ../rules/tender { Quote }
 
@@ -155,4 +156,67 @@ test "the council's schedule needs no prices, whatever other columns it has" {
     + each("\n1,Dig,m3,100", ",Budget\n1,Dig,m3,100,9", ",Rate,Spec\n1,Dig,m3,100,,2301")
   tender = Pasted { bids: Pair { a: bid, b: bid }, schedule }.read(:dollar).tender
   expect tender.items.map(it => it.engineer_rate) == [none]
+}
+
+type Gap = empty | spaces | dash | symbol | word
+type Cell = figure(Money) | gap(Gap)
+type Entry = row(rate: Cell, amount: Cell) | cut_short | left_out
+type Entries = List<(Entry, Entry)> where it.size <= 4
+
+fn cell_text(cell: Cell) -> Text {
+  match cell {
+    :figure(money) => format.written(money, :dollar)
+    :gap(gap) => ["", " \u{a0}", "-", "$", "Incl."][Int(gap)]
+  }
+}
+
+fn entry_text(number: Int, entry: Entry) -> Text {
+  start = "{number}\tWork {number}\tm\t10"
+  match entry {
+    :row(rate, amount) => "{start}\t{cell_text(rate)}\t{cell_text(amount)}\n"
+    :cut_short => "{start}\n"
+    :left_out => ""
+  }
+}
+
+fn model_quote(entry: Entry) -> Quote {
+  :row(rate, amount) = entry else return Quote {}
+  Quote {
+    rate: if rate is :figure(money) { some(money) } else { none },
+    amount: if amount is :figure(money) { some(money) } else { none },
+  }
+}
+
+test "each figure reaches its own bidder and item, and each gap is a blank to settle" (
+  drawn: Entries,
+) {
+  has_schedule = each(false, true)
+
+  // The first item keeps each bid from being empty, and the second bid lists the rest backward.
+  top = "Item\tDescription\tUnit\tQuantity\tRate\tAmount\n99\tSetup\tLS\t1\t5\t5\n"
+  var bids: Pair<Text> = Pair { a: "", b: "" }, schedule = ""
+  for number, (a, b) in drawn {
+    bids.a += entry_text(number, a)
+    bids.b = entry_text(number, b) + bids.b
+    schedule += entry_text(number, :cut_short)
+  }
+
+  pasted = Pasted {
+    bids: Pair { a: top + bids.a, b: top + bids.b },
+    schedule: if has_schedule { top + schedule } else { "" },
+  }
+
+  tender = pasted.read(:dollar).tender
+  for number, (a, b) in drawn {
+    place = tender.items.find_where(item => item.code == "{number}")
+    expect (place is none) == (a == :left_out and b == :left_out and not has_schedule)
+    at = place else continue
+    for (side, entry) in [(Side.a, a), (Side.b, b)] {
+      quote = model_quote(entry)
+      expect tender.items[at].quotes.of(side) == quote
+      is_open_blank = findings(tender)
+        .any(it => it.side == side and it.place == :line(at, :blank) and not it.is_settled)
+      expect is_open_blank == (quote == Quote {} or quote == Quote { amount: 0 })
+    }
+  }
 }

@@ -1,5 +1,6 @@
 // What it means for the panel to have agreed to a blank's price. The claims in app.stet use this to
 // say which of the page's controls may put such an agreement on record.
+import ./comparison { compare }
 import ./tender { Item, Side, Tender }
 
 spec fn has_agreed_blank(item: Item, side: Side) -> Bool {
@@ -20,4 +21,13 @@ pub spec fn agrees_to_no_blank(was: Tender, now: Tender) -> Bool {
       }
     }
   }) or any removed in 0..was.items.size { now.items == was.items.without(removed) }
+}
+
+// An import has no agreements. So if it has a line with no figures, it has no totals, whichever
+// rules the panel goes on to choose.
+pub proof fn gap_stops_the_totals(tender: Tender, at: Size, side: Side) {
+  require has_no_agreement(tender) and at < tender.items.size
+
+  spec quote = tender.items[at].quotes.of(side)
+  claim if quote.rate is none and quote.amount is none { compare(tender) is none }
 }

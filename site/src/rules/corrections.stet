@@ -6,6 +6,9 @@ pub type Fault = blank | slip | no_rate | no_amount | own_quantity
 
 // A spreadsheet works out an amount of 0.00 beside an empty rate, so that's a blank too.
 pub fn is_blank(quote: Quote) -> Bool {
+  // A line is a blank unless it has a rate, or an amount with some money in it.
+  claim result != (quote.rate is not none or (quote.amount is some(amount) and amount > 0))
+
   quote.rate is none and (quote.amount is none or quote.amount == some(0))
 }
 
