@@ -15,6 +15,7 @@ import ./views/settle { Settle }
 import ./views/toolbar { Toolbar }
 import ./views/verdict { Verdict }
 import ./views/what_if { WhatIf }
+import ./words/questions
 
 // A blank's price is agreed only when the panel settles that blank. These cover every control,
 // including any that's added later. First, there are only these ways to save a tender.
@@ -29,6 +30,9 @@ claim never uses desk.settle except [settle.Irregularity]
 claim before desk.replace(next) {
   has_no_agreement(next) or next == example() or json.try_decode<Tender> returned some(next)
 }
+
+// All that's ever copied is a bidder's letter, which is proved to keep the other bid to itself.
+claim before Clipboard.write(text) { questions.letter returned text }
 
 view Page() {
   <div class="app">

@@ -68,6 +68,13 @@ fn high_rate(item: Item, at: Int, side: Side, policy: Policy) -> HighRate? {
 }
 
 pub fn high_rates(tender: Tender) -> List<HighRate> {
+  // Only a price that the bidder gave is called high, and never one that filled a blank.
+  claim every high in result {
+    0 <= high.at < tender.items.size
+      and not is_blank(tender.items[high.at].quotes.of(high.side))
+      and price(tender.items[high.at], high.side, tender.policy) == some(high.price)
+  }
+
   var found = List<HighRate>()
   for at, item in tender.items {
     found.extend(Side.all.filter_map(side => high_rate(item, at, side, tender.policy)))

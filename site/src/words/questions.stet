@@ -1,7 +1,9 @@
 // Questions to put to each bidder. Bids are confidential, so a question quotes only that bidder's
 // own figures and the schedule, and never the other bid or the engineer's rates.
+import ../rules/confidence { look_alike_to, nothing_else_is_seen, seen_by }
+import ../rules/corrections { price }
 import ../rules/findings { Finding, findings }
-import ../rules/high_rates { HighRate, high_rates }
+import ../rules/high_rates { high_rates }
 import ../rules/tender { Item, Side, Tender }
 import ./findings as described
 import ./format
@@ -25,9 +27,10 @@ fn about_finding(tender: Tender, finding: Finding) -> Question {
   Question { subject: described.subject(tender, finding), text }
 }
 
-fn about_high_rate(tender: Tender, high: HighRate) -> Question {
-  item = tender.items[high.at]
-  rate = format.unit_rate(high.price, tender.currency, item.unit)
+fn about_high_rate(tender: Tender, at: Int, side: Side) -> Question {
+  item = tender.items[at]
+  own = price(item, side, tender.policy) else panic("a blank is never a high rate")
+  rate = format.unit_rate(own, tender.currency, item.unit)
   text = "How is your rate of {rate} made up of labor, plant, materials and overheads? Does it "
     + "carry costs that wouldn't recur if the quantity rose above {format.measure(item.quantity, item.unit)}?"
   Question { subject: format.label(item), text }
@@ -38,19 +41,42 @@ fn about_zero_rate(item: Item) -> Question {
   Question { subject: format.label(item), text }
 }
 
-pub fn questions(tender: Tender, side: Side) -> List<Question> {
-  irregular = findings(tender).filter(it => it.side == side).map(it => about_finding(tender, it))
-  high = high_rates(tender).filter(it => it.side == side).map(it => about_high_rate(tender, it))
-  free =
-    tender.items.filter(it => it.quotes.of(side).rate == some(0)).map(it => about_zero_rate(it))
+// The positions of the items on which this bidder's rate is high. It's all that their questions
+// take from the other bid, the engineer's rates or the panel's ranges.
+fn high_items(tender: Tender, side: Side) -> List<Int> {
+  high_rates(tender).filter(it => it.side == side).map(it => it.at)
+}
+
+fn questions_from(seen: Tender, side: Side, high_at: [Int]) -> List<Question> {
+  irregular = findings(seen).filter(it => it.side == side).map(it => about_finding(seen, it))
+  high = high_at.map(at => about_high_rate(seen, at, side))
+  free = seen.items.filter(it => it.quotes.of(side).rate == some(0)).map(it => about_zero_rate(it))
   irregular + high + free
 }
 
-pub fn letter(tender: Tender, side: Side) -> Text {
-  var text = "{tender.title}: questions for {tender.name(side)}\n"
-  for at, question in questions(tender, side) {
+pub fn questions(tender: Tender, side: Side) -> List<Question> {
+  questions_from(seen_by(tender, side), side, high_items(tender, side))
+}
+
+fn letter_from(title: Str, name: Str, asked: [Question]) -> Text {
+  var text = "{title}: questions for {name}\n"
+  for at, question in asked {
     text.add("\n{at + 1}. {question.subject}\n{question.text}\n")
   }
 
   text
+}
+
+pub fn letter(tender: Tender, side: Side) -> Text {
+  letter_from(tender.title, tender.name(side), questions(tender, side))
+}
+
+// Whatever the other bid and the engineer's rates are, they change no word that a bidder is sent,
+// except by changing which of that bidder's own rates are asked about.
+pub proof fn keeps_confidence(side: Side, one: Tender, other: Tender) {
+  require look_alike_to(side, one, other) and high_items(one, side) == high_items(other, side)
+  claim questions(one, side) == questions(other, side)
+  claim letter(one, side) == letter(other, side)
+
+  nothing_else_is_seen(side, one, other)
 }

@@ -1,6 +1,9 @@
 import ../example { example }
+import ../reading/pasted { Pasted }
+import ../rules/figures { Money }
+import ../rules/findings { settle }
 import ../rules/helpers { item, quote, tender_of }
-import ../rules/tender { Quote }
+import ../rules/tender { Pair, Policy, Quote }
 
 test "a letter gives away nothing of the other bid or the engineer's rates" {
   tender = example()
@@ -26,5 +29,46 @@ test "a missing figure and a rate of zero each get a question" {
   expect questions(tender, :b).map(it => it.text) == [
     "The rate is $5.00, but no amount is given. Was this item counted in your total?",
     "The rate is zero. Will you do this work at no charge, whatever its final quantity?",
+  ]
+}
+
+test "with an engineer's rate to judge by, no other bid changes a letter at all" (
+  own: Quote,
+  rivals: (Quote, Quote),
+  engineer_rate: Money,
+  policy: Policy,
+) {
+  letters = [rivals.0, rivals.1].map(rival => {
+    rock = Item {
+      ..item(10, own, rival),
+      description: "Rock",
+      engineer_rate: max(engineer_rate, 0.01),
+    }
+
+    var tender = Tender { ..tender_of([rock]), policy }
+    for finding in findings(tender) { settle(edit tender, finding) }
+    letter(tender, :a)
+  })
+
+  expect letters[0] == letters[1]
+}
+
+test "without one, the other bid decides whether a rate is asked about, but isn't quoted" {
+  letters = [quote(80, 800), quote(7, 70), quote(81, 810)].map(rival => {
+    letter(tender_of([Item { ..item(10, quote(100, 1000), rival), description: "Rock" }]), :a)
+  })
+
+  expect letters[0].contains("your rate of $100.00") and letters[0] == letters[1]
+  expect letters[2] == "Untitled tender: questions for Bidder A\n"
+}
+
+test "with no schedule, an item that only the other bid lists is named, but its prices aren't" {
+  both = "Item,Description,Unit,Quantity,Rate,Amount\n1,Dig,m,5,2,10\n"
+  tender = Pasted { bids: Pair { a: both + "2,Fill,m,4,3,12\n", b: both } }.read(:dollar).tender
+  expect questions(tender, :b) == [
+    Question {
+      subject: "2 Fill",
+      text: "No price is given for 4 m. Was it left out by mistake, or is its cost included in other rates? If so, in which?",
+    },
   ]
 }
