@@ -1,7 +1,7 @@
 // The two corrected bids side by side, and their totals on any set of quantities.
 import ./corrections { price }
 import ./figures { Cents, Estimate, Price, Quantity }
-import ./tender { Pair, Range, Side, Tender }
+import ./tender { Pair, Range, Side, Tender, fits }
 import ./units
 
 // The quantities that differ from the estimate, by each item's position. A scenario has no way to
@@ -75,6 +75,7 @@ fn add_up(lines: [Line], scenario: Scenario) -> Totals {
 
 pub type Comparison { pub readonly lines: List<Line>, pub readonly estimated: Totals }
   claim every at, line in @lines { line.at == at }
+  claim every line in @lines { fits(line.range, line.estimate) }
   claim @estimated.a == recalculated(@lines, Map(), :a)
   claim @estimated.b == recalculated(@lines, Map(), :b)
 
@@ -87,6 +88,7 @@ pub fn compare(tender: Tender) -> Comparison? {
   claim if result is some(made) {
     made.lines.size == tender.items.size and every at, item in tender.items {
       made.lines[at].estimate == item.quantity
+        and made.lines[at].step == units.step(item.unit, item.quantity)
         and (made.lines[at].step is none or made.lines[at].range == item.range)
         and some(made.lines[at].prices.a) == price(item, :a, tender.policy)
         and some(made.lines[at].prices.b) == price(item, :b, tender.policy)

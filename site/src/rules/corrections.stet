@@ -57,6 +57,14 @@ fn stand_in_price(item: Item, side: Side, rule: BlankRule, slips: SlipRule) -> P
 
 // What the policy would do with a line. It's none for a blank that the policy has no price for.
 pub fn proposal(item: Item, side: Side, policy: Policy) -> Correction? {
+  claim (result is none)
+    == (is_blank(item.quotes.of(side)) and match policy.blanks {
+      none => true
+      some(:included) => false
+      some(:rival) => is_blank(item.quotes.of(side.other()))
+      some(:engineer) => item.engineer_rate is none
+    })
+
   (quote, quantity) = (item.quotes.of(side), item.quantity)
   if own_price(item, side, policy.slips) is some((figure, price)) {
     return Correction { quote, quantity, basis: :written(figure), price }
@@ -68,6 +76,13 @@ pub fn proposal(item: Item, side: Side, policy: Policy) -> Correction? {
 }
 
 pub fn is_settled(item: Item, side: Side, policy: Policy) -> Bool {
+  // What the panel agreed to is what's now proposed, and was agreed on the figures as they now are.
+  claim result
+    == (item.agreed.of(side) is some(agreed)
+      and proposal(item, side, policy) == some(agreed)
+      and agreed.quote == item.quotes.of(side)
+      and agreed.quantity == item.quantity)
+
   item.agreed.of(side) is not none and item.agreed.of(side) == proposal(item, side, policy)
 }
 
@@ -80,9 +95,12 @@ pub fn price(item: Item, side: Side, policy: Policy) -> Price? {
     item.agreed.of(side) is some(agreed)
       and agreed.price == given
       and agreed.quote == quote
+      and agreed.quantity == item.quantity
       and policy.blanks is some(rule)
       and agreed.basis == :filled(rule)
   }
+
+  claim if is_settled(item, side, policy) { result == item.agreed.of(side)?.price }
 
   // The policy is followed.
   claim if quote.rate is some(rate)

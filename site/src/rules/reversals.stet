@@ -1,7 +1,7 @@
 // The scenarios that the page offers as ways for the low bid to lose.
 import ./break_even { BreakEven, only }
 import ./comparison { Comparison, Scenario, recalculated, reverses }
-import ./stress { Outcome, confirm, fewest_items, least_drift, outlook }
+import ./stress { Outcome, confirm, fewest_items, is_in_ranges, least_drift, outlook }
 import ./tender { Side }
 
 pub type Way = one_item(BreakEven) | drift(percent: Int) | fewest_items | worst_case
@@ -14,6 +14,17 @@ pub fn reversals(comparison: Comparison, nearest: BreakEven?) -> List<Reversal> 
     reverses(comparison.lines, it.outcome.scenario) and every side: Side {
       it.outcome.totals.of(side) == recalculated(comparison.lines, it.outcome.scenario, side)
     }
+  }
+
+  // Only the one item may leave the panel's ranges.
+  claim every it in result {
+    it.way is :one_item(_) or is_in_ranges(comparison.lines, it.outcome.scenario)
+  }
+
+  // The page says that no way was found only if neither of these reverses the ranking.
+  claim if result.is_empty() {
+    not (nearest is some(found) and reverses(comparison.lines, only(found.at, found.quantity)))
+      and outlook(comparison)?.safety != some(:can_reverse)
   }
 
   var proposed = List<(Way, Scenario)>()

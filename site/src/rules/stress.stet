@@ -38,6 +38,7 @@ pub fn threats(comparison: Comparison, side: Side) -> List<Line> {
 // The fewest items that reverse the ranking by going to their worst ends.
 pub fn fewest_items(comparison: Comparison) -> Outcome? {
   claim if result is some(outcome) { reverses(comparison.lines, outcome.scenario) }
+  claim if result is some(outcome) { is_in_ranges(comparison.lines, outcome.scenario) }
 
   low = try comparison.estimated.low()
   var scenario = Scenario(), lead = comparison.estimated.lead(low)
@@ -52,6 +53,11 @@ pub fn fewest_items(comparison: Comparison) -> Outcome? {
 
 // A quantity that's `percent` of the way to its worst end, in whole steps.
 fn part_way(line: Line, side: Side, percent: Int) -> Quantity {
+  require 0 <= percent <= 100
+  claim min(line.estimate, worst_end(line, side))
+    <= result
+    <= max(line.estimate, worst_end(line, side))
+
   end = worst_end(line, side)
   if percent == 100 { return end }
   step = line.step else return line.estimate
@@ -64,6 +70,7 @@ pub data Drift { percent: Int, outcome: Outcome }
 // to go, together, to reverse the ranking.
 pub fn least_drift(comparison: Comparison) -> Drift? {
   claim if result is some(drift) { reverses(comparison.lines, drift.outcome.scenario) }
+  claim if result is some(drift) { is_in_ranges(comparison.lines, drift.outcome.scenario) }
 
   low = try comparison.estimated.low()
   moving = threats(comparison, low)
@@ -105,6 +112,10 @@ pub fn outlook(comparison: Comparison) -> Outlook? {
   claim (result is none) == (comparison.estimated.a == comparison.estimated.b)
   claim if result is some(found) {
     (found.safety == :can_reverse) == reverses(lines, found.worst.scenario)
+      and is_in_ranges(lines, found.worst.scenario)
+      and every side: Side {
+        found.worst.totals.of(side) == recalculated(lines, found.worst.scenario, side)
+      }
   }
 
   claim if result is some(found) and found.safety == :safe {
@@ -131,7 +142,7 @@ pub fn outlook(comparison: Comparison) -> Outlook? {
   Outlook { safety, worst: Outcome { scenario: worst, totals } }
 }
 
-spec fn is_in_ranges(lines: [Line], scenario: Scenario) -> Bool {
+pub spec fn is_in_ranges(lines: [Line], scenario: Scenario) -> Bool {
   every line in lines {
     quantity = line.quantity_in(scenario)
     if line.range is some(range) { range.holds(quantity) } else { quantity == line.estimate }

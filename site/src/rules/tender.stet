@@ -17,6 +17,11 @@ pub fn Pair.of(self, side: Side) -> edit T {
   if side == :a { @a } else { @b }
 }
 
+// Nearly every claim picks out a bidder with these two, so they can't be left unchecked.
+pub proof fn sides_are_told_apart(quotes: Pair<Quote>, side: Side) {
+  claim quotes.of(:a) == quotes.a and quotes.of(:b) == quotes.b and side.other() != side
+}
+
 // One line of a bid. A figure that was left out is none, and never zero. `quantity` is there only
 // if the bidder wrote one of their own.
 pub data Quote { rate: Money? = none, amount: Money? = none, quantity: Estimate? = none }

@@ -61,8 +61,15 @@ pub fn range(range: Range, unit: Str) -> Text {
 }
 
 // The size of a change. It's rounded up, so that a change said to be enough is never too small.
+fn tenths_of_percent(estimate: Estimate, changed: Quantity) -> Int {
+  spec change = (changed.units - estimate.units).abs()
+  claim (result - 1) * estimate.units < change * 1000 <= result * estimate.units
+
+  ((changed - estimate).abs().units * 1000).ceil_div(estimate.units)
+}
+
 pub fn percent(estimate: Estimate, changed: Quantity) -> Text {
-  tenths = ((changed - estimate).abs().units * 1000).ceil_div(estimate.units)
+  tenths = tenths_of_percent(estimate, changed)
   "{(tenths / 10).with_commas()}.{tenths % 10}%"
 }
 
