@@ -72,8 +72,6 @@ fn schedule_from(bids: Pair<ByKey>) -> ByKey {
     invariant is_drawn_from(schedule, bids)
 
     for key, item in bids.of(side) {
-      invariant is_drawn_from(schedule, bids)
-
       first = schedule.get_or_insert(key, SheetItem { ..item, rate: none })
       if first.quantity != item.quantity {
         quantities = "{format.quantity(first.quantity)} and {format.quantity(item.quantity)}"
@@ -192,6 +190,7 @@ pub fn line_up(bids: Pair<Bid>, council: Sheet?) -> LinedUp {
   tender.bidders = Pair { a: bidder(bids.a), b: bidder(bids.b) }
   prove is_keyed(schedule, uses_codes)
   for key, item in schedule {
+    // Each item so far has both bids' figures for its key, and no key has been passed over.
     invariant every added in tender.items {
       own_key = key_of(added.code, added.description, uses_codes)
       is_quote_of(added.quotes.a, offered.a.get(own_key))

@@ -54,13 +54,8 @@ pub fn Pasted.read(self, usual: Currency) -> LinedUp {
   }
 
   var lined_up = line_up(bids, council)
-  spec items = lined_up.tender.items
-  prove is_lined_up(items, bids.a.sheet, bids.b.sheet, council)
-  prove identical(bids.a.sheet, read_sheet(@bids.a))
-  prove identical(bids.b.sheet, read_sheet(@bids.b))
   lined_up.set_currency(@currency() else usual)
   if not @title.is_blank() { lined_up.set_title(@title.trim()) }
-  prove identical(items, lined_up.tender.items)
   lined_up
 }
 

@@ -174,6 +174,7 @@ pub fn break_evens(comparison: Comparison) -> List<BreakEven> {
     every earlier in result[..later] { earlier.at != found.at }
   }
 
+  // No change is a larger share of its estimate than one that comes after it.
   claim every later, found in result {
     every earlier in result[..later] {
       is_at_most(earlier, distance(found.estimate, found.quantity), found.estimate)
@@ -211,8 +212,9 @@ pub proof fn first_is_nearest(comparison: Comparison, at: Size, low: Side, quant
 
   if lines[at].step is some(step) and loss > 1 {
     nothing_nearer(comparison, at, low, quantity)
-    prove break_even(comparison, at) is not none
     if break_even(comparison, at) is some(found) {
+      // This item's own break-even is at most a step further, and the first is no further than
+      // that.
       prove break_evens(comparison).has(found)
       prove distance(estimate, found.quantity) <= distance(estimate, quantity) + step.units
       prove is_at_most(break_evens(comparison)[0], distance(estimate, found.quantity), estimate)
@@ -237,6 +239,7 @@ pub proof fn none_means_none(comparison: Comparison, at: Size, quantity: Quantit
     if lines[at].is_dearer(low) {
       lead_falls(lines[at], low, quantity, max_quantity)
     } else {
+      // On this line the low bid is never the dearer one, so having none of the work is its worst.
       prove lines[at].lead(low, 0) == 0
       prove lines[at].lead(low, quantity) >= 0
     }

@@ -78,7 +78,6 @@ pub fn findings(tender: Tender) -> List<Finding> {
         == (is_true_of(tender, finding) and finding.place is :line(done, _) and done < at)
     }
 
-    invariant every later, finding in found { not found[..later].has(finding) }
     invariant if found.is_empty() {
       every item in tender.items[..at] { fault(item, :a) is none and fault(item, :b) is none }
     }
