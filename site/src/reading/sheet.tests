@@ -60,3 +60,14 @@ test "no text makes it panic" (text: Text) {
   _ = why(text)
   _ = why(heading + text)
 }
+
+const pasted_heading = "Item\tDescription\tUnit\tQuantity\tRate\tAmount\n"
+
+test "a ditto mark doesn't swallow the row that it's in" {
+  rows = "1\tPipe 4\"\tm\t100\t10\t1000\n2\t\" 6 inch\tm\t10\t90\t900\n3\tBend 8\"\tm\t50\t2\t100\n"
+  expect why(pasted_heading + rows).contains("A quotation mark has run several cells together")
+}
+
+test "a tab in a CSV file's description is just part of it" {
+  expect why(heading + "1,Dig\tdeep,m,5,1,5\n") == "It was read."
+}
