@@ -71,3 +71,52 @@ test "a ditto mark doesn't swallow the row that it's in" {
 test "a tab in a CSV file's description is just part of it" {
   expect why(heading + "1,Dig\tdeep,m,5,1,5\n") == "It was read."
 }
+
+table Wording    | text: Str {
+  plain          | "Pipe"
+  ditto          | "\""
+  ditto_and_more | "\" deeper"
+  inches         | "Pipe 6\""
+  nickname       | "\"Type A\" pipe"
+  sizes          | "Pipe, 150; 1,200"
+  two_lines      | "Pipe,\n1,200 long"
+  tabbed         | "Pipe\t150"
+}
+
+type Wordings = List<(Wording, Wording)> where 1 <= it.size <= 4
+
+// Each row has a description and a unit as drawn, and figures that no other row has.
+fn worded_rows(drawn: Wordings) -> List<List<Text>> {
+  var rows: List<List<Text>> = [["Item", "Description", "Unit", "Quantity", "Rate", "Amount"]]
+  for at, (description, unit) in drawn {
+    rows.push(["{at}", description.text, unit.text, "1{at}", "2{at}", "3{at}"])
+  }
+
+  rows
+}
+
+fn expect_own_figures(sheet: Sheet, count: Int) {
+  expect sheet.items.map(it => "{it.code} {it.quantity} {it.rate else 0} {it.amount else 0}")
+    == List.filled_by(count, at => "{at} 1{at}.000 2{at}.00 3{at}.00")
+}
+
+test "a table that's properly quoted is read in full, whatever its wording" (drawn: Wordings) {
+  var out = csv.Writer.for_programs(each(',', ';', '\t'))
+  for cells in worded_rows(drawn) { out.write_row(cells) }
+  expect_own_figures(read_sheet(out.take_text()), drawn.size)
+}
+
+// A spreadsheet may copy a cell's quotation marks as they are, if it has no tab or line break.
+fn copied(cell: Str) -> Text {
+  if cell.has('\t') or cell.has('\n') { "\"{cell}\"" } else { cell }
+}
+
+test "pasted quotation marks never move a figure to another item, or lose it" (drawn: Wordings) {
+  text = worded_rows(drawn).map(cells => cells.map(it => copied(it)).join("\t")).join("\n")
+  sheet = read_sheet(text) catch _ {
+    expect text.contains("\t\"\t") or text.contains("\" deeper")
+    return
+  }
+
+  expect_own_figures(sheet, drawn.size)
+}
