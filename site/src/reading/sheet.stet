@@ -109,6 +109,14 @@ fn read_row(header: Header, cells: [Text]) -> Row {
     }
   }
 
+  // A spreadsheet copies a ditto mark as it is, and it then opens a cell that runs on to the next
+  // quotation mark.
+  if cells.any(cell => cell.has('\t') and (cell.has('\n') or cells.size < header.width)) {
+    fail Unreadable {
+      why: "A quotation mark has run several cells together. Write out any ditto marks in full.",
+    }
+  }
+
   (code, description) = (header.cell(cells, :code), header.cell(cells, :description))
   (unit, counted) = (header.cell(cells, :unit), header.cell(cells, :quantity))
   (rate, amount) = (read_money(header.cell(cells, :rate)), read_money(header.cell(cells, :amount)))
@@ -182,11 +190,23 @@ fn check_price_columns(cells: [Text], header: Header, item_rows: [List<Text>]) {
 // Only a bid has to have prices.
 pub type Kind = bid | schedule
 
-fn table_in(text: Str) -> List<List<Text>> {
-  separator = if text.has('\t') { '\t' } else { csv.guess_separator(text) }
+fn split_at(text: Str, separator: csv.Separator) -> List<List<Text>> {
   csv.rows(csv.repair(text, separator, csv.Leniency { quotes: :allow_stray }), separator) catch e {
     fail Unreadable { why: "It isn't a table: {e}" }
   }
+}
+
+const separators: List<csv.Separator> = ['\t', ',', ';', '|']
+
+// The separator is the one that gives a row of headings.
+fn table_in(text: Str) -> List<List<Text>> {
+  for separator in separators {
+    rows = split_at(text, separator) catch _ { continue }
+    if rows.any(cells => header_in(cells) is not none) { return rows }
+  }
+
+  // It will be refused, and the likeliest separator gives the best reason.
+  split_at(text, if text.has('\t') { '\t' } else { csv.guess_separator(text) })
 }
 
 spec fn are_read_from(
