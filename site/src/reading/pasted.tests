@@ -220,3 +220,24 @@ test "each figure reaches its own bidder and item, and each gap is a blank to se
     }
   }
 }
+
+fn dig_under(price_headings: Str, prices: Str) -> Text {
+  "Item,Description,Unit,Quantity,{price_headings}\n1,Dig,m3,100,{prices}\n"
+}
+
+test "the engineer's rate on a bid form isn't taken for the bidder's" {
+  bid = dig_under("Engineer's rate,Price,Amount", "11,10,1000")
+  expect import_from_ash(bid).tender.items[0].quotes.a == Quote { rate: 10, amount: 1000 }
+}
+
+test "an empty column of rates doesn't hide the one that the bidder filled in" {
+  expect refusal(dig_under("Rate,Tendered Rate,Amount", ",13,1000"))
+    == "Ash's bid can't be read. No column of rates was found. There are unread figures in “Tendered Rate”. Delete the empty column “Rate”. Use the heading “Rate” for rates."
+}
+
+test "nor does it hide the engineer's rates in the schedule" {
+  bid = headings + item_row(1)
+  schedule = dig_under("Engineer's rate,Rate,Amount", "7,,")
+  tender = Pasted { bids: Pair { a: bid, b: bid }, schedule }.read(:dollar).tender
+  expect tender.items[0].engineer_rate == some(7)
+}
