@@ -241,3 +241,33 @@ test "nor does it hide the engineer's rates in the schedule" {
   tender = Pasted { bids: Pair { a: bid, b: bid }, schedule }.read(:dollar).tender
   expect tender.items[0].engineer_rate == some(7)
 }
+
+// A column that looks like one of the bidder's prices, but isn't.
+table Decoy  | heading: Str      | cell: Str {
+  engineer   | "Engineer's rate" | "11"
+  rate       | "Rate"            | ""
+  unit_price | "Unit price"      | "-"
+  amount     | "Amount"          | ""
+  total      | "Total"           | "$ -"
+}
+
+test "whatever other price columns a form has, a bid gets its own prices or is refused" (
+  drawn: List<(Decoy, Bool)>,
+) {
+  rates = each("Rate", "Price", "Tendered Rate")
+  amounts = each("Amount", "Extension", "Extended Amount")
+  var columns: List<(Str, Str)> = [(rates, "13"), (amounts, "1000")], has_empty = false
+  for (decoy, is_first) in drawn[..min(drawn.size, 3)] {
+    if columns.any(it => it.0 == decoy.heading) { continue }
+    columns.insert(if is_first { 0 } else { columns.size }, (decoy.heading, decoy.cell))
+    has_empty = has_empty or decoy != :engineer
+  }
+
+  bid = dig_under(columns.map(it => it.0).join(","), columns.map(it => it.1).join(","))
+  lined_up = import_from_ash(bid) catch _ {
+    expect has_empty or rates == "Tendered Rate" or amounts == "Extended Amount"
+    return
+  }
+
+  expect lined_up.tender.items[0].quotes.a == Quote { rate: 13, amount: 1000 }
+}
