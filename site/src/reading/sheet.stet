@@ -21,16 +21,20 @@ pub data Sum { label: Text, amount: Money, items_above: Int }
 // them.
 pub data Sheet { items: List<SheetItem> = [], total: Sum? = none, subtotals: List<Text> = [] }
 
-type Column = code | description | unit | quantity | rate | amount
+// Only a bid has to have prices. A schedule's rates are the engineer's.
+pub type Kind = bid | schedule
+
+type Column = code | description | unit | quantity | rate | amount | engineer_rate
 
 // Where a row has several of a column's headings, the earliest here is taken.
 table headings(column: Column) -> Str {
-  :code        => "itemno itemnumber no ref code item biditem payitem"
-  :description => "description itemdescription descriptionofwork work item"
-  :unit        => "unit units uom"
-  :quantity    => "quantity qty estimatedquantity estqty"
-  :rate        => "rate unitrate unitprice unitcost engineersrate price"
-  :amount      => "amount extension extendedprice totalprice totalamount total"
+  :code          => "itemno itemnumber no ref code item biditem payitem"
+  :description   => "description itemdescription descriptionofwork work item"
+  :unit          => "unit units uom"
+  :quantity      => "quantity qty estimatedquantity estqty"
+  :rate          => "rate unitrate unitprice unitcost price"
+  :amount        => "amount extension extendedprice totalprice totalamount total"
+  :engineer_rate => "engineersrate"
 }
 
 const grand_totals: List<Text> = [
@@ -46,7 +50,7 @@ fn heading_key(cell: Str) -> Text { letters(cell.cut('(').0) }
 
 data Header { positions: Map<Column, Int>, width: Int }
 
-fn header_in(cells: [Text]) -> Header? {
+fn header_in(cells: [Text], kind: Kind) -> Header? {
   names = cells.map(cell => heading_key(cell))
   var positions = Map<Column, Int>()
   for column in Column.all {
@@ -61,6 +65,7 @@ fn header_in(cells: [Text]) -> Header? {
 
   // With no other description, a column called "Item" is that, and not a number.
   if positions.get(:code) == positions.get(:description) { _ = positions.swap_remove(:code) }
+  if kind == :schedule and positions.get(:engineer_rate) is some(at) { positions[:rate] = at }
   Header { positions, width: cells.size }
 }
 
@@ -166,29 +171,34 @@ fn unread_figures(cells: [Text], header: Header, rows: [List<Text>]) -> List<Tex
   names
 }
 
-// A column that isn't found reads as empty cells, which the bidder would be blamed for. So a bid
-// may lack rates or amounts only if none of its unread figures could be them.
+// A column that isn't found reads as empty cells, which the bidder would be blamed for, and so does
+// one that the form left unused. So a bid may lack rates or amounts only if none of its unread
+// figures could be them.
 fn check_price_columns(cells: [Text], header: Header, item_rows: [List<Text>]) {
-  (missing, advice) = match (header.positions.has(:rate), header.positions.has(:amount)) {
-    (true, true) => return
-    (false, true) => ("rates", "“Rate” for rates")
-    (true, false) => ("amounts", "“Amount” for amounts")
-    (false, false) => ("rates or amounts", "“Rate” for rates and “Amount” for amounts")
+  lacking = [Column.rate, :amount].filter(column => {
+    not item_rows.any(row => is_figure(header.cell(row, column)))
+  })
+
+  (missing, advice) = match lacking {
+    [] => return
+    [:rate] => ("rates", "“Rate” for rates")
+    [_] => ("amounts", "“Amount” for amounts")
+    else => ("rates or amounts", "“Rate” for rates and “Amount” for amounts")
   }
 
   unread = unread_figures(cells, header, item_rows)
   if unread.is_empty() and (header.positions.has(:rate) or header.positions.has(:amount)) { return }
-  found = if unread.is_empty() {
-    ""
-  } else {
-    " There are unread figures in {unread.join(" and ")}."
+  var why: Text = "No column of {missing} was found."
+  if not unread.is_empty() {
+    why.add(" There are unread figures in {unread.join(" and ")}.")
   }
 
-  fail Unreadable { why: "No column of {missing} was found.{found} Use the heading {advice}." }
-}
+  for column in lacking.filter(it => header.positions.has(it)) {
+    why.add(" Delete the empty column “{header.cell(cells, column)}”.")
+  }
 
-// Only a bid has to have prices.
-pub type Kind = bid | schedule
+  fail Unreadable { why: "{why} Use the heading {advice}." }
+}
 
 fn split_at(text: Str, separator: csv.Separator) -> List<List<Text>> {
   csv.rows(csv.repair(text, separator, csv.Leniency { quotes: :allow_stray }), separator) catch e {
@@ -199,10 +209,10 @@ fn split_at(text: Str, separator: csv.Separator) -> List<List<Text>> {
 const separators: List<csv.Separator> = ['\t', ',', ';', '|']
 
 // The separator is the one that gives a row of headings.
-fn table_in(text: Str) -> List<List<Text>> {
+fn table_in(text: Str, kind: Kind) -> List<List<Text>> {
   for separator in separators {
     rows = split_at(text, separator) catch _ { continue }
-    if rows.any(cells => header_in(cells) is not none) { return rows }
+    if rows.any(cells => header_in(cells, kind) is not none) { return rows }
   }
 
   // It will be refused, and the likeliest separator gives the best reason.
@@ -226,18 +236,18 @@ spec fn are_read_from(
 pub fn read_sheet(text: Str, kind: Kind = :bid) -> Sheet {
   // Every item is read from a row below the headings, and no row with a quantity or a rate is lost.
   claim if succeeds {
-    rows = table_in(text)
-    rows.find_where(cells => header_in(cells) is not none) is some(first)
-      and header_in(rows[first]) is some(header)
+    rows = table_in(text, kind)
+    rows.find_where(cells => header_in(cells, kind) is not none) is some(first)
+      and header_in(rows[first], kind) is some(header)
       and are_read_from(result.items, header, rows[first], rows[first + 1..])
   }
 
-  rows = table_in(text)
-  first = rows.find_where(cells => header_in(cells) is not none) else fail Unreadable {
+  rows = table_in(text, kind)
+  first = rows.find_where(cells => header_in(cells, kind) is not none) else fail Unreadable {
     why: "It needs a row of headings, such as Item, Description, Unit, Quantity, Rate and Amount.",
   }
 
-  header = header_in(rows[first]) else panic("it was just found")
+  header = header_in(rows[first], kind) else panic("it was just found")
   check_headings(rows[first], header)
   var sheet = Sheet {}, sums = List<Sum>(), item_rows = List<List<Text>>()
   for at, cells in rows[first + 1..] {
