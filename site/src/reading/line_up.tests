@@ -45,3 +45,13 @@ test "a repeated item, another unit or an extra item is refused" {
 test "a different description is matched by its number, and noted" {
   expect lined_up("1,Dig,m,5,2,10", "1,Pave,m,5,2,10").notes == ["Birch calls “1 Dig” “Pave”."]
 }
+
+test "bids in different units are refused, even if the schedule gives no unit" {
+  expect why("1,Pipe,m,100,10,1000", "1,Pipe,ft,100,4,400", council: "1,Pipe,,100")
+    .contains("in ft, and not in m")
+}
+
+test "a lump sum is known as one, whichever bid gives its unit" {
+  (a, b) = each(("", "LS"), ("LS", ""))
+  expect lined_up("1,Setup,{a},1,9,9", "1,Setup,{b},1,5,5").tender.items[0].unit == "LS"
+}
