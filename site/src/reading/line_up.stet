@@ -1,6 +1,7 @@
 // Matches the items of two bids, which may be in different orders, against one schedule.
 import unicode
 import ../rules/agreements { has_no_agreement }
+import ../rules/figures { Estimate }
 import ../rules/tender { Bidder, Currency, Item, Pair, Quote, Side, Tender }
 import ../rules/units { unit_key }
 import ../words/format
@@ -85,9 +86,17 @@ fn schedule_from(bids: Pair<ByKey>) -> ByKey {
   schedule
 }
 
-spec fn is_quote_of(quote: Quote, offered: SheetItem?) -> Bool {
+// The quote has the row's figures. It's on the row's quantity, and in its unit if it gives one.
+spec fn has_figures_of(quote: Quote, quantity: Estimate, unit: Str, offered: SheetItem) -> Bool {
+  quote.rate == offered.rate
+    and quote.amount == offered.amount
+    and (quote.quantity else quantity) == offered.quantity
+    and (offered.unit.is_empty() or unit_key(offered.unit) == unit_key(unit))
+}
+
+spec fn is_quote_of(quote: Quote, quantity: Estimate, unit: Str, offered: SheetItem?) -> Bool {
   if offered is some(item) {
-    quote.rate == item.rate and quote.amount == item.amount
+    has_figures_of(quote, quantity, unit, item)
   } else {
     quote == Quote {}
   }
@@ -95,7 +104,9 @@ spec fn is_quote_of(quote: Quote, offered: SheetItem?) -> Bool {
 
 // An item that a bid leaves out is a blank.
 fn quote_for(scheduled: SheetItem, offered: SheetItem?, whose: Str) -> Quote {
-  claim if succeeds { is_quote_of(result, offered) }
+  claim if succeeds {
+    is_quote_of(result, scheduled.quantity, scheduled.unit, offered)
+  }
 
   item = offered else return Quote {}
   if not item.unit.is_empty()
@@ -136,7 +147,7 @@ spec fn is_same_work(item: Item, offered: SheetItem, uses_codes: Bool) -> Bool {
     == key_of(offered.code, offered.description, uses_codes)
 }
 
-// Each item has the rate and the amount that this bid gave it, gaps and all, and has no figures if
+// Each item has the figures and the unit that this bid gave it, gaps and all, and has no figures if
 // the bid left it out. Nothing in the bid is missing from the tender.
 spec fn has_bid(items: [Item], side: Side, sheet: Sheet, uses_codes: Bool) -> Bool {
   (every item in items {
@@ -144,7 +155,7 @@ spec fn has_bid(items: [Item], side: Side, sheet: Sheet, uses_codes: Bool) -> Bo
     (quote == Quote {} or sheet.items.any(offered => is_same_work(item, offered, uses_codes)))
       and every offered in sheet.items {
         if is_same_work(item, offered, uses_codes) {
-          quote.rate == offered.rate and quote.amount == offered.amount
+          has_figures_of(quote, item.quantity, item.unit, offered)
         }
       }
   }) and every offered in sheet.items { items.any(item => is_same_work(item, offered, uses_codes)) }
@@ -193,8 +204,8 @@ pub fn line_up(bids: Pair<Bid>, council: Sheet?) -> LinedUp {
     // Each item so far has both bids' figures for its key, and no key has been passed over.
     invariant every added in tender.items {
       own_key = key_of(added.code, added.description, uses_codes)
-      is_quote_of(added.quotes.a, offered.a.get(own_key))
-        and is_quote_of(added.quotes.b, offered.b.get(own_key))
+      is_quote_of(added.quotes.a, added.quantity, added.unit, offered.a.get(own_key))
+        and is_quote_of(added.quotes.b, added.quantity, added.unit, offered.b.get(own_key))
     }
 
     invariant every done, _ in schedule {
