@@ -102,6 +102,12 @@ spec fn is_quote_of(quote: Quote, quantity: Estimate, unit: Str, offered: SheetI
   }
 }
 
+// Where the schedule gives no unit, a bid's stands in.
+fn with_unit(scheduled: SheetItem, a: SheetItem?, b: SheetItem?) -> SheetItem {
+  given: List<Text> = [scheduled.unit, a?.unit else "", b?.unit else ""]
+  SheetItem { ..scheduled, unit: given.first_where(unit => not unit.is_empty()) else "" }
+}
+
 // An item that a bid leaves out is a blank.
 fn quote_for(scheduled: SheetItem, offered: SheetItem?, whose: Str) -> Quote {
   claim if succeeds {
@@ -109,9 +115,7 @@ fn quote_for(scheduled: SheetItem, offered: SheetItem?, whose: Str) -> Quote {
   }
 
   item = offered else return Quote {}
-  if not item.unit.is_empty()
-      and not scheduled.unit.is_empty()
-      and unit_key(item.unit) != unit_key(scheduled.unit) {
+  if not item.unit.is_empty() and unit_key(item.unit) != unit_key(scheduled.unit) {
     fail Unreadable {
       why: "{whose} measures {label(item)} in {item.unit}, and not in {scheduled.unit}.",
     }
@@ -200,7 +204,7 @@ pub fn line_up(bids: Pair<Bid>, council: Sheet?) -> LinedUp {
   var tender = Tender.empty()
   tender.bidders = Pair { a: bidder(bids.a), b: bidder(bids.b) }
   prove is_keyed(schedule, uses_codes)
-  for key, item in schedule {
+  for key, listed in schedule {
     // Each item so far has both bids' figures for its key, and no key has been passed over.
     invariant every added in tender.items {
       own_key = key_of(added.code, added.description, uses_codes)
@@ -213,6 +217,7 @@ pub fn line_up(bids: Pair<Bid>, council: Sheet?) -> LinedUp {
         or tender.items.any(added => key_of(added.code, added.description, uses_codes) == done)
     }
 
+    item = with_unit(listed, offered.a.get(key), offered.b.get(key))
     SheetItem { code, description, unit, quantity, rate, .. } = item
     quotes = Pair {
       a: quote_for(item, offered.a.get(key), bids.a.name),
