@@ -271,3 +271,22 @@ test "whatever other price columns a form has, a bid gets its own prices or is r
 
   expect lined_up.tender.items[0].quotes.a == Quote { rate: 13, amount: 1000 }
 }
+
+test "the usual longer headings for a unit and a description are read" {
+  top = "Item,Description of Works,Unit of Measure,Quantity,Rate,Amount\n"
+  item = import_from_ash(top + "1,Dig,m3,100,10,1000").tender.items[0]
+  expect (item.code, item.description, item.unit) == ("1", "Dig", "m3")
+  expect refusal(top + "1,Dig,yd3,100,10,1000").contains("in m3, and not in yd3")
+}
+
+test "a column that wasn't read is named before the import" {
+  bid = dig_under("Tendered Rate,Amount,Remarks", "USD 13,1000,")
+  expect import_from_ash(bid).notes == ["In Ash's bid, the column “Tendered Rate” wasn't read."]
+}
+
+test "so are priced rows above the headings" {
+  above = "Ash's tender\nItem,Description,Amount\nP1,Site setup,5000\nP2,Insurance,800\n"
+  expect import_from_ash(above + headings + item_row(1)).notes == [
+    "In Ash's bid, 2 rows with figures are above the headings and went unread, starting at “P1 Site setup 5000”.",
+  ]
+}
