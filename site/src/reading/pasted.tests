@@ -290,3 +290,32 @@ test "so are priced rows above the headings" {
     "In Ash's bid, 2 rows with figures are above the headings and went unread, starting at “P1 Site setup 5000”.",
   ]
 }
+
+type Source = first_bid | second_bid | schedule
+
+// `text` stands in for one of three sheets that are otherwise alike.
+fn import_with(source: Source, text: Str) -> LinedUp {
+  sheets = Source.all.map(it => if it == source { Text(text) } else { headings + item_row(1) })
+  Pasted { bids: Pair { a: sheets[0], b: sheets[1] }, schedule: sheets[2] }.read(:dollar)
+}
+
+test "whatever a sheet has that isn't read, the panel is told before it accepts the import" (
+  source: Source,
+  is_unknown: [Bool; 6],
+  above: Money?,
+) {
+  var names: List<Text> = headings.trim().split(',').list().map(it => Text(it))
+  for at, edit name in names {
+    if is_unknown[at] { name = "Our {name}" }
+  }
+
+  top = above.map(amount => "P1,Site setup,{amount}\n") else "Mill Lane, phase 2\n"
+  lined_up = import_with(source, "{top}{names.join(",")}\n{item_row(1)}") catch _ {
+    expect is_unknown.has(true)
+    return
+  }
+
+  said = lined_up.notes.join(" ")
+  for at, name in names { expect said.contains("“{name}”") == is_unknown[at] }
+  expect said.contains("Site setup") == (above is not none)
+}
