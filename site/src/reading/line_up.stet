@@ -125,6 +125,20 @@ fn quote_for(scheduled: SheetItem, offered: SheetItem?, whose: Str) -> Quote {
   Quote { rate: item.rate, amount: item.amount, quantity }
 }
 
+fn unread_in(whose: Str, sheet: Sheet) -> List<Text> {
+  var notes = List<Text>()
+  if sheet.unread_rows.first() is some(first) {
+    rows = sheet.unread_rows.size.with_noun("row with figures is", "rows with figures are")
+    notes.push("In {whose}, {rows} above the headings and went unread, starting at {first}.")
+  }
+
+  if not sheet.unread_columns.is_empty() {
+    notes.push("In {whose}, nothing was read from {sheet.unread_columns.join(" or ")}.")
+  }
+
+  notes
+}
+
 fn notes_on(bid: Bid, offered: ByKey, schedule: ByKey) -> List<Text> {
   claim if succeeds {
     every key, _ in offered { schedule.has(key) }
@@ -199,7 +213,12 @@ pub fn line_up(bids: Pair<Bid>, council: Sheet?) -> LinedUp {
     schedule_from(offered)
   }
 
-  notes = notes_on(bids.a, offered.a, schedule) + notes_on(bids.b, offered.b, schedule)
+  // What went unread comes first, so that a long list doesn't scroll it out of sight.
+  notes = unread_in("{bids.a.name}'s bid", bids.a.sheet)
+    + unread_in("{bids.b.name}'s bid", bids.b.sheet)
+    + unread_in("the schedule", council else Sheet {})
+    + notes_on(bids.a, offered.a, schedule)
+    + notes_on(bids.b, offered.b, schedule)
 
   var tender = Tender.empty()
   tender.bidders = Pair { a: bidder(bids.a), b: bidder(bids.b) }

@@ -281,7 +281,7 @@ test "the usual longer headings for a unit and a description are read" {
 
 test "a column that wasn't read is named before the import" {
   bid = dig_under("Tendered Rate,Amount,Remarks", "USD 13,1000,")
-  expect import_from_ash(bid).notes == ["In Ash's bid, the column “Tendered Rate” wasn't read."]
+  expect import_from_ash(bid).notes == ["In Ash's bid, nothing was read from “Tendered Rate”."]
 }
 
 test "so are priced rows above the headings" {

@@ -17,9 +17,15 @@ pub data SheetItem {
 // A row that adds up others.
 pub data Sum { label: Text, amount: Money, items_above: Int }
 
-// `subtotals` names the rows that have an amount but were left out, so that a person can check
-// them.
-pub data Sheet { items: List<SheetItem> = [], total: Sum? = none, subtotals: List<Text> = [] }
+// The last three name what was left out, so that a person can check it.
+pub data Sheet {
+  items: List<SheetItem> = [],
+  total: Sum? = none,
+  subtotals: List<Text> = [],
+  unread_columns: List<Text> = [],
+  // Those above the headings that have a figure.
+  unread_rows: List<Text> = [],
+}
 
 // Only a bid has to have prices. A schedule's rates are the engineer's.
 pub type Kind = bid | schedule
@@ -29,8 +35,8 @@ type Column = code | description | unit | quantity | rate | amount | engineer_ra
 // Where a row has several of a column's headings, the earliest here is taken.
 table headings(column: Column) -> Str {
   :code          => "itemno itemnumber no ref code item biditem payitem"
-  :description   => "description itemdescription descriptionofwork work item"
-  :unit          => "unit units uom"
+  :description   => "description itemdescription descriptionofwork descriptionofworks work item"
+  :unit          => "unit units uom um unitofmeasure unitofmeasurement"
   :quantity      => "quantity qty estimatedquantity estqty"
   :rate          => "rate unitrate unitprice unitcost price"
   :amount        => "amount extension extendedprice totalprice totalamount total"
@@ -158,12 +164,17 @@ fn find_total(sums: [Sum], item_count: Int) -> Int? {
   if is_at_foot { sums.size - 1 } else { none }
 }
 
-// Names each column that wasn't read, and that has a figure in one of the rows.
-fn unread_figures(cells: [Text], header: Header, rows: [List<Text>]) -> List<Text> {
+// Names each column that wasn't read, and that has a cell that matters in one of the rows.
+fn unread_columns(
+  cells: [Text],
+  header: Header,
+  rows: [List<Text>],
+  matters: fn(Str) -> Bool,
+) -> List<Text> {
   var names = List<Text>()
   for at, cell in cells {
     if header.positions.any((_, position) => position == at) { continue }
-    if not rows.any(row => row.get(at) is some(value) and is_figure(value)) { continue }
+    if not rows.any(row => row.get(at) is some(value) and matters(value)) { continue }
     heading = unicode.trim(cell)
     names.push(if heading.is_empty() { "column {at + 1}" } else { "“{heading}”" })
   }
@@ -186,7 +197,7 @@ fn check_price_columns(cells: [Text], header: Header, item_rows: [List<Text>]) {
     else => ("rates or amounts", "“Rate” for rates and “Amount” for amounts")
   }
 
-  unread = unread_figures(cells, header, item_rows)
+  unread = unread_columns(cells, header, item_rows, cell => is_figure(cell))
   if unread.is_empty() and (header.positions.has(:rate) or header.positions.has(:amount)) { return }
   var why: Text = "No column of {missing} was found."
   if not unread.is_empty() {
@@ -233,6 +244,8 @@ spec fn are_read_from(
     }
 }
 
+fn row_name(cells: [Text]) -> Text { "“{cells.join(" ").trim().first_bytes(40)}”" }
+
 pub fn read_sheet(text: Str, kind: Kind = :bid) -> Sheet {
   // Every item is read from a row below the headings, and no row with a quantity or a rate is lost.
   claim if succeeds {
@@ -256,7 +269,7 @@ pub fn read_sheet(text: Str, kind: Kind = :bid) -> Sheet {
     // A long schedule repeats its headings on each page.
     if cells == rows[first] { continue }
     row = read_row(header, cells) catch e {
-      fail Unreadable { why: "In the row “{cells.join(" ").trim().first_bytes(40)}”: {e.why}" }
+      fail Unreadable { why: "In the row {row_name(cells)}: {e.why}" }
     }
 
     match row {
@@ -273,5 +286,9 @@ pub fn read_sheet(text: Str, kind: Kind = :bid) -> Sheet {
   if kind == :bid { check_price_columns(rows[first], header, item_rows) }
   if find_total(sums, sheet.items.size) is some(at) { sheet.total = sums.remove(at) }
   sheet.subtotals = sums.map(it => it.label)
+  below = rows[first + 1..].filter(cells => cells != rows[first])
+  sheet.unread_columns = unread_columns(rows[first], header, below, cell => not cell.is_blank())
+  sheet.unread_rows =
+    rows[..first].filter(cells => cells.any(cell => is_figure(cell))).map(cells => row_name(cells))
   sheet
 }

@@ -6,5 +6,4 @@
 .source .small { justify-self: start }
 textarea { height: 12rem; font: 0.75rem ui-monospace, monospace; white-space: pre; field-sizing: fixed }
 .summary .total-row { margin: 0.5rem 0 0; font-size: 0.875rem }
-.summary ul { max-height: 6rem; margin: 0.5rem 0 0; overflow-y: auto; font-size: 0.8125rem }
-.summary ul:empty { display: none }
+.summary ul { display: block; max-height: 8rem; margin: 0.5rem 0 0; overflow-y: auto; list-style: none; font-size: 0.8125rem }

@@ -136,9 +136,11 @@ view Summary(preview: Preview) {
         irregular = findings(lined_up.tender).size.with_noun("irregularity", "irregularities")
         <p class="alert success">"{items} up, with {irregular} to settle."</p>
         for side in Side.all { <TotalRow lined_up={lined_up} side={side}/> }
-        <ul>
-          for at, note in lined_up.notes key at { <li>{note}</li> }
-        </ul>
+        if not lined_up.notes.is_empty() {
+          <ul class="alert warning" tabindex="0" aria-label="Notes to check">
+            for at, note in lined_up.notes key at { <li>{note}</li> }
+          </ul>
+        }
       }
     }
   </div>

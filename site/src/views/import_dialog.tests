@@ -188,6 +188,7 @@ test "prices under a heading that isn't known are refused, and count once it's c
 test "a bid with only rates comes in, and so does one with a further column of numbers" {
   tab = paste_from_ash("{headings.trim()},Spec\n{dig.trim()},2301\n{rock.trim()},2302\n")
   expect tab.is_visible("2 items line up, with 0 irregularities to settle.")
+  expect tab.texts(css(".summary li")) == ["In Ash's bid, nothing was read from “Spec”."]
   tab.type("First bid", "Item,Description,Unit,Quantity,Rate\n1,Dig,m3,100,10\n2,Rock,m3,10,30\n")
   tab.click("Compare these bids")
   expect tab.texts(css(".finding .byline")) == ["Ash · Missing amount", "Ash · Missing amount"]
