@@ -120,3 +120,8 @@ test "pasted quotation marks never move a figure to another item, or lose it" (d
 
   expect_own_figures(sheet, drawn.size)
 }
+
+test "a lump sum for Ward Street isn't an amount carried forward" {
+  expect why(heading + "1,Traffic control for Ward Street,,,,5000\n2,Dig,m,5,1,5\n")
+    .contains("A quantity is needed.")
+}
