@@ -125,3 +125,22 @@ test "a lump sum for Ward Street isn't an amount carried forward" {
   expect why(heading + "1,Traffic control for Ward Street,,,,5000\n2,Dig,m,5,1,5\n")
     .contains("A quantity is needed.")
 }
+
+table Term        | text: Str         | is_sum: Bool {
+  total           | "TOTAL:"          | true
+  subtotal        | "Sub-total"       | true
+  subtotals       | "Subtotals"       | true
+  carried         | "carried forward" | true
+  for_ward        | "for Ward"        | false
+  to_tall         | "to tall"         | false
+  totally         | "totally"         | false
+  straightforward | "straightforward" | false
+  kerbs           | "kerbs"           | false
+}
+
+test "a row with just an amount is left out only if a word of its name calls it a sum" (
+  terms: (Term, Term),
+) {
+  text = heading + ",{terms.0.text} {terms.1.text},,,,500\n1,Dig,m,5,1,5\n"
+  expect (why(text) == "It was read.") == (terms.0.is_sum or terms.1.is_sum)
+}
