@@ -51,6 +51,13 @@ fn letters(text: Str) -> Text {
   text.lower_ascii().bytes.filter(c => c is 'a'..='z').utf8_lossy()
 }
 
+const sum_words: List<Text> = ["total", "totals", "subtotal", "subtotals", "forward", "forwarded"]
+
+fn names_a_sum(label: Str) -> Bool {
+  spaced = label.lower_ascii().bytes.map(c => if c is 'a'..='z' { c } else { ' ' }).utf8_lossy()
+  spaced.split(' ').list().any(word => sum_words.has(word) or grand_totals.has(word))
+}
+
 // "Unit Price (USD)" becomes "unitprice".
 fn heading_key(cell: Str) -> Text { letters(cell.cut('(').0) }
 
@@ -134,9 +141,7 @@ fn read_row(header: Header, cells: [Text]) -> Row {
   label = "{code} {description}".trim()
   if counted.is_empty() and unit.is_empty() and rate is none {
     sum = amount else return :heading
-    if letters(label).contains("total") or letters(label).contains("forward") {
-      return :sum(label, sum)
-    }
+    if names_a_sum(label) { return :sum(label, sum) }
   }
 
   if description.is_empty() { fail Unreadable { why: "It has no description." } }
