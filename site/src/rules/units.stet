@@ -23,3 +23,5 @@ expect step("Each", 6) == some(1)
 expect step("item", 4) == some(1)
 expect step("m³", 400) == some(0.01)
 expect step("t", 12.345) == some(0.001)
+expect step("L/S", 1) is none
+expect step("Nos.", 6) == some(1)
