@@ -1,5 +1,6 @@
+import json
 import test_tabs { css, open_tab }
-import ./pages { go_to, open_tender }
+import ./pages { go_to, open_step, open_tender }
 import ./rules/figures { Estimate, Money }
 import ./rules/findings { findings, settle }
 import ./rules/helpers { item, quote, ranged, tender_of }
@@ -70,4 +71,41 @@ test "no step vouches for a total that the page doesn't have" {
     mentions = screen.lower_ascii().split_text("submitted").list().size - 1
     expect mentions == stated_count * (if step == :report { 2 } else { 1 })
   }
+}
+
+table Form | step: Str | opener: Str                 | button: Str {
+  item     | "Line up" | "Edit 2.2 Rock excavation"  | "Save"
+  details  | "Line up" | "Names and totals"          | "Save"
+  range    | "What if" | "Chart 2.2 Rock excavation" | "Set range"
+}
+
+type Change = title | currency | name | total | rule | rate | range | settling | removal
+
+fn changed_example(change: Change) -> Tender {
+  var tender = example()
+  match change {
+    :title => tender.title = "Station Road"
+    :currency => tender.currency = :euro
+    :name => tender.bidders.b.name = "Birch"
+    :total => tender.bidders.a.stated_total = none
+    :rule => tender.policy.slips = :amount
+    :rate => tender.items[2].quotes.a.rate = 250
+    :range => tender.items[2].range = Range { low: 0, high: 900 }
+    :settling => {
+      for finding in findings(tender) { settle(edit tender, finding) }
+    }
+    :removal => _ = tender.items.remove(0)
+  }
+
+  tender
+}
+
+test "saving a form that was left open never takes back another tab's change" {
+  set_time_limit(120s)
+  (form, theirs) = (each(Form.all), changed_example(each(Change.all)))
+  tab = open_step(form.step)
+  tab.click(form.opener)
+  tab.store(:local, "tender", json.encode(theirs))
+  tab.click(form.button)
+  expect json.try_decode<Tender>(tab.stored(:local, "tender") else "") == some(theirs)
 }
