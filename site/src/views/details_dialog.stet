@@ -2,26 +2,36 @@
 import widgets/dialog
 import ../desk
 import ../reading/drafts { money_text, read_names }
-import ../reading/numbers { read_money }
+import ../reading/numbers { Unreadable, read_money }
 import ../rules/tender { Currency, Pair, Side, Tender }
 
-pub view DetailsDialog(on.close) {
-  var title = desk.tender.title
-  var currency = desk.tender.currency
-  var names = Pair { a: desk.tender.bidders.a.name, b: desk.tender.bidders.b.name }
-  var totals = Pair {
-    a: money_text(desk.tender.bidders.a.stated_total),
-    b: money_text(desk.tender.bidders.b.stated_total),
-  }
+data Details { title: Text, currency: Currency, names: Pair<Text>, totals: Pair<Text> }
 
+fn details_of(tender: Tender) -> Details {
+  (a, b) = (tender.bidders.a, tender.bidders.b)
+  Details {
+    title: tender.title,
+    currency: tender.currency,
+    names: Pair { a: a.name, b: b.name },
+    totals: Pair { a: money_text(a.stated_total), b: money_text(b.stated_total) },
+  }
+}
+
+pub view DetailsDialog(on.close) {
+  var opened = details_of(desk.tender)
+  var draft = details_of(desk.tender)
   var problem = ""
 
   fn save() {
-    named = read_names(@names)
-    stated = Pair { a: read_money(@totals.a), b: read_money(@totals.b) }
+    if details_of(desk.tender) != @opened {
+      fail Unreadable { why: "These were changed in another tab. Cancel, and open them again." }
+    }
+
+    named = read_names(@draft.names)
+    stated = Pair { a: read_money(@draft.totals.a), b: read_money(@draft.totals.b) }
     desk.change(tender => {
-      tender.title = if @title.is_blank() { Tender.empty().title } else { @title.trim() }
-      tender.currency = @currency
+      tender.title = if @draft.title.is_blank() { Tender.empty().title } else { @draft.title.trim() }
+      tender.currency = @draft.currency
       for side in Side.all {
         tender.bidders.of(side).name = named.of(side)
         tender.bidders.of(side).stated_total = stated.of(side)
@@ -35,16 +45,16 @@ pub view DetailsDialog(on.close) {
     <form on.submit={save() catch e { @problem = e.why }}>
       <h2>"Tender details"</h2>
       <div class="field-row">
-        <label class="double">"Title" <input value={edit @title}/></label>
+        <label class="double">"Title" <input value={edit @draft.title}/></label>
         <label>
           "Currency"
-          <select value={edit @currency}>
+          <select value={edit @draft.currency}>
             for choice in Currency.all { <option value={choice.name}>{choice.symbol}</option> }
           </select>
         </label>
       </div>
-      <BidderFields which="First" name={edit @names.a} total={edit @totals.a}/>
-      <BidderFields which="Second" name={edit @names.b} total={edit @totals.b}/>
+      <BidderFields which="First" name={edit @draft.names.a} total={edit @draft.totals.a}/>
+      <BidderFields which="Second" name={edit @draft.names.b} total={edit @draft.totals.b}/>
       if not @problem.is_empty() { <p class="alert danger" role="alert">{@problem}</p> }
       <footer>
         <button type="button" on.click={on.close()}>"Cancel"</button>
