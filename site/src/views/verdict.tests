@@ -1,7 +1,7 @@
 import test_tabs { css, open_tab }
 import ../pages { headline, open_items, totals }
 import ../rules/helpers { item, quote, ranged, rated }
-import ../rules/tender { Quote }
+import ../rules/tender { Item, Quote }
 
 with test_tabs
 
@@ -38,4 +38,13 @@ test "a tie, a bid that can't be caught, and an empty tender each say so" {
   expect headline(open_items([rated(10, 5, 6)]))
     == "Bidder A is $10.00 cheaper, and no one item can change that."
   expect totals(open_items([])) == ["No total yet", "No total yet"]
+}
+
+test "the headline says which of two items with the same description it means" {
+  tab = open_items([
+    Item { ..rated(100, 10, 21), code: "A1", description: "Rock" },
+    Item { ..rated(100, 30, 20), code: "B1", description: "Rock" },
+  ])
+  expect headline(tab) == "Bidder A is $100.00 cheaper, until A1 Rock shrinks by 9.1%."
+  expect tab.texts(css(".item-name")) == ["A1 Rock", "B1 Rock"]
 }
