@@ -48,7 +48,7 @@ view ItemChoice(line: Line, is_charted: Bool) {
       aria-pressed={is_charted}
       on.click={trial.chart(line.at)}
     >
-      <span class="item-name">{format.name(item)}</span>
+      <span class="item-name">{format.name(item, desk.tender.items)}</span>
       if found is some(point) {
         <span class="change" class.in-range={point.is_within(line.range)}>
           {format.change(point.estimate, point.quantity)}

@@ -82,14 +82,17 @@ pub fn shortened(text: Str, longest: Size) -> Text {
   if text.size <= longest { text } else { "{text.first_bytes(longest).cut_last(' ').0}…" }
 }
 
+// Long descriptions often begin alike, so one is cut short only if it has a number to go by.
 pub fn label(item: Item) -> Text {
-  "{item.code} {shortened(item.description, longest_name)}".trim()
+  if item.code.is_empty() { return item.description }
+  "{item.code} {shortened(item.description, longest_name)}"
 }
 
-// What to call an item in a sentence. Long descriptions often begin alike, so those get their
-// number.
-pub fn name(item: Item) -> Text {
-  if item.description.size <= longest_name { item.description } else { label(item) }
+// What to call an item in a sentence. It needs its number if its description is long, or if another
+// item in the schedule has the same one.
+pub fn name(item: Item, schedule: [Item]) -> Text {
+  is_shared = schedule.any(it => it.description == item.description and it.code != item.code)
+  if is_shared or item.description.size > longest_name { label(item) } else { item.description }
 }
 
 expect money(123_456_789, :dollar) == "$1,234,567.89"

@@ -13,7 +13,8 @@ pub fn ranking(tender: Tender, totals: Totals) -> Text {
 
 pub fn movement(tender: Tender, found: BreakEven) -> Text {
   verb = if found.grows() { "grows" } else { "shrinks" }
-  "{format.name(tender.items[found.at])} {verb} by {format.percent(found.estimate, found.quantity)}"
+  name = format.name(tender.items[found.at], tender.items)
+  "{name} {verb} by {format.percent(found.estimate, found.quantity)}"
 }
 
 pub fn tipping_point(tender: Tender, low: Side, found: BreakEven) -> Text {
@@ -39,7 +40,7 @@ pub fn prospects(tender: Tender, outlook: Outlook) -> Text {
 pub fn scenario(tender: Tender, changes: Scenario) -> Text {
   parts = changes.keys().sorted().filter_map(at => {
     item = try tender.items.get(at)
-    some("{format.name(item)} at {format.measure(try changes.get(at), item.unit)}")
+    some("{format.name(item, tender.items)} at {format.measure(try changes.get(at), item.unit)}")
   })
 
   parts.join("; ")
