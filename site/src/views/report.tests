@@ -45,5 +45,5 @@ test "the spreadsheet has the corrected amounts" {
   lines = tab.downloads()[0].text().lines()
   expect lines[3] == "2.2,Rock excavation,m³,380.000,94240.00,42560.00,450.820,Inside the range"
   expect lines[8].starts_with("3.3,Pipe bedding,t,1150.000,38237.50,45310.00,,")
-  expect lines[14] == ",Corrected total,,,954427.50,964058.00,,"
+  expect lines[14] == ",Corrected total,,,954427.50,964058.00,,Provisional: 4 to settle"
 }
