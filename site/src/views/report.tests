@@ -47,3 +47,17 @@ test "the spreadsheet has the corrected amounts" {
   expect lines[8].starts_with("3.3,Pipe bedding,t,1150.000,38237.50,45310.00,,")
   expect lines[14] == ",Corrected total,,,954427.50,964058.00,,Provisional: 4 to settle"
 }
+
+test "totals are marked provisional on screen, on paper and in a file, until all is settled" {
+  set_time_limit(120s)
+  tab = open_step("Settle")
+  is_settled = each(false, true)
+  if is_settled { tab.click("Settle all but blanks") }
+  go_to(tab, "Report")
+  tab.click("Download CSV")
+  on_screen = tab.screen()
+  tab.set_printing(true)
+  for text in [on_screen, tab.screen(), tab.downloads()[0].text()] {
+    expect text.contains("Corrected total") and text.contains("Provisional") != is_settled
+  }
+}
