@@ -3,6 +3,7 @@ import csv
 import fields
 import ../rules/break_even { BreakEven, measured_lines }
 import ../rules/comparison { Comparison, Line }
+import ../rules/findings { findings }
 import ../rules/tender { Item, Tender }
 import ./format
 
@@ -81,6 +82,7 @@ pub fn spreadsheet(tender: Tender, comparison: Comparison, found: [BreakEven]) -
   }
 
   totals = comparison.estimated
+  open_count = findings(tender).count(finding => not finding.is_settled)
   out.write_row([
     "",
     "Corrected total",
@@ -89,7 +91,7 @@ pub fn spreadsheet(tender: Tender, comparison: Comparison, found: [BreakEven]) -
     format.plain(totals.a),
     format.plain(totals.b),
     "",
-    "",
+    if open_count == 0 { "" } else { "Provisional: {open_count} to settle" },
   ])
 
   // Excel needs this mark to read the file as UTF-8.
