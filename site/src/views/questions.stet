@@ -8,7 +8,10 @@ pub view Questions() {
   <section class="stack">
     <hgroup>
       <h2>"Questions to put to the bidders"</h2>
-      <p>"Neither list quotes the other bid or the engineer's rates."</p>
+      <p>
+        "Neither list quotes the other bid's prices or the engineer's rates. If no schedule was "
+        "imported, an item may be named in the other bidder's words, so read them before sending."
+      </p>
     </hgroup>
     <div class="both">
       for side in Side.all { <QuestionsFor side={side}/> }

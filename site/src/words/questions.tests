@@ -72,3 +72,11 @@ test "with no schedule, an item that only the other bid lists is named, but its 
     },
   ]
 }
+
+test "only a schedule keeps the first bid's wording out of the second bidder's letter" {
+  top = "Item,Description,Unit,Quantity,Rate,Amount\n"
+  bids = Pair { a: top + "1,Rock (sublet to Smith),m,5,10,50", b: top + "1,Rock,m,5" }
+  schedule = each("", top + "1,Rock,m,5")
+  tender = Pasted { bids, schedule }.read(:dollar).tender
+  expect letter(tender, :b).contains("Smith") == schedule.is_empty()
+}
