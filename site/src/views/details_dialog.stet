@@ -30,7 +30,12 @@ pub view DetailsDialog(on.close) {
     named = read_names(@draft.names)
     stated = Pair { a: read_money(@draft.totals.a), b: read_money(@draft.totals.b) }
     desk.change(tender => {
-      tender.title = if @draft.title.is_blank() { Tender.empty().title } else { @draft.title.trim() }
+      tender.title = if @draft.title.is_blank() {
+        Tender.empty().title
+      } else {
+        @draft.title.trim()
+      }
+
       tender.currency = @draft.currency
       for side in Side.all {
         tender.bidders.of(side).name = named.of(side)
