@@ -1,6 +1,7 @@
 // Helpers for the page tests.
 import json
 import test_tabs { BrowserTab, css, open_blank_tab, open_tab }
+import ./reading/pasted { Pasted }
 import ./rules/helpers { tender_of }
 import ./rules/tender { Item, Tender }
 
@@ -12,6 +13,24 @@ pub fn open_tender(tender: Tender) -> BrowserTab {
 }
 
 pub fn open_items(items: List<Item>) -> BrowserTab { open_tender(tender_of(items)) }
+
+// Fills in the import form, without accepting it.
+pub fn paste(form: Pasted) -> BrowserTab {
+  tab = open_tab("/")
+  tab.click("Import bids")
+  tab.type("First bidder", form.names.a)
+  tab.type("Second bidder", form.names.b)
+  tab.type("First bid", form.bids.a)
+  tab.type("Second bid", form.bids.b)
+  tab.type("Schedule", form.schedule)
+  tab
+}
+
+pub fn open_import(form: Pasted) -> BrowserTab {
+  tab = paste(form)
+  tab.click("Compare these bids")
+  tab
+}
 
 pub fn headline(tab: BrowserTab) -> Text { tab.texts(css(".verdict h1")).join("") }
 
