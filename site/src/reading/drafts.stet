@@ -1,5 +1,6 @@
 // An item as the text in a form's fields, and back again.
 import unicode
+import ../rules/corrections { fault, quoted_quantity }
 import ../rules/figures { Estimate, Money }
 import ../rules/tender { Item, Pair, Quote, Side, fits }
 import ../words/format
@@ -48,6 +49,21 @@ pub fn read_item(draft: ItemDraft, earlier: Item?) -> Item {
       (typed, quote) = (draft.quotes.of(side), result.quotes.of(side))
       (quote.rate is not none) == has_digit(typed.rate)
         and (quote.amount is not none) == has_digit(typed.amount)
+    }
+  }
+
+  // Unless the panel changes a bidder's figures, their line is on the quantity that it was on, and
+  // has a slip just if it had one.
+  claim if succeeds and earlier is some(was) {
+    every side: Side {
+      (written, quote) = (was.quotes.of(side), result.quotes.of(side))
+      if draft.quotes.of(side).quantity == draft_of(was).quotes.of(side).quantity
+          and (quote.rate, quote.amount) == (written.rate, written.amount) {
+        (fault(result, side) == some(:slip)) == (fault(was, side) == some(:slip))
+          and if quote.rate is not none or quote.amount is not none {
+            quoted_quantity(result, side) == quoted_quantity(was, side)
+          }
+      }
     }
   }
 
