@@ -6,7 +6,8 @@ import ../rules/tender { Item, Pair, Quote, Side, fits }
 import ../words/format
 import ./numbers { Unreadable, has_digit, read_estimate, read_money }
 
-pub data QuoteDraft { rate: Text = "", amount: Text = "", quantity: Text = "" }
+// `quantity` is none until the panel types in that field, or clears it.
+pub data QuoteDraft { rate: Text = "", amount: Text = "", quantity: Text? = none }
 
 pub data ItemDraft {
   code: Text = "",
@@ -20,8 +21,7 @@ pub data ItemDraft {
 pub fn money_text(figure: Money?) -> Text { "{figure else return ""}" }
 
 fn quote_draft(quote: Quote) -> QuoteDraft {
-  quantity = quote.quantity.map(it => format.quantity(it)) else ""
-  QuoteDraft { rate: money_text(quote.rate), amount: money_text(quote.amount), quantity }
+  QuoteDraft { rate: money_text(quote.rate), amount: money_text(quote.amount) }
 }
 
 pub fn draft_of(item: Item) -> ItemDraft {
@@ -35,8 +35,28 @@ pub fn draft_of(item: Item) -> ItemDraft {
   }
 }
 
-fn read_quote(draft: QuoteDraft) -> Quote {
-  quantity: Estimate? = if draft.quantity.is_blank() { none } else { read_estimate(draft.quantity) }
+// A bidder who gave a figure keeps the quantity that they priced when the schedule's is revised.
+fn kept_quantity(earlier: Item?, side: Side, scheduled: Estimate?) -> Estimate? {
+  was = try earlier
+  quote = was.quotes.of(side)
+  is_kept = (quote.rate is not none or quote.amount is not none) and scheduled != some(was.quantity)
+  if is_kept { quoted_quantity(was, side) } else { quote.quantity }
+}
+
+// What the form shows as a bidder's "Quantity priced", which is what saving it would record.
+pub fn quantity_priced(draft: ItemDraft, earlier: Item?, side: Side) -> Text {
+  if draft.quotes.of(side).quantity is some(typed) { return typed }
+  scheduled: Estimate? = some(read_estimate(draft.quantity)) catch _ { none }
+  format.quantity(kept_quantity(earlier, side, scheduled) else return "")
+}
+
+fn read_quote(draft: QuoteDraft, kept: Estimate?) -> Quote {
+  quantity: Estimate? = match draft.quantity {
+    none => kept
+    some(typed) if typed.is_blank() => none
+    some(typed) => read_estimate(typed)
+  }
+
   Quote { rate: read_money(draft.rate), amount: read_money(draft.amount), quantity }
 }
 
@@ -57,7 +77,7 @@ pub fn read_item(draft: ItemDraft, earlier: Item?) -> Item {
   claim if succeeds and earlier is some(was) {
     every side: Side {
       (written, quote) = (was.quotes.of(side), result.quotes.of(side))
-      if draft.quotes.of(side).quantity == draft_of(was).quotes.of(side).quantity
+      if draft.quotes.of(side).quantity is none
           and (quote.rate, quote.amount) == (written.rate, written.amount) {
         (fault(result, side) == some(:slip)) == (fault(was, side) == some(:slip))
           and if quote.rate is not none or quote.amount is not none {
@@ -78,7 +98,10 @@ pub fn read_item(draft: ItemDraft, earlier: Item?) -> Item {
     quantity,
     engineer_rate: read_money(draft.engineer_rate),
     range: if fits(range, quantity) { range } else { none },
-    quotes: Pair { a: read_quote(draft.quotes.a), b: read_quote(draft.quotes.b) },
+    quotes: Pair {
+      a: read_quote(draft.quotes.a, kept_quantity(earlier, :a, quantity)),
+      b: read_quote(draft.quotes.b, kept_quantity(earlier, :b, quantity)),
+    },
     agreed: earlier?.agreed else Pair { a: none, b: none },
   }
 }

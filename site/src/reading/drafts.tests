@@ -20,7 +20,11 @@ test "through any revisions, each bid keeps its price and the quantity that it p
   original = item(first, quotes.a, quotes.b)
   var now = copy original
   for quantity in revisions {
-    now = revised(now, quantity)
+    draft = ItemDraft { ..draft_of(now), quantity: format.quantity(quantity) }
+    shown = Side.all.map(side => quantity_priced(draft, now, side))
+    now = read_item(draft, now)
+    expect shown
+      == Side.all.map(side => now.quotes.of(side).quantity.map(it => format.quantity(it)) else "")
     expect now.quantity == quantity
     for side in Side.all {
       quote = quotes.of(side)

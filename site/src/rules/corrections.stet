@@ -75,15 +75,33 @@ pub fn proposal(item: Item, side: Side, policy: Policy) -> Correction? {
   Correction { quote, quantity, basis: :filled(rule), price }
 }
 
+// A quantity priced is the same figure whether it's written out or left to the schedule. Revising
+// the schedule writes it out, and that mustn't lose an agreement if the revision is taken back.
+fn spelled_out(correction: Correction) -> Correction {
+  quantity = correction.quote.quantity else correction.quantity
+  Correction { ..correction, quote: Quote { ..correction.quote, quantity } }
+}
+
+spec fn has_same_figures(correction: Correction, item: Item, side: Side) -> Bool {
+  (then, now) = (correction.quote, item.quotes.of(side))
+  then.rate == now.rate
+    and then.amount == now.amount
+    and (then.quantity else correction.quantity) == quoted_quantity(item, side)
+    and correction.quantity == item.quantity
+}
+
 pub fn is_settled(item: Item, side: Side, policy: Policy) -> Bool {
   // What the panel agreed to is what's now proposed, and was agreed on the figures as they now are.
   claim result
     == (item.agreed.of(side) is some(agreed)
-      and proposal(item, side, policy) == some(agreed)
-      and agreed.quote == item.quotes.of(side)
-      and agreed.quantity == item.quantity)
+      and proposal(item, side, policy) is some(proposed)
+      and agreed.basis == proposed.basis
+      and agreed.price == proposed.price
+      and has_same_figures(agreed, item, side))
 
-  item.agreed.of(side) is not none and item.agreed.of(side) == proposal(item, side, policy)
+  agreed = item.agreed.of(side) else return false
+  proposed = proposal(item, side, policy) else return false
+  spelled_out(agreed) == spelled_out(proposed)
 }
 
 // The price that a line is evaluated at. Other faults are corrected while they wait for the panel,
@@ -94,8 +112,7 @@ pub fn price(item: Item, side: Side, policy: Policy) -> Price? {
   claim if is_blank(quote) and result is some(given) {
     item.agreed.of(side) is some(agreed)
       and agreed.price == given
-      and agreed.quote == quote
-      and agreed.quantity == item.quantity
+      and has_same_figures(agreed, item, side)
       and policy.blanks is some(rule)
       and agreed.basis == :filled(rule)
   }

@@ -23,7 +23,7 @@ pub proof fn sides_are_told_apart(quotes: Pair<Quote>, side: Side) {
 }
 
 // One line of a bid. A figure that was left out is none, and never zero. `quantity` is there only
-// if the bidder wrote one of their own.
+// if the bidder wrote one of their own, or the schedule's has been revised since they priced it.
 pub data Quote { rate: Money? = none, amount: Money? = none, quantity: Estimate? = none }
 
 // Which figure stands when a rate and its amount disagree.

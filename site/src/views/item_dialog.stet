@@ -2,7 +2,7 @@
 import widgets/dialog
 import widgets/toasts
 import ../desk
-import ../reading/drafts { ItemDraft, QuoteDraft, draft_of, read_item }
+import ../reading/drafts { ItemDraft, QuoteDraft, draft_of, quantity_priced, read_item }
 import ../reading/numbers { Unreadable }
 import ../rules/tender { Item, Side }
 import ../words/format
@@ -65,10 +65,22 @@ pub view ItemDialog(opened: Opened?, on.close) {
           <input inputmode="decimal" placeholder="Optional" value={edit @draft.engineer_rate}/>
         </label>
       </div>
-      <QuoteFields side={:a} draft={edit @draft.quotes.a}/>
-      <QuoteFields side={:b} draft={edit @draft.quotes.b}/>
+      <QuoteFields
+        side={:a}
+        draft={edit @draft.quotes.a}
+        priced={quantity_priced(@draft, opened?.item, :a)}
+      />
+      <QuoteFields
+        side={:b}
+        draft={edit @draft.quotes.b}
+        priced={quantity_priced(@draft, opened?.item, :b)}
+      />
       <p class="muted">
         "Copy each figure as the bidder wrote it, slips and all. Leave a blank empty."
+        if opened is not none {
+          " A new quantity changes only the schedule, and each bidder keeps the one that they priced."
+          " To mend a typing mistake, clear “Quantity priced” for each bidder."
+        }
       </p>
       if not @problem.is_empty() { <p class="alert danger" role="alert">{@problem}</p> }
       <footer>
@@ -88,7 +100,7 @@ pub view ItemDialog(opened: Opened?, on.close) {
   </dialog.AlertDialog>
 }
 
-view QuoteFields(side: Side, edit draft: QuoteDraft) {
+view QuoteFields(side: Side, edit draft: QuoteDraft, priced: Text) {
   name = desk.tender.name(side)
 
   <fieldset class="side-{side.name}">
@@ -107,7 +119,8 @@ view QuoteFields(side: Side, edit draft: QuoteDraft) {
           aria-label="Quantity priced by {name}"
           inputmode="decimal"
           placeholder="If different"
-          value={edit @draft.quantity}
+          value={priced}
+          on.input={@draft.quantity = value}
         />
       </label>
     </div>
