@@ -1,5 +1,7 @@
 import ../example { example }
+import ../reading/drafts { ItemDraft, draft_of, read_item }
 import ../reading/pasted { Pasted }
+import ../reading/samples { from_ash_and_birch, headings }
 import ../rules/figures { Money }
 import ../rules/findings { settle }
 import ../rules/helpers { item, quote, tender_of }
@@ -74,4 +76,58 @@ test "the first bid's wording stays out of the second bidder's letter, schedule 
   schedule = each("", top + "1,Rock,m,5")
   tender = Pasted { bids, schedule }.read(:dollar).tender
   expect questions(tender, :b).map(it => it.subject) == ["1 Rock"]
+}
+
+table Prices | cells: Str {
+  sound      | "5,50"
+  slip       | "5,60"
+  blank      | ","
+  no_rate    | ",50"
+  no_amount  | "5,"
+  free       | "0,0"
+}
+
+data Row { prices: Prices, has_unit: Bool }
+type Rows = List<Pair<Row?>> where it.size <= 4
+
+// The bids differ in each word that they can differ in and still line up.
+fn worded_bid(drawn: Rows, side: Side, is_by_number: Bool) -> Text {
+  var bid = headings + "{if is_by_number { "99" } else { "" }},Setup,LS,1,5,5\n"
+  for at, rows in drawn {
+    row = rows.of(side) else continue
+    (letter, work, unit) = if side == :a { ("a", "Work", "m3") } else { ("A", "WORK", "M³") }
+    named = if is_by_number {
+      "{at}{letter},{work} {at} by {side.name}"
+    } else {
+      "{side.name}{at},{work} {at}"
+    }
+
+    bid.add("{named},{if row.has_unit { unit } else { "" }},10,{row.prices.cells}\n")
+  }
+
+  bid + ",Total,,,,55\n"
+}
+
+fn sorted_questions(tender: Tender, side: Side) -> List<Text> {
+  questions(tender, side).map(it => "{it.subject}: {it.text}").sorted()
+}
+
+// No work here is likely to grow, so no rate is high.
+test "with no schedule, a bidder is asked just what they would be if there were no other bid" (
+  drawn: Rows,
+  is_by_number: Bool,
+  is_reworded: Bool,
+) {
+  bids = Pair { a: worded_bid(drawn, :a, is_by_number), b: worded_bid(drawn, :b, is_by_number) }
+  var tender = from_ash_and_birch(bids.a, bids.b).read(:dollar).tender
+  if is_reworded {
+    tender.items = tender.items.map(was => {
+      read_item(ItemDraft { ..draft_of(was), description: "{was.description} Ltd" }, was)
+    })
+  }
+
+  for side in Side.all {
+    alone = from_ash_and_birch(bids.of(side), bids.of(side)).read(:dollar).tender
+    expect sorted_questions(tender, side) == sorted_questions(alone, side)
+  }
 }
