@@ -2,7 +2,7 @@
 import unicode
 import ../rules/corrections { fault, quoted_quantity }
 import ../rules/figures { Estimate, Money }
-import ../rules/tender { Item, Pair, Quote, Side, fits }
+import ../rules/tender { Item, Pair, Quote, Side, Wording, fits }
 import ../words/format
 import ./numbers { Unreadable, has_digit, read_estimate, read_money }
 
@@ -60,8 +60,19 @@ fn read_quote(draft: QuoteDraft, kept: Estimate?) -> Quote {
   Quote { rate: read_money(draft.rate), amount: read_money(draft.amount), quantity }
 }
 
-// `earlier` is the item that's being edited. Its decisions are kept, and so is its range if that
-// still includes the quantity.
+// A new unit applies to every figure of the item, so the letters have to use it too.
+fn own_words_in(unit: Str, was: Item) -> Pair<Wording?>? {
+  var own = try was.own_words
+  if unit != was.unit {
+    if edit own.a is some(wording) { wording.unit = unit }
+    if edit own.b is some(wording) { wording.unit = unit }
+  }
+
+  own
+}
+
+// `earlier` is the item that's being edited. Its decisions and the bids' own words are kept, and so
+// is its range if that still includes the quantity.
 pub fn read_item(draft: ItemDraft, earlier: Item?) -> Item {
   // A field with no figure in it leaves a gap, and one that has a figure doesn't.
   claim if succeeds {
@@ -87,14 +98,22 @@ pub fn read_item(draft: ItemDraft, earlier: Item?) -> Item {
     }
   }
 
+  // No edit makes a confidential item public, or changes a bidder's number or description for it.
+  claim if succeeds and earlier?.own_words is some(was) {
+    result.own_words is some(now) and every side: Side {
+      now.of(side)?.code == was.of(side)?.code
+        and now.of(side)?.description == was.of(side)?.description
+    }
+  }
+
   description = unicode.trim(draft.description)
   if description.is_empty() { fail Unreadable { why: "The item needs a description." } }
   quantity = read_estimate(draft.quantity)
-  range = earlier?.range
+  (unit, range) = (unicode.trim(draft.unit), earlier?.range)
   Item {
     code: unicode.trim(draft.code),
     description,
-    unit: unicode.trim(draft.unit),
+    unit,
     quantity,
     engineer_rate: read_money(draft.engineer_rate),
     range: if fits(range, quantity) { range } else { none },
@@ -103,6 +122,7 @@ pub fn read_item(draft: ItemDraft, earlier: Item?) -> Item {
       b: read_quote(draft.quotes.b, kept_quantity(earlier, :b, quantity)),
     },
     agreed: earlier?.agreed else Pair { a: none, b: none },
+    own_words: if earlier is some(was) { own_words_in(unit, was) } else { none },
   }
 }
 

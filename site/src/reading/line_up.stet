@@ -2,7 +2,7 @@
 import unicode
 import ../rules/agreements { has_no_agreement }
 import ../rules/figures { Estimate }
-import ../rules/tender { Bidder, Currency, Item, Pair, Quote, Side, Tender }
+import ../rules/tender { Bidder, Currency, Item, Pair, Quote, Side, Tender, Wording }
 import ../rules/units { unit_key }
 import ../words/format
 import ./numbers { Unreadable }
@@ -125,6 +125,11 @@ fn quote_for(scheduled: SheetItem, offered: SheetItem?, whose: Str) -> Quote {
   Quote { rate: item.rate, amount: item.amount, quantity }
 }
 
+fn wording_of(offered: SheetItem?) -> Wording? {
+  item = try offered
+  Wording { code: item.code, description: item.description, unit: item.unit }
+}
+
 fn unread_in(whose: Str, sheet: Sheet) -> List<Text> {
   var notes = List<Text>()
   if sheet.unread_rows.first() is some(first) {
@@ -194,10 +199,28 @@ pub spec fn is_lined_up(items: [Item], a: Sheet, b: Sheet, council: Sheet?) -> B
   }
 }
 
+// Every item is confidential, and the words that it has for each bidder are from a row of their
+// bid.
+pub spec fn are_in_own_words(items: [Item], sheets: Pair<Sheet>) -> Bool {
+  every item in items {
+    item.own_words is some(own) and every side: Side {
+      if own.of(side) is some(words) {
+        sheets.of(side).items.any(row => {
+          (row.code, row.description, row.unit) == (words.code, words.description, words.unit)
+        })
+      }
+    }
+  }
+}
+
 // Items are matched by number if every one has a number, and otherwise by description.
 pub fn line_up(bids: Pair<Bid>, council: Sheet?) -> LinedUp {
   claim if succeeds {
     is_lined_up(result.tender.items, bids.a.sheet, bids.b.sheet, council)
+  }
+
+  claim if succeeds and council is none {
+    are_in_own_words(result.tender.items, Pair { a: bids.a.sheet, b: bids.b.sheet })
   }
 
   all_items = bids.a.sheet.items + bids.b.sheet.items + (council?.items else [])
@@ -243,7 +266,17 @@ pub fn line_up(bids: Pair<Bid>, council: Sheet?) -> LinedUp {
       b: quote_for(item, offered.b.get(key), bids.b.name),
     }
 
-    tender.items.push(Item { code, description, unit, quantity, engineer_rate: rate, quotes })
+    words = Pair { a: wording_of(offered.a.get(key)), b: wording_of(offered.b.get(key)) }
+    own_words = if council is none { some(words) } else { none }
+    tender.items.push(Item {
+      code,
+      description,
+      unit,
+      quantity,
+      engineer_rate: rate,
+      quotes,
+      own_words,
+    })
   }
 
   prove has_bid(tender.items, :a, bids.a.sheet, uses_codes)

@@ -4,7 +4,7 @@ import ../rules/corrections { quoted_quantity }
 import ../rules/tender { Currency, Pair, Side, Tender }
 import ../words/format
 import ./drafts { money_text, read_names }
-import ./line_up { Bid, LinedUp, is_lined_up, line_up }
+import ./line_up { Bid, LinedUp, are_in_own_words, is_lined_up, line_up }
 import ./numbers { Unreadable }
 import ./sheet { Kind, Sheet, read_sheet }
 
@@ -39,6 +39,10 @@ pub fn Pasted.read(self, usual: Currency) -> LinedUp {
   claim if succeeds {
     council = if @schedule.is_blank() { none } else { some(read_sheet(@schedule, kind: :schedule)) }
     is_lined_up(result.tender.items, read_sheet(@bids.a), read_sheet(@bids.b), council)
+  }
+
+  claim if succeeds and @schedule.is_blank() {
+    are_in_own_words(result.tender.items, Pair { a: read_sheet(@bids.a), b: read_sheet(@bids.b) })
   }
 
   names = read_names(@names)

@@ -1,9 +1,33 @@
 // Bids are confidential. Whatever goes to a bidder is written from the part of the tender that they
 // may see, so that no wording can give the rest away.
-import ./tender { Bidder, Item, Pair, Policy, Quote, Side, Tender }
+import ./tender { Bidder, Item, Pair, Policy, Quote, Side, Tender, Wording }
 
-// The schedule and this bidder's own bid. It names each thing that's kept, so a field that's added
-// to a tender later stays out.
+// What an item may be called in a letter. It's none if the bidder mustn't hear of it.
+fn wording_for(item: Item, side: Side) -> Wording? {
+  claim if item.own_words is some(own) {
+    result == own.of(side)
+  } else {
+    result == some(Wording { code: item.code, description: item.description, unit: item.unit })
+  }
+
+  if item.own_words is some(own) { return own.of(side) }
+  Wording { code: item.code, description: item.description, unit: item.unit }
+}
+
+pub fn is_known_to(item: Item, side: Side) -> Bool { wording_for(item, side) is not none }
+
+// All the items but those that only the other bid lists.
+pub fn items_known_to(tender: Tender, side: Side) -> List<Item> {
+  claim every item: Item {
+    result.has(item)
+      == (tender.items.has(item) and (if item.own_words is some(own) { own.of(side) is not none }))
+  }
+
+  tender.items.filter(item => is_known_to(item, side))
+}
+
+// What's public, and this bidder's own bid. It names each thing that's kept, so a field that's
+// added to a tender later stays out.
 pub fn seen_by(tender: Tender, side: Side) -> Tender {
   claim look_alike_to(side, tender, result)
 
@@ -14,7 +38,7 @@ pub fn seen_by(tender: Tender, side: Side) -> Tender {
     title: tender.title,
     currency: tender.currency,
     bidders,
-    items: tender.items.map(item => item_seen_by(item, side)),
+    items: items_known_to(tender, side).map(item => item_seen_by(item, side)),
     policy: Policy { slips: tender.policy.slips },
   }
 }
@@ -22,29 +46,24 @@ pub fn seen_by(tender: Tender, side: Side) -> Tender {
 fn item_seen_by(item: Item, side: Side) -> Item {
   var quotes = Pair { a: Quote {}, b: Quote {} }
   quotes.of(side) = item.quotes.of(side)
-  Item {
-    code: item.code,
-    description: item.description,
-    unit: item.unit,
-    quantity: item.quantity,
-    quotes,
-  }
+  Wording { code, description, unit } = wording_for(item, side) else panic("the bidder knows of it")
+  Item { code, description, unit, quantity: item.quantity, quotes }
 }
 
-// Two tenders have the same schedule, rule for slips and bid from `side`. They may differ in all of
-// the other bid, the engineer's rates, the panel's ranges and what it has agreed.
+// Two tenders have the same public items, rule for slips and bid from `side`. They may differ in
+// all of the other bid, with its wording and the items that only it lists, and in the engineer's
+// rates, the panel's ranges and what it has agreed.
 pub spec fn look_alike_to(side: Side, one: Tender, other: Tender) -> Bool {
+  (items, twins) = (items_known_to(one, side), items_known_to(other, side))
   one.title == other.title
     and one.currency == other.currency
     and one.policy.slips == other.policy.slips
     and one.name(side) == other.name(side)
     and one.bidders.of(side).stated_total == other.bidders.of(side).stated_total
-    and one.items.size == other.items.size
-    and every at, item in one.items {
-      twin = other.items[at]
-      item.code == twin.code
-        and item.description == twin.description
-        and item.unit == twin.unit
+    and items.size == twins.size
+    and every at, item in items {
+      twin = twins[at]
+      wording_for(item, side) == wording_for(twin, side)
         and item.quantity == twin.quantity
         and item.quotes.of(side) == twin.quotes.of(side)
     }

@@ -24,7 +24,7 @@ pub fn written_sum(tender: Tender, side: Side) -> Cents {
   tender.items.filter_map(item => item.quotes.of(side).amount).sum(amount => i128(amount.units))
 }
 
-fn wrong_addition(tender: Tender, side: Side) -> Addition? {
+pub fn wrong_addition(tender: Tender, side: Side) -> Addition? {
   stated = try tender.bidders.of(side).stated_total
   sum = written_sum(tender, side)
   if sum == stated.units { none } else { Addition { stated, sum } }

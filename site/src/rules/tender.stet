@@ -46,7 +46,11 @@ pub data Range { low: Quantity, high: Quantity } where low <= high
 
 pub fn Range.holds(self, quantity: Quantity) -> Bool { @low <= quantity <= @high }
 
-// An item has one quantity, which both bids are evaluated on.
+// What a bid, or the schedule, calls an item.
+pub data Wording { code: Text, description: Text, unit: Text }
+
+// An item has one quantity, which both bids are evaluated on. One that was imported with no
+// schedule is confidential, and `own_words` then has what each bid calls it, if that bid lists it.
 pub data Item {
   code: Text,
   description: Text,
@@ -56,6 +60,7 @@ pub data Item {
   range: Range? = none,
   quotes: Pair<Quote>,
   agreed: Pair<Correction?> = Pair { a: none, b: none },
+  own_words: Pair<Wording?>? = none,
 } where fits(range, quantity)
 
 pub fn fits(range: Range?, estimate: Estimate) -> Bool {

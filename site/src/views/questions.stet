@@ -1,7 +1,9 @@
 import icons { Icon }
 import widgets/toasts
 import ../desk
+import ../rules/confidence { is_known_to }
 import ../rules/tender { Side }
+import ../words/format
 import ../words/questions { letter, questions }
 
 pub view Questions() {
@@ -9,14 +11,30 @@ pub view Questions() {
     <hgroup>
       <h2>"Questions to put to the bidders"</h2>
       <p>
-        "Neither list quotes the other bid's prices or the engineer's rates. If no schedule was "
-        "imported, an item may be named in the other bidder's words, so read them before sending."
+        "Neither list quotes the other bid's prices or the engineer's rates. An item that's imported "
+        "with no schedule is named in each bidder's own words."
       </p>
     </hgroup>
+    for side in Side.all { <LeftOut side={side}/> }
     <div class="both">
       for side in Side.all { <QuestionsFor side={side}/> }
     </div>
   </section>
+}
+
+// This is for the panel, so it stays outside the questions, where it could be selected with them.
+view LeftOut(side: Side) {
+  live labels =
+    desk.tender.items.filter(item => not is_known_to(item, side)).map(item => format.label(item))
+
+  if @labels.is_empty() { return }
+
+  (name, rival) = (desk.tender.name(side), desk.tender.name(side.other()))
+  them = if @labels.size == 1 { "it" } else { "them" }
+
+  <p class="left-out alert warning">
+    "Left out of {name}'s questions, since only {rival}'s bid lists {them}: {@labels.join("; ")}."
+  </p>
 }
 
 view QuestionsFor(side: Side) {

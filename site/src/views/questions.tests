@@ -93,3 +93,12 @@ test "a bidder is asked about an item of the schedule's that they left out" {
   expect subjects(tab, :b, "Birch") == ["3 Night working."] and tab.count(css(".left-out")) == 0
   expect (tab.copied() else "").contains("No price is given for 1 LS.")
 }
+
+const saved_earlier = `{"title":"Old","currency":"dollar","bidders":{"a":{"name":"Ash"},"b":{"name":"Birch"}},"items":[{"code":"2","description":"Rock (sublet to Smith)","unit":"m3","quantity":10.000,"quotes":{"a":{"rate":30.00,"amount":300.00},"b":{}}}]}`
+
+test "a tender that was saved without the bids' own words opens, with its letters as they were" {
+  tab = open_tab("/")
+  tab.store(:local, "tender", saved_earlier)
+  tab.reload()
+  expect subjects(tab, :b, "Birch") == ["2 Rock (sublet to Smith)."]
+}

@@ -1,10 +1,10 @@
 // Questions to put to each bidder. Bids are confidential, so a question quotes only that bidder's
-// own figures and the schedule, and never the other bid or the engineer's rates.
-import ../rules/confidence { look_alike_to, nothing_else_is_seen, seen_by }
+// own bid and what's public, and never the other bid or the engineer's rates.
+import ../rules/confidence { items_known_to, look_alike_to, nothing_else_is_seen, seen_by }
 import ../rules/corrections { price }
-import ../rules/findings { Finding, findings }
+import ../rules/findings { Finding, findings, written_sum, wrong_addition }
 import ../rules/high_rates { high_rates }
-import ../rules/tender { Item, Side, Tender }
+import ../rules/tender { Addition, Item, Side, Tender }
 import ./findings as described
 import ./format
 
@@ -41,21 +41,35 @@ fn about_zero_rate(item: Item) -> Question {
   Question { subject: format.label(item), text }
 }
 
-// The positions of the items on which this bidder's rate is high. It's all that their questions
-// take from the other bid, the engineer's rates or the panel's ranges.
+// The positions, among the items that this bidder knows of, of those on which their rate is high.
+// It's all that their questions take from the other bid, the engineer's rates or the panel's
+// ranges.
 fn high_items(tender: Tender, side: Side) -> List<Int> {
-  high_rates(tender).filter(it => it.side == side).map(it => it.at)
+  known = Tender { ..tender, items: items_known_to(tender, side) }
+  high_rates(known).filter(it => it.side == side).map(it => it.at)
 }
 
-fn questions_from(seen: Tender, side: Side, high_at: [Int]) -> List<Question> {
-  irregular = findings(seen).filter(it => it.side == side).map(it => about_finding(seen, it))
+fn questions_from(seen: Tender, side: Side, addition: Addition?, high_at: [Int]) -> List<Question> {
+  var found = findings(seen).filter(it => it.side == side and it.place is :line(_, _))
+  if addition is some(wrong) {
+    found.push(Finding { side, place: :total(wrong), is_settled: false })
+  }
+
+  irregular = found.map(it => about_finding(seen, it))
   high = high_at.map(at => about_high_rate(seen, at, side))
   free = seen.items.filter(it => it.quotes.of(side).rate == some(0)).map(it => about_zero_rate(it))
   irregular + high + free
 }
 
 pub fn questions(tender: Tender, side: Side) -> List<Question> {
-  questions_from(seen_by(tender, side), side, high_items(tender, side))
+  // The panel may have entered this bidder's amount for an item that's left out, so the addition is
+  // checked on the whole tender.
+  questions_from(
+    seen_by(tender, side),
+    side,
+    wrong_addition(tender, side),
+    high_items(tender, side),
+  )
 }
 
 fn letter_from(title: Str, name: Str, asked: [Question]) -> Text {
@@ -75,6 +89,7 @@ pub fn letter(tender: Tender, side: Side) -> Text {
 // except by changing which of that bidder's own rates are asked about.
 pub proof fn keeps_confidence(side: Side, one: Tender, other: Tender) {
   require look_alike_to(side, one, other) and high_items(one, side) == high_items(other, side)
+  require written_sum(one, side) == written_sum(other, side)
   claim questions(one, side) == questions(other, side)
   claim letter(one, side) == letter(other, side)
 

@@ -1,7 +1,7 @@
 import ../example { example }
 import ../reading/drafts { ItemDraft, draft_of, read_item }
 import ../reading/pasted { Pasted }
-import ../reading/samples { from_ash_and_birch, headings }
+import ../reading/samples { ash, birch, from_ash_and_birch, headings }
 import ../rules/figures { Money }
 import ../rules/findings { settle }
 import ../rules/helpers { item, quote, tender_of }
@@ -130,4 +130,35 @@ test "with no schedule, a bidder is asked just what they would be if there were 
     alone = from_ash_and_birch(bids.of(side), bids.of(side)).read(:dollar).tender
     expect sorted_questions(tender, side) == sorted_questions(alone, side)
   }
+}
+
+const night_work = "3,Night working by Smith,LS,1,50,50\n"
+
+test "a high rate is asked about on the right item, past one that's left out" {
+  a = headings + night_work + "2,Rock,m3,10,20,200\n"
+  tender = from_ash_and_birch(a, headings + "2,Hard rock,m3,10,30,300\n").read(:dollar).tender
+  expect questions(tender, :b).map(it => it.subject) == ["2 Hard rock"]
+}
+
+test "an amount that the panel enters for an item that's left out counts in the addition" {
+  var tender = from_ash_and_birch(ash + night_work, birch + ",Total,,,,1460").read(:dollar).tender
+  tender.items[2].quotes.b = quote(60, 60)
+  expect questions(tender, :b).is_empty()
+  tender.items[2].quotes.b = quote(60, 70)
+  expect questions(tender, :b).map(it => it.subject) == ["Bid total"]
+  expect letter(tender, :b).contains("The amounts add up to $1,470.00")
+}
+
+test "a unit that the panel changes, and an item that it types in, reach both letters" {
+  bid = headings + "1,Dig,m2,100,,\n"
+  var tender = from_ash_and_birch(bid, bid).read(:dollar).tender
+  dig = tender.items[0]
+  tender.items = [
+    read_item(ItemDraft { ..draft_of(dig), unit: "m3" }, dig),
+    read_item(ItemDraft { description: "Kerb", unit: "m", quantity: "5" }, none),
+  ]
+
+  text = letter(tender, each(Side.a, Side.b))
+  expect text.contains("1 Dig\nNo price is given for 100 m3.")
+  expect text.contains("Kerb\nNo price is given for 5 m.")
 }
