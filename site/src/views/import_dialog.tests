@@ -1,5 +1,6 @@
 import test_tabs { BrowserTab, css, open_tab }
-import ../pages { go_to, headline, open_step, totals }
+import ../pages { go_to, headline, open_step, paste, totals }
+import ../reading/samples { ash, birch, from_ash_and_birch, headings, schedule }
 
 with test_tabs
 
@@ -79,7 +80,6 @@ test "the bids' own currency is used, and two currencies aren't compared" {
   expect totals(tab) == ["£1,300.00", "£1,400.00"]
 }
 
-const headings = "Item,Description,Unit,Quantity,Rate,Amount\n"
 const dig = "1,Dig,m3,100,10,1000\n"
 const rock = "2,Rock,m3,10,30,300\n"
 
@@ -87,15 +87,7 @@ const in_sections =
   headings + dig + ",Total Section A,,,,1000\n" + rock + ",Total Section B,,,,300\n"
 
 // Fills in the form with this bid from Ash, and one of 1,400 from Birch that has no total.
-fn paste_from_ash(bid: Str) -> BrowserTab {
-  tab = open_tab("/")
-  tab.click("Import bids")
-  tab.type("First bidder", "Ash")
-  tab.type("Second bidder", "Birch")
-  tab.type("First bid", bid)
-  tab.type("Second bid", headings + "1,Dig,m3,100,12,1200\n2,Rock,m3,10,20,200\n")
-  tab
-}
+fn paste_from_ash(bid: Str) -> BrowserTab { paste(from_ash_and_birch(bid, birch)) }
 
 fn expect_addition_slip_of_50(tab: BrowserTab, label: Str) {
   expect tab.texts(css(".total-row")) == [
@@ -192,5 +184,24 @@ test "a bid with only rates comes in, and so does one with a further column of n
   tab.type("First bid", "Item,Description,Unit,Quantity,Rate\n1,Dig,m3,100,10\n2,Rock,m3,10,30\n")
   tab.click("Compare these bids")
   expect tab.texts(css(".finding .byline")) == ["Ash · Missing amount", "Ash · Missing amount"]
+  expect totals(tab) == ["$1,300.00", "$1,400.00"]
+}
+
+test "a renumbered bid is refused, and one that's only reworded gets a note" {
+  renumbered = headings + "1,Rock,m3,10,20,200\n2,Dig,m3,100,12,1200\n"
+  tab = paste(from_ash_and_birch(ash, renumbered, council: schedule))
+  expect tab.texts(css(".summary")) == [
+    "Birch gives “Rock” the number 1, but it's item 2 in the schedule. Give each item the same number in both.",
+  ]
+  expect tab.is_disabled("Compare these bids")
+  tab.type("Schedule", "")
+  expect tab.texts(css(".summary")) == [
+    "Birch gives “Rock” the number 1, but it's item 2 in Ash's bid. Give each item the same number in both.",
+  ]
+
+  tab.type("Schedule", schedule)
+  tab.type("Second bid", birch.replace("Rock", "Hard rock"))
+  expect tab.texts(css(".summary li")) == ["Birch calls “2 Rock” “Hard rock”."]
+  tab.click("Compare these bids")
   expect totals(tab) == ["$1,300.00", "$1,400.00"]
 }
