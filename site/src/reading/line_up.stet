@@ -213,6 +213,19 @@ pub spec fn are_in_own_words(items: [Item], sheets: Pair<Sheet>) -> Bool {
   }
 }
 
+spec fn is_alike(one: Str, other: Str) -> Bool { unicode.name_key(one) == unicode.name_key(other) }
+
+// No row has one item's number and another's description, unless that's a real item too.
+spec fn keeps_numbers(bid: Sheet, standard: Sheet) -> Bool {
+  every row in bid.items {
+    numbered = standard.items.filter(it => not it.code.is_empty())
+    if numbered.any(it => is_alike(it.code, row.code))
+        and numbered.any(it => is_alike(it.description, row.description)) {
+      numbered.any(it => is_alike(it.code, row.code) and is_alike(it.description, row.description))
+    }
+  }
+}
+
 // Items are matched by number if every one has a number, and otherwise by description.
 pub fn line_up(bids: Pair<Bid>, council: Sheet?) -> LinedUp {
   claim if succeeds {
@@ -221,6 +234,11 @@ pub fn line_up(bids: Pair<Bid>, council: Sheet?) -> LinedUp {
 
   claim if succeeds and council is none {
     are_in_own_words(result.tender.items, Pair { a: bids.a.sheet, b: bids.b.sheet })
+  }
+
+  claim if succeeds {
+    keeps_numbers(bids.a.sheet, council else bids.b.sheet)
+      and keeps_numbers(bids.b.sheet, council else bids.a.sheet)
   }
 
   all_items = bids.a.sheet.items + bids.b.sheet.items + (council?.items else [])

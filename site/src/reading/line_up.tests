@@ -55,3 +55,64 @@ test "a lump sum is known as one, whichever bid gives its unit" {
   (a, b) = each(("", "LS"), ("LS", ""))
   expect lined_up("1,Setup,{a},1,9,9", "1,Setup,{b},1,5,5").tender.items[0].unit == "LS"
 }
+
+table Work | text: Str | is_rock: Bool {
+  dig      | "Dig"     | false
+  fill     | "Fill"    | false
+  rock     | "Rock"    | true
+  shouted  | "ROCK"    | true
+}
+
+// The work that a sheet has under each number, if any.
+type Numbered = [Work?; 3]
+
+fn numbered_rows(drawn: Numbered) -> Text {
+  var rows = "9,Setup,LS,1,5,5\n"
+  for number, work in drawn { rows.add("{number},{(work else continue).text},m,5,2,10\n") }
+  rows
+}
+
+fn is_alike(one: Work, other: Work) -> Bool { one == other or (one.is_rock and other.is_rock) }
+
+// The start of each message that would be fair to give about this bid.
+fn fair_refusals(name: Str, bid: Numbered, standard: Numbered, whose: Str) -> List<Text> {
+  var messages = List<Text>()
+  for number, drawn in bid {
+    (work, expected) = (drawn else continue, standard[number] else continue)
+    for other, elsewhere in standard {
+      if not is_alike(work, expected) and is_alike(work, elsewhere else continue) {
+        messages.push(
+          "{name} gives “{work.text}” the number {number}, but it's item {other} in {whose}."
+        )
+      }
+    }
+  }
+
+  messages
+}
+
+test "an import is refused just when a bid has one item's description under another's number" (
+  a: Numbered,
+  b: Numbered,
+  scheduled: [Work; 3]?,
+) {
+  (said, fair) = if scheduled is some([first, second, third]) {
+    council: Numbered = [first, second, third]
+    (
+      why(numbered_rows(a), numbered_rows(b), council: numbered_rows(council)),
+      fair_refusals("Ash", a, council, "the schedule")
+        + fair_refusals("Birch", b, council, "the schedule"),
+    )
+  } else {
+    (
+      why(numbered_rows(a), numbered_rows(b)),
+      fair_refusals("Ash", a, b, "Birch's bid") + fair_refusals("Birch", b, a, "Ash's bid"),
+    )
+  }
+
+  expect if fair.is_empty() {
+    said == "They lined up."
+  } else {
+    fair.any(it => said.starts_with(it))
+  }
+}
