@@ -217,11 +217,33 @@ spec fn is_alike(one: Str, other: Str) -> Bool { unicode.name_key(one) == unicod
 
 // No row has one item's number and another's description, unless that's a real item too.
 spec fn keeps_numbers(bid: Sheet, standard: Sheet) -> Bool {
+  opaque
+
   every row in bid.items {
     numbered = standard.items.filter(it => not it.code.is_empty())
     if numbered.any(it => is_alike(it.code, row.code))
         and numbered.any(it => is_alike(it.description, row.description)) {
       numbered.any(it => is_alike(it.code, row.code) and is_alike(it.description, row.description))
+    }
+  }
+}
+
+// `standard` is the schedule, or the other bid if there's none, and `whose` is what to call it.
+fn check_numbers(bid: Bid, standard: Sheet, whose: Str) {
+  claim if succeeds { keeps_numbers(bid.sheet, standard) }
+
+  numbered = standard.items.filter(it => not it.code.is_empty())
+  numbers = Set.of(numbered.map(it => unicode.name_key(it.code)))
+  listed = Set.of(numbered.map(it => (unicode.name_key(it.code), unicode.name_key(it.description))))
+  number_of = Map.of(numbered, it => (unicode.name_key(it.description), it.code))
+  for row in bid.sheet.items {
+    (number, work) = (unicode.name_key(row.code), unicode.name_key(row.description))
+    if numbers.has(number)
+        and not listed.has((number, work))
+        and number_of.get(work) is some(other) {
+      fail Unreadable {
+        why: "{bid.name} gives “{row.description}” the number {row.code}, but it's item {other} in {whose}. Give each item the same number in both.",
+      }
     }
   }
 }
@@ -249,8 +271,12 @@ pub fn line_up(bids: Pair<Bid>, council: Sheet?) -> LinedUp {
   }
 
   schedule = if council is some(sheet) {
+    check_numbers(bids.a, sheet, "the schedule")
+    check_numbers(bids.b, sheet, "the schedule")
     by_key(sheet, "The schedule", uses_codes)
   } else {
+    check_numbers(bids.b, bids.a.sheet, "{bids.a.name}'s bid")
+    check_numbers(bids.a, bids.b.sheet, "{bids.b.name}'s bid")
     schedule_from(offered)
   }
 
@@ -299,6 +325,12 @@ pub fn line_up(bids: Pair<Bid>, council: Sheet?) -> LinedUp {
 
   prove has_bid(tender.items, :a, bids.a.sheet, uses_codes)
   prove has_bid(tender.items, :b, bids.b.sheet, uses_codes)
+  prove if council is some(sheet) {
+    every scheduled in sheet.items {
+      tender.items.any(item => is_same_work(item, scheduled, uses_codes))
+    }
+  }
+
   LinedUp { tender, total_rows: Pair { a: bids.a.sheet.total, b: bids.b.sheet.total }, notes }
 }
 

@@ -116,3 +116,10 @@ test "an import is refused just when a bid has one item's description under anot
     fair.any(it => said.starts_with(it))
   }
 }
+
+test "where some item has no number, numbers may start again, but can't be swapped" {
+  rows = "1,Dig,m,5,2,10\n2,Rock,m,5,2,10\n1,Pipe,m,5,2,10\n,Fill,m,5,2,10\n"
+  expect why(rows, rows, council: rows) == "They lined up."
+  expect why(rows, rows.replace("1,Dig", "2,Dig"), council: rows)
+    .starts_with("Birch gives “Dig” the number 2, but it's item 1 in the schedule.")
+}
