@@ -205,3 +205,17 @@ test "a renumbered bid is refused, and one that's only reworded gets a note" {
   tab.click("Compare these bids")
   expect totals(tab) == ["$1,300.00", "$1,400.00"]
 }
+
+fn priced_in(code: Str, bid: Str) -> Text {
+  bid.replace("Rate,Amount", "Rate ({code}),Amount ({code})")
+}
+
+test "a currency that's named in the price headings is used, and two aren't compared" {
+  tab = paste(from_ash_and_birch(priced_in("USD", ash), priced_in("EUR", birch)))
+  expect tab.texts(css(".summary"))
+    == ["Both $ (USD) and € (EUR) appear. Give every price in one currency."]
+  expect tab.is_disabled("Compare these bids")
+  tab.type("First bid", priced_in("EUR", ash))
+  tab.click("Compare these bids")
+  expect totals(tab) == ["€1,300.00", "€1,400.00"]
+}
