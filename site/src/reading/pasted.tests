@@ -319,3 +319,57 @@ test "whatever a sheet has that isn't read, the panel is told before it accepts 
   for at, name in names { expect said.contains("“{name}”") == is_unknown[at] }
   expect said.contains("Site setup") == (above is not none)
 }
+
+// What a heading may have in brackets, and the sign that it stands for.
+table Mark   | text: Str | sign: Str {
+  usd        | "USD"     | "$"
+  eur        | "EUR"     | "€"
+  gbp        | "GBP"     | "£"
+  dollar     | "$"       | "$"
+  euro       | "€"       | "€"
+  pound      | "£"       | "£"
+  lower_case | "in gbp"  | "£"
+  per_unit   | "EUR/m3"  | "€"
+  other      | "CAD"     | ""
+  in_a_word  | "Europe"  | ""
+}
+
+type Headed = rate | amount | engineer_rate
+type Marks = List<(Source, Headed, Mark)> where it.size <= 3
+
+fn currency_of(sheets: [Text], usual: Currency) -> Currency? {
+  pasted = Pasted { bids: Pair { a: sheets[0], b: sheets[1] }, schedule: sheets[2] }
+  some(pasted.read(usual).tender.currency) catch e {
+    expect e.why.ends_with("Give every price in one currency.")
+    none
+  }
+}
+
+test "a currency in the heading of a price column that's read counts as its sign in a cell does" (
+  marks: Marks,
+  in_cell: Currency?,
+  usual: Currency,
+) {
+  var headed = List<Text>(), signed = List<Text>()
+  for source in Source.all {
+    var names: List<Text> = ["Rate", "Amount", "Engineer's rate"], signs = ""
+    for (_, column, mark) in marks.filter(it => it.0 == source) {
+      names[Int(column)].add(" ({mark.text})")
+
+      // The engineer's rate is read only in the schedule, where it takes the other rate's place.
+      is_read = column != (if source == :schedule { Headed.rate } else { :engineer_rate })
+      if is_read or mark.text == mark.sign { signs.add(mark.sign) }
+    }
+
+    prices = "{if source == :first_bid { in_cell?.symbol else "" } else { "" }}10,1000,9"
+    headed.push(dig_under(names.join(","), prices))
+    signed.push(dig_under("Rate,Amount,Engineer's rate,Note", "{prices},{signs}"))
+  }
+
+  expect currency_of(headed, usual) == currency_of(signed, usual)
+}
+
+test "a currency's letters count nowhere else" {
+  bid = "Item,Description (EUR),Unit,Quantity,Rate,Amount,Fee (EUR)\n1,EUR pallets,m3,100,10,1000,5"
+  expect import_from_ash(bid).tender.currency == :dollar
+}
