@@ -21,20 +21,19 @@ fn sheet_of(whose: Str, kind: Kind, text: Str) -> Sheet {
   read_sheet(text, kind: kind) catch e { fail Unreadable { why: "{whose} can't be read. {e.why}" } }
 }
 
-// The currency whose symbol appears in the text, if any does.
-fn Pasted.currency(self) -> Currency? {
+// The currency whose symbol appears in the text, or whose code heads some prices, if there is one.
+fn Pasted.currency(self, headed: [Currency]) -> Currency? {
   text = @bids.a + @bids.b + @schedule
-  used = Currency.all.filter(currency => text.contains(currency.symbol))
-  if used is [one, other, ..] {
-    fail Unreadable {
-      why: "Both {one.symbol} and {other.symbol} appear. Give every price in one currency.",
-    }
+  used = Currency.all.filter(currency => text.contains(currency.symbol) or headed.has(currency))
+  names = used.map(it => if headed.has(it) { "{it.symbol} ({it.code})" } else { Text(it.symbol) })
+  if names is [one, other, ..] {
+    fail Unreadable { why: "Both {one} and {other} appear. Give every price in one currency." }
   }
 
   used.first()
 }
 
-// `usual` is the currency for prices that have no symbol.
+// `usual` is the currency for prices that name none.
 pub fn Pasted.read(self, usual: Currency) -> LinedUp {
   claim if succeeds {
     council = if @schedule.is_blank() { none } else { some(read_sheet(@schedule, kind: :schedule)) }
@@ -58,7 +57,8 @@ pub fn Pasted.read(self, usual: Currency) -> LinedUp {
   }
 
   var lined_up = line_up(bids, council)
-  lined_up.set_currency(@currency() else usual)
+  headed = bids.a.sheet.currencies + bids.b.sheet.currencies + (council?.currencies else [])
+  lined_up.set_currency(@currency(headed) else usual)
   if not @title.is_blank() { lined_up.set_title(@title.trim()) }
   lined_up
 }

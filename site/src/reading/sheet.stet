@@ -2,6 +2,7 @@
 import csv
 import unicode
 import ../rules/figures { Estimate, Money }
+import ../rules/tender { Currency }
 import ../rules/units
 import ./numbers { Unreadable, has_digit, is_figure, read_estimate, read_money }
 
@@ -21,6 +22,8 @@ pub data Sum { label: Text, amount: Money, items_above: Int }
 pub data Sheet {
   items: List<SheetItem> = [],
   total: Sum? = none,
+  // Those whose code is in the heading of its rates or its amounts.
+  currencies: List<Currency> = [],
   subtotals: List<Text> = [],
   unread_columns: List<Text> = [],
   // Those above the headings that have a figure.
@@ -53,9 +56,13 @@ fn letters(text: Str) -> Text {
 
 const sum_words: List<Text> = ["total", "totals", "subtotal", "subtotals", "forward", "forwarded"]
 
+fn words_in(text: Str) -> List<Text> {
+  spaced = text.lower_ascii().bytes.map(c => if c is 'a'..='z' { c } else { ' ' }).utf8_lossy()
+  spaced.split(' ').list().map(word => Text(word))
+}
+
 fn names_a_sum(label: Str) -> Bool {
-  spaced = label.lower_ascii().bytes.map(c => if c is 'a'..='z' { c } else { ' ' }).utf8_lossy()
-  spaced.split(' ').list().any(word => sum_words.has(word) or grand_totals.has(word))
+  words_in(label).any(word => sum_words.has(word) or grand_totals.has(word))
 }
 
 // "Unit Price (USD)" becomes "unitprice".
@@ -101,6 +108,11 @@ fn Header.cell(self, cells: [Text], column: Column) -> Text {
 
   at = @positions.get(column) else return ""
   unicode.trim(cells.get(at) else "")
+}
+
+fn currencies_in(cells: [Text], header: Header) -> List<Currency> {
+  words = words_in("{header.cell(cells, :rate)} {header.cell(cells, :amount)}")
+  Currency.all.filter(currency => words.has(currency.code.lower_ascii()))
 }
 
 type Row = heading | sum(label: Text, amount: Money) | item(SheetItem)
@@ -290,6 +302,7 @@ pub fn read_sheet(text: Str, kind: Kind = :bid) -> Sheet {
   if sheet.items.is_empty() { fail Unreadable { why: "It has headings, but no items." } }
   if kind == :bid { check_price_columns(rows[first], header, item_rows) }
   if find_total(sums, sheet.items.size) is some(at) { sheet.total = sums.remove(at) }
+  sheet.currencies = currencies_in(rows[first], header)
   sheet.subtotals = sums.map(it => it.label)
   below = rows[first + 1..].filter(cells => cells != rows[first])
   sheet.unread_columns = unread_columns(rows[first], header, below, cell => not cell.is_blank())
