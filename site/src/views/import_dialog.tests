@@ -219,3 +219,17 @@ test "a currency that's named in the price headings is used, and two aren't comp
   tab.click("Compare these bids")
   expect totals(tab) == ["€1,300.00", "€1,400.00"]
 }
+
+test "work that's marked as included, with no unit or quantity, is named before the import" {
+  bids = [ash, birch].map(bid => {
+    bid.replace("1,Dig", "A,Earthworks,,,,-\n1,Dig") + "3,Traffic control,,,Included,\n"
+  })
+
+  tab = paste(from_ash_and_birch(bids[0], bids[1]))
+  expect tab.is_visible("2 items line up, with 0 irregularities to settle.")
+  expect tab.texts(css(".summary li")) == ["Ash", "Birch"].map(
+    name => "In {name}'s bid, the row “3 Traffic control Included” was taken for a heading, since it has no unit, quantity or price."
+  )
+  tab.click("Compare these bids")
+  expect totals(tab) == ["$1,300.00", "$1,400.00"]
+}
