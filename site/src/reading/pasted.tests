@@ -373,3 +373,39 @@ test "a currency's letters count nowhere else" {
   bid = "Item,Description (EUR),Unit,Quantity,Rate,Amount,Fee (EUR)\n1,EUR pallets,m3,100,10,1000,5"
   expect import_from_ash(bid).tender.currency == :dollar
 }
+
+table Filler | text: Str  | has_letter: Bool {
+  empty      | ""         | false
+  dash       | "–"        | false
+  symbol     | "$ -"      | false
+  included   | "Included" | true
+  incl       | "$ incl."  | true
+  nil        | "NIL"      | true
+  not_apply  | "n/a"      | true
+  to_confirm | "TBC"      | true
+}
+
+type Fillers = List<(Filler, Filler)> where it.size <= 4
+
+// The rows differ only at the end of a long description, so a name that's cut short won't do.
+fn long_name(number: Int) -> Text { "Traffic control on all of the approaches to gate {number}" }
+
+test "each row that's taken for a heading is named just if a letter stands in for its price" (
+  source: Source,
+  drawn: Fillers,
+) {
+  var text = headings + "1,Dig,m3,100,Included,\n"
+  for number, (rate, amount) in drawn {
+    text.add(",{long_name(number)},,,{rate.text},{amount.text}\n{headings}")
+  }
+
+  lined_up = import_with(source, text)
+  whose = ["Bidder A's bid", "Bidder B's bid", "the schedule"][Int(source)]
+  expect lined_up.tender.items.size == 1
+  expect lined_up.notes.size
+    == drawn.count(((rate, amount)) => rate.has_letter or amount.has_letter)
+  for number, (rate, amount) in drawn {
+    is_named = lined_up.notes.any(note => note.contains(whose) and note.contains(long_name(number)))
+    expect is_named == (rate.has_letter or amount.has_letter)
+  }
+}
