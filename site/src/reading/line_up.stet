@@ -144,6 +144,12 @@ fn unread_in(whose: Str, sheet: Sheet) -> List<Text> {
   notes
 }
 
+fn doubtful_in(whose: Str, sheet: Sheet) -> List<Text> {
+  sheet.doubtful_headings.map(row => {
+    "In {whose}, the row “{row}” was taken for a heading, since it has no unit, quantity or price."
+  })
+}
+
 fn notes_on(bid: Bid, offered: ByKey, schedule: ByKey) -> List<Text> {
   claim if succeeds {
     every key, _ in offered { schedule.has(key) }
@@ -284,6 +290,9 @@ pub fn line_up(bids: Pair<Bid>, council: Sheet?) -> LinedUp {
   notes = unread_in("{bids.a.name}'s bid", bids.a.sheet)
     + unread_in("{bids.b.name}'s bid", bids.b.sheet)
     + unread_in("the schedule", council else Sheet {})
+    + doubtful_in("{bids.a.name}'s bid", bids.a.sheet)
+    + doubtful_in("{bids.b.name}'s bid", bids.b.sheet)
+    + doubtful_in("the schedule", council else Sheet {})
     + notes_on(bids.a, offered.a, schedule)
     + notes_on(bids.b, offered.b, schedule)
 

@@ -18,7 +18,7 @@ pub data SheetItem {
 // A row that adds up others.
 pub data Sum { label: Text, amount: Money, items_above: Int }
 
-// The last three name what was left out, so that a person can check it.
+// The last four name what was left out, so that a person can check it.
 pub data Sheet {
   items: List<SheetItem> = [],
   total: Sum? = none,
@@ -28,6 +28,8 @@ pub data Sheet {
   unread_columns: List<Text> = [],
   // Those above the headings that have a figure.
   unread_rows: List<Text> = [],
+  // The rows that were taken for headings, though they have a word such as "Included" for a price.
+  doubtful_headings: List<Text> = [],
 }
 
 // Only a bid has to have prices. A schedule's rates are the engineer's.
@@ -162,6 +164,13 @@ fn read_row(header: Header, cells: [Text]) -> Row {
   :item(SheetItem { code, description, unit, quantity, rate, amount })
 }
 
+// What a heading says, if its rate or its amount has a letter in it.
+fn doubtful_heading(header: Header, cells: [Text]) -> Text? {
+  if letters(header.cell(cells, :rate) + header.cell(cells, :amount)).is_empty() { return none }
+  said = [Column.code, :description, :rate, :amount].map(column => header.cell(cells, column))
+  said.filter(cell => not cell.is_empty()).join(" ")
+}
+
 // A plain "Total" is the bid's only if there's no other, since each section may have one.
 fn is_grand_total(label: Str, sums: [Sum]) -> Bool {
   grand_totals.has(letters(label))
@@ -290,7 +299,7 @@ pub fn read_sheet(text: Str, kind: Kind = :bid) -> Sheet {
     }
 
     match row {
-      :heading => {}
+      :heading => if doubtful_heading(header, cells) is some(said) { sheet.doubtful_headings.push(said) }
       :sum(label, amount) => sums.push(Sum { label, amount, items_above: sheet.items.size })
       :item(item) => {
         sheet.items.push(item)
