@@ -54,3 +54,12 @@ test "a revision reopens what was settled, and changing the quantity back restor
     expect is_settled(revised(changed, first), side, policy)
   }
 }
+
+test "a blank that's deemed included stays settled through new words, unit and rival's rate" {
+  policy = Policy { blanks: :included }
+  var settled = item(10, Quote {}, Quote { rate: 5 })
+  settled.agreed.a = proposal(settled, :a, policy)
+  var draft = ItemDraft { ..draft_of(settled), description: "Rock", unit: "t" }
+  draft.quotes.b.rate = "9"
+  expect is_settled(read_item(draft, settled), :a, policy)
+}

@@ -1,8 +1,7 @@
 import ../rules/findings { findings }
 import ../rules/figures { Money }
 import ../rules/tender { Quote }
-
-const headings = "Item,Description,Unit,Quantity,Rate,Amount\n"
+import ./samples { headings }
 
 // What comes of this bid from Ash, beside an ordinary one from Birch.
 fn import_from_ash(bid: Str) -> LinedUp {
