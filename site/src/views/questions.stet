@@ -12,7 +12,8 @@ pub view Questions() {
       <h2>"Questions to put to the bidders"</h2>
       <p>
         "Neither list quotes the other bid's prices or the engineer's rates. An item that's imported "
-        "with no schedule is named in each bidder's own words."
+        "with no schedule is named in each bidder's own words. In a tender from an earlier "
+        "version of this page it may not be, so read those questions before sending them."
       </p>
     </hgroup>
     for side in Side.all { <LeftOut side={side}/> }
