@@ -299,7 +299,9 @@ pub fn read_sheet(text: Str, kind: Kind = :bid) -> Sheet {
     }
 
     match row {
-      :heading => if doubtful_heading(header, cells) is some(said) { sheet.doubtful_headings.push(said) }
+      :heading => if doubtful_heading(header, cells) is some(said) {
+        sheet.doubtful_headings.push(said)
+      }
       :sum(label, amount) => sums.push(Sum { label, amount, items_above: sheet.items.size })
       :item(item) => {
         sheet.items.push(item)

@@ -73,9 +73,9 @@ pub data Addition { stated: Money, sum: Cents }
 pub data Bidder { name: Text, stated_total: Money? = none, agreed: Addition? = none }
 
 pub table Currency | symbol: Str | code: Str {
-  dollar           | "$" | "USD"
-  euro             | "€" | "EUR"
-  pound            | "£" | "GBP"
+  dollar           | "$"         | "USD"
+  euro             | "€"         | "EUR"
+  pound            | "£"         | "GBP"
 }
 
 pub data Tender {
