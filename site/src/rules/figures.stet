@@ -1,4 +1,5 @@
-// Money, quantities and prices. They're all exact, and `Price.cost` is the only place that rounds.
+// Money, quantities, prices and percentages. They're all exact, and `Price.cost` and `percent_of`
+// are the only places that round.
 import json { Json }
 
 pub type Hundredths = Decimal(2)
@@ -37,4 +38,13 @@ pub fn Price.rate(self) -> Cents { @cost(1) }
 // A price that was taken from an amount gives back exactly that amount.
 pub proof fn amount_is_kept(amount: Money, quantity: Estimate) {
   claim Price { money: amount, per: quantity }.cost(quantity) == amount.units
+}
+
+pub type Percent = Hundredths where 0 <= it < 100
+
+// Half a cent rounds up. A fixed discount can leave a running total that's below zero.
+pub fn percent_of(percent: Percent, base: Cents) -> Cents {
+  claim -5000 < result * 10_000 - base * percent.units <= 5000
+
+  (base * percent.units + 5000).floor_div(10_000)
 }

@@ -16,3 +16,11 @@ test "the largest figures don't overflow" {
   price = Price { money: 100_000_000_000, per: 0.001 }
   expect "{price.cost(max_quantity)}" == "1" + "0".repeat(25)
 }
+
+test percent_of {
+  2.25, 1250_00 => 28_13
+  2.25, 1249_99 => 28_12
+  0, 1250_00    => 0
+  10, -15       => -1
+  10, -16       => -2
+}
