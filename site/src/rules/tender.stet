@@ -1,7 +1,7 @@
 // What's on the panel's table: one schedule of work, two bids for it, and the panel's decisions.
 // The bids stay as they were written. Corrections are worked out from them, in corrections.stet.
 import json { Json }
-import ./figures { Cents, Estimate, Money, Price, Quantity }
+import ./figures { Cents, Estimate, Money, Percent, Price, Quantity }
 
 pub type Side = a | b
 
@@ -70,7 +70,47 @@ pub fn fits(range: Range?, estimate: Estimate) -> Bool {
 // The total on a bid's cover, and what the amounts inside it really add up to.
 pub data Addition { stated: Money, sum: Cents }
 
-pub data Bidder { name: Text, stated_total: Money? = none, agreed: Addition? = none }
+// What a markup or a discount is called. It leaves out the percentage, which is one bidder's own.
+pub data Name { code: Text = "", description: Text }
+
+// A percentage at the foot of a bid, and the amount that the bidder made of it.
+pub data Percentage { percent: Percent, amount: Money? = none }
+
+// A percentage, and the sum of the amounts that are written above it.
+pub data Check { written: Percentage, base: Cents }
+
+// What the panel agreed about a markup. Like a Correction, it holds the figures that it's about.
+pub type Ruling = checked(Check) | filled(rule: BlankRule, percent: Percent)
+
+// Who brought a markup into the tender. `bids` has what each bid calls it, if that bid lists it.
+pub type Origin = schedule | panel | bids(Pair<Name?>)
+
+// A bid with no percentage for it has a blank. Each bid takes its markups and its discount in the
+// order of their places in that bid.
+pub data Markup {
+  name: Name,
+  origin: Origin,
+  engineer_percent: Percent? = none,
+  quotes: Pair<Percentage?>,
+  places: Pair<Int>,
+  agreed: Pair<Ruling?> = Pair { a: none, b: none },
+}
+
+pub const max_markups = 4
+
+pub type Markups = List<Markup> where it.size <= max_markups
+
+pub type Offer = percentage(Percentage) | fixed(Money)
+
+pub data Discount { name: Name, offer: Offer, place: Int, agreed: Check? = none }
+
+// The stated total is the one before tax.
+pub data Bidder {
+  name: Text,
+  stated_total: Money? = none,
+  agreed: Addition? = none,
+  discount: Discount? = none,
+}
 
 pub table Currency | symbol: Str | code: Str {
   dollar           | "$"         | "USD"
@@ -83,6 +123,7 @@ pub data Tender {
   currency: Currency = :dollar,
   bidders: Pair<Bidder>,
   items: List<Item> = [],
+  markups: Markups = [],
   policy: Policy = Policy {},
 }
 
