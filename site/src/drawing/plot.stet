@@ -1,6 +1,6 @@
 // The geometry of the chart of one bidder's lead against one item's quantity. Positions run from 0
 // to 100, from the top left.
-import ../rules/comparison { Comparison, Line, Scenario }
+import ../rules/comparison { Comparison, Line, Scenario, add_up }
 import ../rules/figures { Cents, Estimate, Quantity, max_quantity }
 import ../rules/tender { Side }
 import ./axis { Axis, covering }
@@ -55,10 +55,10 @@ pub fn plot(comparison: Comparison, line: Line, scenario: Scenario, break_even: 
 }
 
 fn slope(comparison: Comparison, line: Line, scenario: Scenario, upper: Side, span: Axis) -> Slope {
-  others = comparison.totals(scenario).lead(upper) - line.lead(upper, line.quantity_in(scenario))
+  others = add_up(comparison.lines, scenario).less(line, line.quantity_in(scenario))
   Slope {
-    left: in_units(others + line.lead(upper, to_quantity(span.from))),
-    right: in_units(others + line.lead(upper, to_quantity(span.to))),
+    left: in_units(comparison.lead_with(others, line, to_quantity(span.from), upper)),
+    right: in_units(comparison.lead_with(others, line, to_quantity(span.to), upper)),
   }
 }
 

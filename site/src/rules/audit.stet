@@ -1,5 +1,5 @@
 // Accounts for every cent between a bid as it was written and its corrected total.
-import ./comparison { Comparison, compare, recalculated }
+import ./comparison { Comparison, compare, subtotal }
 import ./corrections { price }
 import ./figures { Cents }
 import ./findings {
@@ -55,7 +55,7 @@ pub fn audit(tender: Tender, comparison: Comparison, side: Side) -> Audit {
   for at in 0..tender.items.size {
     invariant if compare(tender) == some(comparison) {
       tender.items[..at].sum(item => written_cents(item, side)) + adjustments.sum(it => it.cents)
-        == recalculated(comparison.lines[..at], Map(), side)
+        == subtotal(comparison.lines[..at], Map(), side)
     }
 
     invariant every finding: Finding {

@@ -1,5 +1,7 @@
 // How far one item's quantity has to move, by itself, for the low bid to lose.
-import ./comparison { Comparison, Line, Scenario, lead_falls, recalculated, reverses }
+import ./comparison {
+  Comparison, Line, Scenario, Totals, lead_falls, lead_in, recalculated, reverses, subtotal,
+}
 import ./figures { Cents, Estimate, Quantity, Thousandths, max_quantity }
 import ./tender { Range, Side }
 
@@ -37,32 +39,33 @@ spec fn is_between(one: Quantity, middle: Quantity, other: Quantity) -> Bool {
   one <= middle <= other or other <= middle <= one
 }
 
-// Halves the distance between a quantity where the low bid holds and one where it loses. `cushion`
-// is its lead on all the other items. Each trial is rounded as the totals are, which a formula for
-// the crossing point wouldn't be.
-fn search(line: Line, step: Estimate, low: Side, cushion: Cents) -> BreakEven? {
-  require cushion + line.lead(low, line.estimate) >= 0
-  claim (result is none) == (cushion + line.lead(low, furthest(line, low)) >= 0)
+// Halves the distance between a quantity where the low bid holds and one where it loses. Each trial
+// is rounded as the totals are, which a formula for the crossing point wouldn't be.
+fn search(comparison: Comparison, line: Line, step: Estimate, low: Side) -> BreakEven? {
+  require comparison.lines.get(line.at) == line and comparison.estimated.low() == some(low)
+  claim (result is none) == not reverses(comparison, only(line.at, furthest(line, low)))
   claim if result is some(found) {
     found.at == line.at
       and found.estimate == line.estimate
-      and cushion + line.lead(low, found.quantity) < 0
-      and cushion + line.lead(low, found.last_safe) >= 0
+      and reverses(comparison, only(line.at, found.quantity))
+      and not reverses(comparison, only(line.at, found.last_safe))
       and (found.quantity - found.last_safe).abs() <= step
       and is_between(line.estimate, found.last_safe, furthest(line, low))
   }
 
+  others = comparison.subtotals.less(line, line.estimate)
   var safe: Quantity = line.estimate, lost: Quantity = furthest(line, low)
-  if cushion + line.lead(low, lost) >= 0 { return none }
+  if comparison.lead_with(others, line, lost, low) >= 0 { return none }
   while (lost - safe).abs() > step {
     // The break-even is always somewhere between the two.
-    invariant cushion + line.lead(low, safe) >= 0 and cushion + line.lead(low, lost) < 0
+    invariant not reverses(comparison, only(line.at, safe))
+      and reverses(comparison, only(line.at, lost))
     invariant is_between(line.estimate, safe, lost)
       and is_between(line.estimate, lost, furthest(line, low))
 
     stride = step * max((lost - safe).abs().units / step.units / 2, 1)
     middle: Quantity = if lost > safe { safe + stride } else { safe - stride }
-    if cushion + line.lead(low, middle) < 0 { lost = middle } else { safe = middle }
+    if comparison.lead_with(others, line, middle, low) < 0 { lost = middle } else { safe = middle }
   }
 
   BreakEven { at: line.at, estimate: line.estimate, last_safe: safe, quantity: lost }
@@ -75,8 +78,8 @@ pub fn break_even(comparison: Comparison, at: Size) -> BreakEven? {
   claim if result is some(found) {
     found.at == at
       and found.estimate == lines[at].estimate
-      and reverses(lines, only(at, found.quantity))
-      and not reverses(lines, only(at, found.last_safe))
+      and reverses(comparison, only(at, found.quantity))
+      and not reverses(comparison, only(at, found.last_safe))
       and lines[at].step is some(step)
       and (found.quantity - found.last_safe).abs() <= step
   }
@@ -84,24 +87,15 @@ pub fn break_even(comparison: Comparison, at: Size) -> BreakEven? {
   claim if result is none
       and lines[at].step is not none
       and comparison.estimated.low() is some(low) {
-    not reverses(lines, only(at, furthest(lines[at], low)))
+    not reverses(comparison, only(at, furthest(lines[at], low)))
   }
 
   line = comparison.lines[at]
-  low = try comparison.estimated.low()
-  cushion = comparison.estimated.lead(low) - line.lead(low, line.estimate)
-  prove every quantity: Quantity {
-    reverses(lines, only(at, quantity)) == (cushion + line.lead(low, quantity) < 0)
-  } by {
-    one_line_moves(comparison, at, quantity, :a)
-    one_line_moves(comparison, at, quantity, :b)
-  }
-
-  search(line, try line.step, low, cushion)
+  search(comparison, line, try line.step, try comparison.estimated.low())
 }
 
 // A break-even is never overstated. Short of it, or anywhere if there's none, the low bid is dearer
-// by no more than the one cent that rounding can cost it.
+// by no more than rounding can cost it. With no percentages, that's one cent.
 pub proof fn nothing_nearer(comparison: Comparison, at: Size, low: Side, quantity: Quantity) {
   require at < comparison.lines.size and comparison.lines[at].step is not none
   require comparison.estimated.low() == some(low)
@@ -115,8 +109,7 @@ pub proof fn nothing_nearer(comparison: Comparison, at: Size, low: Side, quantit
 
   spec is_short = if line.is_dearer(low) { quantity <= safe_end } else { quantity >= safe_end }
   claim if break_even(comparison, at) is none or is_short {
-    recalculated(comparison.lines, only(at, quantity), low)
-      <= recalculated(comparison.lines, only(at, quantity), low.other()) + 1
+    -lead_in(comparison, only(at, quantity), low) <= comparison.blur(1)
   }
 
   if is_short { lead_falls(line, low, quantity, safe_end) }
@@ -126,14 +119,14 @@ pub proof fn nothing_nearer(comparison: Comparison, at: Size, low: Side, quantit
   one_line_moves(comparison, at, quantity, :b)
 }
 
-// Changing one quantity changes a total by just that line's cost, so a search needn't add up the
+// Changing one quantity changes a subtotal by just that line's cost, so a search needn't add up the
 // whole bid at each trial.
 proof fn one_line_moves(comparison: Comparison, at: Size, quantity: Quantity, side: Side) {
   require at < comparison.lines.size
 
   spec line = comparison.lines[at]
-  claim recalculated(comparison.lines, only(at, quantity), side)
-    == comparison.estimated.of(side)
+  claim subtotal(comparison.lines, only(at, quantity), side)
+    == comparison.subtotals.of(side)
       - line.prices.of(side).cost(line.estimate)
       + line.prices.of(side).cost(quantity)
 
@@ -158,7 +151,7 @@ spec fn is_at_most(found: BreakEven, change: Int, estimate: Estimate) -> Bool {
 
 // Every item's break-even, with the smallest change first.
 pub fn break_evens(comparison: Comparison) -> List<BreakEven> {
-  claim every found in result { reverses(comparison.lines, only(found.at, found.quantity)) }
+  claim every found in result { reverses(comparison, only(found.at, found.quantity)) }
 
   // It has each item's break-even just once, and nothing else.
   claim every at in 0..comparison.lines.size {
@@ -203,14 +196,14 @@ pub proof fn first_is_nearest(comparison: Comparison, at: Size, low: Side, quant
 
   spec lines = comparison.lines
   spec estimate = lines[at].estimate
-  spec loss = recalculated(lines, only(at, quantity), low)
-    - recalculated(lines, only(at, quantity), low.other())
-  claim if lines[at].step is some(step) and loss > 1 {
+  spec loss = recalculated(comparison, only(at, quantity), low)
+    - recalculated(comparison, only(at, quantity), low.other())
+  claim if lines[at].step is some(step) and loss > comparison.blur(1) {
     break_evens(comparison).first() is some(nearest)
       and is_at_most(nearest, distance(estimate, quantity) + step.units, estimate)
   }
 
-  if lines[at].step is some(step) and loss > 1 {
+  if lines[at].step is some(step) and loss > comparison.blur(1) {
     nothing_nearer(comparison, at, low, quantity)
     if break_even(comparison, at) is some(found) {
       // This item's own break-even is at most a step further, and the first is no further than
@@ -222,16 +215,19 @@ pub proof fn first_is_nearest(comparison: Comparison, at: Size, low: Side, quant
   }
 }
 
-// With no break-evens, the headline says that no one item can change the ranking. That's so even to
-// the cent, unless the largest quantity that the page accepts brings the bids exactly level.
+// With no break-evens, the headline says that no one item can change the ranking. With no
+// percentages that's so even to the cent, unless the largest quantity that the page accepts brings
+// the bids exactly level.
 pub proof fn none_means_none(comparison: Comparison, at: Size, quantity: Quantity) {
   require at < comparison.lines.size and comparison.lines[at].step is not none
 
   spec lines = comparison.lines
   spec largest = only(at, max_quantity)
   claim if break_evens(comparison).is_empty()
-      and recalculated(lines, largest, :a) != recalculated(lines, largest, :b) {
-    not reverses(lines, only(at, quantity))
+      and not comparison.feet.a.has_percentages()
+      and not comparison.feet.b.has_percentages()
+      and recalculated(comparison, largest, :a) != recalculated(comparison, largest, :b) {
+    not reverses(comparison, only(at, quantity))
   }
 
   if break_evens(comparison).is_empty() and comparison.estimated.low() is some(low) {
@@ -240,8 +236,8 @@ pub proof fn none_means_none(comparison: Comparison, at: Size, quantity: Quantit
       lead_falls(lines[at], low, quantity, max_quantity)
     } else {
       // On this line the low bid is never the dearer one, so having none of the work is its worst.
-      prove lines[at].lead(low, 0) == 0
-      prove lines[at].lead(low, quantity) >= 0
+      prove lines[at].prices.of(low).cost(quantity)
+        <= lines[at].prices.of(low.other()).cost(quantity)
     }
 
     one_line_moves(comparison, at, quantity, :a)

@@ -1,6 +1,7 @@
-import ./helpers { compared, rated }
+import ./drawn { Drawn, hundredths }
+import ./helpers { compared, comparison_of, tender_of, markup, percentage, rated }
 import ./figures { Money }
-import ./tender { Item }
+import ./tender { Item, Tender }
 
 fn quantities(items: List<Item>) -> List<(Int, Quantity)> {
   break_evens(compared(items)).map(found => (found.at, found.quantity))
@@ -60,4 +61,38 @@ test "matches trying each quantity in turn" (first: (Small, Small, Small), rest:
   }
 
   expect break_even(comparison, 0)?.quantity == expected
+}
+
+test "markups can turn the lower rate into the dearer one" {
+  // B's rate is a tenth lower, but it adds a quarter.
+  lump = Item { ..rated(1, 500, 200), unit: "LS" }
+  tender = Tender {
+    ..tender_of([rated(100, 10, 9), lump]),
+    markups: [markup(0, percentage(0), percentage(25))],
+  }
+
+  expect break_evens(comparison_of(tender)).map(it => it.quantity) == [200.01]
+}
+
+test "with any foot, a break-even reverses the ranking, and only rounding does so sooner" (
+  drawn: Drawn,
+) {
+  comparison = comparison_of(drawn.tender())
+  low = comparison.estimated.low() else return
+  found = break_even(comparison, 0)
+  var quantities = comparison.lines.map(line => Quantity(line.estimate))
+  for count in 0..=100 {
+    quantities[0] = hundredths(count)
+    is_past = found is some(point)
+      and (if point.grows() {
+        quantities[0] >= point.quantity
+      } else {
+        quantities[0] <= point.quantity
+      })
+
+    if not is_past { expect -drawn.lead(low, quantities) <= comparison.blur(1) }
+  }
+
+  quantities[0] = (found else return).quantity
+  expect drawn.lead(low, quantities) < 0
 }

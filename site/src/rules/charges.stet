@@ -68,3 +68,21 @@ pub fn Foot.total(self, subtotal: Cents) -> Cents {
   for charge in @charges { running += charge.on(running) }
   running
 }
+
+pub fn Foot.has_percentages(self) -> Bool {
+  @charges.any(charge => charge is not :fixed_discount(_))
+}
+
+// A price's money times another price's quantity.
+pub type Crossed = i128 where 0 <= it <= 10_000_000_000_000_000_000_000_000
+
+// These products are too large for an i128, so the gains are multiplied in two halves.
+pub fn outweighs(one: Crossed, gain: Gain, other: Crossed, other_gain: Gain) -> Bool {
+  claim result == (one * gain > other * other_gain)
+
+  if gain == other_gain { return one > other }
+  half: i128 = 100_000_000_000
+  upper = one * (gain / half) - other * (other_gain / half)
+  lower = other * (other_gain % half) - one * (gain % half)
+  upper > lower.floor_div(half)
+}

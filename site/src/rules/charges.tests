@@ -18,3 +18,10 @@ test "the gain is exact for the longest foot, and each percentage has a cent of 
   foot = Foot([:markup(20), :fixed_discount(5), :markup(10)])
   expect (foot.gain, foot.play) == (fine_cent / 100 * 132, fine_cent / 100 * 210)
 }
+
+test "the largest products are compared to the last unit" {
+  (large, gain) = (Crossed(10_000_000_000_000_000_000_000_000), Gain(32 * fine_cent))
+  expect outweighs(large, gain, large, gain - 1) and not outweighs(large, gain - 1, large, gain)
+  expect not outweighs(large / 2, gain, large, gain / 2)
+  expect outweighs(large / 2, gain, large - 1, gain / 2)
+}

@@ -1,6 +1,8 @@
 // The two corrected bids side by side, and their totals on any set of quantities.
+import ./charges { Foot, Gain, charged, fine_cent, outweighs }
 import ./corrections { price }
 import ./figures { Cents, Estimate, Price, Quantity }
+import ./markups { are_charges_of, charges_of, markup_percent }
 import ./tender { Pair, Range, Side, Tender, fits }
 import ./units
 
@@ -8,38 +10,50 @@ import ./units
 // give one bidder a quantity that the other doesn't get.
 pub type Scenario = Map<Int, Quantity>
 
-// An item that both bidders have a price for. A lump sum has no step and no range.
+// An item that both bidders have a price for. A lump sum has no step and no range. `gains` is what
+// each bid's percentages make of its price.
 pub data Line {
   key at: Int,
   estimate: Estimate,
   step: Estimate?,
   range: Range?,
   prices: Pair<Price>,
+  gains: Pair<Gain>,
 }
 
 pub fn Line.quantity_in(self, scenario: Scenario) -> Quantity { scenario.get(@at) else @estimate }
 
-// How much cheaper `side` is than the other bidder, on this line alone.
-pub fn Line.lead(self, side: Side, quantity: Quantity) -> Cents {
-  @prices.of(side.other()).cost(quantity) - @prices.of(side).cost(quantity)
-}
-
-// Whether `side` charges more for each unit, so that it loses ground as the quantity grows.
+// Whether `side` charges more for each unit once its percentages are counted, so that it loses
+// ground as the quantity grows.
 pub fn Line.is_dearer(self, side: Side) -> Bool {
   (own, rival) = (@prices.of(side), @prices.of(side.other()))
-  i128(own.money.units) * rival.per.units > i128(rival.money.units) * own.per.units
+  outweighs(
+    i128(own.money.units) * rival.per.units,
+    @gains.of(side),
+    i128(rival.money.units) * own.per.units,
+    @gains.of(side.other()),
+  )
 }
 
-// A bid's total, worked out from scratch. Every claim about a ranking is stated in terms of this.
-pub spec fn recalculated(lines: [Line], scenario: Scenario, side: Side) -> Int {
+// What a bid's items come to, before its markups and its discount.
+pub spec fn subtotal(lines: [Line], scenario: Scenario, side: Side) -> Int {
   lines.sum(line => line.prices.of(side).cost(scenario.get(line.at) else line.estimate))
 }
 
+// A bid's total, worked out from scratch. Every claim about a ranking is stated in terms of this.
+pub spec fn recalculated(comparison: Comparison, scenario: Scenario, side: Side) -> Int {
+  charged(comparison.feet.of(side).charges, subtotal(comparison.lines, scenario, side))
+}
+
+// How much cheaper `side` is in a scenario.
+pub spec fn lead_in(comparison: Comparison, scenario: Scenario, side: Side) -> Int {
+  recalculated(comparison, scenario, side.other()) - recalculated(comparison, scenario, side)
+}
+
 // The bidder who's cheaper on the estimate is dearer, by at least a cent, in this scenario.
-pub spec fn reverses(lines: [Line], scenario: Scenario) -> Bool {
+pub spec fn reverses(comparison: Comparison, scenario: Scenario) -> Bool {
   any low: Side {
-    recalculated(lines, Map(), low) < recalculated(lines, Map(), low.other())
-      and recalculated(lines, scenario, low) > recalculated(lines, scenario, low.other())
+    lead_in(comparison, Map(), low) > 0 and lead_in(comparison, scenario, low) < 0
   }
 }
 
@@ -59,9 +73,19 @@ pub fn Totals.low(self) -> Side? {
   if @a < @b { :a } else if @b < @a { :b } else { none }
 }
 
-fn add_up(lines: [Line], scenario: Scenario) -> Totals {
-  claim result.a == recalculated(lines, scenario, :a)
-  claim result.b == recalculated(lines, scenario, :b)
+// Subtotals with one more line in them.
+pub fn Totals.plus(self, line: Line, quantity: Quantity) -> Totals {
+  Totals { a: @a + line.prices.a.cost(quantity), b: @b + line.prices.b.cost(quantity) }
+}
+
+// Subtotals with one of their lines taken out.
+pub fn Totals.less(self, line: Line, quantity: Quantity) -> Totals {
+  Totals { a: @a - line.prices.a.cost(quantity), b: @b - line.prices.b.cost(quantity) }
+}
+
+pub fn add_up(lines: [Line], scenario: Scenario) -> Totals {
+  claim result.a == subtotal(lines, scenario, :a)
+  claim result.b == subtotal(lines, scenario, :b)
 
   var totals = Totals { a: 0, b: 0 }
   for line in lines {
@@ -73,16 +97,36 @@ fn add_up(lines: [Line], scenario: Scenario) -> Totals {
   totals
 }
 
-pub type Comparison { pub readonly lines: List<Line>, pub readonly estimated: Totals }
+// `subtotals` and `estimated` are both on the estimate, before and after each bid's foot.
+pub type Comparison {
+  pub readonly lines: List<Line>,
+  pub readonly feet: Pair<Foot>,
+  pub readonly subtotals: Totals,
+  pub readonly estimated: Totals,
+}
   claim every at, line in @lines { line.at == at }
   claim every line in @lines { fits(line.range, line.estimate) }
-  claim @estimated.a == recalculated(@lines, Map(), :a)
-  claim @estimated.b == recalculated(@lines, Map(), :b)
+  claim every line in @lines {
+    line.gains.a == @feet.a.gain and line.gains.b == @feet.b.gain
+  }
+  claim @subtotals.a == subtotal(@lines, Map(), :a) and @subtotals.b == subtotal(@lines, Map(), :b)
+  claim @estimated.a == charged(@feet.a.charges, @subtotals.a)
+  claim @estimated.b == charged(@feet.b.charges, @subtotals.b)
 
-// There's no comparison, and so no total or ranking, while any item lacks a price.
+// There's no comparison, and so no total or ranking, while any item or markup lacks a price.
 pub fn compare(tender: Tender) -> Comparison? {
-  claim (result is not none) == every item in tender.items {
-    price(item, :a, tender.policy) is not none and price(item, :b, tender.policy) is not none
+  claim (result is not none)
+    == ((every item in tender.items {
+      price(item, :a, tender.policy) is not none and price(item, :b, tender.policy) is not none
+    })
+      and every markup in tender.markups {
+        markup_percent(markup, :a, tender.policy) is not none
+          and markup_percent(markup, :b, tender.policy) is not none
+      })
+
+  claim if result is some(made) {
+    are_charges_of(tender, :a, made.feet.a.charges)
+      and are_charges_of(tender, :b, made.feet.b.charges)
   }
 
   claim if result is some(made) {
@@ -95,21 +139,56 @@ pub fn compare(tender: Tender) -> Comparison? {
     }
   }
 
+  feet = Pair { a: Foot(try charges_of(tender, :a)), b: Foot(try charges_of(tender, :b)) }
+  gains = Pair { a: feet.a.gain, b: feet.b.gain }
   var lines = List<Line>()
   for at, item in tender.items {
     prices = Pair { a: try price(item, :a, tender.policy), b: try price(item, :b, tender.policy) }
     step = units.step(item.unit, item.quantity)
     range = if step is none { none } else { item.range }
-    lines.push(Line { at, estimate: item.quantity, step, range, prices })
+    lines.push(Line { at, estimate: item.quantity, step, range, prices, gains })
   }
 
-  Comparison { estimated: add_up(lines, Map()), lines }
+  subtotals = add_up(lines, Map())
+  Comparison { estimated: totals_from(subtotals, feet), lines, feet, subtotals }
+}
+
+pub fn totals_from(subtotals: Totals, feet: Pair<Foot>) -> Totals {
+  claim result.a == charged(feet.a.charges, subtotals.a)
+  claim result.b == charged(feet.b.charges, subtotals.b)
+
+  Totals { a: feet.a.total(subtotals.a), b: feet.b.total(subtotals.b) }
 }
 
 pub fn Comparison.totals(self, scenario: Scenario) -> Totals {
-  claim every side: Side { result.of(side) == recalculated(@lines, scenario, side) }
+  claim every side: Side { result.of(side) == recalculated(self, scenario, side) }
 
-  add_up(@lines, scenario)
+  totals_from(add_up(@lines, scenario), @feet)
+}
+
+// How much cheaper `side` is with one line at this quantity. `others` is the rest of the items.
+pub fn Comparison.lead_with(
+  self,
+  others: Totals,
+  line: Line,
+  quantity: Quantity,
+  side: Side,
+) -> Cents {
+  totals_from(others.plus(line, quantity), @feet).lead(side)
+}
+
+pub fn Comparison.gains(self) -> Pair<Gain> { Pair { a: @feet.a.gain, b: @feet.b.gain } }
+
+// What rounding one item in both bids can move the lead by, in parts of a cent.
+pub fn item_play(gains: Pair<Gain>) -> i128 {
+  if gains.a == gains.b { gains.a } else { gains.a + gains.b }
+}
+
+// The most that rounding can win back for a bidder, when so many quantities move against them.
+pub fn Comparison.blur(self, moving: Size) -> Cents {
+  claim if not @feet.a.has_percentages() and not @feet.b.has_percentages() { result == moving }
+
+  (item_play(@gains()) * moving + @feet.a.play + @feet.b.play) / fine_cent
 }
 
 // Whether these totals have the ranking the other way round from the estimate's. A tie doesn't.
@@ -118,31 +197,35 @@ pub fn Comparison.is_reversed(self, totals: Totals) -> Bool {
 }
 
 pub proof fn reversed_means_reversed(comparison: Comparison, scenario: Scenario) {
-  claim comparison.is_reversed(comparison.totals(scenario)) == reverses(comparison.lines, scenario)
+  claim comparison.is_reversed(comparison.totals(scenario)) == reverses(comparison, scenario)
 }
 
-// Moving a quantity against a bidder never wins them back more than the cent that rounding can
-// give.
+// What a change in one quantity wins for `side`, in parts of a cent, before any percentage is
+// rounded.
+pub spec fn won_on(line: Line, side: Side, from: Quantity, to: Quantity) -> Int {
+  (own, rival) = (line.prices.of(side), line.prices.of(side.other()))
+  line.gains.of(side.other()) * (rival.cost(to) - rival.cost(from))
+    - line.gains.of(side) * (own.cost(to) - own.cost(from))
+}
+
+// The same, for a change from one scenario to another.
+pub spec fn won_between(
+  lines: [Line],
+  gains: Pair<Gain>,
+  side: Side,
+  from: Scenario,
+  to: Scenario,
+) -> Int {
+  rival = side.other()
+  gains.of(rival) * (subtotal(lines, to, rival) - subtotal(lines, from, rival))
+    - gains.of(side) * (subtotal(lines, to, side) - subtotal(lines, from, side))
+}
+
+// Moving a quantity against a bidder never wins them back more than rounding can give.
 pub proof fn lead_falls(line: Line, side: Side, from: Quantity, to: Quantity) {
   require (from <= to and not line.is_dearer(side.other()))
     or (from >= to and not line.is_dearer(side))
-  claim line.lead(side, to) <= line.lead(side, from) + 1
-
-  spec own = line.prices.of(side)
-  spec rival = line.prices.of(side.other())
-  spec change = to.units - from.units
-
-  // Each cost changes by less than a cent more, or less, than it would without rounding.
-  spec own_above = own.cost(to) - own.cost(from) + 1
-  spec rival_below = rival.cost(to) - rival.cost(from) - 1
-  across_fractions(
-    rival_below,
-    rival.money.units * change,
-    rival.per.units,
-    own.money.units * change,
-    own.per.units,
-    own_above,
-  )
+  claim won_on(line, side, from, to) <= item_play(line.gains)
 }
 
 // If below < n/d <= m/e < above, then below < above.

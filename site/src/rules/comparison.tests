@@ -1,5 +1,8 @@
-import ./helpers { compared, item, quote, rated, tender_of }
-import ./tender { Quote }
+import ./drawn { Drawn, Few, hundredths }
+import ./helpers {
+  compared, comparison_of, dig_and_rock, markup, percentage, item, quote, rated, tender_of,
+}
+import ./tender { Policy, Quote }
 
 test "both bids are totalled on the schedule's quantity, whatever a bidder wrote" {
   short = Quote { rate: 10, amount: 900, quantity: 90 }
@@ -24,4 +27,19 @@ test "a blank stops the comparison, even once there's a rule for blanks" {
   var tender = tender_of([rated(100, 10, 12), item(5, quote(1, 5), Quote {})])
   tender.policy.blanks = :included
   expect compare(tender) is none
+}
+
+test "so does a blank markup" {
+  tender = Tender { ..dig_and_rock(), markups: [markup(0, percentage(10), none)] }
+  expect compare(Tender { ..tender, policy: Policy { blanks: :included } }) is none
+}
+
+test "a total in any scenario agrees with a plain model" (
+  drawn: Drawn,
+  tried: [Few; 2],
+  side: Side,
+) {
+  quantities = tried.map(it => hundredths(it))
+  scenario = Map.of([0, 1], at => (at, quantities[at]))
+  expect comparison_of(drawn.tender()).totals(scenario).of(side) == drawn.total(side, quantities)
 }

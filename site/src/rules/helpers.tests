@@ -1,8 +1,6 @@
 import ./comparison { Comparison, compare }
 import ./figures { Estimate, Money, Percent, Quantity }
-import ./tender {
-  Discount, Item, Markup, Name, Offer, Pair, Percentage, Quote, Range, Tender,
-}
+import ./tender { Discount, Item, Markup, Name, Offer, Pair, Percentage, Quote, Range, Tender }
 
 pub fn quote(rate: Money, amount: Money) -> Quote { Quote { rate, amount } }
 
@@ -17,9 +15,11 @@ pub fn rated(quantity: Estimate, a: Money, b: Money) -> Item {
   item(quantity, Quote { rate: a }, Quote { rate: b })
 }
 
-pub fn compared(items: List<Item>) -> Comparison {
-  compare(tender_of(items)) else panic("the test has left an item unpriced")
+pub fn comparison_of(tender: Tender) -> Comparison {
+  compare(tender) else panic("the test has left something unpriced")
 }
+
+pub fn compared(items: List<Item>) -> Comparison { comparison_of(tender_of(items)) }
 
 pub fn ranged(item: Item, low: Quantity, high: Quantity) -> Item {
   Item { ..item, range: Range { low, high } }

@@ -91,7 +91,7 @@ pub spec fn are_charges_of(tender: Tender, side: Side, charges: [Charge]) -> Boo
     and every at, row in rows { charge(tender, side, row) == some(charges[at]) }
 }
 
-pub fn charges(tender: Tender, side: Side) -> List<Charge>? {
+pub fn charges_of(tender: Tender, side: Side) -> List<Charge>? {
   claim (result is not none)
     == every markup in tender.markups { markup_percent(markup, side, tender.policy) is not none }
   claim if result is some(found) { are_charges_of(tender, side, found) }

@@ -8,8 +8,8 @@ test "each bid's charges are in its own order" {
     markup(1, percentage(10), percentage(8)),
   ]
   tender.bidders.b.discount = discount(0, :fixed(50))
-  expect charges(tender, :a) == some([:markup(20), :markup(10)])
-  expect charges(tender, :b) == some([:fixed_discount(50), :markup(8), :markup(5)])
+  expect charges_of(tender, :a) == some([:markup(20), :markup(10)])
+  expect charges_of(tender, :b) == some([:fixed_discount(50), :markup(8), :markup(5)])
 }
 
 test "a blank markup has no percentage until the panel agrees to the one that the rule gives" {

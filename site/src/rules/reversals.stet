@@ -11,8 +11,8 @@ pub data Reversal { key way: Way, outcome: Outcome }
 // `nearest` is the smallest break-even, if there is one. A scenario isn't listed twice.
 pub fn reversals(comparison: Comparison, nearest: BreakEven?) -> List<Reversal> {
   claim every it in result {
-    reverses(comparison.lines, it.outcome.scenario) and every side: Side {
-      it.outcome.totals.of(side) == recalculated(comparison.lines, it.outcome.scenario, side)
+    reverses(comparison, it.outcome.scenario) and every side: Side {
+      it.outcome.totals.of(side) == recalculated(comparison, it.outcome.scenario, side)
     }
   }
 
@@ -23,7 +23,7 @@ pub fn reversals(comparison: Comparison, nearest: BreakEven?) -> List<Reversal> 
 
   // The page says that no way was found only if neither of these reverses the ranking.
   claim if result.is_empty() {
-    not (nearest is some(found) and reverses(comparison.lines, only(found.at, found.quantity)))
+    not (nearest is some(found) and reverses(comparison, only(found.at, found.quantity)))
       and outlook(comparison)?.safety != some(:can_reverse)
   }
 

@@ -1,16 +1,20 @@
 // What the panel's ranges could do to the ranking when several quantities move at once.
-import ./comparison { Comparison, Line, Scenario, Totals, lead_falls, recalculated, reverses }
+import ./charges { Gain }
+import ./comparison {
+  won_between, Comparison, Line, Scenario, Totals, item_play, lead_falls, lead_in, recalculated,
+  reverses, totals_from,
+}
 import ./figures { Cents, Quantity }
-import ./tender { Side }
+import ./tender { Pair, Side }
 
 pub data Outcome { scenario: Scenario, totals: Totals }
 
 // Recalculates a scenario, and returns it only if it reverses the ranking.
 pub fn confirm(comparison: Comparison, take scenario: Scenario) -> Outcome? {
-  claim (result is not none) == reverses(comparison.lines, scenario)
+  claim (result is not none) == reverses(comparison, scenario)
   claim if result is some(outcome) {
     identical(outcome.scenario, scenario) and every side: Side {
-      outcome.totals.of(side) == recalculated(comparison.lines, scenario, side)
+      outcome.totals.of(side) == recalculated(comparison, scenario, side)
     }
   }
 
@@ -26,26 +30,29 @@ pub fn worst_end(line: Line, side: Side) -> Quantity {
 }
 
 // How much of its lead `side` would lose if this item went to its worst end.
-pub fn exposure(line: Line, side: Side) -> Cents {
-  line.lead(side, line.estimate) - line.lead(side, worst_end(line, side))
+pub fn exposure(comparison: Comparison, line: Line, side: Side) -> Cents {
+  others = comparison.subtotals.less(line, line.estimate)
+  comparison.estimated.lead(side) - comparison.lead_with(others, line, worst_end(line, side), side)
 }
 
 // The items that could cost `side` some of its lead, with the costliest first.
 pub fn threats(comparison: Comparison, side: Side) -> List<Line> {
-  comparison.lines.filter(line => exposure(line, side) > 0).sorted_by(line => -exposure(line, side))
+  comparison.lines
+    .filter(line => exposure(comparison, line, side) > 0)
+    .sorted_by(line => -exposure(comparison, line, side))
 }
 
 // The fewest items that reverse the ranking by going to their worst ends.
 pub fn fewest_items(comparison: Comparison) -> Outcome? {
-  claim if result is some(outcome) { reverses(comparison.lines, outcome.scenario) }
+  claim if result is some(outcome) { reverses(comparison, outcome.scenario) }
   claim if result is some(outcome) { is_in_ranges(comparison.lines, outcome.scenario) }
 
   low = try comparison.estimated.low()
-  var scenario = Scenario(), lead = comparison.estimated.lead(low)
+  var scenario = Scenario(), subtotals = comparison.subtotals
   for line in threats(comparison, low) {
-    if lead < 0 { break }
+    if totals_from(subtotals, comparison.feet).lead(low) < 0 { break }
     scenario[line.at] = worst_end(line, low)
-    lead -= exposure(line, low)
+    subtotals = subtotals.less(line, line.estimate).plus(line, worst_end(line, low))
   }
 
   confirm(comparison, scenario)
@@ -69,7 +76,7 @@ pub data Drift { percent: Int, outcome: Outcome }
 // The least whole percentage of the way to their worst ends that all the doubtful quantities have
 // to go, together, to reverse the ranking.
 pub fn least_drift(comparison: Comparison) -> Drift? {
-  claim if result is some(drift) { reverses(comparison.lines, drift.outcome.scenario) }
+  claim if result is some(drift) { reverses(comparison, drift.outcome.scenario) }
   claim if result is some(drift) { is_in_ranges(comparison.lines, drift.outcome.scenario) }
 
   low = try comparison.estimated.low()
@@ -101,7 +108,7 @@ pub fn worst_case(comparison: Comparison, side: Side) -> Scenario {
 }
 
 // Rounding can make a quantity inside a range a cent worse than the end of it. So a worst case that
-// leaves less than a cent for each range is too close to call.
+// leaves less than a cent for each range is too close to call. Percentages widen that margin.
 pub type Safety = safe | too_close | can_reverse
 
 pub data Outlook { safety: Safety, worst: Outcome }
@@ -111,34 +118,33 @@ pub fn outlook(comparison: Comparison) -> Outlook? {
   spec lines = comparison.lines
   claim (result is none) == (comparison.estimated.a == comparison.estimated.b)
   claim if result is some(found) {
-    (found.safety == :can_reverse) == reverses(lines, found.worst.scenario)
+    (found.safety == :can_reverse) == reverses(comparison, found.worst.scenario)
       and is_in_ranges(lines, found.worst.scenario)
       and every side: Side {
-        found.worst.totals.of(side) == recalculated(lines, found.worst.scenario, side)
+        found.worst.totals.of(side) == recalculated(comparison, found.worst.scenario, side)
       }
   }
 
   claim if result is some(found) and found.safety == :safe {
     every scenario: Scenario {
-      not (is_in_ranges(lines, scenario) and reverses(lines, scenario))
+      not (is_in_ranges(lines, scenario) and reverses(comparison, scenario))
     }
   }
 
   low = try comparison.estimated.low()
   worst = worst_case(comparison, low)
   totals = comparison.totals(worst)
-  ranges = comparison.lines.count(line => line.range is not none)
+  blur = comparison.blur(comparison.lines.count(line => line.range is not none))
   lead = totals.lead(low)
   prove every scenario: Scenario {
-    if is_in_ranges(lines, scenario) {
-      recalculated(lines, scenario, low.other()) - recalculated(lines, scenario, low)
-        >= lead - ranges
-    }
+    if is_in_ranges(lines, scenario) { lead_in(comparison, scenario, low) >= lead - blur }
   } by {
-    if is_in_ranges(lines, scenario) { nothing_is_much_worse(lines, low, scenario, worst) }
+    if is_in_ranges(lines, scenario) {
+      nothing_is_much_worse(lines, comparison.gains(), low, scenario, worst)
+    }
   }
 
-  safety: Safety = if lead < 0 { :can_reverse } else if lead <= ranges { :too_close } else { :safe }
+  safety: Safety = if lead < 0 { :can_reverse } else if lead <= blur { :too_close } else { :safe }
   Outlook { safety, worst: Outcome { scenario: worst, totals } }
 }
 
@@ -149,16 +155,23 @@ pub spec fn is_in_ranges(lines: [Line], scenario: Scenario) -> Bool {
   }
 }
 
-proof fn nothing_is_much_worse(lines: [Line], side: Side, scenario: Scenario, worst: Scenario) {
+proof fn nothing_is_much_worse(
+  lines: [Line],
+  gains: Pair<Gain>,
+  side: Side,
+  scenario: Scenario,
+  worst: Scenario,
+) {
   require is_in_ranges(lines, scenario)
-  require every line in lines { line.quantity_in(worst) == worst_end(line, side) }
-  claim recalculated(lines, scenario, side.other()) - recalculated(lines, scenario, side)
-    >= recalculated(lines, worst, side.other())
-      - recalculated(lines, worst, side)
-      - lines.count(line => line.range is not none)
+  require every line in lines {
+    line.quantity_in(worst) == worst_end(line, side) and line.gains == gains
+  }
+
+  claim won_between(lines, gains, side, scenario, worst)
+    <= item_play(gains) * lines.count(line => line.range is not none)
 
   if lines.last() is some(line) {
-    nothing_is_much_worse(lines[..lines.size - 1], side, scenario, worst)
+    nothing_is_much_worse(lines[..lines.size - 1], gains, side, scenario, worst)
     if line.range is not none {
       lead_falls(line, side, line.quantity_in(scenario), worst_end(line, side))
     }

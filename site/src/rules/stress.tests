@@ -1,4 +1,5 @@
-import ./helpers { compared, ranged, rated }
+import ./drawn { Drawn, hundredths }
+import ./helpers { compared, comparison_of, ranged, rated }
 
 // A leads by 150. The three ranges could cost it 40, 100 and 80.
 fn three_ranges() -> Comparison {
@@ -37,4 +38,23 @@ test "ranges that can't use up the lead are safe, and those that can just tie it
   expect outlook(safe)?.safety == some(:safe)
   expect outlook(level)?.safety == some(:too_close)
   expect fewest_items(level) is none and least_drift(level) is none
+}
+
+test "with any foot, no quantities in the ranges undo a low bid that's safe" (drawn: Drawn) {
+  comparison = comparison_of(drawn.tender())
+  found = outlook(comparison) else return
+  low = comparison.estimated.low() else panic("there's no tie")
+  worst = comparison.lines.map(line => line.quantity_in(found.worst.scenario))
+  expect (drawn.lead(low, worst) < 0) == (found.safety == :can_reverse)
+
+  // Each item in turn goes through its whole range, with the other at its worst end.
+  for line in comparison.lines {
+    var quantities = copy worst
+    for count in 0..=81 {
+      quantities[line.at] = hundredths(count)
+      if not (line.range?.holds(hundredths(count)) else false) { continue }
+      expect drawn.lead(low, quantities) >= drawn.lead(low, worst) - comparison.blur(1)
+      if found.safety == :safe { expect drawn.lead(low, quantities) >= 0 }
+    }
+  }
 }
