@@ -1,6 +1,6 @@
 import ./rules/comparison { Totals, compare }
-import ./rules/findings { written_sum }
 import ./rules/high_rates { high_rates }
+import ./rules/written { written_sum }
 
 test "the example's totals are those worked out separately" {
   expect compare(example())?.estimated == some(Totals { a: 954_427_50, b: 964_058_00 })

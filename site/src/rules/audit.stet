@@ -1,11 +1,12 @@
 // Accounts for every cent between a bid as it was written and its corrected total.
+import ./charges { charged }
 import ./comparison { Comparison, compare, subtotal }
 import ./corrections { price }
-import ./figures { Cents }
-import ./findings {
-  Finding, addition_finding, is_true_of, line_finding, written_cents, written_sum,
-}
+import ./figures { Cents, percent_of }
+import ./findings { Finding, addition_finding, foot_findings, is_true_of, line_finding }
+import ./markups { foot_rows, markup_percent }
 import ./tender { Side, Tender }
+import ./written { amounts_in, items_sum, written_above, written_cents, written_sum }
 
 pub data Adjustment { finding: Finding, cents: Cents }
 
@@ -18,7 +19,23 @@ pub fn Start.cents(self) -> Cents {
   }
 }
 
-pub data Audit { start: Start, adjustments: List<Adjustment> }
+// A correction also moves each percentage below it. `from_items` is what the corrections to items
+// do to the percentages, and `from_foot` is what those to the foot's own rows do.
+pub data Audit { start: Start, adjustments: List<Adjustment>, from_items: Cents, from_foot: Cents }
+
+// What an irregularity changes in its own row.
+spec fn is_effect_of(tender: Tender, finding: Finding, cents: Cents) -> Bool {
+  side = finding.side
+  match finding.place {
+    :total(addition) => cents == addition.sum - addition.stated.units
+    :line(at, _) => price(tender.items[at], side, tender.policy) is some(corrected)
+      and cents == corrected.cost(tender.items[at].quantity) - written_cents(tender.items[at], side)
+    :blank_markup(at) => markup_percent(tender.markups[at], side, tender.policy) is some(percent)
+      and cents == percent_of(percent, written_above(tender, side, :markup(at)))
+    :percentage(row, check) => (if row == :discount { -cents } else { cents })
+      == check.due() - (check.written.amount?.units else 0)
+  }
+}
 
 // `comparison` is this tender's.
 pub fn audit(tender: Tender, comparison: Comparison, side: Side) -> Audit {
@@ -26,13 +43,24 @@ pub fn audit(tender: Tender, comparison: Comparison, side: Side) -> Audit {
     :submitted(cents) =>
       tender.bidders.of(side).stated_total is some(total) and cents == total.units
     :summed(cents) => tender.bidders.of(side).stated_total is none
-      and cents == tender.items.sum(item => written_cents(item, side))
+      and cents == amounts_in(tender, side, foot_rows(tender, side))
   }
 
   // The adjustments lead from the start to the corrected total.
   claim if compare(tender) == some(comparison) {
-    result.start.cents() + result.adjustments.sum(it => it.cents) == comparison.estimated.of(side)
+    result.start.cents()
+        + result.adjustments.sum(it => it.cents)
+        + result.from_items
+        + result.from_foot
+      == comparison.estimated.of(side)
   }
+
+  // It's what the foot adds to the corrected items, less what it would add to those as written.
+  spec charges = comparison.feet.of(side).charges
+  spec corrected = comparison.subtotals.of(side)
+  spec written = tender.items.sum(item => written_cents(item, side))
+  claim result.from_items
+    == (charged(charges, corrected) - corrected) - (charged(charges, written) - written)
 
   // There's one for each of this bid's irregularities, and it's for just what that one changes.
   claim every finding: Finding {
@@ -41,14 +69,7 @@ pub fn audit(tender: Tender, comparison: Comparison, side: Side) -> Audit {
   }
 
   claim if compare(tender) == some(comparison) {
-    every adjustment in result.adjustments {
-      match adjustment.finding.place {
-        :total(addition) => adjustment.cents == addition.sum - addition.stated.units
-        :line(at, _) => price(tender.items[at], side, tender.policy) is some(corrected)
-          and adjustment.cents
-            == corrected.cost(tender.items[at].quantity) - written_cents(tender.items[at], side)
-      }
-    }
+    every it in result.adjustments { is_effect_of(tender, it.finding, it.cents) }
   }
 
   var adjustments = List<Adjustment>()
@@ -70,6 +91,11 @@ pub fn audit(tender: Tender, comparison: Comparison, side: Side) -> Audit {
     adjustments.push(Adjustment { finding, cents: effect(tender, comparison, finding) })
   }
 
+  in_foot = foot_findings(tender, side).map(finding => {
+    Adjustment { finding, cents: effect(tender, comparison, finding) }
+  })
+
+  adjustments += in_foot
   if addition_finding(tender, side) is some(finding) {
     adjustments.push(Adjustment { finding, cents: effect(tender, comparison, finding) })
   }
@@ -80,7 +106,15 @@ pub fn audit(tender: Tender, comparison: Comparison, side: Side) -> Audit {
     :summed(written_sum(tender, side))
   }
 
-  Audit { start, adjustments }
+  // What the bid would come to if only its foot were corrected.
+  items = items_sum(tender, side)
+  halfway = comparison.feet.of(side).total(items)
+  Audit {
+    start,
+    adjustments,
+    from_items: comparison.estimated.of(side) - halfway - (comparison.subtotals.of(side) - items),
+    from_foot: halfway - written_sum(tender, side) - in_foot.sum(it => it.cents),
+  }
 }
 
 fn effect(tender: Tender, comparison: Comparison, finding: Finding) -> Cents {
@@ -92,6 +126,15 @@ fn effect(tender: Tender, comparison: Comparison, finding: Finding) -> Cents {
       // An amount that wasn't written put nothing into the sum.
       written = tender.items[at].quotes.of(finding.side).amount?.units else 0
       line.prices.of(finding.side).cost(line.estimate) - written
+    }
+    :blank_markup(at) => {
+      percent = markup_percent(tender.markups[at], finding.side, tender.policy)
+        else panic("a comparison has every percentage")
+      percent_of(percent, written_above(tender, finding.side, :markup(at)))
+    }
+    :percentage(row, check) => {
+      shortfall = check.due() - (check.written.amount?.units else 0)
+      if row == :discount { -shortfall } else { shortfall }
     }
   }
 }

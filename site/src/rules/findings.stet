@@ -2,32 +2,33 @@
 import ./agreements { agrees_to_no_blank }
 import ./comparison { Totals, compare }
 import ./corrections { Fault, fault, is_settled, proposal }
-import ./figures { Cents }
-import ./tender { Addition, Item, Policy, Side, Tender }
+import ./markups { FootRow, filling, foot_rows, markup_percent }
+import ./tender { Addition, Check, Item, Markup, Policy, Ruling, Side, Tender }
+import ./written { amounts_in, written_above, written_in, written_sum }
 
-// `at` is the item's position in the schedule.
-pub type Place = line(at: Int, fault: Fault) | total(Addition)
+// `at` is the position of an item in the schedule, or of a markup in the tender.
+pub type Place =
+  | line(at: Int, fault: Fault)
+  | blank_markup(at: Int)
+  | percentage(row: FootRow, check: Check)
+  | total(Addition)
 
 pub data Finding { side: Side, place: Place, is_settled: Bool }
 
-pub fn Finding.is_blank(self) -> Bool { @place is :line(_, :blank) }
-
-// What a line put into its bid's sum. An amount that wasn't written put in nothing.
-pub spec fn written_cents(item: Item, side: Side) -> Int {
-  if item.quotes.of(side).amount is some(amount) { amount.units } else { 0 }
-}
-
-// The sum of the amounts that a bidder wrote. It checks their addition, and is never ranked.
-pub fn written_sum(tender: Tender, side: Side) -> Cents {
-  claim result == tender.items.sum(item => written_cents(item, side))
-
-  tender.items.filter_map(item => item.quotes.of(side).amount).sum(amount => i128(amount.units))
-}
+pub fn Finding.is_blank(self) -> Bool { @place is :line(_, :blank) | :blank_markup(_) }
 
 pub fn wrong_addition(tender: Tender, side: Side) -> Addition? {
   stated = try tender.bidders.of(side).stated_total
   sum = written_sum(tender, side)
   if sum == stated.units { none } else { Addition { stated, sum } }
+}
+
+// What the panel has agreed about a row of a bid's foot.
+fn ruling_on(tender: Tender, side: Side, row: FootRow) -> Ruling? {
+  match row {
+    :markup(at) => tender.markups.get(at)?.agreed.of(side)
+    :discount => :checked(try tender.bidders.of(side).discount?.agreed)
+  }
 }
 
 // Whether the tender really has this irregularity, and it's marked as the panel left it.
@@ -37,8 +38,16 @@ pub spec fn is_true_of(tender: Tender, finding: Finding) -> Bool {
     :line(at, kind) => 0 <= at < tender.items.size
       and fault(tender.items[at], side) == some(kind)
       and finding.is_settled == is_settled(tender.items[at], side, tender.policy)
+    :blank_markup(at) => 0 <= at < tender.markups.size
+      and tender.markups[at].quotes.of(side) is none
+      and finding.is_settled
+        == (markup_percent(tender.markups[at], side, tender.policy) is not none)
+    :percentage(row, check) => written_in(tender, side, row)
+          .wrong_on(written_above(tender, side, row))
+        == some(check)
+      and finding.is_settled == (ruling_on(tender, side, row) == some(:checked(check)))
     :total(addition) => tender.bidders.of(side).stated_total == some(addition.stated)
-      and addition.sum == tender.items.sum(item => written_cents(item, side))
+      and addition.sum == amounts_in(tender, side, foot_rows(tender, side))
       and addition.sum != addition.stated.units
       and finding.is_settled == (tender.bidders.of(side).agreed == some(addition))
   }
@@ -50,6 +59,45 @@ pub fn line_finding(tender: Tender, at: Int, side: Side) -> Finding? {
   Finding { side, place, is_settled: is_settled(item, side, tender.policy) }
 }
 
+// The row of the foot that a finding is about, if it's about one.
+pub fn Finding.row(self) -> FootRow? {
+  match @place {
+    :blank_markup(at) => :markup(at)
+    :percentage(row, _) => row
+    :line(_, _) | :total(_) => none
+  }
+}
+
+pub fn foot_finding(tender: Tender, row: FootRow, side: Side) -> Finding? {
+  claim every finding: Finding {
+    (result == some(finding))
+      == (is_true_of(tender, finding) and finding.side == side and finding.row() == some(row))
+  }
+
+  if row is :markup(at)
+      and tender.markups.get(at) is some(markup)
+      and markup.quotes.of(side) is none {
+    is_filled = markup_percent(markup, side, tender.policy) is not none
+    return Finding { side, place: :blank_markup(at), is_settled: is_filled }
+  }
+
+  check = try written_in(tender, side, row).wrong_on(written_above(tender, side, row))
+  is_agreed = ruling_on(tender, side, row) == some(:checked(check))
+  Finding { side, place: :percentage(row, check), is_settled: is_agreed }
+}
+
+// They're in this bid's own order.
+pub fn foot_findings(tender: Tender, side: Side) -> List<Finding> {
+  claim every finding: Finding {
+    result.has(finding)
+      == (is_true_of(tender, finding) and finding.side == side and finding.row() is not none)
+  }
+
+  claim every later, finding in result { not result[..later].has(finding) }
+
+  foot_rows(tender, side).filter_map(row => foot_finding(tender, row, side))
+}
+
 pub fn addition_finding(tender: Tender, side: Side) -> Finding? {
   addition = try wrong_addition(tender, side)
   is_agreed = tender.bidders.of(side).agreed == some(addition)
@@ -57,7 +105,8 @@ pub fn addition_finding(tender: Tender, side: Side) -> Finding? {
 }
 
 pub fn findings(tender: Tender) -> List<Finding> {
-  // It lists every faulty line and every wrong addition, each just once, and nothing else.
+  // It lists every faulty line or row of a foot, and every wrong addition, each just once, and
+  // nothing else.
   claim every finding: Finding { result.has(finding) == is_true_of(tender, finding) }
   claim every later, finding in result { not result[..later].has(finding) }
 
@@ -65,8 +114,12 @@ pub fn findings(tender: Tender) -> List<Finding> {
   claim if result.is_empty() {
     every side: Side {
       (every item in tender.items { fault(item, side) is none })
+        and (every markup in tender.markups { markup.quotes.of(side) is not none })
+        and (every row in foot_rows(tender, side) {
+          written_in(tender, side, row).wrong_on(written_above(tender, side, row)) is none
+        })
         and (if tender.bidders.of(side).stated_total is some(stated) {
-          stated.units == tender.items.sum(item => written_cents(item, side))
+          stated.units == amounts_in(tender, side, foot_rows(tender, side))
         })
     }
   }
@@ -86,6 +139,7 @@ pub fn findings(tender: Tender) -> List<Finding> {
     if line_finding(tender, at, :b) is some(finding) { found.push(finding) }
   }
 
+  found += foot_findings(tender, :a) + foot_findings(tender, :b)
   if addition_finding(tender, :a) is some(finding) { found.push(finding) }
   if addition_finding(tender, :b) is some(finding) { found.push(finding) }
   found
@@ -94,7 +148,31 @@ pub fn findings(tender: Tender) -> List<Finding> {
 // The price that the policy proposes is now agreed for this line of this bid. No other line's
 // agreement has changed, and nor has any figure or rule that a price comes from.
 pub spec fn settles_only(finding: Finding, was: Tender, now: Tender) -> Bool {
-  now.policy == was.policy and now.items.size == was.items.size and every at, item in was.items {
+  now.policy == was.policy
+    and settles_only_its_item(finding, was, now)
+    and settles_only_its_markup(finding, was, now)
+    and every side: Side {
+      (before, after) = (was.bidders.of(side).discount, now.bidders.of(side).discount)
+      before?.offer == after?.offer and before?.place == after?.place
+    }
+}
+
+spec fn settles_only_its_markup(finding: Finding, was: Tender, now: Tender) -> Bool {
+  now.markups.size == was.markups.size and every at, markup in was.markups {
+    agreed = now.markups[at].agreed
+    now.markups[at] == Markup { ..markup, agreed } and every side: Side {
+      is_chosen = side == finding.side and finding.row() == some(:markup(at))
+      agreed.of(side) == match finding.place {
+        :blank_markup(_) if is_chosen => filling(markup, side, was.policy)
+        :percentage(_, check) if is_chosen => some(Ruling.checked(check))
+        else => markup.agreed.of(side)
+      }
+    }
+  }
+}
+
+spec fn settles_only_its_item(finding: Finding, was: Tender, now: Tender) -> Bool {
+  now.items.size == was.items.size and every at, item in was.items {
     agreed = now.items[at].agreed
     now.items[at] == Item { ..item, agreed } and every side: Side {
       is_chosen = side == finding.side and finding.place is :line(chosen, _) and chosen == at
@@ -102,6 +180,10 @@ pub spec fn settles_only(finding: Finding, was: Tender, now: Tender) -> Bool {
         == if is_chosen { proposal(item, side, was.policy) } else { item.agreed.of(side) }
     }
   }
+}
+
+fn agree_discount(edit tender: Tender, side: Side, check: Check?) {
+  if edit tender.bidders.of(side).discount is some(discount) { discount.agreed = check }
 }
 
 // Agrees to what the policy proposes. A blank that it has no price for stays open.
@@ -113,6 +195,12 @@ pub fn settle(edit tender: Tender, finding: Finding) {
       correction = proposal(tender.items[at], finding.side, tender.policy)
       tender.items[at].agreed.of(finding.side) = correction
     }
+    :blank_markup(at) => {
+      ruling = filling(tender.markups[at], finding.side, tender.policy)
+      tender.markups[at].agreed.of(finding.side) = ruling
+    }
+    :percentage(:markup(at), check) => tender.markups[at].agreed.of(finding.side) = :checked(check)
+    :percentage(:discount, check) => agree_discount(edit tender, finding.side, check)
     :total(addition) => tender.bidders.of(finding.side).agreed = addition
   }
 }
@@ -129,13 +217,19 @@ pub fn settle_all_but_blanks(edit tender: Tender) {
 pub fn reopen(edit tender: Tender, finding: Finding) {
   match finding.place {
     :line(at, _) => tender.items[at].agreed.of(finding.side) = none
+    :blank_markup(at) | :percentage(:markup(at), _) =>
+      tender.markups[at].agreed.of(finding.side) = none
+    :percentage(:discount, _) => agree_discount(edit tender, finding.side, none)
     :total(_) => tender.bidders.of(finding.side).agreed = none
   }
 }
 
 pub fn can_settle(tender: Tender, finding: Finding) -> Bool {
-  :line(at, _) = finding.place else return true
-  proposal(tender.items[at], finding.side, tender.policy) is not none
+  match finding.place {
+    :line(at, _) => proposal(tender.items[at], finding.side, tender.policy) is not none
+    :blank_markup(at) => filling(tender.markups[at], finding.side, tender.policy) is not none
+    :percentage(_, _) | :total(_) => true
+  }
 }
 
 // The totals that a policy would give, if the panel adopted it and agreed to all its corrections.

@@ -1,7 +1,7 @@
 // The rows at the foot of each bid: their order, and the percentage that the policy gives each.
 import ./charges { Charge, max_charges }
 import ./figures { Percent }
-import ./tender { BlankRule, Markup, Policy, Ruling, Side, Tender }
+import ./tender { BlankRule, Markup, Name, Policy, Ruling, Side, Tender }
 
 // `at` is the markup's position in the tender.
 pub type FootRow = markup(at: Int) | discount
@@ -28,6 +28,14 @@ pub fn foot_rows(tender: Tender, side: Side) -> List<FootRow> {
   var rows = List.filled_by(tender.markups.size, at => FootRow.markup(at))
   if tender.bidders.of(side).discount is not none { rows.push(:discount) }
   rows.sorted_by(row => place(tender, side, row) else 0)
+}
+
+// What the panel knows a row as.
+pub fn name_of(tender: Tender, side: Side, row: FootRow) -> Name {
+  match row {
+    :markup(at) => tender.markups[at].name
+    :discount => tender.bidders.of(side).discount?.name else panic("the bid has that row")
+  }
 }
 
 fn stand_in_percent(markup: Markup, side: Side, rule: BlankRule) -> Percent? {

@@ -1,7 +1,7 @@
 // What's on the panel's table: one schedule of work, two bids for it, and the panel's decisions.
 // The bids stay as they were written. Corrections are worked out from them, in corrections.stet.
 import json { Json }
-import ./figures { Cents, Estimate, Money, Percent, Price, Quantity }
+import ./figures { Cents, Estimate, Money, Percent, Price, Quantity, percent_of }
 
 pub type Side = a | b
 
@@ -78,6 +78,8 @@ pub data Percentage { percent: Percent, amount: Money? = none }
 
 // A percentage, and the sum of the amounts that are written above it.
 pub data Check { written: Percentage, base: Cents }
+
+pub fn Check.due(self) -> Cents { percent_of(@written.percent, @base) }
 
 // What the panel agreed about a markup. Like a Correction, it holds the figures that it's about.
 pub type Ruling = checked(Check) | filled(rule: BlankRule, percent: Percent)

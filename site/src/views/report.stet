@@ -5,6 +5,7 @@ import extra/data_table { column }
 import ../desk
 import ../rules/audit { audit }
 import ../rules/comparison { Comparison }
+import ../rules/figures { Cents }
 import ../rules/tender { Side }
 import ../words/break_evens { rows, spreadsheet }
 import ../words/findings as words
@@ -75,16 +76,30 @@ view AuditTrail(comparison: Comparison, side: Side) {
               "{words.kind(finding)}" if not finding.is_settled { ", not yet settled" }
             </small>
           </dt>
-          <dd>
-            if adjustment.cents > 0 { "+" } {desk.money(adjustment.cents)}
-          </dd>
+          <Change cents={adjustment.cents}/>
         </div>
       }
+      <KnockOn cause="items" cents={trail.from_items}/>
+      <KnockOn cause="markups and discounts" cents={trail.from_foot}/>
       <div class="total">
         <dt>"Corrected total"</dt><dd>{desk.money(comparison.estimated.of(side))}</dd>
       </div>
     </dl>
   </section>
+}
+
+view Change(cents: Cents) {
+  <dd>
+    if cents > 0 { "+" } {desk.money(cents)}
+  </dd>
+}
+
+view KnockOn(cause: Str, cents: Cents) {
+  if cents == 0 { return }
+  <div>
+    <dt>"Percentages " <small>"Effect of the corrections to {cause}"</small></dt>
+    <Change cents={cents}/>
+  </div>
 }
 
 view BreakEvens(comparison: Comparison) {

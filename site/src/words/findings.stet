@@ -3,7 +3,8 @@ import ../rules/corrections { proposal, quoted_quantity }
 import ../rules/figures { Money, Price }
 import ../rules/findings { Finding }
 import ../rules/high_rates { HighRate }
-import ../rules/tender { BlankRule, Currency, Item, Policy, Side, SlipRule, Tender }
+import ../rules/markups { filling, name_of }
+import ../rules/tender { BlankRule, Check, Currency, Item, Markup, Policy, Side, SlipRule, Tender }
 import ./format
 
 pub table slip_rule(rule: SlipRule) -> Str {
@@ -29,6 +30,12 @@ pub fn kind(finding: Finding) -> Str {
     :line(_, :no_rate) => "Missing rate"
     :line(_, :no_amount) => "Missing amount"
     :line(_, :own_quantity) => "Altered quantity"
+    :blank_markup(_) => "Blank markup"
+    :percentage(_, check) => if check.written.amount is none {
+      "Missing amount"
+    } else {
+      "Arithmetic slip"
+    }
     :total(_) => "Addition slip"
   }
 }
@@ -36,6 +43,8 @@ pub fn kind(finding: Finding) -> Str {
 pub fn subject(tender: Tender, finding: Finding) -> Text {
   match finding.place {
     :line(at, _) => format.label(tender.items[at])
+    :blank_markup(at) => format.foot_label(tender.markups[at].name)
+    :percentage(row, _) => format.foot_label(name_of(tender, finding.side, row))
     :total(_) => "Bid total"
   }
 }
@@ -52,6 +61,14 @@ fn slip(item: Item, side: Side, currency: Currency) -> Text {
   "{sum} is {product}, but the bid says {figure(quote.amount, currency)}."
 }
 
+pub const no_percentage = "No percentage is given."
+
+pub fn wrong_percentage(check: Check, currency: Currency) -> Text {
+  sum = "{format.percentage(check.written.percent)} of {format.money(check.base, currency)}"
+  said = check.written.amount.map(it => "the bid says {format.written(it, currency)}")
+  "{sum} is {format.money(check.due(), currency)}, but {said else "no amount is given"}."
+}
+
 // What's wrong. It uses only the bidder's own figures, so it can go in a letter to them.
 pub fn problem(tender: Tender, finding: Finding) -> Text {
   currency = tender.currency
@@ -60,6 +77,8 @@ pub fn problem(tender: Tender, finding: Finding) -> Text {
       sum = format.money(addition.sum, currency)
       "The amounts add up to {sum}, but the bid's total is {figure(addition.stated, currency)}."
     }
+    :blank_markup(_) => no_percentage
+    :percentage(_, check) => wrong_percentage(check, currency)
     :line(at, fault) => {
       item = tender.items[at]
       quote = item.quotes.of(finding.side)
@@ -84,10 +103,28 @@ fn altered_quantity(item: Item, side: Side) -> Text {
 
 // What the policy does about it.
 pub fn remedy(tender: Tender, finding: Finding) -> Text {
-  :line(at, _) =
-    finding.place else return "The stated total gives way to the sum of the corrected items."
-  item = tender.items[at]
-  correction = proposal(item, finding.side, tender.policy) else return why_no_price(tender)
+  match finding.place {
+    :line(at, _) => item_remedy(tender, tender.items[at], finding.side)
+    :blank_markup(at) => markup_remedy(tender, tender.markups[at], finding.side)
+    :percentage(_, check) => "The percentage prevails, so it counts as {format.percentage(check.written.percent)} of the corrected amounts above it."
+    :total(_) => "The stated total gives way to the sum of the corrected items."
+  }
+}
+
+fn markup_remedy(tender: Tender, markup: Markup, side: Side) -> Text {
+  some(:filled(rule, percent)) = filling(markup, side, tender.policy)
+    else return why_no_price(tender, "The markup has no engineer's percentage.")
+  counted = "{format.percentage(percent)} of the corrected amounts above it"
+  match rule {
+    :rival => "At the other bidder's percentage, it counts as {counted}."
+    :engineer => "At the engineer's percentage, it counts as {counted}."
+    :included => "Deemed included in the other rates, it adds nothing."
+  }
+}
+
+fn item_remedy(tender: Tender, item: Item, side: Side) -> Text {
+  correction = proposal(item, side, tender.policy)
+    else return why_no_price(tender, "The item has no engineer's rate.")
   rate = format.rate(correction.price, tender.currency)
   cost = format.money(correction.price.cost(item.quantity), tender.currency)
   match correction.basis {
@@ -100,11 +137,10 @@ pub fn remedy(tender: Tender, finding: Finding) -> Text {
   }
 }
 
-fn why_no_price(tender: Tender) -> Str {
+fn why_no_price(tender: Tender, no_engineer: Str) -> Text {
   match tender.policy.blanks {
     some(:rival) => "The other bidder left it blank too. Choose another rule for blanks."
-    some(:engineer) =>
-      "The item has no engineer's rate. Add one, or choose another rule for blanks."
+    some(:engineer) => "{no_engineer} Add one, or choose another rule for blanks."
     else => "Choose a rule for blanks first."
   }
 }

@@ -1,6 +1,6 @@
 // Writes figures for people. Money and quantities are written exactly.
-import ../rules/figures { Cents, Estimate, Money, Price, Quantity }
-import ../rules/tender { Currency, Item, Range }
+import ../rules/figures { Cents, Estimate, Money, Percent, Price, Quantity }
+import ../rules/tender { Currency, Item, Name, Range }
 
 const longest_name = 48
 
@@ -47,6 +47,8 @@ pub fn quantity(amount: Quantity) -> Text {
   "{whole}.{part.zero_pad(places)}"
 }
 
+pub fn percentage(share: Percent) -> Text { "{quantity(Quantity.units(share.units * 10))}%" }
+
 // "50 each" would read as a price, so that unit is left off.
 pub fn measure(amount: Quantity, unit: Str) -> Text {
   if unit.lower_ascii() is "" | "each" | "ea" {
@@ -83,10 +85,13 @@ pub fn shortened(text: Str, longest: Size) -> Text {
 }
 
 // Long descriptions often begin alike, so one is cut short only if it has a number to go by.
-pub fn label(item: Item) -> Text {
-  if item.code.is_empty() { return item.description }
-  "{item.code} {shortened(item.description, longest_name)}"
+fn numbered(code: Str, description: Str) -> Text {
+  if code.is_empty() { description } else { "{code} {shortened(description, longest_name)}" }
 }
+
+pub fn label(item: Item) -> Text { numbered(item.code, item.description) }
+
+pub fn foot_label(row: Name) -> Text { numbered(row.code, row.description) }
 
 // What to call an item in a sentence. It needs its number if its description is long, or if another
 // item in the schedule has the same one.
@@ -101,6 +106,7 @@ expect money(100_000, :pound) == "£1,000.00"
 expect rate(Price { money: 100, per: 3 }, :dollar) == "≈$33.33"
 expect rate(Price { money: 100, per: 4 }, :dollar) == "$25.00"
 expect [quantity(1200), quantity(0.05), quantity(12.345)] == ["1,200", "0.05", "12.345"]
+expect [percentage(10), percentage(2.5), percentage(0.25)] == ["10%", "2.5%", "0.25%"]
 expect change(380, 450.82) == "+18.7%"
 expect change(100, 50) == "−50.0%"
 expect shortened("Northern Roads Ltd", 16) == "Northern Roads…"

@@ -2,19 +2,21 @@
 // own bid and what's public, and never the other bid or the engineer's rates.
 import ../rules/confidence { items_known_to, look_alike_to, nothing_else_is_seen, seen_by }
 import ../rules/corrections { price }
-import ../rules/findings { Finding, findings, written_sum, wrong_addition }
+import ../rules/findings { Finding, Place, findings, wrong_addition }
 import ../rules/high_rates { high_rates }
 import ../rules/tender { Addition, Item, Side, Tender }
+import ../rules/written { written_sum }
 import ./findings as described
 import ./format
 
 pub data Question { subject: Text, text: Text }
 
-fn request(finding: Finding) -> Str {
-  match finding.place {
-    :line(_, :blank) =>
+fn request(place: Place) -> Str {
+  match place {
+    :line(_, :blank) | :blank_markup(_) =>
       "Was it left out by mistake, or is its cost included in other rates? If so, in which?"
-    :line(_, :slip) => "Which figure did you intend?"
+    :percentage(_, check) if check.written.amount is none => "Was it counted in your total?"
+    :line(_, :slip) | :percentage(_, _) => "Which figure did you intend?"
     :line(_, :no_rate) => "What rate would apply if the quantity changed?"
     :line(_, :no_amount) => "Was this item counted in your total?"
     :line(_, :own_quantity) => "Does your price stand for the scheduled quantity?"
@@ -23,7 +25,7 @@ fn request(finding: Finding) -> Str {
 }
 
 fn about_finding(tender: Tender, finding: Finding) -> Question {
-  text = "{described.problem(tender, finding)} {request(finding)}"
+  text = "{described.problem(tender, finding)} {request(finding.place)}"
   Question { subject: described.subject(tender, finding), text }
 }
 

@@ -2,6 +2,7 @@
 import ../rules/break_even { BreakEven }
 import ../rules/comparison { Scenario, Totals }
 import ../rules/corrections { price }
+import ../rules/markups { markup_percent }
 import ../rules/stress { Outlook }
 import ../rules/tender { Side, Tender }
 import ./format
@@ -48,6 +49,10 @@ pub fn scenario(tender: Tender, changes: Scenario) -> Text {
 
 pub fn why_unranked(tender: Tender) -> Text {
   count = tender.items.sum(item => Side.all.count(side => price(item, side, tender.policy) is none))
+    + tender.markups.sum(markup => {
+      Side.all.count(side => markup_percent(markup, side, tender.policy) is none)
+    })
+
   waiting = count.with_noun("blank price is", "blank prices are")
   "{waiting} waiting for the panel. A blank isn't a zero, so there are no totals to compare yet."
 }
