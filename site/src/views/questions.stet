@@ -1,8 +1,8 @@
 import icons { Icon }
 import widgets/toasts
 import ../desk
-import ../rules/confidence { is_known_to }
-import ../rules/tender { Side }
+import ../rules/confidence { is_known_to, name_for }
+import ../rules/tender { Markup, Side }
 import ../words/format
 import ../words/questions { letter, questions }
 
@@ -11,8 +11,8 @@ pub view Questions() {
     <hgroup>
       <h2>"Questions to put to the bidders"</h2>
       <p>
-        "Neither list quotes the other bid's prices or the engineer's rates. An item that's imported "
-        "with no schedule is named in each bidder's own words. In a tender from an earlier "
+        "Neither list quotes the other bid's prices, markups or discount, or the engineer's rates. "
+        "An item that's imported with no schedule is named in each bidder's own words. In a tender from an earlier "
         "version of this page it may not be, so read those questions before sending them."
       </p>
     </hgroup>
@@ -23,10 +23,18 @@ pub view Questions() {
   </section>
 }
 
+fn is_only_rivals(markup: Markup, side: Side) -> Bool {
+  name_for(markup, side) is none and name_for(markup, side.other()) is not none
+}
+
 // This is for the panel, so it stays outside the questions, where it could be selected with them.
 view LeftOut(side: Side) {
-  live labels =
-    desk.tender.items.filter(item => not is_known_to(item, side)).map(item => format.label(item))
+  live labels = desk.tender.items
+      .filter(item => not is_known_to(item, side))
+      .map(item => format.label(item))
+    + desk.tender.markups
+      .filter(it => is_only_rivals(it, side))
+      .map(it => format.foot_label(it.name))
 
   if @labels.is_empty() { return }
 

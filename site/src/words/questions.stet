@@ -1,32 +1,62 @@
 // Questions to put to each bidder. Bids are confidential, so a question quotes only that bidder's
 // own bid and what's public, and never the other bid or the engineer's rates.
-import ../rules/confidence { items_known_to, look_alike_to, nothing_else_is_seen, seen_by }
+import ../rules/confidence {
+  OwnRow, items_known_to, look_alike_to, nothing_else_is_seen, own_foot, seen_by,
+}
 import ../rules/corrections { price }
-import ../rules/findings { Finding, Place, findings, wrong_addition }
+import ../rules/figures { Cents }
+import ../rules/findings { Finding, findings, wrong_addition }
 import ../rules/high_rates { high_rates }
-import ../rules/tender { Addition, Item, Side, Tender }
-import ../rules/written { written_sum }
+import ../rules/tender { Addition, Currency, Item, Side, Tender }
+import ../rules/written { items_sum, written_sum }
 import ./findings as described
 import ./format
 
 pub data Question { subject: Text, text: Text }
 
-fn request(place: Place) -> Str {
-  match place {
-    :line(_, :blank) | :blank_markup(_) =>
-      "Was it left out by mistake, or is its cost included in other rates? If so, in which?"
-    :percentage(_, check) if check.written.amount is none => "Was it counted in your total?"
-    :line(_, :slip) | :percentage(_, _) => "Which figure did you intend?"
+const left_out =
+  "Was it left out by mistake, or is its cost included in other rates? If so, in which?"
+
+const which_figure = "Which figure did you intend?"
+
+fn request(finding: Finding) -> Str {
+  match finding.place {
+    :line(_, :blank) => left_out
+    :line(_, :slip) => which_figure
     :line(_, :no_rate) => "What rate would apply if the quantity changed?"
     :line(_, :no_amount) => "Was this item counted in your total?"
     :line(_, :own_quantity) => "Does your price stand for the scheduled quantity?"
     :total(_) => "Does the difference come from an error, or from an adjustment that isn't shown?"
+    :blank_markup(_) | :percentage(_, _) => panic("the foot is asked about by about_foot")
   }
 }
 
 fn about_finding(tender: Tender, finding: Finding) -> Question {
-  text = "{described.problem(tender, finding)} {request(finding.place)}"
+  text = "{described.problem(tender, finding)} {request(finding)}"
   Question { subject: described.subject(tender, finding), text }
+}
+
+// `items` is the sum of the bidder's amounts for the items.
+fn about_foot(rows: [OwnRow], items: Cents, currency: Currency) -> List<Question> {
+  var asked = List<Question>(), above = items
+  for row in rows {
+    wrong = row.written.wrong_on(above)
+    above += row.written.cents()
+    subject = format.foot_label(row.name else continue)
+    if row.written == :nothing {
+      asked.push(Question { subject, text: "{described.no_percentage} {left_out}" })
+    } else if wrong is some(check) {
+      ask = if check.written.amount is none {
+        "Was it counted in your total?"
+      } else {
+        which_figure
+      }
+
+      asked.push(Question { subject, text: "{described.wrong_percentage(check, currency)} {ask}" })
+    }
+  }
+
+  asked
 }
 
 fn about_high_rate(tender: Tender, at: Int, side: Side) -> Question {
@@ -51,24 +81,32 @@ fn high_items(tender: Tender, side: Side) -> List<Int> {
   high_rates(known).filter(it => it.side == side).map(it => it.at)
 }
 
-fn questions_from(seen: Tender, side: Side, addition: Addition?, high_at: [Int]) -> List<Question> {
-  var found = findings(seen).filter(it => it.side == side and it.place is :line(_, _))
+fn questions_from(
+  seen: Tender,
+  side: Side,
+  on_foot: [Question],
+  addition: Addition?,
+  high_at: [Int],
+) -> List<Question> {
+  found = findings(seen).filter(it => it.side == side and it.place is :line(_, _))
+  var irregular = found.map(it => about_finding(seen, it))
+  irregular.extend(on_foot)
   if addition is some(wrong) {
-    found.push(Finding { side, place: :total(wrong), is_settled: false })
+    irregular.push(about_finding(seen, Finding { side, place: :total(wrong), is_settled: false }))
   }
 
-  irregular = found.map(it => about_finding(seen, it))
   high = high_at.map(at => about_high_rate(seen, at, side))
   free = seen.items.filter(it => it.quotes.of(side).rate == some(0)).map(it => about_zero_rate(it))
   irregular + high + free
 }
 
 pub fn questions(tender: Tender, side: Side) -> List<Question> {
-  // The panel may have entered this bidder's amount for an item that's left out, so the addition is
-  // checked on the whole tender.
+  // The panel may have entered this bidder's amount for an item that's left out, so the percentages
+  // and the addition are checked on the whole tender.
   questions_from(
     seen_by(tender, side),
     side,
+    about_foot(own_foot(tender, side), items_sum(tender, side), tender.currency),
     wrong_addition(tender, side),
     high_items(tender, side),
   )
@@ -91,6 +129,7 @@ pub fn letter(tender: Tender, side: Side) -> Text {
 // except by changing which of that bidder's own rates are asked about.
 pub proof fn keeps_confidence(side: Side, one: Tender, other: Tender) {
   require look_alike_to(side, one, other) and high_items(one, side) == high_items(other, side)
+  require items_sum(one, side) == items_sum(other, side)
   require written_sum(one, side) == written_sum(other, side)
   claim questions(one, side) == questions(other, side)
   claim letter(one, side) == letter(other, side)

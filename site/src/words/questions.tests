@@ -2,10 +2,11 @@ import ../example { example }
 import ../reading/drafts { ItemDraft, draft_of, read_item }
 import ../reading/pasted { Pasted }
 import ../reading/samples { ash, birch, from_ash_and_birch, headings }
+import ../rules/drawn { Drawn }
 import ../rules/figures { Money }
 import ../rules/findings { settle }
-import ../rules/helpers { item, quote, tender_of }
-import ../rules/tender { Pair, Policy, Quote }
+import ../rules/helpers { dig_and_rock, discount, item, markup, percentage, quote, tender_of }
+import ../rules/tender { Markup, Name, Pair, Policy, Quote }
 
 test "a letter gives away nothing of the other bid or the engineer's rates" {
   tender = example()
@@ -161,4 +162,63 @@ test "a unit that the panel changes, and an item that it types in, reach both le
   text = letter(tender, each(Side.a, Side.b))
   expect text.contains("1 Dig\nNo price is given for 100 m3.")
   expect text.contains("Kerb\nNo price is given for 5 m.")
+}
+
+test "a wrong or missing amount for a percentage is asked about, and so is a schedule's blank" {
+  var tender = Tender { ..dig_and_rock(), markups: [markup(0, percentage(10, 125), none)] }
+  tender.bidders.a.discount = discount(1, :percentage(percentage(2.5)))
+  expect questions(tender, :a)[..2].map(it => "{it.subject}: {it.text}") == [
+    "Overheads: 10% of $1,300.00 is $130.00, but the bid says $125.00. Which figure did you intend?",
+    "Discount: 2.5% of $1,425.00 is $35.63, but no amount is given. Was it counted in your total?",
+  ]
+  expect questions(tender, :b).map(it => "{it.subject}: {it.text}")
+    == ["Overheads: No percentage is given. {left_out}"]
+}
+
+test "the other bid's markups and discount change no word of a letter" (
+  drawn: Drawn,
+  is_listed: [Bool; 4],
+  is_typed: Bool,
+  side: Side,
+) {
+  var both = drawn.tender(), alone = drawn.tender()
+  both.bidders.of(side).stated_total = 1
+  alone.bidders.of(side).stated_total = 1
+  alone.bidders.of(side.other()).discount = none
+  var kept = List<Markup>()
+  for at in 0..both.markups.size {
+    edit shared = both.markups[at]
+    var names: Pair<Name?> = Pair { a: none, b: none }
+    names.of(side) = if is_listed[at] { Name { description: "Own {at}" } } else { none }
+    shared.origin = if is_typed { :panel } else { :bids(names) }
+    if not is_listed[at] {
+      shared.quotes.of(side) = none
+      continue
+    }
+
+    var own = copy shared
+    own.quotes.of(side.other()) = none
+    if not is_typed { own.name = Name { description: "Other words" } }
+    kept.push(own)
+  }
+
+  alone.markups = kept
+  expect letter(both, side) == letter(alone, side)
+}
+
+test "the questions on a foot are about just what Settle lists" (
+  drawn: Drawn,
+  amounts: [Money?; 4],
+) {
+  var tender = drawn.tender()
+  for at in 0..tender.markups.size {
+    if edit tender.markups[at].quotes.a is some(written) { written.amount = amounts[at] }
+  }
+
+  listed = findings(tender).filter(it => it.side == :a and it.row() is not none)
+  asked = questions(tender, :a).filter(it => it.subject is "Overheads" | "Discount")
+  expect asked.size == listed.size
+  for at, finding in listed {
+    expect asked[at].text.starts_with(described.problem(tender, finding))
+  }
 }
