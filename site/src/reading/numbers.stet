@@ -1,6 +1,6 @@
 // Reads money and quantities as people type them. Anything doubtful is refused, and not guessed at.
 import unicode
-import ../rules/figures { Estimate, Hundredths, Money, Quantity, Thousandths }
+import ../rules/figures { Estimate, Hundredths, Money, Percent, Quantity, Thousandths }
 import ../rules/tender { Currency }
 
 // Why something that was typed or pasted can't be used, in a sentence for the person.
@@ -57,6 +57,35 @@ pub fn read_money(typed: Str) -> Money? {
   }
 
   some(Money.of(Hundredths.read(digits) else fail too_large(text)) else fail too_large(text))
+}
+
+// It's none if there's no percentage there. The % sign is optional.
+pub fn read_percent(typed: Str) -> Percent? {
+  trimmed = unicode.trim(typed)
+  text = unicode.trim(trimmed.strip_suffix("%") else trimmed)
+  if no_price.has(text.lower_ascii()) { return none }
+  refusal = Unreadable {
+    why: "“{trimmed}” isn't a percentage that's below 100, with two decimals at most.",
+  }
+
+  digits = plain_digits(text, 2) else fail refusal
+  some(Percent.of(Hundredths.read(digits) else fail refusal) else fail refusal)
+}
+
+const minus_signs: List<Text> = ["-", "−", "–"]
+
+// A discount comes off however it's signed, so "-$140", "140-" and "$(140)" all lose their sign.
+pub fn unsigned(typed: Str) -> Text {
+  var text = without_symbol(unicode.trim(typed))
+  if text.starts_with("(") and (text.ends_with(")") or text.ends_with(")%")) {
+    text = unicode.trim(text.replace("(", "").replace(")", ""))
+  }
+
+  for minus in minus_signs {
+    if (text.strip_prefix(minus) else text.strip_suffix(minus)) is some(rest) { return rest }
+  }
+
+  text
 }
 
 pub fn read_quantity(typed: Str) -> Quantity {

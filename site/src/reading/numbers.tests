@@ -35,3 +35,18 @@ test "a price is a figure, however it's written" (price: Money, currency: Curren
   expect is_figure("{price}") and is_figure(format.written(price, currency))
   expect is_figure(format.money(-price.units, currency))
 }
+
+test "a percentage is below 100, with two decimals at most" {
+  expect ["99.99", "2.5 %", "0", "", "%", "nil"].map(it => read_percent(it))
+    == [some(99.99), some(2.5), some(0), none, none, none]
+  expect read_percent(each("100", "2.255%", "2,5", "-5%", "$5", "9".repeat(30))) fails Unreadable {
+    ..,
+  }
+}
+
+test "a discount is the same with any minus or brackets" {
+  typed =
+    each("140", "-140", "−140", "140-", "(140.00)", "-$140", "$-140", "($140)", "$ (140)", "- 140")
+  expect read_money(unsigned(typed)) == some(140)
+  expect read_percent(unsigned(each("-10%", "(10%)", "(10)%"))) == some(10)
+}
