@@ -5,8 +5,9 @@ import ../rules/figures { Estimate }
 import ../rules/tender { Bidder, Currency, Item, Pair, Quote, Side, Tender, Wording }
 import ../rules/units { unit_key }
 import ../words/format
+import ./foot { Sum }
 import ./numbers { Unreadable }
-import ./sheet { Sheet, SheetItem, Sum }
+import ./sheet { Sheet, SheetItem }
 
 pub data Bid { name: Text, sheet: Sheet }
 

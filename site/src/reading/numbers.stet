@@ -88,6 +88,8 @@ pub fn unsigned(typed: Str) -> Text {
   text
 }
 
+pub fn is_signed(typed: Str) -> Bool { unsigned(typed) != without_symbol(unicode.trim(typed)) }
+
 pub fn read_quantity(typed: Str) -> Quantity {
   text = unicode.trim(typed)
   if text.is_empty() { fail Unreadable { why: "A quantity is needed." } }

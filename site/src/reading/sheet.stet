@@ -4,7 +4,12 @@ import unicode
 import ../rules/figures { Estimate, Money }
 import ../rules/tender { Currency }
 import ../rules/units
-import ./numbers { Unreadable, has_digit, is_figure, read_estimate, read_money }
+import ./foot {
+  Cells, FootLine, Sum, check_above_item, check_fixed_discount, check_order, has_number, kind_of,
+  read_foot_row,
+}
+import ./foot_names { words_in }
+import ./numbers { Unreadable, has_digit, is_figure, is_signed, read_estimate, read_money }
 
 pub data SheetItem {
   code: Text,
@@ -15,12 +20,11 @@ pub data SheetItem {
   amount: Money?,
 }
 
-// A row that adds up others.
-pub data Sum { label: Text, amount: Money, items_above: Int }
-
 // The last four name what was left out, so that a person can check it.
 pub data Sheet {
   items: List<SheetItem> = [],
+  // Every row below the last item.
+  foot: List<FootLine> = [],
   total: Sum? = none,
   // Those whose code is in the heading of its rates or its amounts.
   currencies: List<Currency> = [],
@@ -58,12 +62,8 @@ fn letters(text: Str) -> Text {
 
 const sum_words: List<Text> = ["total", "totals", "subtotal", "subtotals", "forward", "forwarded"]
 
-fn words_in(text: Str) -> List<Text> {
-  spaced = text.lower_ascii().bytes.map(c => if c is 'a'..='z' { c } else { ' ' }).utf8_lossy()
-  spaced.split(' ').list().map(word => Text(word))
-}
-
 fn names_a_sum(label: Str) -> Bool {
+  if label.lower_ascii().contains("% of") { return false }
   words_in(label).any(word => sum_words.has(word) or grand_totals.has(word))
 }
 
@@ -117,7 +117,36 @@ fn currencies_in(cells: [Text], header: Header) -> List<Currency> {
   Currency.all.filter(currency => words.has(currency.code.lower_ascii()))
 }
 
-type Row = heading | sum(label: Text, amount: Money) | item(SheetItem)
+fn Header.cells(self, row: [Text]) -> Cells {
+  Cells {
+    code: @cell(row, :code),
+    description: @cell(row, :description),
+    unit: @cell(row, :unit),
+    quantity: @cell(row, :quantity),
+    rate: @cell(row, :rate),
+    amount: @cell(row, :amount),
+  }
+}
+
+// A heading or a sum is never a markup, a discount or tax. No sum is negative, so "Discount on
+// total" is a discount if its amount has a sign.
+fn foot_kind(cells: Cells) -> foot.Kind? {
+  if cells.unit.is_empty() and cells.quantity.is_empty() and not has_number(cells.rate) {
+    if not has_number(cells.amount) { return none }
+    if names_a_sum(cells.label()) and not is_signed(cells.amount) { return none }
+  }
+
+  kind_of(cells)
+}
+
+type Row = heading | sum(label: Text, amount: Money) | foot(FootLine) | item(SheetItem)
+
+// The row is a markup, a discount or tax, and this is what was made of it.
+spec fn is_line_for(line: FootLine, header: Header, cells: [Text]) -> Bool {
+  line.label == header.cells(cells).label()
+    and line.role.kind() is not none
+    and line.role.kind() == foot_kind(header.cells(cells))
+}
 
 // The item is this row's, and has a rate or an amount just if the row has a figure in that column.
 spec fn is_read_from(item: SheetItem, header: Header, cells: [Text]) -> Bool {
@@ -133,7 +162,12 @@ spec fn has_work(header: Header, cells: [Text]) -> Bool {
 
 fn read_row(header: Header, cells: [Text]) -> Row {
   claim if succeeds and result is :item(item) { is_read_from(item, header, cells) }
-  claim if succeeds and has_work(header, cells) { result is :item(_) }
+  claim if succeeds and result is :foot(line) { is_line_for(line, header, cells) }
+  claim if succeeds {
+    (result is :foot(_)) == (foot_kind(header.cells(cells)) is not none)
+  }
+
+  claim if succeeds and has_work(header, cells) { result is :item(_) | :foot(_) }
 
   if cells.size > header.width {
     fail Unreadable {
@@ -149,10 +183,10 @@ fn read_row(header: Header, cells: [Text]) -> Row {
     }
   }
 
-  (code, description) = (header.cell(cells, :code), header.cell(cells, :description))
-  (unit, counted) = (header.cell(cells, :unit), header.cell(cells, :quantity))
-  (rate, amount) = (read_money(header.cell(cells, :rate)), read_money(header.cell(cells, :amount)))
-  label = "{code} {description}".trim()
+  row = header.cells(cells)
+  if foot_kind(row) is some(kind) { return :foot(read_foot_row(row, kind)) }
+  (code, description, unit, counted) = (row.code, row.description, row.unit, row.quantity)
+  (rate, amount, label) = (read_money(row.rate), read_money(row.amount), row.label())
   if counted.is_empty() and unit.is_empty() and rate is none {
     sum = amount else return :heading
     if names_a_sum(label) { return :sum(label, sum) }
@@ -258,13 +292,16 @@ fn table_in(text: Str, kind: Kind) -> List<List<Text>> {
 
 spec fn are_read_from(
   items: [SheetItem],
+  below: [FootLine],
   header: Header,
   headings: [Text],
   rows: [List<Text>],
 ) -> Bool {
   (every item in items { rows.any(cells => is_read_from(item, header, cells)) })
     and every cells in rows {
-      if cells != headings and has_work(header, cells) {
+      if cells != headings and foot_kind(header.cells(cells)) is not none {
+        below.any(line => is_line_for(line, header, cells))
+      } else if cells != headings and has_work(header, cells) {
         items.any(item => is_read_from(item, header, cells))
       }
     }
@@ -272,13 +309,21 @@ spec fn are_read_from(
 
 fn row_name(cells: [Text]) -> Text { "“{cells.join(" ").trim().first_bytes(40)}”" }
 
+// A row with nothing in it isn't listed.
+fn heading_line(header: Header, cells: [Text]) -> FootLine? {
+  label = header.cells(cells).label()
+  said = if label.is_empty() { Text(cells.join(" ").trim()) } else { label }
+  if said.is_empty() { none } else { FootLine { label: said, role: :heading } }
+}
+
 pub fn read_sheet(text: Str, kind: Kind = :bid) -> Sheet {
   // Every item is read from a row below the headings, and no row with a quantity or a rate is lost.
+  // Each markup, discount and tax is in the foot.
   claim if succeeds {
     rows = table_in(text, kind)
     rows.find_where(cells => header_in(cells, kind) is not none) is some(first)
       and header_in(rows[first], kind) is some(header)
-      and are_read_from(result.items, header, rows[first], rows[first + 1..])
+      and are_read_from(result.items, result.foot, header, rows[first], rows[first + 1..])
   }
 
   rows = table_in(text, kind)
@@ -290,20 +335,41 @@ pub fn read_sheet(text: Str, kind: Kind = :bid) -> Sheet {
   check_headings(rows[first], header)
   var sheet = Sheet {}, sums = List<Sum>(), item_rows = List<List<Text>>()
   for at, cells in rows[first + 1..] {
-    invariant are_read_from(sheet.items, header, rows[first], rows[first + 1..][..at])
+    invariant are_read_from(sheet.items, sheet.foot, header, rows[first], rows[first + 1..][..at])
 
     // A long schedule repeats its headings on each page.
-    if cells == rows[first] { continue }
+    if cells == rows[first] {
+      if heading_line(header, cells) is some(line) { sheet.foot.push(line) }
+      continue
+    }
+
     row = read_row(header, cells) catch e {
       fail Unreadable { why: "In the row {row_name(cells)}: {e.why}" }
     }
 
     match row {
-      :heading => if doubtful_heading(header, cells) is some(said) {
-        sheet.doubtful_headings.push(said)
+      :heading => {
+        if doubtful_heading(header, cells) is some(said) { sheet.doubtful_headings.push(said) }
+        if heading_line(header, cells) is some(line) { sheet.foot.push(line) }
       }
-      :sum(label, amount) => sums.push(Sum { label, amount, items_above: sheet.items.size })
+      :sum(label, _) if sheet.foot.any(line => line.role == :tax) =>
+        sheet.foot.push(FootLine { label, role: :sum_below_tax })
+      :sum(label, amount) => {
+        sum = Sum { label, amount, items_above: sheet.items.size, row: at }
+        sheet.foot.push(FootLine { label, role: :sum(sum) })
+        sums.push(sum)
+      }
+      :foot(line) => {
+        // No sum above a markup or a discount can be the total.
+        if line.role != :tax {
+          sheet.subtotals += replace(edit sums, []).map(it => it.label)
+        }
+
+        sheet.foot.push(line)
+      }
       :item(item) => {
+        check_above_item(sheet.foot)
+        sheet.foot.clear()
         sheet.items.push(item)
         item_rows.push(cells)
       }
@@ -311,10 +377,15 @@ pub fn read_sheet(text: Str, kind: Kind = :bid) -> Sheet {
   }
 
   if sheet.items.is_empty() { fail Unreadable { why: "It has headings, but no items." } }
-  if kind == :bid { check_price_columns(rows[first], header, item_rows) }
+  check_order(sheet.foot)
+  if kind == :bid {
+    check_price_columns(rows[first], header, item_rows)
+    check_fixed_discount(sheet.foot, sheet.items.sum(item => i128(item.amount?.units else 0)))
+  }
+
   if find_total(sums, sheet.items.size) is some(at) { sheet.total = sums.remove(at) }
   sheet.currencies = currencies_in(rows[first], header)
-  sheet.subtotals = sums.map(it => it.label)
+  sheet.subtotals += sums.map(it => it.label)
   below = rows[first + 1..].filter(cells => cells != rows[first])
   sheet.unread_columns = unread_columns(rows[first], header, below, cell => not cell.is_blank())
   sheet.unread_rows =

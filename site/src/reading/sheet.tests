@@ -51,7 +51,7 @@ test "money is never dropped or misread without a word" {
   expect why(heading + "1,Dig,m,1,200,5,6000").contains("more cells than the headings")
   expect why(heading + ",Contingency,,,,500")
     .contains("“Contingency    500”: A quantity is needed.")
-  expect why(heading + "9,Discount,LS,1,-500,-500").contains("isn't a price")
+  expect why(heading + "9,Credit,LS,1,-500,-500").contains("isn't a price")
   expect why("Description,Qty,Rate (A),Rate (B)\nDig,5,1,2").contains("two columns")
   expect why(heading).contains("no items") and why("1,Dig,m,5,1,5").contains("row of headings")
 }

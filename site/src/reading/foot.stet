@@ -1,0 +1,188 @@
+// Reads the rows below a bid's last item: its markups, its discount and its tax.
+import ../rules/figures { Cents, Money, Percent }
+import ../rules/tender { Name, Offer, Percentage }
+import ../rules/written { Written }
+import ./foot_names {
+  names_a_discount, names_a_tax, percentage_in, percentages_in, without_percentage,
+}
+import ./numbers { Unreadable, read_money, read_percent, read_quantity, unsigned }
+
+// A row's cells, with no spaces at their ends.
+pub data Cells {
+  code: Text,
+  description: Text,
+  unit: Text,
+  quantity: Text,
+  rate: Text,
+  amount: Text,
+}
+
+pub fn Cells.label(self) -> Text { "{@code} {@description}".trim() }
+
+// A row that adds up others. `row` is its position below the headings.
+pub data Sum { label: Text, amount: Money, items_above: Int, row: Int }
+
+pub table Kind | noun: Str {
+  markup       | "a markup"
+  discount     | "a discount"
+  tax          | "tax"
+}
+
+// What a row was taken for. A markup or a discount that was left empty has none.
+pub type Role =
+  | heading
+  | sum(Sum)
+  | sum_below_tax
+  | markup(Name, Percentage?)
+  | discount(Name, Offer?)
+  | tax
+
+pub fn Role.kind(self) -> Kind? {
+  match self {
+    :markup(_, _) => :markup
+    :discount(_, _) => :discount
+    :tax => :tax
+    :heading | :sum(_) | :sum_below_tax => none
+  }
+}
+
+pub data FootLine { label: Text, role: Role }
+
+pub fn has_number(cell: Str) -> Bool { cell.bytes.any(c => c.is_digit()) }
+
+fn percentage_cell(cells: Cells) -> Text? {
+  [cells.rate, cells.quantity].first_where(
+    it => has_number(it) and (it.has('%') or cells.unit == "%")
+  )
+}
+
+// A row that has no number may have its name in that column.
+fn written_name(cells: Cells) -> Name {
+  if cells.description.is_empty() { return Name { description: cells.code } }
+  Name { code: cells.code, description: cells.description }
+}
+
+// It's for a row that's neither a heading nor a sum, and is none for an item.
+pub fn kind_of(cells: Cells) -> Kind? {
+  is_unmeasured = cells.unit.is_empty() and (cells.quantity.is_empty() or cells.quantity.has('%'))
+  if names_a_discount(cells.label()) { return :discount }
+  if cells.unit != "%" and not is_unmeasured { return none }
+  if names_a_tax(cells.label()) { return :tax }
+  has_percentage = percentage_cell(cells) is not none
+    or not percentages_in(written_name(cells).description).is_empty()
+  if cells.unit == "%" or has_percentage { :markup } else { none }
+}
+
+fn percent_in(cells: Cells, kind: Kind) -> Percent? {
+  typed = percentage_cell(cells) else try percentage_in(written_name(cells).description)
+  read_percent(if kind == :discount { unsigned(typed) } else { typed })
+}
+
+// A spreadsheet works out an amount of 0.00 beside an empty percentage, so that's a blank too.
+pub fn markup_quote(percent: Percent?, amount: Money?) -> Percentage? {
+  claim if succeeds {
+    result == percent.map(given => Percentage { percent: given, amount })
+  }
+
+  claim fails == (percent is none and amount is some(written) and written > 0)
+
+  if percent is some(given) { return Percentage { percent: given, amount } }
+  if (amount else 0) > 0 {
+    fail Unreadable { why: "A markup with an amount needs a percentage." }
+  }
+
+  none
+}
+
+pub fn discount_offer(percent: Percent?, amount: Money?) -> Offer? {
+  if percent is some(given) {
+    :percentage(Percentage { percent: given, amount })
+  } else {
+    :fixed(try amount)
+  }
+}
+
+// A lump sum's rate is its amount, so a discount that's written only there isn't lost.
+fn lump_discount(cells: Cells) -> Offer? {
+  rate = try read_money(unsigned(cells.rate))
+  if not cells.quantity.is_empty() and read_quantity(cells.quantity) != 1 {
+    fail Unreadable { why: "A discount needs a percentage or an amount." }
+  }
+
+  :fixed(rate)
+}
+
+pub fn read_foot_row(cells: Cells, kind: Kind) -> FootLine {
+  claim if succeeds {
+    result.label == cells.label() and result.role.kind() == some(kind)
+  }
+
+  written = written_name(cells)
+  if written.description.is_empty() { fail Unreadable { why: "It has no description." } }
+  description = without_percentage(written.description)
+  name = Name {
+    ..written,
+    description: if description.is_empty() { "Markup" } else { description },
+  }
+
+  role: Role = match kind {
+    :tax => :tax
+    :markup => :markup(name, markup_quote(percent_in(cells, kind), read_money(cells.amount)))
+    :discount => {
+      offer = discount_offer(percent_in(cells, kind), read_money(unsigned(cells.amount)))
+      :discount(name, if offer is none { lump_discount(cells) } else { offer })
+    }
+  }
+
+  FootLine { label: cells.label(), role }
+}
+
+fn refusal(line: FootLine, why: Str) -> Unreadable {
+  Unreadable { why: "In the row “{line.label}”: {why}" }
+}
+
+// `rows` are those between an item and the one before it.
+pub fn check_above_item(rows: [FootLine]) {
+  claim succeeds == rows.all(line => line.role.kind() is none)
+
+  for line in rows {
+    if line.role.kind() is some(kind) {
+      fail refusal(line, "It's {kind.noun}, so it has to come after the last item.")
+    }
+  }
+}
+
+pub fn check_order(rows: [FootLine]) {
+  claim succeeds == every at, line in rows {
+    every earlier in rows[..at] {
+      not (earlier.role == :tax and line.role.kind() is some(:markup | :discount))
+        and not (earlier.role is :discount(_, _) and line.role is :discount(_, _))
+    }
+  }
+
+  for at, line in rows {
+    kind = line.role.kind() else continue
+    if kind != :tax and rows[..at].any(it => it.role == :tax) {
+      fail refusal(line, "It's {kind.noun}, so it has to come before the tax.")
+    }
+
+    if kind == :discount and rows[..at].any(it => it.role is :discount(_, _)) {
+      fail refusal(line, "A bid can have only one discount.")
+    }
+  }
+}
+
+pub const too_large_a_discount = "The discount is larger than the amounts above it."
+
+// `items` is the sum of the items' amounts.
+pub fn check_fixed_discount(rows: [FootLine], items: Cents) {
+  var above = items
+  for line in rows {
+    match line.role {
+      :markup(_, some(given)) => above += Written.markup(given).cents()
+      :discount(_, some(:fixed(amount))) if amount.units > above =>
+        fail refusal(line, too_large_a_discount)
+      else => {}
+    }
+  }
+}

@@ -1,0 +1,105 @@
+import ./samples { ash, headings }
+import ./sheet { read_sheet }
+
+fn roles(rows: Str) -> List<Role> { read_sheet(ash + rows).foot.map(line => line.role) }
+
+fn why(bid: Str) -> Text {
+  _ = read_sheet(bid) catch e { return e.why }
+  "It was read."
+}
+
+fn ten_percent(amount: Money?) -> Percentage { Percentage { percent: 10, amount } }
+
+const bond = Name { description: "Bond" }
+
+test "a percentage is the rate, or else the quantity, or else the one in the name" {
+  row = each(
+    ",Bond 7%,%,8,10,130",
+    ",Bond 7%,%,10,,130",
+    ",Bond 7%,%,10,-,130",
+    ",Bond 7%,,,10%,130",
+    ",Bond 7%,,10%,1300,130",
+    ",Bond 10%,,,130,130",
+    ",Bond 10%,%,,,130",
+    "Bond (10%),,,,,130",
+  )
+  expect roles(row) == [:markup(bond, ten_percent(130))]
+}
+
+test "a markup may be left empty, or lack its amount" {
+  expect roles(each(",Bond,%", ",Bond,%,,nil,-", ",Bond,%,,,0.00")) == [:markup(bond, none)]
+  expect roles(",Bond,,,10%") == [:markup(bond, ten_percent(none))]
+}
+
+fn offer(row: Str) -> Offer? {
+  [:discount(_, given)] = roles(row) else panic("the row is a discount")
+  given
+}
+
+test "a discount is a percentage if it has one, and otherwise a fixed amount" {
+  expect offer(
+    each(",Less discount 10%,,,,-130", ",Discount,%,,-10,130", ",Discount,LS,1,10%,(130)")
+  ) == some(:percentage(ten_percent(130)))
+  expect offer(
+    each(
+      ",Discount,,,,500",
+      "9,Discount,LS,1,-500,-500",
+      "9,Discount,LS,1,-500",
+      ",Discount on total,,,,-500",
+    )
+  ) == some(:fixed(500))
+  expect offer(each(",Discount,%", "9,Discount,LS,1,,")) is none
+  expect why(ash + "9,Discount,m3,100,-1,").contains("needs a percentage or an amount")
+}
+
+test "headings, sums and items stay what they are" {
+  expect roles(each(",Discount", ",Bond 10%", ",VAT,,,,nil")) == [:heading]
+  expect roles(each(",Total after discount,,,,5", ",Total with 20% VAT,,,,5")) is [:sum(_)]
+  expect roles(each("3,Landfill tax,t,2,50,100", "3,Fill compacted to 100%,m3,10,5,50")).is_empty()
+  expect roles(",Bond (10% of subtotal),,,,130") is [:markup(_, _)]
+}
+
+test "tax is left out, whatever its figures" {
+  expect roles(each(",VAT,,,,260", ",GST,%,,10", ",Sales tax 8.875%,,,,115.38", ",VAT,,20%,,260"))
+    == [:tax]
+}
+
+test "a fixed discount may be as large as the amounts above it, and no larger" {
+  expect why(ash + ",Bond 10%,,,,130\n,Discount,,,,1430") == "It was read."
+  expect why(ash + ",Discount,,,,1300.01\n,Bond 10%,,,,130")
+    == "In the row “Discount”: The discount is larger than the amounts above it."
+}
+
+table Drawn | text: Str {
+  item      | "1,Dig,m3,1,99,99"
+  title     | ",Notes"
+  sum       | ",Total,,,,"
+  markup    | ",Bond,%,,0,0"
+  discount  | ",Discount,,,,0"
+  tax       | ",VAT,,,,0"
+}
+
+type Rows = List<Drawn> where it.size <= 6
+
+test "any run of rows is refused, or has its total found, as a plain model says" (drawn: Rows) {
+  var bid = headings + Drawn.item.text, last_item = -1
+  for at, row in drawn {
+    bid.add("\n{row.text}{if row == :sum { "{at}" } else { "" }}")
+    if row == :item { last_item = at }
+  }
+
+  tax = drawn.find(:tax) else drawn.size
+  is_refused = drawn[..last_item + 1].any(it => it is :markup | :discount | :tax)
+    or drawn[tax..].any(it => it is :markup | :discount)
+    or drawn.count(it => it == :discount) > 1
+  expect (why(bid) != "It was read.") == is_refused
+  if is_refused { return }
+
+  // Every sum is called "Total", so one of several is the bid's only if it follows another.
+  from = (drawn.find_last_where(it => it is :markup | :discount) else -1) + 1
+  sums = List.filled_by(tax, at => at).filter(at => at >= from and drawn[at] == :sum)
+  is_found = sums.size == 1 or (sums.size > 1 and sums[sums.size - 2] > last_item)
+  sheet = read_sheet(bid)
+  expect sheet.total.map(it => it.amount.units / 100) == (if is_found { sums.last() } else { none })
+  expect sheet.foot.size == drawn.size - last_item - 1
+}
