@@ -5,16 +5,20 @@ import ../rules/figures { Estimate }
 import ../rules/tender { Bidder, Currency, Item, Pair, Quote, Side, Tender, Wording }
 import ../rules/units { unit_key }
 import ../words/format
-import ./foot { Sum }
+import ./foot { FootLine, Sum }
+import ./line_up_feet { discount_in, has_markups, line_up_markups, markup_notes }
 import ./numbers { Unreadable }
 import ./sheet { Sheet, SheetItem }
 
 pub data Bid { name: Text, sheet: Sheet }
 
-// `total_rows` and `notes` are things to check by eye, which don't stop the comparison.
+// All but `tender` are things to check by eye, which don't stop the comparison.
 pub type LinedUp {
   pub readonly tender: Tender,
   pub readonly total_rows: Pair<Sum?>,
+  pub readonly feet: Pair<List<FootLine>>,
+  pub readonly schedule_foot: List<FootLine>,
+  pub readonly schedule_total: Sum?,
   pub readonly notes: List<Text>,
 }
   claim has_no_agreement(@tender)
@@ -255,12 +259,48 @@ fn check_numbers(bid: Bid, standard: Sheet, whose: Str) {
   }
 }
 
+// A sheet's markups as though they were its items, so that their numbers are checked in the same
+// way.
+fn markups_as_items(sheet: Sheet) -> Sheet {
+  items = sheet.foot.filter_map(line => {
+    :markup(name, _) = line.role else return none
+    some(SheetItem {
+      code: name.code,
+      description: name.description,
+      unit: "%",
+      quantity: 1,
+      rate: none,
+      amount: none,
+    })
+  })
+
+  Sheet { items }
+}
+
+// A markup needn't be in the schedule, so the bids are always held to each other too.
+fn check_markup_numbers(bids: Pair<Bid>, council: Sheet) {
+  for side in [Side.b, :a] {
+    (own, rival) = (bids.of(side), bids.of(side.other()))
+    bid = Bid { name: own.name, sheet: markups_as_items(own.sheet) }
+    check_numbers(bid, markups_as_items(council), "the schedule")
+    check_numbers(bid, markups_as_items(rival.sheet), "{rival.name}'s bid")
+  }
+}
+
+// The tender has each bid's markups and discount, and none that weren't read.
+pub spec fn has_feet(tender: Tender, a: Sheet, b: Sheet, council: Sheet?) -> Bool {
+  has_markups(tender.markups, Pair { a: a.foot, b: b.foot }, council?.foot else [])
+    and tender.bidders.a.discount == discount_in(a.foot)
+    and tender.bidders.b.discount == discount_in(b.foot)
+}
+
 // Items are matched by number if every one has a number, and otherwise by description.
 pub fn line_up(bids: Pair<Bid>, council: Sheet?) -> LinedUp {
   claim if succeeds {
     is_lined_up(result.tender.items, bids.a.sheet, bids.b.sheet, council)
   }
 
+  claim if succeeds { has_feet(result.tender, bids.a.sheet, bids.b.sheet, council) }
   claim if succeeds and council is none {
     are_in_own_words(result.tender.items, Pair { a: bids.a.sheet, b: bids.b.sheet })
   }
@@ -287,6 +327,11 @@ pub fn line_up(bids: Pair<Bid>, council: Sheet?) -> LinedUp {
     schedule_from(offered)
   }
 
+  check_markup_numbers(bids, council else Sheet {})
+  feet = Pair { a: bids.a.sheet.foot, b: bids.b.sheet.foot }
+  schedule_foot = council?.foot else []
+  markups = line_up_markups(Pair { a: bids.a.name, b: bids.b.name }, feet, schedule_foot)
+
   // What went unread comes first, so that a long list doesn't scroll it out of sight.
   notes = unread_in("{bids.a.name}'s bid", bids.a.sheet)
     + unread_in("{bids.b.name}'s bid", bids.b.sheet)
@@ -296,9 +341,12 @@ pub fn line_up(bids: Pair<Bid>, council: Sheet?) -> LinedUp {
     + doubtful_in("the schedule", council else Sheet {})
     + notes_on(bids.a, offered.a, schedule)
     + notes_on(bids.b, offered.b, schedule)
+    + markup_notes(markups, :a, bids.a.name, feet.a, council is not none)
+    + markup_notes(markups, :b, bids.b.name, feet.b, council is not none)
 
   var tender = Tender.empty()
   tender.bidders = Pair { a: bidder(bids.a), b: bidder(bids.b) }
+  tender.markups = markups
   prove is_keyed(schedule, uses_codes)
   for key, listed in schedule {
     // Each item so far has both bids' figures for its key, and no key has been passed over.
@@ -341,9 +389,14 @@ pub fn line_up(bids: Pair<Bid>, council: Sheet?) -> LinedUp {
     }
   }
 
-  LinedUp { tender, total_rows: Pair { a: bids.a.sheet.total, b: bids.b.sheet.total }, notes }
+  total_rows = Pair { a: bids.a.sheet.total, b: bids.b.sheet.total }
+  LinedUp { tender, total_rows, feet, schedule_foot, schedule_total: council?.total, notes }
 }
 
 fn bidder(bid: Bid) -> Bidder {
-  Bidder { name: bid.name, stated_total: bid.sheet.total?.amount }
+  Bidder {
+    name: bid.name,
+    stated_total: bid.sheet.total?.amount,
+    discount: discount_in(bid.sheet.foot),
+  }
 }

@@ -4,7 +4,7 @@ import ../rules/corrections { quoted_quantity }
 import ../rules/tender { Currency, Pair, Side, Tender }
 import ../words/format
 import ./drafts { money_text, read_names }
-import ./line_up { Bid, LinedUp, are_in_own_words, is_lined_up, line_up }
+import ./line_up { Bid, LinedUp, are_in_own_words, has_feet, is_lined_up, line_up }
 import ./numbers { Unreadable }
 import ./sheet { Kind, Sheet, read_sheet }
 
@@ -38,6 +38,7 @@ pub fn Pasted.read(self, usual: Currency) -> LinedUp {
   claim if succeeds {
     council = if @schedule.is_blank() { none } else { some(read_sheet(@schedule, kind: :schedule)) }
     is_lined_up(result.tender.items, read_sheet(@bids.a), read_sheet(@bids.b), council)
+      and has_feet(result.tender, read_sheet(@bids.a), read_sheet(@bids.b), council)
   }
 
   claim if succeeds and @schedule.is_blank() {

@@ -4,10 +4,12 @@ import widgets/dialog
 import ../desk
 import ../documents { replace_tender }
 import ../example { example }
+import ../reading/foot { FootLine, Sum }
 import ../reading/line_up { LinedUp }
 import ../reading/pasted { Pasted, as_pasted }
 import ../rules/findings { findings }
-import ../rules/tender { Side, Tender }
+import ../rules/tender { Currency, Side, Tender }
+import ../words/foot as words
 import ../words/format
 
 type Preview = incomplete | refused(Text) | ready(LinedUp)
@@ -136,6 +138,7 @@ view Summary(preview: Preview) {
         irregular = findings(lined_up.tender).size.with_noun("irregularity", "irregularities")
         <p class="alert success">"{items} up, with {irregular} to settle."</p>
         for side in Side.all { <TotalRow lined_up={lined_up} side={side}/> }
+        <Feet lined_up={lined_up}/>
         if not lined_up.notes.is_empty() {
           <ul class="alert warning" tabindex="0" aria-label="Notes to check">
             for at, note in lined_up.notes key at { <li>{note}</li> }
@@ -158,4 +161,36 @@ view TotalRow(lined_up: LinedUp, side: Side) {
       "No row was taken as {name}'s total."
     }
   </p>
+}
+
+view Feet(lined_up: LinedUp) {
+  tender = lined_up.tender
+
+  <div class="feet">
+    for side in Side.all {
+      <Foot
+        whose={tender.name(side)}
+        rows={lined_up.feet.of(side)}
+        total={lined_up.total_rows.of(side)}
+        currency={tender.currency}
+      />
+    }
+    <Foot
+      whose="the schedule"
+      rows={lined_up.schedule_foot}
+      total={lined_up.schedule_total}
+      currency={tender.currency}
+    />
+  </div>
+}
+
+view Foot(whose: Str, rows: List<FootLine>, total: Sum?, currency: Currency) {
+  if rows.is_empty() { return }
+
+  <section class="foot" tabindex="0" aria-label="Below {whose}'s last item">
+    <h3>"Below {whose}'s last item"</h3>
+    for at, row in rows key at {
+      <p>"“{row.label}”: {words.taken_for(row.role, total, currency)}."</p>
+    }
+  </section>
 }

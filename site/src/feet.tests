@@ -1,0 +1,186 @@
+// The cases of the ticket on markups, discounts and tax, and the page's other uses of those rows.
+import test_tabs { BrowserTab, css, open_tab }
+import ./pages { go_to, headline, paste, totals }
+import ./reading/samples { ash, birch, from_ash_and_birch, schedule }
+
+with test_tabs
+
+fn paste_feet(a: Str, b: Str, council: Str = "") -> BrowserTab {
+  paste(from_ash_and_birch(ash + a, birch + b, council: council))
+}
+
+fn accept(tab: BrowserTab, irregularities: Str) {
+  expect tab.has_text(css(".summary"), "items line up, with {irregularities} to settle.")
+  tab.click("Compare these bids")
+}
+
+fn open_feet(a: Str, b: Str) -> BrowserTab {
+  tab = paste_feet(a, b)
+  accept(tab, "0 irregularities")
+  tab
+}
+
+fn break_evens(tab: BrowserTab) -> List<Text> {
+  go_to(tab, "Report")
+  tab.texts(css(".break-evens tbody :is(td:nth-child(2), td:nth-child(5))"))
+}
+
+fn letter(tab: BrowserTab, side: Str) -> Text {
+  go_to(tab, "Report")
+  tab.texts(css(".questions.side-{side}")).join("").lower_ascii()
+}
+
+test "a percentage discount follows the quantities, and a fixed one doesn't" {
+  set_time_limit(120s)
+  is_fixed = each(false, true)
+  row = if is_fixed { ",Discount,,,,(140.00)" } else { ",Less discount 10%,,,,-140" }
+  tab = paste_feet("", ",Subtotal,,,,1400\n{row}\n,Total tender sum,,,,1260")
+  expect tab.texts(css(".foot p")) == [
+    "“Subtotal”: a subtotal.",
+    if is_fixed {
+      "“Discount”: a fixed discount of $140.00."
+    } else {
+      "“Less discount 10%”: a discount of 10%."
+    },
+    "“Total tender sum”: the total.",
+  ]
+  accept(tab, "0 irregularities")
+  expect totals(tab) == ["$1,300.00", "$1,260.00"]
+  if is_fixed {
+    expect break_evens(tab) == ["Dig", "120.01 m3", "Rock", "5.99 m3"]
+  } else {
+    expect headline(tab) == "Birch is $40.00 cheaper, until Rock shrinks by 33.4%."
+    expect break_evens(tab) == ["Rock", "6.66 m3", "Dig", "150.01 m3"]
+  }
+
+  expect not letter(tab, "a").contains("discount")
+}
+
+fn set_range(tab: BrowserTab, low: Str, high: Str) {
+  tab.type("Lowest quantity", low)
+  tab.type("Highest quantity", high)
+  tab.click("Set range")
+}
+
+const ash_markups = "3,Overheads,%,,20,260\n4,Contingency,%,10,,156"
+const birch_markups = "3,Overheads,%,,5,70\n4,Contingency,%,10,,147"
+
+test "markups follow the quantities that are tried, and the ranges" {
+  set_time_limit(120s)
+  tab = open_feet(ash_markups, birch_markups)
+  expect totals(tab) == ["$1,716.00", "$1,617.00"]
+  expect break_evens(tab) == ["Rock", "3.99 m3", "Dig", "250.01 m3"]
+  go_to(tab, "What if")
+  tab.click("Chart 1 Dig")
+  tab.type("Exact quantity", "200")
+  tab.click("Try this quantity")
+  expect tab.texts(css(".scoreboard dd")) == ["$3,036.00", "$3,003.00"]
+  set_range(tab, "80", "240")
+  expect tab.has_text(css(".detail"), "the low bid stays low, by $6.60 in the worst case.")
+  expect tab.is_visible("The low bid loses in 0 of 1,000 trial jobs")
+  set_range(tab, "80", "260")
+  expect tab.has_text(css(".detail"), "the low bid can end up $6.60 dearer.")
+  tab.click("Try it: The fewest surprises")
+  expect tab.texts(css(".scoreboard dd")) == ["$3,828.00", "$3,834.60"]
+}
+
+test "an item's slip is listed once, and the report shows what it does to the percentage" {
+  set_time_limit(120s)
+  slipped = ash.replace("30,300", "30,250") + "3,Overheads,%,,10,125\n,Total,,,,1375"
+  tab = paste(from_ash_and_birch(slipped, birch + "3,Overheads,%,,5,60\n,Total,,,,1460"))
+  accept(tab, "2 irregularities")
+  expect tab.texts(css(".finding h3")) == ["2 Rock", "3 Overheads"]
+  expect tab.texts(css(".finding.side-b p")) == [
+    "Birch · Arithmetic slip",
+    "5% of $1,400.00 is $70.00, but the bid says $60.00.",
+    "The percentage prevails, so it counts as 5% of the corrected amounts above it.",
+  ]
+  expect totals(tab) == ["$1,430.00", "$1,470.00"]
+  expect letter(tab, "b").contains("5% of $1,400.00 is $70.00")
+  expect tab.texts(css(".audit.side-a dd")) == ["$1,375.00", "+$50.00", "+$5.00", "$1,430.00"]
+  expect tab.texts(css(".audit.side-a dt"))[2] == "Percentages Effect of the corrections to items"
+  expect tab.texts(css(".audit.side-b dd")) == ["$1,460.00", "+$10.00", "$1,470.00"]
+  go_to(tab, "Settle")
+  tab.click("The amount prevails")
+  expect totals(tab) == ["$1,375.00", "$1,470.00"]
+}
+
+const no_totals: List<Text> = ["No total yet", "No total yet"]
+
+test "a markup that a bid omits is a blank, and isn't in that bidder's letter" {
+  set_time_limit(120s)
+  tab = paste_feet(",Contingency (10% of subtotal),,,,130", "")
+  accept(tab, "1 irregularity")
+  expect tab.texts(css(".finding .byline")) == ["Birch · Blank markup"]
+  expect not letter(tab, "b").contains("contingency")
+  expect tab.has_text(css(".left-out"), "only Ash's bid lists it: Contingency (% of subtotal).")
+  go_to(tab, "Settle")
+  for (rule, total) in [
+    ("Use the other bidder's rate", "$1,540.00"),
+    ("Deem it included in other rates", "$1,400.00"),
+  ] {
+    tab.click(rule)
+    expect totals(tab) == no_totals and tab.has_text(css(".detail"), "1 blank price is waiting")
+    tab.click("Settle Contingency (% of subtotal) for Birch")
+    expect totals(tab) == ["$1,430.00", total]
+  }
+}
+
+// That button is there only when it has several to settle.
+test "settling all but blanks leaves a blank markup open" {
+  tab = paste_feet(",Contingency (10% of subtotal),,,,130\n,Total,,,,1", ",Total,,,,1")
+  accept(tab, "3 irregularities")
+  tab.click("Use the other bidder's rate")
+  tab.click("Settle all but blanks")
+  expect tab.count(css(".finding.settled")) == 2 and totals(tab) == no_totals
+}
+
+test "a schedule's markup is asked about, and its percentage is the engineer's" {
+  set_time_limit(120s)
+  tab = paste_feet(",Contingency 10%,,,,130", "", council: schedule + ",Contingency,%,5")
+  accept(tab, "1 irregularity")
+  asked = letter(tab, "b")
+  expect asked.contains("contingency. no percentage is given.") and not asked.contains("%")
+  go_to(tab, "Settle")
+  tab.click("Use the engineer's rate")
+  tab.click("Settle Contingency for Birch")
+  expect totals(tab) == ["$1,430.00", "$1,470.00"]
+}
+
+test "tax is left out, with the sums below it" {
+  tab = paste_feet(
+    ",Total excl VAT,,,,1300\n,VAT 20%,,,,260\n,Grand total,,,,1560",
+    ",Total,,,,1400",
+  )
+  expect tab.texts(css(".foot p"))[..3] == [
+    "“Total excl VAT”: the total.",
+    "“VAT 20%”: tax, left out.",
+    "“Grand total”: a sum below tax, left out.",
+  ]
+  expect tab.is_visible("The row “Total excl VAT”, $1,300.00, was taken as Ash's total.")
+  accept(tab, "0 irregularities")
+  expect totals(tab) == ["$1,300.00", "$1,400.00"]
+}
+
+test "measured work is an item, whatever its name has" {
+  rows = "3,Landfill tax,t,2,50,100\n4,Fill compacted to 95%,m3,10,5,50"
+  expect totals(open_feet(rows, rows)) == ["$1,450.00", "$1,550.00"]
+}
+
+test "a foot that can't be priced is refused, with the bidder and the row" {
+  set_time_limit(120s)
+  tab = paste_feet("", "")
+  for (bid, row, reason) in [
+    (ash.replace("2,Rock", "1a,Profit,%,,10,100\n2,Rock"), "1a Profit", "after the last item"),
+    (ash + "3,Overheads,%,,,130", "3 Overheads", "needs a percentage"),
+    (ash + "3,Overheads,%,,100,1300", "3 Overheads", "below 100"),
+    (ash + ",Discount,,,,1300.01", "Discount", "larger than the amounts above it"),
+    (ash + ",Discount,,,,50\n,Further discount 1%,,,,12.50", "Further discount 1%", "only one"),
+    (ash + ",VAT 20%,,,,260\n,Discount,,,,50", "Discount", "before the tax"),
+  ] {
+    tab.type("First bid", bid)
+    said = tab.texts(css(".summary")).join("")
+    expect said.starts_with("Ash's bid can't be read. In the row “{row}") and said.contains(reason)
+    expect tab.is_disabled("Compare these bids")
+  }
+}

@@ -1,0 +1,165 @@
+// Matches the markups of two bids, which may be in different orders, with each other and with the
+// schedule's. A row's place in its bid is its position below the last item.
+import unicode
+import ../rules/tender { Discount, Markup, Markups, Name, Origin, Pair, Side, max_markups }
+import ../words/format
+import ./foot { FootLine }
+import ./foot_names { name_key }
+import ./numbers { Unreadable }
+
+fn is_numbered_like(one: Name, other: Name) -> Bool {
+  not one.code.is_empty() and unicode.name_key(one.code) == unicode.name_key(other.code)
+}
+
+fn is_named_like(one: Name, other: Name) -> Bool {
+  name_key(one.description) == name_key(other.description)
+}
+
+// Two markups are matched by number if both have one, and otherwise by name.
+fn find_markup(markups: [Markup], name: Name) -> Int? {
+  markups.find_where(it => is_numbered_like(it.name, name)) else markups.find_where(it => {
+    (it.name.code.is_empty() or name.code.is_empty()) and is_named_like(it.name, name)
+  })
+}
+
+fn listed_twice(whose: Str, line: FootLine) -> Unreadable {
+  Unreadable { why: "{whose} lists “{line.label}” twice. Give every markup a number of its own." }
+}
+
+fn fifth(whose: Str, line: FootLine) -> Unreadable {
+  Unreadable {
+    why: "{whose} has “{line.label}”, which would be the tender's fifth markup. It can have four.",
+  }
+}
+
+// Until a bid is found to list it, it's a blank that comes after all of that bid's rows.
+fn unlisted(name: Name, origin: Origin, feet: Pair<List<FootLine>>, at: Size) -> Markup {
+  Markup {
+    name,
+    origin,
+    quotes: Pair { a: none, b: none },
+    places: Pair { a: feet.a.size + at, b: feet.b.size + at },
+  }
+}
+
+// The markup has the figures and the name of the row at its place, or it's a blank that comes last.
+spec fn is_read_from(markup: Markup, side: Side, foot: [FootLine]) -> Bool {
+  (place, quote) = (markup.places.of(side), markup.quotes.of(side))
+  if place >= foot.size {
+    quote is none and (if markup.origin is :bids(own) { own.of(side) is none })
+  } else {
+    place >= 0
+      and foot[place].role is :markup(name, written)
+      and quote == written
+      and (if markup.origin is :bids(own) { own.of(side) == some(name) })
+  }
+}
+
+// None of these rows' markups is missing.
+spec fn has_all(markups: [Markup], side: Side, foot: [FootLine]) -> Bool {
+  every place, line in foot {
+    if line.role is :markup(_, _) { markups.any(it => it.places.of(side) == place) }
+  }
+}
+
+// The tender has each bid's markups as they were read, in that bid's order. Only those that the
+// schedule names are public.
+pub spec fn has_markups(
+  markups: [Markup],
+  feet: Pair<List<FootLine>>,
+  scheduled: [FootLine],
+) -> Bool {
+  has_all(markups, :a, feet.a)
+    and has_all(markups, :b, feet.b)
+    and are_read_from(markups, feet, scheduled)
+}
+
+spec fn are_read_from(
+  markups: [Markup],
+  feet: Pair<List<FootLine>>,
+  scheduled: [FootLine],
+) -> Bool {
+  every markup in markups {
+    is_read_from(markup, :a, feet.a)
+      and is_read_from(markup, :b, feet.b)
+      and markup.agreed.a is none
+      and markup.agreed.b is none
+      and (markup.origin is :bids(_)
+        or scheduled.any(line => line.role is :markup(name, _) and name == markup.name))
+  }
+}
+
+pub fn line_up_markups(
+  names: Pair<Text>,
+  feet: Pair<List<FootLine>>,
+  scheduled: [FootLine],
+) -> Markups {
+  claim if succeeds { has_markups(result, feet, scheduled) }
+
+  var markups: Markups = []
+  for line in scheduled {
+    :markup(name, written) = line.role else continue
+    if find_markup(markups, name) is not none { fail listed_twice("The schedule", line) }
+    if markups.size == max_markups { fail fifth("The schedule", line) }
+    markup = unlisted(name, :schedule, feet, markups.size)
+    markups.push(Markup { ..markup, engineer_percent: written?.percent })
+  }
+
+  add_bid(edit markups, :a, names.a, feet)
+  add_bid(edit markups, :b, names.b, feet)
+  markups
+}
+
+fn add_bid(edit markups: Markups, side: Side, whose: Str, feet: Pair<List<FootLine>>) {
+  for place, line in feet.of(side) {
+    :markup(name, written) = line.role else continue
+    at = find_markup(markups, name) else markups.size
+    if at == max_markups { fail fifth(whose, line) }
+    if at == markups.size {
+      markups.push(unlisted(name, :bids(Pair { a: none, b: none }), feet, at))
+    }
+
+    edit markup = markups[at]
+    if markup.places.of(side) < feet.of(side).size { fail listed_twice(whose, line) }
+    markup.places.of(side) = place
+    markup.quotes.of(side) = written
+    if edit markup.origin is :bids(own) { own.of(side) = name }
+  }
+}
+
+pub fn discount_in(foot: [FootLine]) -> Discount? {
+  claim if result is some(found) {
+    0 <= found.place < foot.size
+      and foot[found.place].role == :discount(found.name, some(found.offer))
+  } else {
+    not foot.any(line => line.role is :discount(_, some(_)))
+  }
+
+  for place, line in foot {
+    if line.role is :discount(name, some(offer)) { return Discount { name, offer, place } }
+  }
+
+  none
+}
+
+pub fn markup_notes(
+  markups: [Markup],
+  side: Side,
+  whose: Str,
+  foot: [FootLine],
+  has_schedule: Bool,
+) -> List<Text> {
+  var notes = List<Text>()
+  for markup in markups {
+    some(:markup(own, _)) = foot.get(markup.places.of(side))?.role else continue
+    if not is_named_like(own, markup.name) {
+      notes.push("{whose} calls “{format.foot_label(markup.name)}” “{own.description}”.")
+    }
+
+    if has_schedule and markup.origin != :schedule {
+      notes.push("{whose} has the markup “{format.foot_label(own)}”, which isn't in the schedule.")
+    }
+  }
+
+  notes
+}
