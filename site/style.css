@@ -55,6 +55,17 @@ html, body { background: var(--paper) }
 /* One column for each bidder. */
 .both { display: grid; grid-template-columns: repeat(auto-fit, minmax(min(19rem, 100%), 1fr)); gap: 0.75rem }
 
+.both.feet { grid-template-columns: repeat(auto-fit, minmax(min(32rem, 100%), 1fr)) }
+
+/* A corrected figure, below the one that was written. */
+.figures { display: inline-grid; justify-items: end }
+.figures del { color: var(--muted-foreground); font-size: 0.75rem }
+.corrected { margin-inline: -0.25rem; padding-inline: 0.25rem; border-radius: 3px; background: var(--highlight-wash) }
+
+@media (width < 40rem) {
+  .figures { justify-items: start }
+}
+
 dialog.roomy { width: min(38rem, 100vw - 1.5rem); max-width: none }
 dialog form { max-width: none }
 dialog footer .apart { margin-inline-end: auto }

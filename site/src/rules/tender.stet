@@ -138,4 +138,8 @@ pub fn Tender.empty() -> Tender {
   }
 }
 
+pub fn Tender.has_foot(self) -> Bool {
+  not @markups.is_empty() or @bidders.a.discount is not none or @bidders.b.discount is not none
+}
+
 pub fn Tender.name(self, side: Side) -> Str { @bidders.of(side).name }

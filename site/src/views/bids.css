@@ -4,14 +4,11 @@
   background: color-mix(in srgb, var(--side) 6%, transparent);
 }
 
-.figures { display: inline-grid; justify-items: end }
-del { color: var(--muted-foreground); font-size: 0.75rem }
-.corrected { margin-inline: -0.25rem; padding-inline: 0.25rem; border-radius: 3px; background: var(--highlight-wash) }
 .high { margin-right: 0.2rem; color: var(--side); font-size: 0.75rem; font-weight: 600 }
 .high :global(svg) { display: inline; margin-right: 0.15rem; vertical-align: -0.15em }
 .difference { display: inline-grid; min-width: 6rem; justify-items: end; color: var(--side) }
 .bar { min-width: 2px; height: 4px; border-radius: 2px; background: var(--side) }
 
 @media (width < 40rem) {
-  .figures, .difference { justify-items: start }
+  .difference { justify-items: start }
 }

@@ -8,6 +8,7 @@ import ../rules/figures { Cents, Money, Quantity }
 import ../rules/tender { Item, Policy, Side }
 import ../words/format
 import ./details_dialog { DetailsDialog }
+import ./foot_table { FootTable }
 import ./import_dialog
 import ./item_dialog { ItemDialog, Opened }
 
@@ -80,6 +81,7 @@ pub view Bids() {
   } else {
     <Schedule on.open={@editor = :item(value)}/>
   }
+  if desk.tender.has_foot() { <Feet/> }
   match @editor {
     some(:new_item) => <ItemDialog opened={none} on.close={@editor = none}/>
     some(:item(opened)) => <ItemDialog opened={opened} on.close={@editor = none}/>
@@ -137,6 +139,24 @@ view Schedule(on.open: Opened) {
     </data_table.Table>
     <data_table.Footer table={@table}/>
   </div>
+}
+
+view Feet() {
+  <section class="stack">
+    <hgroup>
+      <h2>"Markups and discounts"</h2>
+      <p>
+        "Each percentage is taken on the running total, in that bid's own order. Tax is left out."
+      </p>
+    </hgroup>
+    <div class="both feet">
+      for side in Side.all {
+        <FootTable side={side}>
+          view name(_, label) { "{label}" }
+        </FootTable>
+      }
+    </div>
+  </section>
 }
 
 view Rate(at: Int, item: Item, side: Side) {

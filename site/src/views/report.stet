@@ -9,6 +9,7 @@ import ../rules/figures { Cents }
 import ../rules/tender { Side }
 import ../words/break_evens { rows, spreadsheet }
 import ../words/findings as words
+import ./foot_table { FootTable }
 import ./questions { Questions }
 import ./reversal_cards { Reversals }
 import ./waiting { Waiting }
@@ -16,6 +17,7 @@ import ./waiting { Waiting }
 pub view Report() {
   if desk.comparison is some(comparison) {
     <CorrectedTotals comparison={comparison}/>
+    if desk.tender.has_foot() { <Feet/> }
     <BreakEvens comparison={comparison}/>
     <Reversals>
       view footer(_) {}
@@ -100,6 +102,24 @@ view KnockOn(cause: Str, cents: Cents) {
     <dt>"Percentages " <small>"Effect of the corrections to {cause}"</small></dt>
     <Change cents={cents}/>
   </div>
+}
+
+view Feet() {
+  <section class="stack">
+    <hgroup>
+      <h2>"Markups and discounts"</h2>
+      <p>
+        "Each percentage is taken on the corrected amounts above it. Both totals are before tax."
+      </p>
+    </hgroup>
+    <div class="both feet">
+      for side in Side.all {
+        <FootTable side={side}>
+          view name(_, label) { "{label}" }
+        </FootTable>
+      }
+    </div>
+  </section>
 }
 
 view BreakEvens(comparison: Comparison) {

@@ -4,7 +4,10 @@ import fields
 import ../rules/break_even { BreakEven, measured_lines }
 import ../rules/comparison { Comparison, Line }
 import ../rules/findings { findings }
-import ../rules/tender { Item, Tender }
+import ../rules/markups { name_of }
+import ../rules/priced_foot { PricedRow, priced_foot }
+import ../rules/tender { Item, Side, Tender }
+import ./foot { terms }
 import ./format
 
 pub data Row {
@@ -24,7 +27,14 @@ pub Row is fields.Fields
 fn remark(comparison: Comparison, line: Line, found: BreakEven?) -> Str {
   if comparison.estimated.low() is none { return "The bids are level" }
   if line.step is none { return "Lump sum" }
-  if not line.is_dearer(:a) and not line.is_dearer(:b) { return "Same rate in both bids" }
+  if found is none and not line.is_dearer(:a) and not line.is_dearer(:b) {
+    return if line.gains.a == line.gains.b {
+      "Same rate in both bids"
+    } else {
+      "Same rate after percentages"
+    }
+  }
+
   point = found else return "Can't reverse it alone"
   range = line.range else return "No range given"
   if range.holds(point.quantity) { "Inside the range" } else { "Outside the range" }
@@ -50,6 +60,19 @@ pub fn rows(tender: Tender, comparison: Comparison, found: [BreakEven]) -> List<
   lines.map(line => {
     row(tender.items[line.at], comparison, line, found.first_where(it => it.at == line.at))
   })
+}
+
+// Each bid has its own order, so a row of a foot is for one bid, and leaves the other's cell empty.
+fn foot_cells(tender: Tender, side: Side, priced: PricedRow) -> List<Text> {
+  (name, amount) = (name_of(tender, side, priced.row), format.plain(priced.cents))
+  how = if priced.charge is :fixed_discount(_) {
+    "a fixed amount"
+  } else {
+    "{terms(priced.charge)}, taken on {format.plain(priced.above)}"
+  }
+
+  (a, b) = if side == :a { (amount, Text("")) } else { (Text(""), amount) }
+  [name.code, name.description, "", "", a, b, "", "{tender.name(side)}: {how}"]
 }
 
 // The corrected bids in the schedule's order, with plain numbers that a spreadsheet can add up.
@@ -79,6 +102,12 @@ pub fn spreadsheet(tender: Tender, comparison: Comparison, found: [BreakEven]) -
       point.map(it => "{it.quantity}") else "",
       remark(comparison, line, point),
     ])
+  }
+
+  for side in Side.all {
+    for priced in priced_foot(tender, comparison, side) {
+      out.write_row(foot_cells(tender, side, priced))
+    }
   }
 
   totals = comparison.estimated

@@ -1,5 +1,6 @@
 // The rows at the foot of a bid, in words.
 import ../reading/foot { Role, Sum }
+import ../rules/charges { Charge }
 import ../rules/tender { Currency }
 import ./format
 
@@ -15,5 +16,13 @@ pub fn taken_for(role: Role, total: Sum?, currency: Currency) -> Text {
     :discount(_, none) => "an empty discount, left out"
     :discount(_, some(:percentage(given))) => "a discount of {format.percentage(given.percent)}"
     :discount(_, some(:fixed(amount))) => "a fixed discount of {format.written(amount, currency)}"
+  }
+}
+
+pub fn terms(charge: Charge) -> Text {
+  match charge {
+    :markup(percent) => format.percentage(percent)
+    :discount(percent) => "{format.percentage(percent)} off"
+    :fixed_discount(_) => "Fixed"
   }
 }

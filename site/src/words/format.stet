@@ -22,9 +22,7 @@ pub fn money(cents: Cents, currency: Currency) -> Text {
 
 // A sum with no symbol or commas, for a spreadsheet.
 pub fn plain(cents: Cents) -> Text {
-  require cents >= 0
-
-  "{cents / 100}.{Int(cents % 100).zero_pad(2)}"
+  "{if cents < 0 { "-" } else { "" }}{cents.abs() / 100}.{Int(cents.abs() % 100).zero_pad(2)}"
 }
 
 pub fn written(figure: Money, currency: Currency) -> Text { money(figure.units, currency) }
@@ -102,6 +100,7 @@ pub fn name(item: Item, schedule: [Item]) -> Text {
 
 expect money(123_456_789, :dollar) == "$1,234,567.89"
 expect money(-5, :euro) == "−€0.05"
+expect [plain(123_456), plain(-5)] == ["1234.56", "-0.05"]
 expect money(100_000, :pound) == "£1,000.00"
 expect rate(Price { money: 100, per: 3 }, :dollar) == "≈$33.33"
 expect rate(Price { money: 100, per: 4 }, :dollar) == "$25.00"
