@@ -10,7 +10,8 @@ import ./steps { Step }
 
 // Asks first if someone's work would be replaced. Returns false if they'd sooner keep it.
 pub fn replace_tender(next: Tender, first_step: Step) -> Bool {
-  has_work = not desk.tender.items.is_empty() and desk.tender != example() and desk.tender != next
+  has_rows = not desk.tender.items.is_empty() or desk.tender.has_foot()
+  has_work = has_rows and desk.tender != example() and desk.tender != next
   if has_work {
     detail = "Undo can bring it back until you leave the page. To keep it, save it to a file first."
     if not await dialog.confirm(

@@ -232,3 +232,24 @@ test "a foot has no corrected figures until its blank is settled, and then shows
   tab.resize(360, 740)
   expect not tab.overflows_horizontally(css("html"))
 }
+
+test "a foot survives a reload and a file, and a discount can be removed and added" {
+  set_time_limit(120s)
+  first = open_feet(discount_first, discount_last)
+  first.reload()
+  expect totals(first) == ["$1,278.13", "$1,281.50"]
+  first.click("Save to a file")
+  tab = open_tab("/", browser: "laptop")
+  tab.add_file("tender.json", "application/json", first.downloads()[0].text().bytes)
+  tab.type(css("input[type=file]"), "tender.json")
+  expect totals(tab) == ["$1,278.13", "$1,281.50"]
+
+  tab.click("Edit Discount for Birch")
+  tab.click("Remove")
+  expect totals(tab) == ["$1,278.13", "$1,431.50"]
+  tab.click("Add a discount for Birch")
+  tab.type("Percentage from Birch", "10")
+  tab.type("Amount from Birch", "143.15")
+  tab.click("Save")
+  expect totals(tab) == ["$1,278.13", "$1,288.35"] and tab.count(css(".provisional")) == 0
+}

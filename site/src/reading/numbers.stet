@@ -61,6 +61,8 @@ pub fn read_money(typed: Str) -> Money? {
 
 // It's none if there's no percentage there. The % sign is optional.
 pub fn read_percent(typed: Str) -> Percent? {
+  claim if succeeds { (result is not none) == has_digit(typed) }
+
   trimmed = unicode.trim(typed)
   text = unicode.trim(trimmed.strip_suffix("%") else trimmed)
   if no_price.has(text.lower_ascii()) { return none }

@@ -30,6 +30,16 @@ pub fn foot_rows(tender: Tender, side: Side) -> List<FootRow> {
   rows.sorted_by(row => place(tender, side, row) else 0)
 }
 
+// The place for a new row, which goes last.
+pub fn next_place(tender: Tender, side: Side) -> Int {
+  claim every row: FootRow {
+    if place(tender, side, row) is some(taken) { taken < result }
+  }
+
+  last = foot_rows(tender, side).last() else return 0
+  (place(tender, side, last) else panic("the bid has that row")) + 1
+}
+
 // What the panel knows a row as.
 pub fn name_of(tender: Tender, side: Side, row: FootRow) -> Name {
   match row {

@@ -5,9 +5,11 @@ import extra/data_table { column }
 import ../desk
 import ../rules/corrections { is_blank, price }
 import ../rules/figures { Cents, Money, Quantity }
-import ../rules/tender { Item, Policy, Side }
+import ../rules/markups { FootRow }
+import ../rules/tender { Discount, Item, Policy, Side, max_markups }
 import ../words/format
 import ./details_dialog { DetailsDialog }
+import ./foot_dialogs { DiscountDialog, MarkupDialog, OpenedMarkup }
 import ./foot_table { FootTable }
 import ./import_dialog
 import ./item_dialog { ItemDialog, Opened }
@@ -54,7 +56,7 @@ fn row_for(at: Int, item: Item, policy: Policy) -> Row {
   }
 }
 
-type Editor = new_item | item(Opened) | details
+type Editor = new_item | item(Opened) | details | markup(OpenedMarkup?) | discount(Side, Discount?)
 
 pub view Bids() {
   var editor: Editor? = none
@@ -81,11 +83,19 @@ pub view Bids() {
   } else {
     <Schedule on.open={@editor = :item(value)}/>
   }
-  if desk.tender.has_foot() { <Feet/> }
+  if desk.tender.has_foot() or not desk.tender.items.is_empty() {
+    <Feet on.open={@editor = value}/>
+  }
   match @editor {
     some(:new_item) => <ItemDialog opened={none} on.close={@editor = none}/>
     some(:item(opened)) => <ItemDialog opened={opened} on.close={@editor = none}/>
     some(:details) => <DetailsDialog on.close={@editor = none}/>
+    some(:markup(opened)) => <MarkupDialog opened={opened} on.close={@editor = none}/>
+    some(:discount(side, opened)) => <DiscountDialog
+      side={side}
+      opened={opened}
+      on.close={@editor = none}
+    />
     none => {}
   }
 }
@@ -141,18 +151,53 @@ view Schedule(on.open: Opened) {
   </div>
 }
 
-view Feet() {
+fn discount_editor(side: Side) -> Editor { :discount(side, desk.tender.bidders.of(side).discount) }
+
+fn editor_for(row: FootRow, side: Side) -> Editor {
+  match row {
+    :markup(at) => :markup(OpenedMarkup { at, markup: desk.tender.markups[at] })
+    :discount => discount_editor(side)
+  }
+}
+
+view Feet(on.open: Editor) {
   <section class="stack">
-    <hgroup>
-      <h2>"Markups and discounts"</h2>
-      <p>
-        "Each percentage is taken on the running total, in that bid's own order. Tax is left out."
-      </p>
-    </hgroup>
+    <header class="step-header">
+      <hgroup>
+        <h2>"Markups and discounts"</h2>
+        <p>
+          "Each percentage is taken on the running total, in that bid's own order. Tax is left out."
+          if desk.tender.markups.size == max_markups { " A tender can have only four markups." }
+        </p>
+      </hgroup>
+      <button disabled={desk.tender.markups.size == max_markups} on.click={on.open(:markup(none))}>
+        <Icon name={icons.plus}/>"Add a markup"
+      </button>
+    </header>
     <div class="both feet">
       for side in Side.all {
+        bidder = desk.tender.bidders.of(side)
         <FootTable side={side}>
-          view name(_, label) { "{label}" }
+          view name(row, label) {
+            <button
+              class="plain row-link"
+              aria-label="Edit {label} for {bidder.name}"
+              on.click={on.open(editor_for(row, side))}
+            >
+              {label}
+            </button>
+          }
+          view tools() {
+            if bidder.discount is none {
+              <button
+                class="small"
+                aria-label="Add a discount for {bidder.name}"
+                on.click={on.open(discount_editor(side))}
+              >
+                <Icon name={icons.plus}/>"Add a discount"
+              </button>
+            }
+          }
         </FootTable>
       }
     </div>

@@ -36,8 +36,8 @@ fn rows_for(tender: Tender, comparison: Comparison?, side: Side) -> List<Row> {
   rows
 }
 
-// `name` draws what a row is called.
-pub view FootTable(side: Side, name: view(FootRow, Text)) {
+// `name` draws what a row is called, and `tools` goes beside the bidder's name.
+pub view FootTable(side: Side, name: view(FootRow, Text), tools: view()) {
   live order = foot_rows(desk.tender, side)
   live rows = rows_for(desk.tender, desk.comparison, side)
   live columns = [
@@ -49,7 +49,10 @@ pub view FootTable(side: Side, name: view(FootRow, Text)) {
   live table = data_table.table(@rows, row => "{row.at}", @columns)
 
   <section class="foot-table panel side-{side.name}">
-    <h3 class="bidder">{desk.tender.name(side)}</h3>
+    <header>
+      <h3 class="bidder">{desk.tender.name(side)}</h3>
+      tools()
+    </header>
     if @order.is_empty() {
       <p class="muted">"This bid has no markups or discount."</p>
     } else {

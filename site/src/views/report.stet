@@ -116,6 +116,7 @@ view Feet() {
       for side in Side.all {
         <FootTable side={side}>
           view name(_, label) { "{label}" }
+          view tools() {}
         </FootTable>
       }
     </div>

@@ -1,0 +1,115 @@
+// A markup or a discount as the text in a form's fields, and back again.
+import unicode
+import ../rules/figures { Percent }
+import ../rules/markups { next_place }
+import ../rules/tender { Discount, Markup, Name, Pair, Percentage, Side, Tender }
+import ../rules/written { written_above }
+import ./drafts { money_text }
+import ./foot { discount_offer, markup_quote, too_large_a_discount }
+import ./foot_names { names_a_discount, names_a_tax, without_percentage }
+import ./numbers { Unreadable, has_digit, read_money, read_percent, unsigned }
+
+pub data Figures { percent: Text = "", amount: Text = "" }
+
+pub data MarkupDraft {
+  name: Name = Name { description: "" },
+  engineer_percent: Text = "",
+  quotes: Pair<Figures> = Pair { a: Figures {}, b: Figures {} },
+}
+
+pub data DiscountDraft {
+  name: Name = Name { description: "Discount" },
+  figures: Figures = Figures {},
+}
+
+fn percent_text(percent: Percent?) -> Text { "{percent else return ""}" }
+
+fn figures_of(written: Percentage?) -> Figures {
+  Figures { percent: percent_text(written?.percent), amount: money_text(written?.amount) }
+}
+
+pub fn markup_draft(markup: Markup) -> MarkupDraft {
+  MarkupDraft {
+    name: markup.name,
+    engineer_percent: percent_text(markup.engineer_percent),
+    quotes: Pair { a: figures_of(markup.quotes.a), b: figures_of(markup.quotes.b) },
+  }
+}
+
+pub fn discount_draft(discount: Discount) -> DiscountDraft {
+  figures = match discount.offer {
+    :percentage(written) => figures_of(written)
+    :fixed(amount) => Figures { amount: money_text(amount) }
+  }
+
+  DiscountDraft { name: discount.name, figures }
+}
+
+// A percentage in a markup's name could tell one bidder the other's.
+fn read_name(typed: Name, earlier: Name?) -> Name {
+  if earlier == typed { return typed }
+  description = without_percentage(typed.description)
+  if description.is_empty() { fail Unreadable { why: "It needs a description." } }
+  Name { code: unicode.trim(typed.code), description }
+}
+
+fn read_figures(typed: Figures) -> Percentage? {
+  markup_quote(read_percent(typed.percent), read_money(typed.amount))
+}
+
+// `earlier` is the markup that's being edited. A new one goes last in both bids.
+pub fn read_markup(draft: MarkupDraft, earlier: Markup?, tender: Tender) -> Markup {
+  // An empty field leaves a blank, and never a zero.
+  claim if succeeds {
+    every side: Side {
+      (result.quotes.of(side) is not none) == has_digit(draft.quotes.of(side).percent)
+    }
+  }
+
+  // No edit moves a markup, agrees to anything, or changes who may hear of it or by what name.
+  claim if succeeds and earlier is some(was) {
+    result.places == was.places and result.agreed == was.agreed and result.origin == was.origin
+  }
+
+  claim if succeeds and earlier is none {
+    result.origin == :panel and every side: Side {
+      result.agreed.of(side) is none and result.places.of(side) == next_place(tender, side)
+    }
+  }
+
+  name = read_name(draft.name, earlier?.name)
+  if names_a_discount(name.description) or names_a_tax(name.description) {
+    fail Unreadable { why: "A markup can't be a discount or tax. Bids are compared before tax." }
+  }
+
+  Markup {
+    name,
+    origin: earlier?.origin else :panel,
+    engineer_percent: read_percent(draft.engineer_percent),
+    quotes: Pair { a: read_figures(draft.quotes.a), b: read_figures(draft.quotes.b) },
+    places: earlier?.places else Pair { a: next_place(tender, :a), b: next_place(tender, :b) },
+    agreed: earlier?.agreed else Pair { a: none, b: none },
+  }
+}
+
+// It takes the place of any discount that the bid has, and otherwise goes last.
+pub fn read_discount(draft: DiscountDraft, tender: Tender, side: Side) -> Discount {
+  earlier = tender.bidders.of(side).discount
+  percent = read_percent(unsigned(draft.figures.percent))
+  offer = discount_offer(percent, read_money(unsigned(draft.figures.amount)))
+    else fail Unreadable { why: "A discount needs a percentage or an amount." }
+  discount = Discount {
+    name: read_name(draft.name, earlier?.name),
+    offer,
+    place: earlier?.place else next_place(tender, side),
+    agreed: earlier?.agreed,
+  }
+
+  var changed = copy tender
+  changed.bidders.of(side).discount = discount
+  if offer is :fixed(amount) and amount.units > written_above(changed, side, :discount) {
+    fail Unreadable { why: too_large_a_discount }
+  }
+
+  discount
+}
