@@ -98,6 +98,8 @@ pub fn line_up_markups(
 
   var markups: Markups = []
   for line in scheduled {
+    invariant are_read_from(markups, feet, scheduled)
+
     :markup(name, written) = line.role else continue
     if find_markup(markups, name) is not none { fail listed_twice("The schedule", line) }
     if markups.size == max_markups { fail fifth("The schedule", line) }
@@ -105,13 +107,32 @@ pub fn line_up_markups(
     markups.push(Markup { ..markup, engineer_percent: written?.percent })
   }
 
-  add_bid(edit markups, :a, names.a, feet)
-  add_bid(edit markups, :b, names.b, feet)
+  add_bid(edit markups, :a, names.a, feet, scheduled)
+  add_bid(edit markups, :b, names.b, feet, scheduled)
   markups
 }
 
-fn add_bid(edit markups: Markups, side: Side, whose: Str, feet: Pair<List<FootLine>>) {
+fn add_bid(
+  edit markups: Markups,
+  side: Side,
+  whose: Str,
+  feet: Pair<List<FootLine>>,
+  scheduled: [FootLine],
+) {
+  proved require are_read_from(markups, feet, scheduled)
+  spec rival = side.other()
+  spec had_rivals = has_all(old markups, rival, feet.of(rival))
+  claim if succeeds {
+    are_read_from(markups, feet, scheduled)
+      and has_all(markups, side, feet.of(side))
+      and (if had_rivals { has_all(markups, rival, feet.of(rival)) })
+  }
+
   for place, line in feet.of(side) {
+    invariant are_read_from(markups, feet, scheduled)
+    invariant has_all(markups, side, feet.of(side)[..place])
+    invariant if had_rivals { has_all(markups, rival, feet.of(rival)) }
+
     :markup(name, written) = line.role else continue
     at = find_markup(markups, name) else markups.size
     if at == max_markups { fail fifth(whose, line) }

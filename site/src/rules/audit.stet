@@ -1,12 +1,14 @@
 // Accounts for every cent between a bid as it was written and its corrected total.
-import ./charges { charged }
+import ./charges { Charge, charged }
 import ./comparison { Comparison, compare, subtotal }
 import ./corrections { price }
 import ./figures { Cents, percent_of }
-import ./findings { Finding, addition_finding, foot_findings, is_true_of, line_finding }
-import ./markups { foot_rows, markup_percent }
+import ./findings {
+  Finding, addition_finding, foot_findings, has_sound_foot, is_true_of, line_finding,
+}
+import ./markups { are_charges_of, charge, foot_rows, markup_percent }
 import ./tender { Side, Tender }
-import ./written { amounts_in, items_sum, written_above, written_cents, written_sum }
+import ./written { amounts_in, items_sum, written_above, written_cents, written_in, written_sum }
 
 pub data Adjustment { finding: Finding, cents: Cents }
 
@@ -62,6 +64,11 @@ pub fn audit(tender: Tender, comparison: Comparison, side: Side) -> Audit {
   claim result.from_items
     == (charged(charges, corrected) - corrected) - (charged(charges, written) - written)
 
+  // Nothing is put down to corrections in the foot unless it has an irregularity.
+  claim if compare(tender) == some(comparison) and foot_findings(tender, side).is_empty() {
+    result.from_foot == 0
+  }
+
   // There's one for each of this bid's irregularities, and it's for just what that one changes.
   claim every finding: Finding {
     result.adjustments.any(it => it.finding == finding)
@@ -87,6 +94,10 @@ pub fn audit(tender: Tender, comparison: Comparison, side: Side) -> Audit {
           and done < at)
     }
 
+    invariant if compare(tender) == some(comparison) {
+      every it in adjustments { is_effect_of(tender, it.finding, it.cents) }
+    }
+
     finding = line_finding(tender, at, side) else continue
     adjustments.push(Adjustment { finding, cents: effect(tender, comparison, finding) })
   }
@@ -109,6 +120,12 @@ pub fn audit(tender: Tender, comparison: Comparison, side: Side) -> Audit {
   // What the bid would come to if only its foot were corrected.
   items = items_sum(tender, side)
   halfway = comparison.feet.of(side).total(items)
+  prove if compare(tender) == some(comparison) and foot_findings(tender, side).is_empty() {
+    halfway == written_sum(tender, side)
+  } by {
+    sound_foot_is_as_written(tender, side, charges, charges.size)
+  }
+
   Audit {
     start,
     adjustments,
@@ -136,5 +153,22 @@ fn effect(tender: Tender, comparison: Comparison, finding: Finding) -> Cents {
       shortfall = check.due() - (check.written.amount?.units else 0)
       if row == :discount { -shortfall } else { shortfall }
     }
+  }
+}
+
+// On the items as written, each row of a sound foot comes to just what the bidder wrote.
+proof fn sound_foot_is_as_written(tender: Tender, side: Side, charges: [Charge], count: Size) {
+  require has_sound_foot(tender, side)
+    and are_charges_of(tender, side, charges)
+    and count <= charges.size
+
+  spec rows = foot_rows(tender, side)
+  spec items = tender.items.sum(item => written_cents(item, side))
+  claim charged(charges[..count], items) == amounts_in(tender, side, rows[..count])
+
+  if count > 0 {
+    sound_foot_is_as_written(tender, side, charges, count - 1)
+    spec row = rows[count - 1]
+    prove charge(tender, side, row) == some(charges[count - 1])
   }
 }

@@ -1,6 +1,8 @@
 // How far one item's quantity has to move, by itself, for the low bid to lose.
+import ./charges { charged, plain_foot, total_follows }
 import ./comparison {
-  Comparison, Line, Scenario, Totals, lead_falls, lead_in, recalculated, reverses, subtotal,
+  Comparison, Line, Scenario, Totals, lead_falls, lead_in, lead_is_blurred, won_between, won_on,
+  recalculated, reverses, subtotal,
 }
 import ./figures { Cents, Estimate, Quantity, Thousandths, max_quantity }
 import ./tender { Range, Side }
@@ -39,6 +41,18 @@ spec fn is_between(one: Quantity, middle: Quantity, other: Quantity) -> Bool {
   one <= middle <= other or other <= middle <= one
 }
 
+// The lead of `side` with just this line moved from its estimate.
+spec fn lead_alone(comparison: Comparison, line: Line, side: Side, quantity: Quantity) -> Int {
+  total_alone(comparison, line, side.other(), quantity)
+    - total_alone(comparison, line, side, quantity)
+}
+
+spec fn total_alone(comparison: Comparison, line: Line, side: Side, quantity: Quantity) -> Int {
+  price = line.prices.of(side)
+  moved = comparison.subtotals.of(side) - price.cost(line.estimate) + price.cost(quantity)
+  charged(comparison.feet.of(side).charges, moved)
+}
+
 // Halves the distance between a quantity where the low bid holds and one where it loses. Each trial
 // is rounded as the totals are, which a formula for the crossing point wouldn't be.
 fn search(comparison: Comparison, line: Line, step: Estimate, low: Side) -> BreakEven? {
@@ -54,6 +68,13 @@ fn search(comparison: Comparison, line: Line, step: Estimate, low: Side) -> Brea
   }
 
   others = comparison.subtotals.less(line, line.estimate)
+  prove every quantity: Quantity {
+    lead_in(comparison, only(line.at, quantity), low) == lead_alone(comparison, line, low, quantity)
+  } by {
+    one_line_moves(comparison, line.at, quantity, :a)
+    one_line_moves(comparison, line.at, quantity, :b)
+  }
+
   var safe: Quantity = line.estimate, lost: Quantity = furthest(line, low)
   if comparison.lead_with(others, line, lost, low) >= 0 { return none }
   while (lost - safe).abs() > step {
@@ -112,11 +133,38 @@ pub proof fn nothing_nearer(comparison: Comparison, at: Size, low: Side, quantit
     -lead_in(comparison, only(at, quantity), low) <= comparison.blur(1)
   }
 
-  if is_short { lead_falls(line, low, quantity, safe_end) }
+  prove lead_in(comparison, only(at, safe_end), low) >= 0
+  if is_short { lead_falls_alone(comparison, at, low, quantity, safe_end) }
+}
 
-  // What holds of this line then holds of both totals.
-  one_line_moves(comparison, at, quantity, :a)
-  one_line_moves(comparison, at, quantity, :b)
+// What holds of one line then holds of both totals.
+proof fn lead_falls_alone(
+  comparison: Comparison,
+  at: Size,
+  side: Side,
+  from: Quantity,
+  to: Quantity,
+) {
+  require at < comparison.lines.size
+
+  spec line = comparison.lines[at]
+
+  require (from <= to and not line.is_dearer(side.other()))
+    or (from >= to and not line.is_dearer(side))
+
+  claim lead_in(comparison, only(at, to), side) - lead_in(comparison, only(at, from), side)
+    <= comparison.blur(1)
+
+  lead_falls(line, side, from, to)
+  prove won_between(comparison.lines, comparison.gains(), side, only(at, from), only(at, to))
+      == won_on(line, side, from, to) by {
+    one_line_moves(comparison, at, from, :a)
+    one_line_moves(comparison, at, from, :b)
+    one_line_moves(comparison, at, to, :a)
+    one_line_moves(comparison, at, to, :b)
+  }
+
+  lead_is_blurred(comparison, side, only(at, from), only(at, to), 1)
 }
 
 // Changing one quantity changes a subtotal by just that line's cost, so a search needn't add up the
@@ -223,28 +271,52 @@ pub proof fn none_means_none(comparison: Comparison, at: Size, quantity: Quantit
 
   spec lines = comparison.lines
   spec largest = only(at, max_quantity)
+  spec is_plain = not comparison.has_percentages()
   claim if break_evens(comparison).is_empty()
-      and not comparison.feet.a.has_percentages()
-      and not comparison.feet.b.has_percentages()
+      and is_plain
       and recalculated(comparison, largest, :a) != recalculated(comparison, largest, :b) {
     not reverses(comparison, only(at, quantity))
   }
 
-  if break_evens(comparison).is_empty() and comparison.estimated.low() is some(low) {
+  if break_evens(comparison).is_empty() and is_plain and comparison.estimated.low() is some(low) {
     prove break_even(comparison, at) is none
+    prove lead_in(comparison, only(at, furthest(lines[at], low)), low) >= 0
     if lines[at].is_dearer(low) {
-      lead_falls(lines[at], low, quantity, max_quantity)
+      lead_falls_alone(comparison, at, low, quantity, max_quantity)
     } else {
-      // On this line the low bid is never the dearer one, so having none of the work is its worst.
-      prove lines[at].prices.of(low).cost(quantity)
-        <= lines[at].prices.of(low.other()).cost(quantity)
+      none_is_worst(comparison, at, low, quantity)
     }
-
-    one_line_moves(comparison, at, quantity, :a)
-    one_line_moves(comparison, at, quantity, :b)
-    one_line_moves(comparison, at, furthest(lines[at], low), :a)
-    one_line_moves(comparison, at, furthest(lines[at], low), :b)
   }
+}
+
+// If `side` is never the dearer one on a line, then having none of that work is its worst.
+proof fn none_is_worst(comparison: Comparison, at: Size, side: Side, quantity: Quantity) {
+  require at < comparison.lines.size and not comparison.lines[at].is_dearer(side)
+  require not comparison.has_percentages()
+  claim lead_in(comparison, only(at, quantity), side) >= lead_in(comparison, only(at, 0), side)
+
+  spec lines = comparison.lines
+  plain_foot(comparison.feet.a)
+  plain_foot(comparison.feet.b)
+  spec own = lines[at].prices.of(side)
+  spec rival = lines[at].prices.of(side.other())
+  prove own.money.units * rival.per.units <= rival.money.units * own.per.units
+  prove own.cost(0) == 0 and rival.cost(0) == 0
+  prove own.cost(quantity) <= rival.cost(quantity)
+  one_line_moves(comparison, at, quantity, :a)
+  one_line_moves(comparison, at, quantity, :b)
+  one_line_moves(comparison, at, 0, :a)
+  one_line_moves(comparison, at, 0, :b)
+  total_follows(
+    comparison.feet.a,
+    subtotal(lines, only(at, 0), :a),
+    subtotal(lines, only(at, quantity), :a),
+  )
+  total_follows(
+    comparison.feet.b,
+    subtotal(lines, only(at, 0), :b),
+    subtotal(lines, only(at, quantity), :b),
+  )
 }
 
 // The items whose quantity can change: those with a break-even in the order given, then the rest.

@@ -39,6 +39,7 @@ pub type Foot {
   pub readonly gain: Gain,
   pub readonly play: i128,
 }
+  claim @charges.size <= max_charges and @gain == gain_of(@charges) and @play == play_of(@charges)
 
 // What a charge multiplies a change in the running total by, in ten-thousandths.
 fn Charge.factor(self) -> Int {
@@ -49,11 +50,27 @@ fn Charge.factor(self) -> Int {
   }
 }
 
+spec fn gain_of(charges: [Charge]) -> Int {
+  last = charges.last() else return fine_cent
+  gain_of(charges[..charges.size - 1]) / 10_000 * last.factor()
+}
+
+spec fn play_of(charges: [Charge]) -> Int {
+  claim result >= 0
+
+  last = charges.last() else return 0
+  own = if last.factor() == 10_000 { 0 } else { fine_cent }
+  play_of(charges[..charges.size - 1]) / 10_000 * last.factor() + own
+}
+
 pub fn Foot.new(take charges: List<Charge>) -> Foot {
   require charges.size <= max_charges
+  claim result.charges == charges
 
   var gain = fine_cent, play: i128 = 0
-  for charge in charges {
+  for at, charge in charges {
+    invariant gain == gain_of(charges[..at]) and play == play_of(charges[..at])
+
     gain = gain / 10_000 * charge.factor()
     play = play / 10_000 * charge.factor() + (if charge.factor() == 10_000 { 0 } else { fine_cent })
   }
@@ -69,8 +86,126 @@ pub fn Foot.total(self, subtotal: Cents) -> Cents {
   running
 }
 
-pub fn Foot.has_percentages(self) -> Bool {
+pub spec fn Foot.has_percentages(self) -> Bool {
   @charges.any(charge => charge is not :fixed_discount(_))
+}
+
+// With no percentages, a total changes by just what its items do.
+pub proof fn plain_foot(foot: Foot) {
+  claim if not foot.has_percentages() { foot.gain == fine_cent and foot.play == 0 }
+
+  if not foot.has_percentages() { fixed_charges(foot.charges) }
+}
+
+proof fn fixed_charges(charges: [Charge]) {
+  require every charge in charges { charge is :fixed_discount(_) }
+  claim gain_of(charges) == fine_cent and play_of(charges) == 0
+
+  if not charges.is_empty() { fixed_charges(charges[..charges.size - 1]) }
+}
+
+// A total follows its items by the gain, give or take the play.
+pub proof fn total_follows(foot: Foot, from: Int, to: Int) {
+  claim follows(
+    charged(foot.charges, to) - charged(foot.charges, from),
+    to - from,
+    foot.gain,
+    foot.play,
+  )
+
+  charges_follow(foot.charges, from, to)
+}
+
+pub spec fn follows(total_change: Int, items_change: Int, gain: Int, play: Int) -> Bool {
+  -play <= fine_cent * total_change - gain * items_change <= play
+}
+
+proof fn charges_follow(charges: [Charge], from: Int, to: Int) {
+  require charges.size <= max_charges
+  claim follows(
+    charged(charges, to) - charged(charges, from),
+    to - from,
+    gain_of(charges),
+    play_of(charges),
+  )
+
+  if charges.last() is some(last) {
+    spec above = charges[..charges.size - 1]
+    charges_follow(above, from, to)
+    stays_whole(above)
+    one_charge_follows(
+      charged(above, to) - charged(above, from),
+      charged(charges, to) - charged(charges, from),
+      to - from,
+      gain_of(above) / 10_000,
+      play_of(above) / 10_000,
+      last.factor(),
+    )
+  }
+}
+
+// `gain` and `play` are a ten-thousandth of those above the charge.
+proof fn one_charge_follows(
+  before: Int,
+  after: Int,
+  items: Int,
+  gain: Int,
+  play: Int,
+  factor: Int,
+) {
+  require factor > 0 and follows(before, items, gain * 10_000, play * 10_000)
+  require if factor == 10_000 {
+    after == before
+  } else {
+    (10_000 * after - factor * before).abs() <= 10_000
+  }
+
+  claim follows(
+    after,
+    items,
+    gain * factor,
+    play * factor + (if factor == 10_000 { 0 } else { fine_cent }),
+  )
+
+  spec error = fine_cent * before - gain * 10_000 * items
+  mul_monotonic(error, play * 10_000, factor)
+  mul_monotonic(-play * 10_000, error, factor)
+}
+
+// What a gain or a play is still a multiple of, after so many charges.
+spec fn spare(count: Int) -> Int {
+  match count {
+    0 => fine_cent
+    1 => 10_000_000_000_000_000
+    2 => 1_000_000_000_000
+    3 => 100_000_000
+    4 => 10_000
+    else => 1
+  }
+}
+
+proof fn stays_whole(charges: [Charge]) {
+  require charges.size < max_charges
+  claim gain_of(charges) % spare(charges.size) == 0 and play_of(charges) % spare(charges.size) == 0
+
+  if charges.last() is some(last) {
+    spec above = charges[..charges.size - 1]
+    stays_whole(above)
+    spec unit = spare(charges.size)
+    prove gain_of(above) / 10_000 % unit == 0 and play_of(above) / 10_000 % unit == 0 by {
+      cases charges.size
+    }
+
+    multiple_stays(gain_of(above) / 10_000, last.factor(), unit)
+    multiple_stays(play_of(above) / 10_000, last.factor(), unit)
+  }
+}
+
+proof fn multiple_stays(multiple: Int, factor: Int, unit: Int) {
+  require unit > 0 and multiple % unit == 0
+  claim multiple * factor % unit == 0
+
+  prove multiple * factor == multiple / unit * factor * unit
 }
 
 // A price's money times another price's quantity.

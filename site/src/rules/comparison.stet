@@ -1,5 +1,5 @@
 // The two corrected bids side by side, and their totals on any set of quantities.
-import ./charges { Foot, Gain, charged, fine_cent, outweighs }
+import ./charges { Foot, Gain, charged, fine_cent, outweighs, plain_foot, total_follows }
 import ./corrections { price }
 import ./figures { Cents, Estimate, Price, Quantity }
 import ./markups { are_charges_of, charges_of, markup_percent }
@@ -177,6 +177,10 @@ pub fn Comparison.lead_with(
   totals_from(others.plus(line, quantity), @feet).lead(side)
 }
 
+pub spec fn Comparison.has_percentages(self) -> Bool {
+  @feet.a.has_percentages() or @feet.b.has_percentages()
+}
+
 pub fn Comparison.gains(self) -> Pair<Gain> { Pair { a: @feet.a.gain, b: @feet.b.gain } }
 
 // What rounding one item in both bids can move the lead by, in parts of a cent.
@@ -186,8 +190,10 @@ pub fn item_play(gains: Pair<Gain>) -> i128 {
 
 // The most that rounding can win back for a bidder, when so many quantities move against them.
 pub fn Comparison.blur(self, moving: Size) -> Cents {
-  claim if not @feet.a.has_percentages() and not @feet.b.has_percentages() { result == moving }
+  claim if not @has_percentages() { result == moving }
 
+  proof plain_foot(@feet.a)
+  proof plain_foot(@feet.b)
   (item_play(@gains()) * moving + @feet.a.play + @feet.b.play) / fine_cent
 }
 
@@ -226,6 +232,67 @@ pub proof fn lead_falls(line: Line, side: Side, from: Quantity, to: Quantity) {
   require (from <= to and not line.is_dearer(side.other()))
     or (from >= to and not line.is_dearer(side))
   claim won_on(line, side, from, to) <= item_play(line.gains)
+
+  spec own = line.prices.of(side)
+  spec rival = line.prices.of(side.other())
+  spec own_gain = line.gains.of(side)
+  spec rival_gain = line.gains.of(side.other())
+  spec change = to.units - from.units
+
+  // Each cost changes by less than a cent more, or less, than it would without rounding.
+  spec own_above = own.cost(to) - own.cost(from) + 1
+  spec rival_below = rival.cost(to) - rival.cost(from) - 1
+  prove rival_below * rival.per.units < rival.money.units * change
+  prove own.money.units * change < own_above * own.per.units
+  weighed_fractions(
+    rival_below, rival.money.units, rival.per.units, rival_gain, own_above, own.money.units,
+    own.per.units, own_gain, change,
+  )
+  if own_gain == rival_gain { mul_monotonic(rival_below + 1, own_above, own_gain) }
+}
+
+// If below < n × change / d, m × change / e < above, and the gains don't turn the two fractions
+// round, then they don't turn `below` and `above` round either.
+proof fn weighed_fractions(
+  below: Int,
+  n: Int,
+  d: Int,
+  g: Int,
+  above: Int,
+  m: Int,
+  e: Int,
+  h: Int,
+  change: Int,
+) {
+  require d > 0 and e > 0 and g > 0 and h > 0 and below * d < n * change and m * change < above * e
+  require (change >= 0 and n * e * g <= m * d * h) or (change <= 0 and n * e * g >= m * d * h)
+  claim below * g < above * h
+
+  prove below * g * d < n * change * g
+  prove m * change * h < above * h * e
+  prove n * change * g * e <= m * change * h * d
+
+  across_fractions(below * g, n * change * g, d, m * change * h, e, above * h)
+}
+
+// If the items win `side` no more than their own rounding can, the totals win no more than the
+// blur.
+pub proof fn lead_is_blurred(
+  comparison: Comparison,
+  side: Side,
+  from: Scenario,
+  to: Scenario,
+  moving: Size,
+) {
+  spec lines = comparison.lines
+
+  require won_between(lines, comparison.gains(), side, from, to)
+    <= item_play(comparison.gains()) * moving
+
+  claim lead_in(comparison, to, side) - lead_in(comparison, from, side) <= comparison.blur(moving)
+
+  total_follows(comparison.feet.a, subtotal(lines, from, :a), subtotal(lines, to, :a))
+  total_follows(comparison.feet.b, subtotal(lines, from, :b), subtotal(lines, to, :b))
 }
 
 // If below < n/d <= m/e < above, then below < above.

@@ -1,6 +1,7 @@
 import ./drawn { Drawn, Few, hundredths }
 import ./helpers {
-  compared, comparison_of, dig_and_rock, markup, percentage, item, quote, rated, tender_of,
+  compared, comparison_of, dig_and_rock, discount, markup, percentage, item, quote, rated,
+  tender_of,
 }
 import ./tender { Policy, Quote }
 
@@ -42,4 +43,25 @@ test "a total in any scenario agrees with a plain model" (
   quantities = tried.map(it => hundredths(it))
   scenario = Map.of([0, 1], at => (at, quantities[at]))
   expect comparison_of(drawn.tender()).totals(scenario).of(side) == drawn.total(side, quantities)
+}
+
+// README.md gives these figures.
+test "rounding blurs a break-even by a few cents, and by 93 with the largest percentages" {
+  var tender = dig_and_rock()
+  tender.bidders.b.discount = discount(0, :fixed(140))
+  expect comparison_of(tender).blur(1) == 1
+  tender.bidders.b.discount = discount(0, :percentage(percentage(10)))
+  expect comparison_of(tender).blur(1) == 2
+
+  tender.bidders.b.discount = none
+  tender.markups = [
+    markup(1, percentage(20), percentage(5)),
+    markup(2, percentage(10), percentage(10)),
+  ]
+  expect comparison_of(tender).blur(1) == 6
+
+  tender.markups = List.filled(4, markup(1, percentage(99.99), percentage(99.99)))
+  tender.bidders.a.discount = discount(0, :percentage(percentage(0.01)))
+  tender.bidders.b.discount = discount(0, :percentage(percentage(0.02)))
+  expect comparison_of(tender).blur(1) == 93
 }

@@ -86,6 +86,21 @@ pub fn foot_finding(tender: Tender, row: FootRow, side: Side) -> Finding? {
   Finding { side, place: :percentage(row, check), is_settled: is_agreed }
 }
 
+// The bid has every markup, and each percentage's amount is right on the amounts above it.
+pub spec fn has_sound_foot(tender: Tender, side: Side) -> Bool {
+  opaque
+
+  rows = foot_rows(tender, side)
+  (every markup in tender.markups { markup.quotes.of(side) is not none })
+    and every at, row in rows {
+      if written_in(tender, side, row).percentage() is some(given) {
+        base = amounts_in(tender, side, rows[..at])
+        given.amount is some(amount)
+          and amount.units == (base * given.percent.units + 5000).floor_div(10_000)
+      }
+    }
+}
+
 // They're in this bid's own order.
 pub fn foot_findings(tender: Tender, side: Side) -> List<Finding> {
   claim every finding: Finding {
@@ -94,6 +109,7 @@ pub fn foot_findings(tender: Tender, side: Side) -> List<Finding> {
   }
 
   claim every later, finding in result { not result[..later].has(finding) }
+  claim if result.is_empty() { has_sound_foot(tender, side) }
 
   foot_rows(tender, side).filter_map(row => foot_finding(tender, row, side))
 }
@@ -114,10 +130,7 @@ pub fn findings(tender: Tender) -> List<Finding> {
   claim if result.is_empty() {
     every side: Side {
       (every item in tender.items { fault(item, side) is none })
-        and (every markup in tender.markups { markup.quotes.of(side) is not none })
-        and (every row in foot_rows(tender, side) {
-          written_in(tender, side, row).wrong_on(written_above(tender, side, row)) is none
-        })
+        and has_sound_foot(tender, side)
         and (if tender.bidders.of(side).stated_total is some(stated) {
           stated.units == amounts_in(tender, side, foot_rows(tender, side))
         })
@@ -215,6 +228,8 @@ pub fn settle_all_but_blanks(edit tender: Tender) {
 }
 
 pub fn reopen(edit tender: Tender, finding: Finding) {
+  claim agrees_to_no_blank(old tender, tender)
+
   match finding.place {
     :line(at, _) => tender.items[at].agreed.of(finding.side) = none
     :blank_markup(at) | :percentage(:markup(at), _) =>

@@ -26,6 +26,15 @@ pub fn priced_foot(tender: Tender, comparison: Comparison, side: Side) -> List<P
   rows = foot_rows(tender, side)
   var priced = List<PricedRow>(), above = comparison.subtotals.of(side)
   for at, taken in comparison.feet.of(side).charges {
+    invariant priced.size == at and above == charged(charges[..at], subtotal)
+    invariant above == subtotal + priced.sum(it => it.cents)
+    invariant every done, it in priced {
+      it.row == rows[done]
+        and it.charge == charges[done]
+        and it.above == charged(charges[..done], subtotal)
+        and it.above + it.cents == charged(charges[..done + 1], subtotal)
+    }
+
     priced.push(PricedRow { row: rows[at], charge: taken, above, cents: taken.on(above) })
     above += taken.on(above)
   }

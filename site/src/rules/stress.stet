@@ -1,8 +1,8 @@
 // What the panel's ranges could do to the ranking when several quantities move at once.
 import ./charges { Gain }
 import ./comparison {
-  won_between, Comparison, Line, Scenario, Totals, item_play, lead_falls, lead_in, recalculated,
-  reverses, totals_from,
+  won_between, Comparison, Line, Scenario, Totals, item_play, lead_falls, lead_in, lead_is_blurred,
+  recalculated, reverses, totals_from,
 }
 import ./figures { Cents, Quantity }
 import ./tender { Pair, Side }
@@ -134,13 +134,15 @@ pub fn outlook(comparison: Comparison) -> Outlook? {
   low = try comparison.estimated.low()
   worst = worst_case(comparison, low)
   totals = comparison.totals(worst)
-  blur = comparison.blur(comparison.lines.count(line => line.range is not none))
+  ranges = comparison.lines.count(line => line.range is not none)
+  blur = comparison.blur(ranges)
   lead = totals.lead(low)
   prove every scenario: Scenario {
     if is_in_ranges(lines, scenario) { lead_in(comparison, scenario, low) >= lead - blur }
   } by {
     if is_in_ranges(lines, scenario) {
       nothing_is_much_worse(lines, comparison.gains(), low, scenario, worst)
+      lead_is_blurred(comparison, low, scenario, worst, ranges)
     }
   }
 
