@@ -98,8 +98,6 @@ pub fn line_up_markups(
 
   var markups: Markups = []
   for line in scheduled {
-    invariant are_read_from(markups, feet, scheduled)
-
     :markup(name, written) = line.role else continue
     if find_markup(markups, name) is not none { fail listed_twice("The schedule", line) }
     if markups.size == max_markups { fail fifth("The schedule", line) }
@@ -131,7 +129,6 @@ fn add_bid(
   for place, line in feet.of(side) {
     invariant are_read_from(markups, feet, scheduled)
     invariant has_all(markups, side, feet.of(side)[..place])
-    invariant if had_rivals { has_all(markups, rival, feet.of(rival)) }
 
     :markup(name, written) = line.role else continue
     at = find_markup(markups, name) else markups.size

@@ -166,9 +166,5 @@ proof fn sound_foot_is_as_written(tender: Tender, side: Side, charges: [Charge],
   spec items = tender.items.sum(item => written_cents(item, side))
   claim charged(charges[..count], items) == amounts_in(tender, side, rows[..count])
 
-  if count > 0 {
-    sound_foot_is_as_written(tender, side, charges, count - 1)
-    spec row = rows[count - 1]
-    prove charge(tender, side, row) == some(charges[count - 1])
-  }
+  if count > 0 { sound_foot_is_as_written(tender, side, charges, count - 1) }
 }

@@ -68,9 +68,7 @@ pub fn Foot.new(take charges: List<Charge>) -> Foot {
   claim result.charges == charges
 
   var gain = fine_cent, play: i128 = 0
-  for at, charge in charges {
-    invariant gain == gain_of(charges[..at]) and play == play_of(charges[..at])
-
+  for charge in charges {
     gain = gain / 10_000 * charge.factor()
     play = play / 10_000 * charge.factor() + (if charge.factor() == 10_000 { 0 } else { fine_cent })
   }
@@ -166,10 +164,6 @@ proof fn one_charge_follows(
     gain * factor,
     play * factor + (if factor == 10_000 { 0 } else { fine_cent }),
   )
-
-  spec error = fine_cent * before - gain * 10_000 * items
-  mul_monotonic(error, play * 10_000, factor)
-  mul_monotonic(-play * 10_000, error, factor)
 }
 
 // What a gain or a play is still a multiple of, after so many charges.
@@ -192,20 +186,8 @@ proof fn stays_whole(charges: [Charge]) {
     spec above = charges[..charges.size - 1]
     stays_whole(above)
     spec unit = spare(charges.size)
-    prove gain_of(above) / 10_000 % unit == 0 and play_of(above) / 10_000 % unit == 0 by {
-      cases charges.size
-    }
-
-    multiple_stays(gain_of(above) / 10_000, last.factor(), unit)
-    multiple_stays(play_of(above) / 10_000, last.factor(), unit)
+    prove gain_of(above) / 10_000 % unit == 0 and play_of(above) / 10_000 % unit == 0
   }
-}
-
-proof fn multiple_stays(multiple: Int, factor: Int, unit: Int) {
-  require unit > 0 and multiple % unit == 0
-  claim multiple * factor % unit == 0
-
-  prove multiple * factor == multiple / unit * factor * unit
 }
 
 // A price's money times another price's quantity.

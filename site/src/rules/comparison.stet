@@ -192,6 +192,7 @@ pub fn item_play(gains: Pair<Gain>) -> i128 {
 pub fn Comparison.blur(self, moving: Size) -> Cents {
   claim if not @has_percentages() { result == moving }
 
+  // A foot with no percentages passes each cent on as it is.
   proof plain_foot(@feet.a)
   proof plain_foot(@feet.b)
   (item_play(@gains()) * moving + @feet.a.play + @feet.b.play) / fine_cent
@@ -268,11 +269,7 @@ proof fn weighed_fractions(
   require (change >= 0 and n * e * g <= m * d * h) or (change <= 0 and n * e * g >= m * d * h)
   claim below * g < above * h
 
-  prove below * g * d < n * change * g
-  prove m * change * h < above * h * e
   prove n * change * g * e <= m * change * h * d
-
-  across_fractions(below * g, n * change * g, d, m * change * h, e, above * h)
 }
 
 // If the items win `side` no more than their own rounding can, the totals win no more than the
@@ -293,10 +290,4 @@ pub proof fn lead_is_blurred(
 
   total_follows(comparison.feet.a, subtotal(lines, from, :a), subtotal(lines, to, :a))
   total_follows(comparison.feet.b, subtotal(lines, from, :b), subtotal(lines, to, :b))
-}
-
-// If below < n/d <= m/e < above, then below < above.
-proof fn across_fractions(below: Int, n: Int, d: Int, m: Int, e: Int, above: Int) {
-  require d > 0 and e > 0 and below * d < n and n * e <= m * d and m < above * e
-  claim below < above
 }

@@ -99,7 +99,14 @@ pub fn worst_case(comparison: Comparison, side: Side) -> Scenario {
   claim every line in comparison.lines { line.quantity_in(result) == worst_end(line, side) }
 
   var scenario = Scenario()
-  for line in comparison.lines {
+  for at, line in comparison.lines {
+    // The lines that are done are at their worst ends, and the rest are still as estimated.
+    invariant every done in 0..at {
+      comparison.lines[done].quantity_in(scenario) == worst_end(comparison.lines[done], side)
+    }
+
+    invariant every moved, _ in scenario { moved < at }
+
     end = worst_end(line, side)
     if end != line.estimate { scenario[line.at] = end }
   }
