@@ -6,6 +6,7 @@ import ../rules/tender { Bidder, Currency, Item, Pair, Quote, Side, Tender, Word
 import ../rules/units { unit_key }
 import ../words/format
 import ./foot { FootLine, Sum }
+import ./foot_names { names_a_tax, percentages_in }
 import ./line_up_feet { discount_in, has_markups, line_up_markups, markup_notes }
 import ./numbers { Unreadable }
 import ./sheet { Sheet, SheetItem }
@@ -152,6 +153,14 @@ fn unread_in(whose: Str, sheet: Sheet) -> List<Text> {
 fn doubtful_in(whose: Str, sheet: Sheet) -> List<Text> {
   sheet.doubtful_headings.map(row => {
     "In {whose}, the row “{row}” was taken for a heading, since it has no unit, quantity or price."
+  })
+}
+
+// Such a row looks like a markup or a discount, but isn't counted as one.
+fn percent_headings_in(bid: Bid) -> List<Text> {
+  headings = bid.sheet.foot.filter(it => it.role == :heading and not names_a_tax(it.label))
+  headings.filter(it => not percentages_in(it.label).is_empty()).map(it => {
+    "In {bid.name}'s bid, the percentage in “{it.label}” isn't counted. If it should be, give that row the unit %."
   })
 }
 
@@ -339,6 +348,8 @@ pub fn line_up(bids: Pair<Bid>, council: Sheet?) -> LinedUp {
     + doubtful_in("{bids.a.name}'s bid", bids.a.sheet)
     + doubtful_in("{bids.b.name}'s bid", bids.b.sheet)
     + doubtful_in("the schedule", council else Sheet {})
+    + percent_headings_in(bids.a)
+    + percent_headings_in(bids.b)
     + notes_on(bids.a, offered.a, schedule)
     + notes_on(bids.b, offered.b, schedule)
     + markup_notes(markups, :a, bids.a.name, feet.a, council is not none)

@@ -63,3 +63,12 @@ test "a repeated or renumbered markup is refused, as an item is" {
   expect why("3,Profit,%,,5\n4,Bond,%,,1", "3,Bond,%,,1")
     .starts_with("Birch gives “Bond” the number 3, but it's item 4 in Ash's bid.")
 }
+
+test "a percentage in a heading gets a note, and counts once the row has the unit %" {
+  found = lined_up(",Bond 10%\n,Prices exclude 20% VAT", ",Bond 10%,%")
+  expect found.notes == [
+    "In Ash's bid, the percentage in “Bond 10%” isn't counted. If it should be, give that row the unit %.",
+  ]
+  expect found.tender.markups.map(it => (it.quotes.a?.percent, it.quotes.b?.percent))
+    == [(none, some(10))]
+}
