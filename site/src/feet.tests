@@ -1,7 +1,10 @@
 // The cases of the ticket on markups, discounts and tax, and the page's other uses of those rows.
 import test_tabs { BrowserTab, css, open_tab }
-import ./pages { go_to, headline, paste, totals }
+import ./pages { go_to, headline, open_tender, paste, totals }
 import ./reading/samples { ash, birch, from_ash_and_birch, schedule }
+import ./rules/helpers { discount, item, markup, percentage, ranged, tender_of }
+import ./rules/tender { Quote }
+import ./steps { Step }
 
 with test_tabs
 
@@ -252,4 +255,28 @@ test "a foot survives a reload and a file, and a discount can be removed and add
   tab.type("Amount from Birch", "143.15")
   tab.click("Save")
   expect totals(tab) == ["$1,278.13", "$1,288.35"] and tab.count(css(".provisional")) == 0
+}
+
+// Before there were markups, this row came in as an item.
+const saved_earlier = `{"title":"Old","currency":"dollar","bidders":{"a":{"name":"Ash"},"b":{"name":"Birch"}},"items":[{"code":"3","description":"Overheads","unit":"%","quantity":10.000,"quotes":{"a":{"rate":13.00,"amount":130.00},"b":{"rate":7.00,"amount":70.00}},"agreed":{}}],"policy":{"slips":"rate"}}`
+
+test "a tender that was saved earlier keeps its items and its totals" {
+  tab = open_tab("/")
+  tab.store(:local, "tender", saved_earlier)
+  tab.reload()
+  expect totals(tab) == ["$130.00", "$70.00"]
+}
+
+test "the largest figures can be shown, and so can a total that's below zero" {
+  set_time_limit(120s)
+  dearest = Quote { amount: 100_000_000_000, quantity: 0.001 }
+  var tender = tender_of([ranged(item(1_000_000_000, dearest, dearest), 0, 1_000_000_000)])
+  tender.markups = List.filled(4, markup(1, percentage(99.99), percentage(99.98)))
+  tender.bidders.a.discount = discount(0, :fixed(100_000_000_000))
+  tab = open_tender(tender)
+  tab.type("Exact quantity", "0")
+  tab.click("Try this quantity")
+  expect tab.texts(css(".scoreboard dd")) == ["−$1,599,680,023,999.20", "$0.00"]
+  for step in Step.all { go_to(tab, step.title) }
+  expect tab.count(css(".audit .total")) == 2
 }

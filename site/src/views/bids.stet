@@ -166,7 +166,7 @@ view Feet(on.open: Editor) {
       <hgroup>
         <h2>"Markups and discounts"</h2>
         <p>
-          "Each percentage is taken on the running total, in that bid's own order. Tax is left out."
+          "Each percentage is taken on the running total, in that bid's own order. Click a row to edit it."
           if desk.tender.markups.size == max_markups { " A tender can have only four markups." }
         </p>
       </hgroup>
