@@ -280,3 +280,10 @@ test "the largest figures can be shown, and so can a total that's below zero" {
   for step in Step.all { go_to(tab, step.title) }
   expect tab.count(css(".audit .total")) == 2
 }
+
+test "rates that the percentages make equal have no break-even, and the report says why" {
+  tab = open_feet("3,Overheads,%,,20,260", "3,Overheads,%,,0,0")
+  go_to(tab, "Report")
+  expect tab.texts(css(".break-evens tbody td:nth-child(7)"))
+    == ["Same rate after percentages", "Can't reverse it alone"]
+}
