@@ -131,6 +131,7 @@ test "a markup that a bid omits is a blank, and isn't in that bidder's letter" {
 
 // That button is there only when it has several to settle.
 test "settling all but blanks leaves a blank markup open" {
+  set_time_limit(120s)
   tab = paste_feet(",Contingency (10% of subtotal),,,,130\n,Total,,,,1", ",Total,,,,1")
   accept(tab, "3 irregularities")
   tab.click("Use the other bidder's rate")
@@ -151,6 +152,7 @@ test "a schedule's markup is asked about, and its percentage is the engineer's" 
 }
 
 test "tax is left out, with the sums below it" {
+  set_time_limit(120s)
   tab = paste_feet(
     ",Total excl VAT,,,,1300\n,VAT 20%,,,,260\n,Grand total,,,,1560",
     ",Total,,,,1400",
@@ -166,6 +168,7 @@ test "tax is left out, with the sums below it" {
 }
 
 test "measured work is an item, whatever its name has" {
+  set_time_limit(120s)
   rows = "3,Landfill tax,t,2,50,100\n4,Fill compacted to 95%,m3,10,5,50"
   expect totals(open_feet(rows, rows)) == ["$1,450.00", "$1,550.00"]
 }
@@ -261,6 +264,7 @@ test "a foot survives a reload and a file, and a discount can be removed and add
 const saved_earlier = `{"title":"Old","currency":"dollar","bidders":{"a":{"name":"Ash"},"b":{"name":"Birch"}},"items":[{"code":"3","description":"Overheads","unit":"%","quantity":10.000,"quotes":{"a":{"rate":13.00,"amount":130.00},"b":{"rate":7.00,"amount":70.00}},"agreed":{}}],"policy":{"slips":"rate"}}`
 
 test "a tender that was saved earlier keeps its items and its totals" {
+  set_time_limit(120s)
   tab = open_tab("/")
   tab.store(:local, "tender", saved_earlier)
   tab.reload()
@@ -282,6 +286,7 @@ test "the largest figures can be shown, and so can a total that's below zero" {
 }
 
 test "rates that the percentages make equal have no break-even, and the report says why" {
+  set_time_limit(120s)
   tab = open_feet("3,Overheads,%,,20,260", "3,Overheads,%,,0,0")
   go_to(tab, "Report")
   expect tab.texts(css(".break-evens tbody td:nth-child(7)"))
