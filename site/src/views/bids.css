@@ -1,5 +1,8 @@
 .schedule :global(table) { font-size: 0.875rem }
 .schedule :global(th), .schedule :global(th button) { height: auto; white-space: normal; text-align: end }
+
+/* Item and Description are text, so their headings start where their cells do. */
+.schedule :global(th:nth-child(-n + 2)), .schedule :global(th:nth-child(-n + 2) button) { text-align: start }
 .schedule :global(td.side-a), .schedule :global(td.side-b) {
   background: color-mix(in srgb, var(--side) 6%, transparent);
 }

@@ -51,3 +51,14 @@ test "each column of figures sorts by its own bidder's" {
   tab.click(heading)
   expect tab.texts(css("tbody td:nth-child(3)")).join(", ") == order
 }
+
+const button_padding = 6.0
+
+test "the headings Item and Description start where their columns' text does" {
+  tab = open_step("Line up")
+  for column in 1..=2 {
+    heading = tab.bounding_box(css(".schedule th:nth-child({column}) button"))
+    text = tab.bounding_box(css(".schedule tbody tr:first-child td:nth-child({column}) > *"))
+    expect (heading.x + button_padding - text.x).abs() < 1.0
+  }
+}
