@@ -191,6 +191,26 @@ test "a foot that can't be priced is refused, with the bidder and the row" {
   }
 }
 
+test "work with “discount” in its name is refused, and comes in once it's reworded either way" {
+  set_time_limit(120s)
+  tab = paste_feet("3,Paving at the discount store,m2,10,20,200", "")
+  said = tab.texts(css(".summary")).join("")
+  expect said.starts_with("Ash's bid can't be read. In the row “3 Paving at the discount store")
+  expect said.contains("take the word “discount” out") and said.contains("as a lump sum")
+  expect tab.is_disabled("Compare these bids")
+
+  tab.type("First bid", ash + "3,Paving at the store,m2,10,20,200")
+  expect tab.has_text(css(".summary"), "3 items line up")
+  tab.type("Schedule", schedule + "3,Paving at the discount store,m2,10")
+  expect tab.has_text(css(".summary"), "The schedule can't be read. In the row “3 Paving")
+
+  tab.type("Schedule", "")
+  tab.type("First bid", ash + "3,Discount,sum,1,50,50")
+  expect tab.texts(css(".foot p")) == ["“3 Discount”: a fixed discount of $50.00."]
+  accept(tab, "0 irregularities")
+  expect totals(tab) == ["$1,250.00", "$1,400.00"]
+}
+
 fn foot_cells(tab: BrowserTab, side: Str) -> List<Text> {
   tab.texts(css(".foot-table.side-{side} tbody td"))
 }

@@ -1,6 +1,7 @@
 // Reads the rows below a bid's last item: its markups, its discount and its tax.
 import ../rules/figures { Cents, Money, Percent }
 import ../rules/tender { Name, Offer, Percentage }
+import ../rules/units
 import ../rules/written { Written }
 import ./foot_names {
   names_a_discount, names_a_tax, percentage_in, percentages_in, without_percentage,
@@ -112,11 +113,26 @@ fn lump_discount(cells: Cells) -> Offer? {
   :fixed(rate)
 }
 
+// Work has a quantity and a unit. So may a discount, but only as a percentage or a lump sum.
+fn could_be_work(cells: Cells) -> Bool {
+  if not has_number(cells.quantity) or units.unit_key(cells.unit) is "" | "%" { return false }
+  if units.step(cells.unit, 1) is not none { return true }
+
+  // A unit such as "item" is a lump sum only if there's one of it.
+  is_one = (read_quantity(unsigned(cells.quantity)) == 1) catch _ { false }
+  not is_one and percentage_cell(cells) is none
+}
+
+const work_or_discount = "It has a quantity and a unit, so it could be either work or a discount. "
+  + "If it's work, take the word “discount” out of its name. If it's a discount, write it as a "
+  + "lump sum, with the unit “sum” and the quantity 1, or as a percentage, with the unit “%”."
+
 pub fn read_foot_row(cells: Cells, kind: Kind) -> FootLine {
   claim if succeeds {
     result.label == cells.label() and result.role.kind() == some(kind)
   }
 
+  if kind == :discount and could_be_work(cells) { fail Unreadable { why: work_or_discount } }
   written = written_name(cells)
   if written.description.is_empty() { fail Unreadable { why: "It has no description." } }
   description = without_percentage(written.description)

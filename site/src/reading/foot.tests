@@ -49,7 +49,36 @@ test "a discount is a percentage if it has one, and otherwise a fixed amount" {
     )
   ) == some(:fixed(500))
   expect offer(each(",Discount,%", "9,Discount,LS,1,,")) is none
-  expect why(ash + "9,Discount,m3,100,-1,").contains("needs a percentage or an amount")
+  expect why(ash + "9,Discount,,100,-1,").contains("needs a percentage or an amount")
+}
+
+test "a discount with a quantity and a unit could be work, so it's refused wherever it stands" {
+  row = each(
+    "3,Paving at the discount store,m2,10,20,200",
+    "3,Paving at the discount store,m2,10,,",
+    "3,Paving at the discount store,m2,1,20,20",
+    "3,Discount store signs,item,4,50,200",
+    "3,Discount 5%,m2,10,20,200",
+    "9,Discount,m3,100,-1,",
+  )
+  expect why(ash + row + each("", "\n4,Kerb,m,5,2,10")).ends_with(work_or_discount)
+}
+
+test "a discount may be a percentage or a lump sum, or lack either a quantity or a unit" {
+  expect offer(
+    each("3,Discount,%,10,,130", "3,Discount,sum,10%,,130", "3,Discount,sum,1300,10%,130")
+  ) == some(:percentage(ten_percent(130)))
+  expect offer(
+    each(
+      "3,Discount,sum,1,50,50",
+      "3,Discount,Item,1.00,50,50",
+      "3,Discount,L.S.,-1,50,-50",
+      "3,Discount,m2,,,50",
+      "3,Discount,m2,-,,50",
+      "3,Discount,,10,5,50",
+      "3,Discount,-,1,50,50",
+    )
+  ) == some(:fixed(50))
 }
 
 test "headings, sums and items stay what they are" {
