@@ -21,6 +21,14 @@ pub fn Start.cents(self) -> Cents {
   }
 }
 
+pub fn start_of(tender: Tender, side: Side) -> Start {
+  if tender.bidders.of(side).stated_total is some(total) {
+    :submitted(total.units)
+  } else {
+    :summed(written_sum(tender, side))
+  }
+}
+
 // A correction also moves each percentage below it. `from_items` is what the corrections to items
 // do to the percentages, and `from_foot` is what those to the foot's own rows do.
 pub data Audit { start: Start, adjustments: List<Adjustment>, from_items: Cents, from_foot: Cents }
@@ -111,12 +119,6 @@ pub fn audit(tender: Tender, comparison: Comparison, side: Side) -> Audit {
     adjustments.push(Adjustment { finding, cents: effect(tender, comparison, finding) })
   }
 
-  start: Start = if tender.bidders.of(side).stated_total is some(total) {
-    :submitted(total.units)
-  } else {
-    :summed(written_sum(tender, side))
-  }
-
   // What the bid would come to if only its foot were corrected.
   items = items_sum(tender, side)
   halfway = comparison.feet.of(side).total(items)
@@ -127,7 +129,7 @@ pub fn audit(tender: Tender, comparison: Comparison, side: Side) -> Audit {
   }
 
   Audit {
-    start,
+    start: start_of(tender, side),
     adjustments,
     from_items: comparison.estimated.of(side) - halfway - (comparison.subtotals.of(side) - items),
     from_foot: halfway - written_sum(tender, side) - in_foot.sum(it => it.cents),
