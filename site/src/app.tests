@@ -57,6 +57,10 @@ test "no step vouches for a total that the page doesn't have" {
 
   is_right = stated.a == some(50) and stated.b == some(50) and not has_slip
   stated_count = Side.all.count(side => stated.of(side) is not none)
+  in_letters = Side.all.count(side => {
+    stated.of(side) is some(total) and (total != 50 or (side == :b and has_slip))
+  })
+
   tab = open_tender(tender)
   for step in Step.all {
     go_to(tab, step.title)
@@ -67,9 +71,9 @@ test "no step vouches for a total that the page doesn't have" {
         == (step == :settle and stated.of(side) is none)
     }
 
-    // A stated total is in the masthead, and again in the report.
+    // A stated total is in the masthead, and again in the report and in any letter about a slip.
     mentions = screen.lower_ascii().split_text("submitted").list().size - 1
-    expect mentions == stated_count * (if step == :report { 2 } else { 1 })
+    expect mentions == if step == :report { 2 * stated_count + in_letters } else { stated_count }
   }
 }
 

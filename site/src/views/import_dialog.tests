@@ -102,7 +102,7 @@ fn expect_addition_slip_of_50(tab: BrowserTab, label: Str) {
   expect tab.texts(css(".audit.side-a dd")) == ["$1,250.00", "+$50.00", "$1,300.00"]
 
   // The question on rock is about its high rate.
-  expect tab.texts(css(".questions strong")) == ["Bid total.", "2 Rock."]
+  expect tab.texts(css(".questions strong")) == ["Bid total.", "2 Rock.", "Your corrected total."]
   expect tab.texts(css(".questions.side-a li"))[0]
     .contains("The amounts add up to $1,300.00, but the bid's total is $1,250.00.")
 }

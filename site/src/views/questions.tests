@@ -8,10 +8,15 @@ with test_tabs
 
 test "each bidder is asked about their own irregularities and high rates" {
   tab = open_step("Report")
-  expect tab.texts(css(".questions.side-a strong"))
-    == ["2.4 Dewatering.", "3.3 Pipe bedding.", "2.2 Rock excavation.", "2.3 Unsuitable soil."]
+  expect tab.texts(css(".questions.side-a strong")) == [
+    "2.4 Dewatering.",
+    "3.3 Pipe bedding.",
+    "2.2 Rock excavation.",
+    "2.3 Unsuitable soil.",
+    "Your corrected total.",
+  ]
   expect tab.texts(css(".questions.side-b strong"))
-    == ["4.1 Road base.", "4.3 Concrete kerb.", "Bid total."]
+    == ["4.1 Road base.", "4.3 Concrete kerb.", "Bid total.", "Your corrected total."]
 }
 
 test "a bidder's questions can be copied, even while a blank holds up the totals" {
@@ -39,7 +44,7 @@ fn subjects(tab: BrowserTab, side: Side, name: Str) -> List<Text> {
 fn expect_own_words(tab: BrowserTab, birch_side: Side) {
   expect subjects(tab, birch_side.other(), "Ash") == ["2 Rock (sublet to Smith)."]
   expect (tab.copied() else "").contains("your rate of $30.00 / m3")
-  expect subjects(tab, birch_side, "Birch") == ["2 Rock."]
+  expect subjects(tab, birch_side, "Birch") == ["2 Rock.", "Your corrected total."]
   for text in tab.texts(css(".questions.side-{birch_side.name}")) + [tab.copied() else ""] {
     expect text.contains("but the bid says $250.00") and not text.contains("Smith")
   }
@@ -90,7 +95,8 @@ test "an item that only the other bid lists is a blank that's named to the panel
 test "a bidder is asked about an item of the schedule's that they left out" {
   council = schedule + "3,Night working,LS,1\n"
   tab = open_import(from_ash_and_birch(with_night_work, birch, council: council))
-  expect subjects(tab, :b, "Birch") == ["3 Night working."] and tab.count(css(".left-out")) == 0
+  expect subjects(tab, :b, "Birch") == ["3 Night working.", "Your corrected total."]
+    and tab.count(css(".left-out")) == 0
   expect (tab.copied() else "").contains("No price is given for 1 LS.")
 }
 
@@ -100,5 +106,5 @@ test "a tender that was saved without the bids' own words opens, with its letter
   tab = open_tab("/")
   tab.store(:local, "tender", saved_earlier)
   tab.reload()
-  expect subjects(tab, :b, "Birch") == ["2 Rock (sublet to Smith)."]
+  expect subjects(tab, :b, "Birch") == ["2 Rock (sublet to Smith).", "Your corrected total."]
 }

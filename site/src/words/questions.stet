@@ -7,10 +7,12 @@ import ../rules/corrections { price }
 import ../rules/figures { Cents }
 import ../rules/findings { Finding, findings, wrong_addition }
 import ../rules/high_rates { high_rates }
+import ../rules/own_total { own_total }
 import ../rules/tender { Addition, Currency, Item, Side, Tender }
 import ../rules/written { items_sum, written_sum }
 import ./findings as described
 import ./format
+import ./own_total as total_words
 
 pub data Question { subject: Text, text: Text }
 
@@ -73,6 +75,12 @@ fn about_zero_rate(item: Item) -> Question {
   Question { subject: format.label(item), text }
 }
 
+fn about_total(tender: Tender, side: Side) -> Question {
+  (own, foot) = (own_total(tender, side), own_foot(tender, side))
+  text = total_words.acceptance(own, tender.policy.slips, foot, tender.currency)
+  Question { subject: "Your corrected total", text }
+}
+
 // The positions, among the items that this bidder knows of, of those on which their rate is high.
 // It's all that their questions take from the other bid, the engineer's rates or the panel's
 // ranges.
@@ -87,6 +95,7 @@ fn questions_from(
   on_foot: [Question],
   addition: Addition?,
   high_at: [Int],
+  on_total: Question,
 ) -> List<Question> {
   found = findings(seen).filter(it => it.side == side and it.place is :line(_, _))
   var irregular = found.map(it => about_finding(seen, it))
@@ -97,7 +106,7 @@ fn questions_from(
 
   high = high_at.map(at => about_high_rate(seen, at, side))
   free = seen.items.filter(it => it.quotes.of(side).rate == some(0)).map(it => about_zero_rate(it))
-  irregular + high + free
+  if irregular.is_empty() { high + free } else { irregular + high + free + [on_total] }
 }
 
 pub fn questions(tender: Tender, side: Side) -> List<Question> {
@@ -109,6 +118,7 @@ pub fn questions(tender: Tender, side: Side) -> List<Question> {
     about_foot(own_foot(tender, side), items_sum(tender, side), tender.currency),
     wrong_addition(tender, side),
     high_items(tender, side),
+    about_total(tender, side),
   )
 }
 

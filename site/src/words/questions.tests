@@ -28,10 +28,12 @@ test "a missing figure and a rate of zero each get a question" {
   ])
   expect questions(tender, :a).map(it => it.text) == [
     "The amount is $50.00, but no rate is given. What rate would apply if the quantity changed?",
+    about_total(tender, :a).text,
   ]
   expect questions(tender, :b).map(it => it.text) == [
     "The rate is $5.00, but no amount is given. Was this item counted in your total?",
     "The rate is zero. Will you do this work at no charge, whatever its final quantity?",
+    about_total(tender, :b).text,
   ]
 }
 
@@ -76,7 +78,7 @@ test "the first bid's wording stays out of the second bidder's letter, schedule 
   bids = Pair { a: top + "1,Rock (sublet to Smith),m,5,10,50", b: top + "1,Rock,m,5" }
   schedule = each("", top + "1,Rock,m,5")
   tender = Pasted { bids, schedule }.read(:dollar).tender
-  expect questions(tender, :b).map(it => it.subject) == ["1 Rock"]
+  expect questions(tender, :b).map(it => it.subject) == ["1 Rock", "Your corrected total"]
 }
 
 table Prices | cells: Str {
@@ -146,7 +148,7 @@ test "an amount that the panel enters for an item that's left out counts in the 
   tender.items[2].quotes.b = quote(60, 60)
   expect questions(tender, :b).is_empty()
   tender.items[2].quotes.b = quote(60, 70)
-  expect questions(tender, :b).map(it => it.subject) == ["Bid total"]
+  expect questions(tender, :b).map(it => it.subject) == ["Bid total", "Your corrected total"]
   expect letter(tender, :b).contains("The amounts add up to $1,470.00")
 }
 
@@ -171,8 +173,10 @@ test "a wrong or missing amount for a percentage is asked about, and so is a sch
     "Overheads: 10% of $1,300.00 is $130.00, but the bid says $125.00. Which figure did you intend?",
     "Discount: 2.5% of $1,425.00 is $35.63, but no amount is given. Was it counted in your total?",
   ]
-  expect questions(tender, :b).map(it => "{it.subject}: {it.text}")
-    == ["Overheads: No percentage is given. {left_out}"]
+  expect questions(tender, :b).map(it => "{it.subject}: {it.text}") == [
+    "Overheads: No percentage is given. {left_out}",
+    "Your corrected total: {about_total(tender, :b).text}",
+  ]
 }
 
 test "the other bid's markups and discount change no word of a letter" (
@@ -221,4 +225,38 @@ test "the questions on a foot are about just what Settle lists" (
   for at, finding in listed {
     expect asked[at].text.starts_with(described.problem(tender, finding))
   }
+}
+
+// Each sum of money in the text, in cents.
+fn sums_in(text: Str) -> List<Int> {
+  text.words().list().filter(word => word.has('$')).map(word => {
+    digits = word.bytes.filter(c => c.is_digit()).utf8_lossy().to_int() else panic("it's a sum")
+    if word.starts_with("−") { -digits } else { digits }
+  })
+}
+
+test "the figures in the last question agree with one another, and with the slow model" (
+  drawn: Drawn,
+  stated: Money?,
+  side: Side,
+) {
+  var tender = drawn.tender()
+  tender.bidders.of(side).stated_total = stated
+  asked = questions(tender, side).last() else panic("no drawn item has an amount")
+  sums = sums_in(asked.text)
+  if stated is some(total) { expect sums[0] == total.units }
+  expect sums[1] == drawn.total(side, tender.items.map(it => it.quantity))
+  if sums[0] == sums[1] {
+    expect sums.size == 2 and asked.text.contains("which is unchanged.")
+  } else {
+    expect sums[2..] == [(sums[1] - sums[0]).abs()]
+    expect asked.text.contains(if sums[1] > sums[0] { " more." } else { " less." })
+  }
+}
+
+test "any irregularity brings the question on the total, and a rate of zero doesn't" {
+  prices = each(Prices.all)
+  tender = from_ash_and_birch(ash, birch + "3,Kerb,m,10,{prices.cells}").read(:dollar).tender
+  expect questions(tender, :b).any(it => it.subject == "Your corrected total")
+    == (prices is not :sound | :free)
 }

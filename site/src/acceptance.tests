@@ -1,0 +1,111 @@
+// The cases of the ticket on asking each bidder to accept their corrected total.
+import test_tabs { BrowserTab, css }
+import ./pages { go_to, open_step, open_tender, totals }
+import ./reading/samples { ash, birch, from_ash_and_birch, schedule }
+
+with test_tabs
+
+fn open_report(a: Str, b: Str, council: Str = "") -> BrowserTab {
+  tab = open_tender(from_ash_and_birch(a, b, council: council).read(:dollar).tender)
+  go_to(tab, "Report")
+  tab
+}
+
+fn subjects(tab: BrowserTab, side: Str) -> List<Text> {
+  tab.texts(css(".questions.side-{side} strong"))
+}
+
+// What a bidder's last question says, once it's checked that it's about their total.
+fn last_question(tab: BrowserTab, side: Str) -> Text {
+  said = tab.texts(css(".questions.side-{side} li:last-child")).join("")
+  expect said.starts_with("Your corrected total. ")
+  said.strip_prefix("Your corrected total. ") else said
+}
+
+fn expect_figures(tab: BrowserTab, side: Str, submitted: Str, corrected: Str, change: Str) {
+  said = last_question(tab, side)
+  expect said.starts_with("You submitted a total of {submitted} before tax.")
+  expect said.contains("is {corrected} before tax, which is {change}.")
+}
+
+const slipped = ash.replace("30,300", "30,250")
+
+const fifty_more = "You submitted a total of $1,250.00 before tax. Where a rate and its amount "
+  + "disagree, the rate prevails. On the scheduled quantities, your corrected total for the work "
+  + "that you priced is $1,300.00 before tax, which is $50.00 more. Please confirm in writing that "
+  + "you accept this total."
+
+test "a slip brings the question last, on the page, on paper and when copied, settled or not" {
+  set_time_limit(120s)
+  tab = open_report(slipped + ",Total,,,,1250", birch)
+  if each(false, true) {
+    go_to(tab, "Settle")
+    tab.click("Settle 2 Rock for Ash")
+    go_to(tab, "Report")
+  }
+
+  expect subjects(tab, "a") == ["2 Rock.", "2 Rock.", "Your corrected total."]
+  expect last_question(tab, "a") == fifty_more
+  expect tab.has_text(css(".questions.side-b"), "This bid raises no questions.")
+  tab.click("Copy the questions for Ash")
+  expect (tab.copied() else "").ends_with("\n3. Your corrected total\n{fifty_more}\n")
+  tab.set_printing(true)
+  expect tab.screen().contains(fifty_more)
+}
+
+test "when the amount prevails, the question says so, and that the total is unchanged" {
+  tab = open_report(slipped + ",Total,,,,1250", birch)
+  go_to(tab, "Settle")
+  tab.click("The amount prevails")
+  go_to(tab, "Report")
+  expect last_question(tab, "a").contains("disagree, the amount prevails.")
+  expect_figures(tab, "a", "$1,250.00", "$1,250.00", "unchanged")
+}
+
+test "an addition slip brings the question, and a high rate doesn't" {
+  tab = open_report(ash, birch + ",Total,,,,1490")
+  expect_figures(tab, "b", "$1,490.00", "$1,400.00", "$90.00 less")
+  expect subjects(tab, "a") == ["2 Rock."]
+}
+
+test "the total has the bid's own markups and discount in it, and no tax" {
+  tab = open_report(
+    slipped + "3,Overheads,%,,10,125\n,Total,,,,1375",
+    birch
+      + "3,Overheads,%,,5,60\n,Discount,,,,100\n,Total excl VAT,,,,1360\n,VAT 20%,,,,272\n"
+      + ",Grand total,,,,1632",
+  )
+  expect_figures(tab, "a", "$1,375.00", "$1,430.00", "$55.00 more")
+  expect_figures(tab, "b", "$1,360.00", "$1,370.00", "$10.00 more")
+  expect last_question(tab, "a")
+    .contains("above it. On the scheduled quantities, with your markup,")
+  expect last_question(tab, "b").contains("with your markup and discount,")
+  expect totals(tab) == ["$1,430.00", "$1,370.00"]
+}
+
+test "with no stated total, it starts from the sum of the amounts, and doesn't call that submitted" {
+  said = last_question(open_report(ash, birch.replace("20,200", "20,2000")), "b")
+  expect said.contains("its amounts add up to $3,200.00.") and not said.contains("submitted")
+  expect said.contains("is $1,400.00 before tax, which is $1,800.00 less.")
+}
+
+test "the total is on the schedule's quantities" {
+  tab = open_report(
+    ash + ",Total,,,,1300",
+    birch + ",Total,,,,1400",
+    council: schedule.replace("100", "120"),
+  )
+  expect_figures(tab, "a", "$1,300.00", "$1,500.00", "$200.00 more")
+  expect_figures(tab, "b", "$1,400.00", "$1,640.00", "$240.00 more")
+}
+
+test "a bidder with a blank is given no total, even once it's settled, and the other bidder is" {
+  tab = open_step("Settle")
+  if each(false, true) { tab.click("Reopen 2.4 Dewatering for Harlow Civil") }
+  go_to(tab, "Report")
+  expect last_question(tab, "a")
+    == "You submitted a total of $935,077.50 before tax. Where a rate and its amount disagree, the "
+      + "rate prevails. Your bid leaves a price blank, so this letter can't give your corrected "
+      + "total. You will be asked separately to accept it in writing."
+  expect_figures(tab, "b", "$957,508.00", "$964,058.00", "$6,550.00 more")
+}
