@@ -109,3 +109,41 @@ test "a bidder with a blank is given no total, even once it's settled, and the o
       + "total. You will be asked separately to accept it in writing."
   expect_figures(tab, "b", "$957,508.00", "$964,058.00", "$6,550.00 more")
 }
+
+fn warnings(tab: BrowserTab) -> List<Text> {
+  go_to(tab, "Report")
+  tab.texts(css(".other-total")).map(it => Text(it.cut_text(" A letter").0))
+}
+
+test "a row that only the other bid lists stays out of the total, and the panel is warned" {
+  set_time_limit(120s)
+  (row, label, reported) = each(
+    ("3,Night working,LS,1,50,50", "3 Night working", "$1,450.00"),
+    ("3,Overheads,%,,10,130", "3 Overheads", "$1,540.00"),
+  )
+  mistaken = birch + ",Total,,,,1490"
+  alone = last_question(open_report(ash, mistaken), "b")
+  tab = open_report(ash + row, mistaken)
+  asked = "Birch is asked to accept $1,400.00, but their corrected total"
+  expect warnings(tab) == ["{asked} may differ once the blanks are settled."]
+  expect last_question(tab, "b") == alone
+  for (rule, expected) in [
+    ("Use the other bidder's rate", List<Text>() + ["{asked} in this report is {reported}."]),
+    ("Deem it included in other rates", List<Text>()),
+  ] {
+    go_to(tab, "Settle")
+    tab.click(rule)
+    tab.click("Settle {label} for Birch")
+    expect warnings(tab) == expected and last_question(tab, "b") == alone
+  }
+}
+
+test "there's no warning about a letter that has no total, or for the other bid's blank" {
+  nights = ash + "3,Night working,LS,1,50,50"
+  (a, b) = each(
+    (nights, birch),
+    (nights, birch.replace("20,200", ",")),
+    (ash.replace("30,300", ","), birch + ",Total,,,,1490"),
+  )
+  expect warnings(open_report(a, b)).is_empty()
+}

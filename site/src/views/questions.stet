@@ -2,9 +2,10 @@ import icons { Icon }
 import widgets/toasts
 import ../desk
 import ../rules/confidence { is_known_to, name_for }
+import ../rules/own_total { has_untold_correction }
 import ../rules/tender { Markup, Side }
 import ../words/format
-import ../words/questions { letter, questions }
+import ../words/questions { letter, questions, total_to_accept }
 
 pub view Questions() {
   <section class="stack">
@@ -16,7 +17,10 @@ pub view Questions() {
         "version of this page it may not be, so read those questions before sending them."
       </p>
     </hgroup>
-    for side in Side.all { <LeftOut side={side}/> }
+    for side in Side.all {
+      <LeftOut side={side}/>
+      <OtherTotal side={side}/>
+    }
     <div class="both">
       for side in Side.all { <QuestionsFor side={side}/> }
     </div>
@@ -43,6 +47,26 @@ view LeftOut(side: Side) {
 
   <p class="left-out alert warning">
     "Left out of {name}'s questions, since only {rival}'s bid lists {them}: {@labels.join("; ")}."
+  </p>
+}
+
+// This is for the panel too, since the letter can't say that anything is missing from its total.
+view OtherTotal(side: Side) {
+  if not has_untold_correction(desk.tender, side) { return }
+
+  asked = total_to_accept(desk.tender, side) else return
+  reported = desk.comparison?.estimated.of(side)
+
+  if reported == some(asked) { return }
+
+  <p class="other-total alert warning">
+    "{desk.tender.name(side)} is asked to accept {desk.money(asked)}, but their corrected total "
+    if reported is some(cents) {
+      "in this report is {desk.money(cents)}. "
+    } else {
+      "may differ once the blanks are settled. "
+    }
+    "A letter doesn't price or correct an item or a markup that's left out of its questions."
   </p>
 }
 

@@ -122,6 +122,12 @@ pub fn questions(tender: Tender, side: Side) -> List<Question> {
   )
 }
 
+// The total that this bidder is asked to accept, if their letter has one.
+pub fn total_to_accept(tender: Tender, side: Side) -> Cents? {
+  if not questions(tender, side).has(about_total(tender, side)) { return none }
+  own_total(tender, side).corrected?.total
+}
+
 fn letter_from(title: Str, name: Str, asked: [Question]) -> Text {
   var text = "{title}: questions for {name}\n"
   for at, question in asked {
