@@ -106,6 +106,7 @@ proof fn blank_markups_are_seen(tender: Tender, side: Side) {
     == tender.markups.any(it => name_for(it, side) is not none and it.quotes.of(side) is none)
 }
 
+// The letter and the report have the same sum of items, and take the same charges on it.
 proof fn totals_agree(tender: Tender, side: Side) {
   spec seen = seen_by(tender, side)
   claim if compare(tender) is some(compared)
@@ -123,6 +124,7 @@ proof fn totals_agree(tender: Tender, side: Side) {
   }
 }
 
+// Hiding the other bid changes no correction to a bidder's own figures.
 proof fn seen_corrections(tender: Tender, side: Side) {
   claim added_to(seen_by(tender, side).items, side, tender.policy.slips)
     == added_to(tender.items.filter(item => is_known_to(item, side)), side, tender.policy.slips)
