@@ -50,3 +50,48 @@ Each follows a rule or a gap that README.md gives, and each could hurt. The impo
    - With Ash's Rock at an amount of 3000, and `,Discount,,,,2000`, Ash is asked to accept −$700.00.
    - A bid with only rates can't have a fixed discount, which is refused as "larger than the amounts above it".
    - "Rate (CAD)" is compared with "Rate (AUD)", and a quantity of "1.200" in a file with semicolons is 1.2.
+
+## 2027-01-09, at 05387d4
+
+The code is as it was for the review above, so its findings stand, and I looked elsewhere. I drove the released page in Chromium, and these held:
+- **Ranges.** On 248 random tenders with ranges, most with markups or a discount, the worst case, all 363 ways to lose and each *Try it* agreed to the cent with a separate model in exact fractions. "The fewest surprises" was always the fewest, and the trial jobs were within sampling error. With 1,000 ranges, each step took under a second.
+- **Two tabs.** After each of 2,900 random imports, edits, settlements, Undos and Redos in two tabs, the first showed just what a fresh load did. A tab that was returned to with Back caught up too.
+- **Files.** Save and Open gave back the same report. A file that was cut short, empty or doubled was refused, and damaged storage was reported and kept.
+- **Paper and controls.** I printed to A4 PDFs, with up to 400 items, and tried dragging off the chart, the slider's keys, double clicks and a phone's width.
+
+I also tried about 35 more imports. Nothing panicked. The cases use the same headings, and the same rows for Ash and Birch, as above.
+
+### Bugs, worst first
+
+**1. If any item has no number, a reworded item is counted twice, and the wrong bid is named low.**
+- Input: both bids add `,Setup,LS,1,50,50`. Birch's other rows are `1,Dig,m3,100,11,1100` and `2,Rock excavation,m3,10,10,100`. Settle at the other bidder's rate.
+- Right: both bids priced item 2, and README.md says that such a difference in wording "gets only a note". So there are three items and no blanks, and Birch is low at $1,250.00 against $1,350.00. That's what the page gives if Setup is numbered 3.
+- Seen: "4 items line up", with no note. There are two items numbered 2, and each bidder is said to have left one blank. Once those are settled, each pays for the rock twice, and Ash is low at $1,450.00 against $1,550.00, "and no one item can change that". Neither is asked anything. "Pipe 450 mm" against "Pipe 450mm" does the same. With a schedule of Dig, Rock and Setup, the import is refused, since "2 Rock excavation" supposedly "isn't in the schedule".
+
+**2. A percentage in a row's name loses its minus, so a reduction is added.**
+- Input: Ash has `3,Adjustment,%,,0,0`. Birch has `3,Adjustment (-10%),%,,,140` and `,Total,,,,1260`.
+- Right: it's refused. README.md refuses "negative prices other than a discount", and the page does refuse `3,Adjustment,%,,-10,140`. Taking it off would do too, and Birch would be low at $1,260.00.
+- Seen: it's "a markup of 10%", and Ash is "$240.00 cheaper". Birch is blamed for an addition slip, and asked to accept $1,540.00. A true minus sign, "(−10%)", is lost too.
+
+**3. A replaced tender is lost, though the page promised that Undo would bring it back.**
+- Input: import Ash and Birch. Then import two bids with 100 slips, such as `N,Work N,m,10,5,50` and `N,Work N,m,10,6,61` for N from 1 to 100, and press Replace. Settle each slip, and then press Undo until it's disabled.
+- Right: the first tender comes back. The panel agreed to replace it on being told "Undo can bring it back until you leave the page", and neither the page nor README.md gives another limit. A warning that's true would do too.
+- Seen: Undo stops at the second import, and the first tender is gone. With 99 slips it comes back. It's also gone after just one change in a second tab, such as choosing a rule, and nothing says so.
+
+### For the owner to decide
+
+Each follows a rule in README.md, or falls in a gap between its rules, and each could hurt.
+
+1. **Prices with VAT are compared with prices without it.** Ash's headings are "Rate (incl. VAT)" and "Amount (incl. VAT)", with rates of 12 and 36, which come to $1,300.00 before 20% VAT. Birch's say "(excl. VAT)". Birch is "$160.00 cheaper", with no note or irregularity, though bids are to be compared before tax.
+2. **A blank markup with a quantity of 1 is priced at 1%.** Ash has `3,Overheads,%,1,10,130`, and Birch `3,Overheads,%,1,,`, or a dash for its rate. Birch's is "a markup of 1%" with a missing amount, so the rule for blanks never applies, even if the 1 is from the schedule. Birch is low at $1,414.00 and is asked to accept that, where Ash's percentage would make it $1,540.00. Likewise `3,Discount,%,1,,140` is corrected to $14.00.
+3. **When the amount prevails, a miscopied quantity multiplies it.** The schedule has 100 m3 of Dig, and Ash has `1,Dig,m3,10,10,1000` and `,Total,,,,1300`. Its rate and amount are both right for 100 m3, yet Dig counts as $10,000.00. Ash's letter says that "the amount prevails", and asks it to accept $10,300.00.
+4. **A row at the foot that has a unit or a quantity is an item.** The import doesn't list these among the rows of the foot.
+   - Ash has `3,Overheads 20%,sum,1,260,260`, and Birch `3,Overheads 5%,sum,1,70,70`. Both are frozen, with only a note on wording. The page says that Ash is the cheaper at 145.01 m3 of Dig, but with the percentages Birch still is, by $62.99.
+   - Birch's `3,VAT 20%,sum,1,280,280` is in its total, and is a blank for Ash.
+   - With `,Total,,110,,1300` and `,Total,,110,,1400`, where the quantities were added up too, each total is an item with a missing rate. The bidders are asked to accept $2,600.00 and $2,800.00, as "unchanged".
+5. **The first bidder's wording decides which rates are questioned.** With no schedule, if Ash calls its Rock "Hard dig", its high rate isn't pointed out. If the bids change places, it is.
+6. **Smaller ones.**
+   - With no schedule, items 01 and 02 don't match 1 and 2, which is what a spreadsheet makes of them. At the other bidder's rate, the bids are "level to the cent" at $2,700.00.
+   - `,Discount,,10,,` is "an empty discount, left out". The item form takes a lump sum called "Discount", and adds it.
+   - A range of 10 to 10 isn't kept, so Rock is still likely to grow. One of 9.999 to 10 rules that out.
+   - On the screen, the report cuts an item number such as "E.222.10.2" to "E.222.…". On A4, a range as long as "100.125 to 1,200,000.125 cubic metres" pushes part of the Remark column off the sheet.
