@@ -123,3 +123,63 @@ test "where some item has no number, numbers may start again, but can't be swapp
   expect why(rows, rows.replace("1,Dig", "2,Dig"), council: rows)
     .starts_with("Birch gives “Dig” the number 2, but it's item 1 in the schedule.")
 }
+
+type Number = usual | other | missing
+type Term = dig | excavate | trench
+
+// How one list has a piece of work, and whether it gives that number to a further row.
+data Entry { number: Number, term: Term, is_repeated: Bool }
+data Entries { a: Entry, b: Entry, council: Entry }
+type Works = List<Entries> where 1 <= it.size <= 2
+
+// The rate tells the works apart, and is 9 for any further row.
+fn entry_rows(work: Int, entry: Entry, whose: Str) -> Text {
+  number = if entry.number == :missing { "" } else { "{work}.{Int(entry.number)}" }
+  further = if entry.is_repeated { "{number},{whose}'s extra {work},m,1,9,9\n" } else { "" }
+  "{number},{entry.term.name} {work},m,1,{work},{work}\n{further}"
+}
+
+fn is_one_item(one: Entry, other: Entry, lists: [Entry]) -> Bool {
+  is_repeated = lists.any(it => it.is_repeated and it.number == one.number)
+  one.term == other.term
+    or (one.number != :missing and one.number == other.number and not is_repeated)
+}
+
+test "work is counted once if its wording agrees, or else a number that no list repeats" (
+  works: Works,
+) {
+  has_schedule = each(false, true)
+  setup = ",Setup,LS,1,9,9\n"
+  var a = Text(setup), b = Text(setup), council = Text(setup)
+  for work, drawn in works {
+    a.add(entry_rows(work, drawn.a, "Ash"))
+    b = entry_rows(work, drawn.b, "Birch") + b
+    council.add(entry_rows(work, drawn.council, "The council"))
+    council.add(",Ash's extra {work},m,1\n,Birch's extra {work},m,1\n")
+  }
+
+  are_counted_once = works.map(drawn => {
+    if not has_schedule { return is_one_item(drawn.a, drawn.b, [drawn.a, drawn.b]) }
+
+    // A bid's row is the schedule's, or is the other bid's row that has the schedule's wording.
+    lists = [drawn.a, drawn.b, drawn.council]
+    scheduled = lists.filter(it => it.term == drawn.council.term)
+    [drawn.a, drawn.b].all(own => scheduled.any(it => is_one_item(own, it, lists)))
+  })
+
+  found = lined_up(a, b, council: if has_schedule { council } else { none }) catch e {
+    expect has_schedule and are_counted_once.has(false) and e.why.contains("isn't in the schedule")
+    return
+  }
+
+  for work, drawn in works {
+    priced = found.tender.items.filter(item => {
+      Side.all.any(side => item.quotes.of(side).rate?.units == some(work * 100))
+    })
+
+    expect priced.size == (if are_counted_once[work] { 1 } else { 2 })
+    standard = if has_schedule { drawn.council } else { drawn.a }
+    is_noted = found.notes.any(it => it.ends_with(" “{drawn.b.term.name} {work}”."))
+    expect is_noted == (are_counted_once[work] and drawn.b.term != standard.term)
+  }
+}
