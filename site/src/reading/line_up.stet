@@ -8,6 +8,7 @@ import ../words/format
 import ./foot { FootLine, Sum }
 import ./foot_names { names_a_tax, percentages_in }
 import ./line_up_feet { discount_in, has_markups, line_up_markups, markup_notes }
+import ./matching { Matching, match_rows }
 import ./numbers { Unreadable }
 import ./sheet { Sheet, SheetItem }
 
@@ -31,27 +32,22 @@ type ByKey = Map<Text, SheetItem>
 
 fn label(item: SheetItem) -> Text { "“{"{item.code} {item.description}".trim()}”" }
 
-// What an item is matched by.
-spec fn key_of(code: Str, description: Str, uses_codes: Bool) -> Str {
-  unicode.name_key(if uses_codes { code } else { description })
+spec fn is_keyed(items: ByKey, matching: Matching) -> Bool {
+  every key, item in items { key == matching.key(item.code, item.description) }
 }
 
-spec fn is_keyed(items: ByKey, uses_codes: Bool) -> Bool {
-  every key, item in items { key == key_of(item.code, item.description, uses_codes) }
-}
-
-fn by_key(sheet: Sheet, whose: Str, uses_codes: Bool) -> ByKey {
+fn by_key(sheet: Sheet, whose: Str, matching: Matching) -> ByKey {
   claim if succeeds {
-    is_keyed(result, uses_codes)
+    is_keyed(result, matching)
       and (every _, item in result { sheet.items.has(item) })
       and every item in sheet.items {
-        result.get(key_of(item.code, item.description, uses_codes)) == some(item)
+        result.get(matching.key(item.code, item.description)) == some(item)
       }
   }
 
   var items = ByKey()
   for item in sheet.items {
-    key = unicode.name_key(if uses_codes { item.code } else { item.description })
+    key = matching.key(item.code, item.description)
     if items.has(key) {
       fail Unreadable { why: "{whose} lists “{key}” twice. Give every item a number of its own." }
     }
@@ -185,38 +181,34 @@ fn notes_on(bid: Bid, offered: ByKey, schedule: ByKey) -> List<Text> {
   notes
 }
 
-spec fn is_same_work(item: Item, offered: SheetItem, uses_codes: Bool) -> Bool {
-  key_of(item.code, item.description, uses_codes)
-    == key_of(offered.code, offered.description, uses_codes)
+spec fn is_same_work(item: Item, offered: SheetItem, matching: Matching) -> Bool {
+  matching.key(item.code, item.description) == matching.key(offered.code, offered.description)
 }
 
 // Each item has the figures and the unit that this bid gave it, gaps and all, and has no figures if
 // the bid left it out. Nothing in the bid is missing from the tender.
-spec fn has_bid(items: [Item], side: Side, sheet: Sheet, uses_codes: Bool) -> Bool {
+spec fn has_bid(items: [Item], side: Side, sheet: Sheet, matching: Matching) -> Bool {
   (every item in items {
     quote = item.quotes.of(side)
-    (quote == Quote {} or sheet.items.any(offered => is_same_work(item, offered, uses_codes)))
+    (quote == Quote {} or sheet.items.any(offered => is_same_work(item, offered, matching)))
       and every offered in sheet.items {
-        if is_same_work(item, offered, uses_codes) {
+        if is_same_work(item, offered, matching) {
           has_figures_of(quote, item.quantity, item.unit, offered)
         }
       }
-  }) and every offered in sheet.items { items.any(item => is_same_work(item, offered, uses_codes)) }
+  }) and every offered in sheet.items { items.any(item => is_same_work(item, offered, matching)) }
 }
 
 // The tender has both bids as they were read, and every item of the council's schedule.
 pub spec fn is_lined_up(items: [Item], a: Sheet, b: Sheet, council: Sheet?) -> Bool {
   opaque
 
-  any uses_codes: Bool {
-    has_bid(items, :a, a, uses_codes)
-      and has_bid(items, :b, b, uses_codes)
-      and (if council is some(sheet) {
-        every scheduled in sheet.items {
-          items.any(item => is_same_work(item, scheduled, uses_codes))
-        }
-      })
-  }
+  matching = match_rows(a, b, council)
+  has_bid(items, :a, a, matching)
+    and has_bid(items, :b, b, matching)
+    and (if council is some(sheet) {
+      every scheduled in sheet.items { items.any(item => is_same_work(item, scheduled, matching)) }
+    })
 }
 
 // Every item is confidential, and the words that it has for each bidder are from a row of their
@@ -303,7 +295,6 @@ pub spec fn has_feet(tender: Tender, a: Sheet, b: Sheet, council: Sheet?) -> Boo
     and tender.bidders.b.discount == discount_in(b.foot)
 }
 
-// Items are matched by number if every one has a number, and otherwise by description.
 pub fn line_up(bids: Pair<Bid>, council: Sheet?) -> LinedUp {
   claim if succeeds {
     is_lined_up(result.tender.items, bids.a.sheet, bids.b.sheet, council)
@@ -319,17 +310,16 @@ pub fn line_up(bids: Pair<Bid>, council: Sheet?) -> LinedUp {
       and keeps_numbers(bids.b.sheet, council else bids.a.sheet)
   }
 
-  all_items = bids.a.sheet.items + bids.b.sheet.items + (council?.items else [])
-  uses_codes = all_items.all(item => not item.code.is_empty())
+  matching = match_rows(bids.a.sheet, bids.b.sheet, council)
   offered = Pair {
-    a: by_key(bids.a.sheet, bids.a.name, uses_codes),
-    b: by_key(bids.b.sheet, bids.b.name, uses_codes),
+    a: by_key(bids.a.sheet, bids.a.name, matching),
+    b: by_key(bids.b.sheet, bids.b.name, matching),
   }
 
   schedule = if council is some(sheet) {
     check_numbers(bids.a, sheet, "the schedule")
     check_numbers(bids.b, sheet, "the schedule")
-    by_key(sheet, "The schedule", uses_codes)
+    by_key(sheet, "The schedule", matching)
   } else {
     check_numbers(bids.b, bids.a.sheet, "{bids.a.name}'s bid")
     check_numbers(bids.a, bids.b.sheet, "{bids.b.name}'s bid")
@@ -358,18 +348,18 @@ pub fn line_up(bids: Pair<Bid>, council: Sheet?) -> LinedUp {
   var tender = Tender.empty()
   tender.bidders = Pair { a: bidder(bids.a), b: bidder(bids.b) }
   tender.markups = markups
-  prove is_keyed(schedule, uses_codes)
+  prove is_keyed(schedule, matching)
   for key, listed in schedule {
     // Each item so far has both bids' figures for its key, and no key has been passed over.
     invariant every added in tender.items {
-      own_key = key_of(added.code, added.description, uses_codes)
+      own_key = matching.key(added.code, added.description)
       is_quote_of(added.quotes.a, added.quantity, added.unit, offered.a.get(own_key))
         and is_quote_of(added.quotes.b, added.quantity, added.unit, offered.b.get(own_key))
     }
 
     invariant every done, _ in schedule {
       _rest.has(done)
-        or tender.items.any(added => key_of(added.code, added.description, uses_codes) == done)
+        or tender.items.any(added => matching.key(added.code, added.description) == done)
     }
 
     item = with_unit(listed, offered.a.get(key), offered.b.get(key))
@@ -392,11 +382,11 @@ pub fn line_up(bids: Pair<Bid>, council: Sheet?) -> LinedUp {
     })
   }
 
-  prove has_bid(tender.items, :a, bids.a.sheet, uses_codes)
-  prove has_bid(tender.items, :b, bids.b.sheet, uses_codes)
+  prove has_bid(tender.items, :a, bids.a.sheet, matching)
+  prove has_bid(tender.items, :b, bids.b.sheet, matching)
   prove if council is some(sheet) {
     every scheduled in sheet.items {
-      tender.items.any(item => is_same_work(item, scheduled, uses_codes))
+      tender.items.any(item => is_same_work(item, scheduled, matching))
     }
   }
 

@@ -183,3 +183,20 @@ test "work is counted once if its wording agrees, or else a number that no list 
     expect is_noted == (are_counted_once[work] and drawn.b.term != standard.term)
   }
 }
+
+test "a row that lines up by its wording isn't taken by another that has its number" {
+  items = lined_up("2,Rock,m,5,1,5", "2,Fill,m,5,2,10\n,Rock,m,5,3,15").tender.items
+  expect items.map(it => (it.description, it.quotes.a.rate, it.quotes.b.rate))
+    == [("Rock", some(1), some(3)), ("Fill", none, some(2))]
+}
+
+test "rows that line up by number are held to one unit and one quantity" {
+  rock = ",Setup,LS,1,5,5\n2,Rock,m,5,1,5"
+  expect why(rock, "2,Stone,ft,5,1,5") == "Birch measures “2 Stone” in ft, and not in m."
+  expect why(rock, "2,Stone,m,6,1,6").contains("quantities of 5 and 6")
+}
+
+test "a reworded row is refused if the schedule and the other bid give its number to two items" {
+  expect why("2,Rock,m,5,1,5", "2,Stone,m,5,1,5", council: ",Rock,m,5\n2,Fill,m,5")
+    == "Birch prices “2 Stone”, which isn't in the schedule."
+}
