@@ -14,6 +14,15 @@ fn accepted(tab: BrowserTab, items: Int) -> List<Text> {
   totals(tab)
 }
 
+fn paste_feet(a: Str, b: Str) -> BrowserTab { paste(from_ash_and_birch(ash + a, birch + b)) }
+
+// The import is refused with the row's name, and with `advice` on how to rewrite it.
+fn expect_refused(tab: BrowserTab, rows: Str, name: Str, advice: Str) {
+  tab.type("Second bid", birch + rows)
+  expect summary(tab).starts_with("Birch's bid can't be read. In the row “{name}")
+  expect summary(tab).contains(advice) and tab.is_disabled("Compare these bids")
+}
+
 const setup = ",Setup,LS,1,50,50\n"
 
 test "a reworded item is one item, though another has no number" {
@@ -32,4 +41,40 @@ test "beside an item with no number, another may be renumbered, but two can't be
   expect summary(tab).starts_with("Birch gives “Dig” the number 2, but it's item 1 in Ash's bid.")
   tab.type("Second bid", birch.replace("2,Rock", "5,Rock") + setup)
   expect accepted(tab, 3) == ["$1,350.00", "$1,450.00"]
+}
+
+test "a row isn't taken for what one doubtful word in its name says" {
+  set_time_limit(120s)
+  tab = paste_feet("", "")
+  for (row, name, advice) in [
+    (",Tender sum after discount,,,,1260", "Tender sum after discount", "just what it is"),
+    (",Discount 10% on total,,,,140", "Discount 10% on total", "just what it is"),
+    (",Overheads 10% (excl. VAT),,,,140", "Overheads 10% (excl. VAT)", "just what it is"),
+    (",VAT 20% on total,,,,280", "VAT 20% on total", "just what it is"),
+    (",Total discount,,,,140", "Total discount", "call it just “Total”"),
+    (",Total VAT,,,,280", "Total VAT", "call it just “Total”"),
+    (",Less 10%,,,,140", "Less 10%", "call it “Discount”"),
+    (",Rebate,%,,10,140", "Rebate", "call it “Discount”"),
+    ("3,Adjustment (-10%),%,,,140", "3 Adjustment (-10%)", "call it “Discount”"),
+    ("3,Adjustment (−10%),%,,,140", "3 Adjustment (−10%)", "call it “Discount”"),
+  ] {
+    expect_refused(tab, ",Total,,,,1400\n{row}", name, advice)
+  }
+}
+
+test "HST is tax, and a total may say what it's before or after" {
+  set_time_limit(120s)
+  tab = paste_feet(
+    ",Total excl VAT,,,,1300\n,HST 13%,,,,169\n,Grand total,,,,1469",
+    ",Total before discount,,,,1400\n,Discount 10% of total,,,,140\n,Total after 10% discount,,,,1260",
+  )
+  expect tab.is_visible("“HST 13%”: tax, left out.")
+  expect accepted(tab, 2) == ["$1,300.00", "$1,260.00"]
+}
+
+test "work may have “less” in its name, and a markup a dash that stands apart" {
+  set_time_limit(120s)
+  trench = "3,Trench less than 2 m deep,m,5,4,20\n"
+  tab = paste_feet(trench + ",Overheads - 10%,,,,132", trench + ",Overheads - 5%,,,,71")
+  expect accepted(tab, 3) == ["$1,452.00", "$1,491.00"]
 }

@@ -40,3 +40,15 @@ test "the forms refuse what an import would" {
     ) fails Unreadable { .. }
   }
 }
+
+test "the markup form refuses a name that says it comes off" {
+  name = Name { description: each("Less 10%", "Rebate", "Adjustment (-10%)", "HST") }
+  draft = MarkupDraft { name, quotes: Pair { a: Figures { percent: "10" }, b: Figures {} } }
+  expect read_markup(draft, none, dig_and_rock()) fails Unreadable { .. }
+}
+
+test "the discount form refuses a name that could be a sum's" {
+  name = Name { description: each("Tender sum after discount", "Total discount") }
+  draft = DiscountDraft { name, figures: Figures { amount: "140" } }
+  expect read_discount(draft, dig_and_rock(), :a) fails Unreadable { .. }
+}
