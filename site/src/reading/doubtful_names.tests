@@ -99,3 +99,9 @@ test "no percentage is added if its name says that it comes off" {
   expect effect(row) == (if hint.comes_off { "refused" } else { "added" })
   expect effect("3,{hint.text},m,10,14,140") == "work"
 }
+
+test "a name with no such doubt is still taken at its word" {
+  expect effect(each("3,Total station survey,,,,500", ",Total less discount,,,,1200")) == "left out"
+  expect effect(each(",Less discount 10%,,,,130", ",Bonus discount,,,,130")) == "taken off"
+  expect effect(",Café façade on costs 10%,,,,130") == "added"
+}

@@ -4,9 +4,10 @@ import ../rules/tender { Name, Offer, Percentage }
 import ../rules/units
 import ../rules/written { Written }
 import ./foot_names {
-  names_a_discount, names_a_tax, percentage_in, percentages_in, without_percentage,
+  check_markup_name, names_a_discount, names_a_sum, names_a_tax, percentage_in, percentages_in,
+  without_percentage,
 }
-import ./numbers { Unreadable, read_money, read_percent, read_quantity, unsigned }
+import ./numbers { Unreadable, is_signed, read_money, read_percent, read_quantity, unsigned }
 
 // A row's cells, with no spaces at their ends.
 pub data Cells {
@@ -49,7 +50,7 @@ pub fn Role.kind(self) -> Kind? {
 
 pub data FootLine { label: Text, role: Role }
 
-pub fn has_number(cell: Str) -> Bool { cell.bytes.any(c => c.is_digit()) }
+fn has_number(cell: Str) -> Bool { cell.bytes.any(c => c.is_digit()) }
 
 fn percentage_cell(cells: Cells) -> Text? {
   [cells.rate, cells.quantity].first_where(
@@ -58,17 +59,31 @@ fn percentage_cell(cells: Cells) -> Text? {
 }
 
 // A row that has no number may have its name in that column.
-fn written_name(cells: Cells) -> Name {
+pub fn written_name(cells: Cells) -> Name {
   if cells.description.is_empty() { return Name { description: cells.code } }
   Name { code: cells.code, description: cells.description }
 }
 
-// It's for a row that's neither a heading nor a sum, and is none for an item.
-pub fn kind_of(cells: Cells) -> Kind? {
+fn is_bare(cells: Cells) -> Bool {
+  cells.unit.is_empty() and cells.quantity.is_empty() and not has_number(cells.rate)
+}
+
+fn is_heading(cells: Cells) -> Bool { is_bare(cells) and not has_number(cells.amount) }
+
+// `name` is as much of the row's label as is searched for a word that says what it is. No sum is
+// negative, so "Discount on total" is a discount if its amount has a sign.
+pub fn is_sum(cells: Cells, name: Str) -> Bool {
+  if not is_bare(cells) or not has_number(cells.amount) or is_signed(cells.amount) { return false }
+  names_a_sum(name) and not cells.label().lower_ascii().contains("% of")
+}
+
+// It's none for a heading, a sum or an item. `name` is as it is for `is_sum`.
+pub fn kind_of(cells: Cells, name: Str) -> Kind? {
+  if is_heading(cells) or is_sum(cells, name) { return none }
   is_unmeasured = cells.unit.is_empty() and (cells.quantity.is_empty() or cells.quantity.has('%'))
-  if names_a_discount(cells.label()) { return :discount }
+  if names_a_discount(name) { return :discount }
   if cells.unit != "%" and not is_unmeasured { return none }
-  if names_a_tax(cells.label()) { return :tax }
+  if names_a_tax(name) { return :tax }
   has_percentage = percentage_cell(cells) is not none
     or not percentages_in(written_name(cells).description).is_empty()
   if cells.unit == "%" or has_percentage { :markup } else { none }
@@ -133,6 +148,7 @@ pub fn read_foot_row(cells: Cells, kind: Kind) -> FootLine {
   }
 
   if kind == :discount and could_be_work(cells) { fail Unreadable { why: work_or_discount } }
+  if kind == :markup { check_markup_name(cells.label()) }
   written = written_name(cells)
   if written.description.is_empty() { fail Unreadable { why: "It has no description." } }
   description = without_percentage(written.description)

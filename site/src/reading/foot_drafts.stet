@@ -4,9 +4,10 @@ import ../rules/figures { Percent }
 import ../rules/markups { next_place }
 import ../rules/tender { Discount, Markup, Name, Pair, Percentage, Side, Tender }
 import ../rules/written { written_above }
+import ./doubtful_names { check_kind }
 import ./drafts { money_text }
-import ./foot { discount_offer, markup_quote, too_large_a_discount }
-import ./foot_names { names_a_discount, names_a_tax, without_percentage }
+import ./foot { Cells, discount_offer, markup_quote, too_large_a_discount }
+import ./foot_names { check_markup_name, names_a_discount, names_a_tax, without_percentage }
 import ./numbers { Unreadable, has_digit, read_money, read_percent, unsigned }
 
 pub data Figures { percent: Text = "", amount: Text = "" }
@@ -53,6 +54,12 @@ fn read_name(typed: Name, earlier: Name?) -> Name {
   Name { code: unicode.trim(typed.code), description }
 }
 
+// The row of a bid that a form stands for, as far as that decides what kind of row it is.
+fn as_row(name: Name, has_percentage: Bool, amount: Str = "") -> Cells {
+  unit = if has_percentage { "%" } else { "" }
+  Cells { code: name.code, description: name.description, unit, quantity: "", rate: "", amount }
+}
+
 fn read_figures(typed: Figures) -> Percentage? {
   markup_quote(read_percent(typed.percent), read_money(typed.amount))
 }
@@ -78,10 +85,13 @@ pub fn read_markup(draft: MarkupDraft, earlier: Markup?, tender: Tender) -> Mark
   }
 
   name = read_name(draft.name, earlier?.name)
+  row = as_row(draft.name, true)
+  check_kind(row)
   if names_a_discount(name.description) or names_a_tax(name.description) {
     fail Unreadable { why: "A markup can't be a discount or tax. Bids are compared before tax." }
   }
 
+  check_markup_name(row.label())
   Markup {
     name,
     origin: earlier?.origin else :panel,
@@ -98,6 +108,12 @@ pub fn read_discount(draft: DiscountDraft, tender: Tender, side: Side) -> Discou
   percent = read_percent(unsigned(draft.figures.percent))
   offer = discount_offer(percent, read_money(unsigned(draft.figures.amount)))
     else fail Unreadable { why: "A discount needs a percentage or an amount." }
+
+  // The form shows no sign, which may be what let an import take this name for a discount's.
+  if earlier?.name != draft.name {
+    check_kind(as_row(draft.name, percent is not none, amount: draft.figures.amount))
+  }
+
   discount = Discount {
     name: read_name(draft.name, earlier?.name),
     offer,

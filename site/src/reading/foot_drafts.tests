@@ -52,3 +52,11 @@ test "the discount form refuses a name that could be a sum's" {
   draft = DiscountDraft { name, figures: Figures { amount: "140" } }
   expect read_discount(draft, dig_and_rock(), :a) fails Unreadable { .. }
 }
+
+test "a discount that an import knew by its sign can be edited under the same name" {
+  var tender = dig_and_rock()
+  was = Discount { ..discount(0, :fixed(50)), name: Name { description: "Discount on total" } }
+  tender.bidders.a.discount = was
+  draft = DiscountDraft { ..discount_draft(was), figures: Figures { amount: "60" } }
+  expect read_discount(draft, tender, :a) == Discount { ..was, offer: :fixed(60) }
+}

@@ -1,10 +1,20 @@
-// What the name of a markup, a discount or a tax says.
+// What the name of a sum, a markup, a discount or a tax says.
 import unicode
-import ./numbers { Unreadable }
+import ./numbers { Unreadable, minus_signs }
 
 pub fn words_in(text: Str) -> List<Text> {
   spaced = text.lower_ascii().bytes.map(c => if c is 'a'..='z' { c } else { ' ' }).utf8_lossy()
   spaced.split(' ').list().map(word => Text(word))
+}
+
+pub const grand_totals: List<Text> = [
+  "grandtotal", "bidtotal", "totalbid", "tendertotal", "totaltender",
+]
+
+const sum_words: List<Text> = ["total", "totals", "subtotal", "subtotals", "forward", "forwarded"]
+
+pub fn names_a_sum(name: Str) -> Bool {
+  words_in(name).any(word => sum_words.has(word) or grand_totals.has(word))
 }
 
 pub fn names_a_discount(name: Str) -> Bool {
@@ -13,7 +23,31 @@ pub fn names_a_discount(name: Str) -> Bool {
 
 pub fn names_a_tax(name: Str) -> Bool {
   words = words_in(name) + words_in(name.replace(".", ""))
-  words.any(word => word is "vat" | "gst" | "tax" | "taxes")
+  words.any(word => word is "vat" | "gst" | "hst" | "pst" | "qst" | "tax" | "taxes")
+}
+
+// What follows one of these says what a row is taken on or includes, and not what it is.
+const qualifiers: List<Text> = [
+  "on", "before", "after", "excl", "exclude", "excludes", "excluded", "excluding", "exclusive",
+  "incl", "include", "includes", "included", "including", "inclusive",
+]
+
+// Gives the part of the name that's before its first qualifier, and that qualifier.
+pub fn cut_at_qualifier(name: Str) -> (Text, Text)? {
+  var at = 0
+  for word in words_in(name) {
+    if qualifiers.has(word) { return (name[..at], word) }
+    at += word.size + 1  // There's one byte between each word and the next, and some are empty.
+  }
+
+  none
+}
+
+// Whether it's just "Total" and then what's totalled, as "Total discount" and "Total GST/HST" are.
+pub fn is_total_of_discount_or_tax(name: Str) -> Bool {
+  words = words_in(without_percentage(name).replace(".", "")).filter(word => not word.is_empty())
+  words is ["total" | "totals", _, ..]
+    and words[1..].all(word => names_a_discount(word) or names_a_tax(word))
 }
 
 // Splits off the number that the text ends with. It takes in all of "2,5" or "1/2", which are then
@@ -42,6 +76,37 @@ pub fn percentage_in(name: Str) -> Text? {
   }
 
   found.first()
+}
+
+// So that "2½" is seen to be a figure, and a wide "％" to be that sign.
+fn in_plain_signs(text: Str) -> Text { unicode.nfkc(text).replace("\u{2044}", "/") }
+
+fn has_signed_percentage(name: Str) -> Bool {
+  parts = in_plain_signs(name).split('%').list()
+  for at, part in parts[..parts.size - 1] {
+    (before, _) = last_number(part) else continue
+    if minus_signs.any(it => before.ends_with(it) or parts[at + 1].starts_with(it)) { return true }
+  }
+
+  false
+}
+
+const reduction_words: List<Text> = [
+  "less", "rebate", "rebates", "deduct", "deducts", "deduction", "deductions", "reduction",
+  "reductions",
+]
+
+// A markup is always added, so its name can't say that it comes off.
+pub fn check_markup_name(name: Str) {
+  hint: Text = match words_in(name).first_where(word => reduction_words.has(word)) {
+    some(word) => "the word “{word}”"
+    none if has_signed_percentage(name) => "the minus"
+    none => return
+  }
+
+  fail Unreadable {
+    why: "A markup is added, but this one's name says that it comes off. If it does, call it “Discount” and give it as one. If it's added, take {hint} out of its name.",
+  }
 }
 
 // What's left hanging when the percentage is taken from "Bond @ 2%" or "Bond (at 2%)".

@@ -74,7 +74,7 @@ pub fn read_percent(typed: Str) -> Percent? {
   some(Percent.of(Hundredths.read(digits) else fail refusal) else fail refusal)
 }
 
-const minus_signs: List<Text> = ["-", "−", "–"]
+pub const minus_signs: List<Text> = ["-", "−", "–"]
 
 // A discount comes off however it's signed, so "-$140", "140-" and "$(140)" all lose their sign.
 pub fn unsigned(typed: Str) -> Text {

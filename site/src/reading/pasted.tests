@@ -16,7 +16,7 @@ fn item_row(number: Int) -> Text { "{number},Dig,m3,100,10,1000\n" }
 type Word = base | bid | price | tender | sum | grand | vat
 type Words = List<Word> where it.size <= 2
 
-test "the total at the foot of a bid is read, whatever it's called" (
+test "the total at the foot of a bid is read, whatever it's called, unless it may be the tax's" (
   before: Words,
   after: Words,
   total: Money,
@@ -29,7 +29,12 @@ test "the total at the foot of a bid is read, whatever it's called" (
   }
 
   label = (before.map(it => it.name) + ["total"] + after.map(it => it.name)).join(" ")
-  expect stated_total("{bid},{label},,,,{total}\n,Signed for Ash\n") == some(total)
+  bid.add(",{label},,,,{total}\n,Signed for Ash\n")
+  expect if label is "total vat" | "total vat vat" {
+    refusal(bid).contains("either the bid's total or the sum of its discount or tax")
+  } else {
+    stated_total(bid) == some(total)
+  }
 }
 
 type Line = item | title | total | grand_total | other_sum

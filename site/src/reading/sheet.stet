@@ -4,12 +4,13 @@ import unicode
 import ../rules/figures { Estimate, Money }
 import ../rules/tender { Currency }
 import ../rules/units
+import ./doubtful_names { check_kind }
 import ./foot {
-  Cells, FootLine, Sum, check_above_item, check_fixed_discount, check_order, has_number, kind_of,
+  Cells, FootLine, Sum, check_above_item, check_fixed_discount, check_order, is_sum, kind_of,
   read_foot_row,
 }
-import ./foot_names { words_in }
-import ./numbers { Unreadable, has_digit, is_figure, is_signed, read_estimate, read_money }
+import ./foot_names { grand_totals, words_in }
+import ./numbers { Unreadable, has_digit, is_figure, read_estimate, read_money }
 
 pub data SheetItem {
   code: Text,
@@ -52,19 +53,8 @@ table headings(column: Column) -> Str {
   :engineer_rate => "engineersrate"
 }
 
-const grand_totals: List<Text> = [
-  "grandtotal", "bidtotal", "totalbid", "tendertotal", "totaltender",
-]
-
 fn letters(text: Str) -> Text {
   text.lower_ascii().bytes.filter(c => c is 'a'..='z').utf8_lossy()
-}
-
-const sum_words: List<Text> = ["total", "totals", "subtotal", "subtotals", "forward", "forwarded"]
-
-fn names_a_sum(label: Str) -> Bool {
-  if label.lower_ascii().contains("% of") { return false }
-  words_in(label).any(word => sum_words.has(word) or grand_totals.has(word))
 }
 
 // "Unit Price (USD)" becomes "unitprice".
@@ -128,16 +118,7 @@ fn Header.cells(self, row: [Text]) -> Cells {
   }
 }
 
-// A heading or a sum is never a markup, a discount or tax. No sum is negative, so "Discount on
-// total" is a discount if its amount has a sign.
-fn foot_kind(cells: Cells) -> foot.Kind? {
-  if cells.unit.is_empty() and cells.quantity.is_empty() and not has_number(cells.rate) {
-    if not has_number(cells.amount) { return none }
-    if names_a_sum(cells.label()) and not is_signed(cells.amount) { return none }
-  }
-
-  kind_of(cells)
-}
+fn foot_kind(cells: Cells) -> foot.Kind? { kind_of(cells, cells.label()) }
 
 type Row = heading | sum(label: Text, amount: Money) | foot(FootLine) | item(SheetItem)
 
@@ -184,12 +165,13 @@ fn read_row(header: Header, cells: [Text]) -> Row {
   }
 
   row = header.cells(cells)
+  check_kind(row)
   if foot_kind(row) is some(kind) { return :foot(read_foot_row(row, kind)) }
   (code, description, unit, counted) = (row.code, row.description, row.unit, row.quantity)
   (rate, amount, label) = (read_money(row.rate), read_money(row.amount), row.label())
   if counted.is_empty() and unit.is_empty() and rate is none {
     sum = amount else return :heading
-    if names_a_sum(label) { return :sum(label, sum) }
+    if is_sum(row, label) { return :sum(label, sum) }
   }
 
   if description.is_empty() { fail Unreadable { why: "It has no description." } }
