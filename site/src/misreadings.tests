@@ -78,3 +78,16 @@ test "work may have “less” in its name, and a markup a dash that stands apar
   tab = paste_feet(trench + ",Overheads - 10%,,,,132", trench + ",Overheads - 5%,,,,71")
   expect accepted(tab, 3) == ["$1,452.00", "$1,491.00"]
 }
+
+test "a lump-sum discount whose rate and amount differ is refused, with both" {
+  set_time_limit(120s)
+  tab = paste_feet("", "")
+  for amount in ["15", "0.00"] {
+    expect_refused(tab, "3,Discount,sum,1,150,{amount}", "3 Discount", "under both Rate and Amount")
+    expect summary(tab).contains("Its rate is “150”, but its amount is “{amount}”.")
+  }
+
+  tab.type("Second bid", birch + "3,Discount,sum,1,150,{each("(150)", "")}")
+  expect tab.is_visible("“3 Discount”: a fixed discount of $150.00.")
+  expect accepted(tab, 2) == ["$1,300.00", "$1,250.00"]
+}
