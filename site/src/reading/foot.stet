@@ -1,5 +1,5 @@
 // Reads the rows below a bid's last item: its markups, its discount and its tax.
-import ../rules/figures { Cents, Money, Percent }
+import ../rules/figures { Cents, Money, Percent, Price }
 import ../rules/tender { Name, Offer, Percentage }
 import ../rules/units
 import ../rules/written { Written }
@@ -142,10 +142,26 @@ const work_or_discount = "It has a quantity and a unit, so it could be either wo
   + "If it's work, take the word “discount” out of its name. If it's a discount, write it as a "
   + "lump sum, with the unit “sum” and the quantity 1, or as a percentage, with the unit “%”."
 
+// The row comes to this much by its amount, and by its rate too, so no rule for slips could make it
+// anything else. A row with no quantity is for one.
+spec fn comes_to(cells: Cells, sum: Money) -> Bool fails Unreadable {
+  (if has_number(cells.amount) { read_money(unsigned(cells.amount)) == some(sum) })
+    and if has_number(cells.rate) {
+      read_money(unsigned(cells.rate)) is some(rate)
+        and if has_number(cells.quantity) {
+          Price { money: rate }.cost(read_quantity(unsigned(cells.quantity))) == sum.units
+        } else {
+          rate == sum
+        }
+    }
+}
+
 pub fn read_foot_row(cells: Cells, kind: Kind) -> FootLine {
   claim if succeeds {
     result.label == cells.label() and result.role.kind() == some(kind)
   }
+
+  claim if succeeds and result.role is :discount(_, some(:fixed(sum))) { comes_to(cells, sum) }
 
   if kind == :discount and could_be_work(cells) { fail Unreadable { why: work_or_discount } }
   if kind == :markup { check_markup_name(cells.label()) }
