@@ -1,5 +1,5 @@
 // Reads the rows below a bid's last item: its markups, its discount and its tax.
-import ../rules/figures { Cents, Money, Percent, Price }
+import ../rules/figures { Cents, Money, Percent, Price, Quantity }
 import ../rules/tender { Name, Offer, Percentage }
 import ../rules/units
 import ../rules/written { Written }
@@ -128,6 +128,30 @@ fn lump_discount(cells: Cells) -> Offer? {
   :fixed(rate)
 }
 
+// The tender keeps one figure for a fixed discount, so a slip in it couldn't be settled later.
+fn check_rate(cells: Cells, sum: Money) {
+  if not has_number(cells.rate) { return }
+  rate = read_money(unsigned(cells.rate)) else panic("it has a digit")
+  quantity: Quantity = if has_number(cells.quantity) {
+    read_quantity(unsigned(cells.quantity))
+  } else {
+    1
+  }
+
+  if Price { money: rate }.cost(quantity) == sum.units { return }
+  counted = if quantity == 1 { "" } else { " on a quantity of {cells.quantity}" }
+  fail Unreadable {
+    why: "Its rate is “{cells.rate}”{counted}, but its amount is “{cells.amount}”. Put the sum that the bidder meant under both Rate and Amount, with a quantity of 1. If the rate is a percentage, give it a % sign.",
+  }
+}
+
+fn discount_in_row(cells: Cells) -> Offer? {
+  written = discount_offer(percent_in(cells, :discount), read_money(unsigned(cells.amount)))
+  offer = if written is none { lump_discount(cells) } else { written }
+  if offer is some(:fixed(sum)) { check_rate(cells, sum) }
+  offer
+}
+
 // Work has a quantity and a unit. So may a discount, but only as a percentage or a lump sum.
 fn could_be_work(cells: Cells) -> Bool {
   if not has_number(cells.quantity) or units.unit_key(cells.unit) is "" | "%" { return false }
@@ -145,7 +169,7 @@ const work_or_discount = "It has a quantity and a unit, so it could be either wo
 // The row comes to this much by its amount, and by its rate too, so no rule for slips could make it
 // anything else. A row with no quantity is for one.
 spec fn comes_to(cells: Cells, sum: Money) -> Bool fails Unreadable {
-  (if has_number(cells.amount) { read_money(unsigned(cells.amount)) == some(sum) })
+  (if read_money(unsigned(cells.amount)) is some(amount) { amount == sum })
     and if has_number(cells.rate) {
       read_money(unsigned(cells.rate)) is some(rate)
         and if has_number(cells.quantity) {
@@ -176,10 +200,7 @@ pub fn read_foot_row(cells: Cells, kind: Kind) -> FootLine {
   role: Role = match kind {
     :tax => :tax
     :markup => :markup(name, markup_quote(percent_in(cells, kind), read_money(cells.amount)))
-    :discount => {
-      offer = discount_offer(percent_in(cells, kind), read_money(unsigned(cells.amount)))
-      :discount(name, if offer is none { lump_discount(cells) } else { offer })
-    }
+    :discount => :discount(name, discount_in_row(cells))
   }
 
   FootLine { label: cells.label(), role }

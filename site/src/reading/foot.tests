@@ -81,6 +81,21 @@ test "a discount may be a percentage or a lump sum, or lack either a quantity or
   ) == some(:fixed(50))
 }
 
+test "a fixed discount is refused just if its rate and amount differ, signs aside" (
+  rate: Money,
+  other: Money,
+) {
+  amount = each(rate, other)
+  (start, count) = each(("3,Discount,sum,1", 1), (",Discount,,", 1), ("3,Discount,,10", 10))
+  figures = each("{rate},{amount}", "-{rate},({amount})", "{rate},{amount}-")
+  said = why("{headings}1,Dig,m3,1,,100000000000\n{start},{figures}")
+  expect if rate.units * count == amount.units {
+    said == "It was read."
+  } else {
+    figures.split(',').list().all(figure => said.contains("“{figure}”"))
+  }
+}
+
 test "headings, sums and items stay what they are" {
   expect roles(each(",Discount", ",Bond 10%", ",VAT,,,,nil")) == [:heading]
   expect roles(each(",Total after discount,,,,5", ",Total with 20% VAT,,,,5")) is [:sum(_)]
