@@ -1,6 +1,6 @@
 // Rows that could be misread, and so mislead the panel about the low bid.
-import test_tabs { BrowserTab, css }
-import ./pages { paste, totals }
+import test_tabs { BrowserTab, css, role }
+import ./pages { go_to, paste, totals }
 import ./reading/samples { ash, birch, from_ash_and_birch, headings, schedule }
 
 with test_tabs
@@ -90,4 +90,39 @@ test "a lump-sum discount whose rate and amount differ is refused, with both" {
   tab.type("Second bid", birch + "3,Discount,sum,1,150,{each("(150)", "")}")
   expect tab.is_visible("“3 Discount”: a fixed discount of $150.00.")
   expect accepted(tab, 2) == ["$1,300.00", "$1,250.00"]
+}
+
+test "a discount that's written as a percentage is refused if none can be read" {
+  set_time_limit(120s)
+  tab = paste_feet("", "")
+  for (row, name) in [
+    (",Discount 2½%,,,,35", "Discount 2½%"),
+    ("3,Discount 2½%,%,,,", "3 Discount 2½%"),
+    (",Discount 10 per cent,,,,140", "Discount 10 per cent"),
+    (",Discount (%),,,10,", "Discount (%)"),
+  ] {
+    expect_refused(tab, row, name, "such as 2.5%, under Rate")
+  }
+
+  tab.type("Second bid", birch + ",Discount (%),,,,")
+  expect accepted(tab, 2) == ["$1,300.00", "$1,400.00"]
+
+  go_to(tab, "Line up")
+  tab.click("Add a discount for Birch")
+  tab.type("Description", "Discount 10%")
+  tab.type("Amount from Birch", "140")
+  tab.click("Save")
+  expect tab.has_text(role(:alert), "Fill in Percentage")
+  tab.type("Percentage from Birch", "10")
+  tab.click("Save")
+  expect totals(tab) == ["$1,300.00", "$1,260.00"]
+}
+
+test "written as 2.5%, it follows the quantities" {
+  set_time_limit(120s)
+  tab = paste_feet("", ",Discount 2.5%,,,,35")
+  expect accepted(tab, 2) == ["$1,300.00", "$1,365.00"]
+  go_to(tab, "Report")
+  expect tab.texts(css(".break-evens tbody :is(td:nth-child(2), td:nth-child(5))"))[..2]
+    == ["Dig", "61.76 m3"]
 }
