@@ -187,6 +187,20 @@ pub fn read_foot_row(cells: Cells, kind: Kind) -> FootLine {
 
   claim if succeeds and result.role is :discount(_, some(:fixed(sum))) { comes_to(cells, sum) }
 
+  // A discount with a % sign anywhere in its row is never frozen.
+  claim if succeeds and result.role is :discount(_, some(:fixed(_))) {
+    every cell in [
+      cells.code,
+      cells.description,
+      cells.unit,
+      cells.quantity,
+      cells.rate,
+      cells.amount,
+    ] {
+      not cell.has('%')
+    }
+  }
+
   if kind == :discount and could_be_work(cells) { fail Unreadable { why: work_or_discount } }
   if kind == :markup { check_markup_name(cells.label()) }
   written = written_name(cells)

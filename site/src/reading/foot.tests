@@ -96,6 +96,55 @@ test "a fixed discount is refused just if its rate and amount differ, signs asid
   }
 }
 
+table Spelling | text: Str         | percent: Percent? {
+  plain        | "2.5%"            | 2.5
+  spaced       | "(10 %)"          | 10
+  fraction     | "2½%"             | none
+  half         | "½ %"             | none
+  slashed      | "2 1/2%"          | none
+  wide         | "10％"            | none
+  one_word     | "10 Percent"      | none
+  two_words    | "10 per cent"     | none
+  hyphened     | "10 PER-CENT"     | none
+  backward     | "%10"             | none
+  long         | "percentage (10)" | none
+}
+
+test "a discount with a percentage in it has that percentage or is refused, however it's laid out" {
+  for spelling in Spelling.all {
+    for layout in [
+      ",Discount *,,,,35",
+      ",Discount *,,,35,",
+      ",Discount *,,,,",
+      ",Discount * from the total,,,,35",
+      "Discount *,,,,,-35",
+      "3,* discount,sum,1,35,35",
+      "3,Discount *,sum,1,,",
+      "3,Discount *,%,,,",
+      "3,Discount,%,*,,",
+      "3,Discount,,*,,35",
+      "3,Discount,,,*,35",
+    ] {
+      row = layout.replace("*", spelling.text)
+      found = roles(row) catch _ { continue }
+      percent = if found is [:discount(_, some(:percentage(given)))] {
+        some(given.percent)
+      } else {
+        none
+      }
+
+      expect (row, percent is not none and percent == spelling.percent) == (row, true)
+    }
+  }
+}
+
+test "with a bare sign for its percentage, a discount is refused unless it's empty" {
+  sign = each("%", "percent", "per cent")
+  start = each("3,Discount ({sign}),sum,1", "3,Discount ({sign}),-,", "3,Discount,{sign} off,")
+  expect offer(start + each(",,", ",nil,-")) is none
+  expect why(ash + start + each(",10,", ",,140", ",140,140", ",,0.00")).contains("under Rate")
+}
+
 test "headings, sums and items stay what they are" {
   expect roles(each(",Discount", ",Bond 10%", ",VAT,,,,nil")) == [:heading]
   expect roles(each(",Total after discount,,,,5", ",Total with 20% VAT,,,,5")) is [:sum(_)]

@@ -104,6 +104,10 @@ pub fn read_markup(draft: MarkupDraft, earlier: Markup?, tender: Tender) -> Mark
 
 // It takes the place of any discount that the bid has, and otherwise goes last.
 pub fn read_discount(draft: DiscountDraft, tender: Tender, side: Side) -> Discount {
+  claim if succeeds and result.offer is :fixed(_) {
+    not draft.name.code.has('%') and not draft.name.description.has('%')
+  }
+
   earlier = tender.bidders.of(side).discount
   percent = read_percent(unsigned(draft.figures.percent))
   offer = discount_offer(percent, read_money(unsigned(draft.figures.amount)))
