@@ -4,8 +4,8 @@ import ../rules/tender { Name, Offer, Percentage }
 import ../rules/units
 import ../rules/written { Written }
 import ./foot_names {
-  check_markup_name, names_a_discount, names_a_sum, names_a_tax, percentage_in, percentages_in,
-  without_percentage,
+  check_markup_name, has_numeral, mentions_percent, names_a_discount, names_a_sum, names_a_tax,
+  percentage_in, percentages_in, without_percentage,
 }
 import ./numbers { Unreadable, is_signed, read_money, read_percent, read_quantity, unsigned }
 
@@ -68,7 +68,7 @@ fn is_bare(cells: Cells) -> Bool {
   cells.unit.is_empty() and cells.quantity.is_empty() and not has_number(cells.rate)
 }
 
-fn is_heading(cells: Cells) -> Bool { is_bare(cells) and not has_number(cells.amount) }
+pub fn is_heading(cells: Cells) -> Bool { is_bare(cells) and not has_number(cells.amount) }
 
 // `name` is as much of the row's label as is searched for a word that says what it is. No sum is
 // negative, so "Discount on total" is a discount if its amount has a sign.
@@ -145,9 +145,34 @@ fn check_rate(cells: Cells, sum: Money) {
   }
 }
 
+fn is_one(quantity: Str) -> Bool {
+  (read_quantity(quantity) == 1) catch _ { false }
+}
+
+fn is_in_percent(cells: Cells) -> Bool {
+  [cells.code, cells.description, cells.unit, cells.quantity, cells.rate, cells.amount].any(
+    mentions_percent
+  )
+}
+
+// A lump sum has its quantity of 1 even when the bidder leaves it empty.
+fn has_figure_besides_prices(cells: Cells) -> Bool {
+  is_lump_sum = units.step(cells.unit, 1) is none and is_one(cells.quantity)
+  has_numeral(written_name(cells).description) or (has_numeral(cells.quantity) and not is_lump_sum)
+}
+
+const unread_percentage = "It's written as a percentage, but has none that can be read. Put the "
+  + "percentage in plain figures with a % sign, such as 2.5%, under Rate. If it's a fixed amount, "
+  + "take “%” or “per cent” out of the row. If there's no discount, delete the row."
+
 fn discount_in_row(cells: Cells) -> Offer? {
   written = discount_offer(percent_in(cells, :discount), read_money(unsigned(cells.amount)))
+  if written is some(:percentage(_)) { return written }
   offer = if written is none { lump_discount(cells) } else { written }
+  if is_in_percent(cells) and (offer is not none or has_figure_besides_prices(cells)) {
+    fail Unreadable { why: unread_percentage }
+  }
+
   if offer is some(:fixed(sum)) { check_rate(cells, sum) }
   offer
 }
@@ -158,8 +183,7 @@ fn could_be_work(cells: Cells) -> Bool {
   if units.step(cells.unit, 1) is not none { return true }
 
   // A unit such as "item" is a lump sum only if there's one of it.
-  is_one = (read_quantity(unsigned(cells.quantity)) == 1) catch _ { false }
-  not is_one and percentage_cell(cells) is none
+  not is_one(unsigned(cells.quantity)) and percentage_cell(cells) is none
 }
 
 const work_or_discount = "It has a quantity and a unit, so it could be either work or a discount. "

@@ -147,6 +147,9 @@ test "with a bare sign for its percentage, a discount is refused unless it's emp
 
 test "headings, sums and items stay what they are" {
   expect roles(each(",Discount", ",Bond 10%", ",VAT,,,,nil")) == [:heading]
+  expect roles(each(",Discount (%)", ",Total less 10% discount", ",Rates include a 5% discount"))
+    == [:heading]
+  expect roles(",Total less 10% discount,,,,5") is [:sum(_)]
   expect roles(each(",Total after discount,,,,5", ",Total with 20% VAT,,,,5")) is [:sum(_)]
   expect roles(each("3,Landfill tax,t,2,50,100", "3,Fill compacted to 100%,m3,10,5,50")).is_empty()
   expect roles(",Bond (10% of subtotal),,,,130") is [:markup(_, _)]

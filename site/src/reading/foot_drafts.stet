@@ -7,7 +7,9 @@ import ../rules/written { written_above }
 import ./doubtful_names { check_kind }
 import ./drafts { money_text }
 import ./foot { Cells, discount_offer, markup_quote, too_large_a_discount }
-import ./foot_names { check_markup_name, names_a_discount, names_a_tax, without_percentage }
+import ./foot_names {
+  check_markup_name, mentions_percent, names_a_discount, names_a_tax, without_percentage,
+}
 import ./numbers { Unreadable, has_digit, read_money, read_percent, unsigned }
 
 pub data Figures { percent: Text = "", amount: Text = "" }
@@ -104,14 +106,27 @@ pub fn read_markup(draft: MarkupDraft, earlier: Markup?, tender: Tender) -> Mark
 
 // It takes the place of any discount that the bid has, and otherwise goes last.
 pub fn read_discount(draft: DiscountDraft, tender: Tender, side: Side) -> Discount {
+  // It has the percentage that was typed, and one with a % sign in its name is never frozen.
+  claim if succeeds and result.offer is :percentage(given) {
+    read_percent(unsigned(draft.figures.percent)) == some(given.percent)
+  }
+
   claim if succeeds and result.offer is :fixed(_) {
-    not draft.name.code.has('%') and not draft.name.description.has('%')
+    read_percent(unsigned(draft.figures.percent)) is none
+      and not draft.name.code.has('%')
+      and not draft.name.description.has('%')
   }
 
   earlier = tender.bidders.of(side).discount
   percent = read_percent(unsigned(draft.figures.percent))
   offer = discount_offer(percent, read_money(unsigned(draft.figures.amount)))
     else fail Unreadable { why: "A discount needs a percentage or an amount." }
+
+  if offer is :fixed(_) and [draft.name.code, draft.name.description].any(mentions_percent) {
+    fail Unreadable {
+      why: "Its name says that it's a percentage. Fill in Percentage, or if it's a fixed amount, take that out of its name.",
+    }
+  }
 
   // The form shows no sign, which may be what let an import take this name for a discount's.
   if earlier?.name != draft.name {

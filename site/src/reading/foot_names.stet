@@ -43,6 +43,15 @@ pub fn cut_at_qualifier(name: Str) -> (Text, Text)? {
   none
 }
 
+// Whether it has a word for a discount before any qualifier, or any word for a sum.
+pub fn leads_with_discount(name: Str) -> Bool {
+  telling = words_in(name).first_where(word => {
+    names_a_discount(word) or names_a_sum(word) or qualifiers.has(word)
+  })
+
+  names_a_discount(telling else "")
+}
+
 // Whether it's just "Total" and then what's totalled, as "Total discount" and "Total GST/HST" are.
 pub fn is_total_of_discount_or_tax(name: Str) -> Bool {
   words = words_in(without_percentage(name).replace(".", "")).filter(word => not word.is_empty())
@@ -80,6 +89,14 @@ pub fn percentage_in(name: Str) -> Text? {
 
 // So that "2½" is seen to be a figure, and a wide "％" to be that sign.
 fn in_plain_signs(text: Str) -> Text { unicode.nfkc(text).replace("\u{2044}", "/") }
+
+pub fn has_numeral(text: Str) -> Bool { in_plain_signs(text).bytes.any(c => c.is_digit()) }
+
+// Whether it has the sign or the words for a percentage, with or without a figure.
+pub fn mentions_percent(text: Str) -> Bool {
+  spelled = words_in(text).filter(word => not word.is_empty()).join(" ")
+  text.has('%') or text.contains("％") or spelled.contains("percent") or " {spelled} ".contains(" per cent ")
+}
 
 fn has_signed_percentage(name: Str) -> Bool {
   parts = in_plain_signs(name).split('%').list()
