@@ -126,3 +126,30 @@ test "written as 2.5%, it follows the quantities" {
   expect tab.texts(css(".break-evens tbody :is(td:nth-child(2), td:nth-child(5))"))[..2]
     == ["Dig", "61.76 m3"]
 }
+
+const overheads = "3,Overheads,%,1,10,130"
+
+test "a markup with just a quantity of 1 is a blank, and its bidder is asked to accept no total" {
+  set_time_limit(120s)
+  council = each("", schedule + "3,Overheads,%,1")
+  tab = paste(from_ash_and_birch(ash + overheads, birch + "3,Overheads,%,1,,", council: council))
+  expect tab.is_visible("“3 Overheads”: a markup, left blank.")
+  tab.click("Compare these bids")
+  expect tab.texts(css(".finding .byline")) == ["Birch · Blank markup"]
+  expect totals(tab) == ["No total yet", "No total yet"]
+  go_to(tab, "Report")
+  expect tab.has_text(css(".questions.side-b"), "this letter can't give your corrected total")
+  go_to(tab, "Settle")
+  tab.click("Use the other bidder's rate")
+  tab.click("Settle 3 Overheads for Birch")
+  expect totals(tab) == ["$1,430.00", "$1,540.00"]
+}
+
+test "a quantity of 1 is no discount either, but one of 1% is a percentage" {
+  set_time_limit(120s)
+  tab = paste_feet(overheads, "")
+  expect_refused(tab, "3,Discount,%,1,,140", "3 Discount", "such as 2.5%, under Rate")
+  expect_refused(tab, "3,Overheads,%,1,,14", "3 Overheads", "such as 1%")
+  tab.type("Second bid", birch + "3,Overheads,%,1%,,14")
+  expect accepted(tab, 2) == ["$1,430.00", "$1,414.00"]
+}
