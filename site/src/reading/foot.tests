@@ -31,6 +31,26 @@ test "a markup may be left empty, or lack its amount" {
   expect roles(",Bond,,,10%") == [:markup(bond, ten_percent(none))]
 }
 
+// The row's roles, or else the reason that it's refused, which follows the row's own cells.
+fn outcome(row: Str, kind: sheet.Kind) -> (List<Role>, Text) {
+  found = read_sheet(ash + row, kind: kind) catch e { return ([], e.why.cut(':').1 else "") }
+  (found.foot.map(line => line.role), "")
+}
+
+test "beside the unit %, a quantity of 1 changes nothing, and any other is the percentage" (
+  rate: Percent?,
+  amount: Money?,
+  other: Percent,
+) {
+  kind = each(sheet.Kind.bid, :schedule)
+  start = "3,{each("Bond", "Bond 5%", "Discount", "Discount 5%", "VAT")},%"
+  prices = "{rate.map(it => "{it}") else "-"},{amount.map(it => "{it}") else ""}"
+  expect outcome("{start},{each("1", "1.000", "01")},{prices}", kind)
+    == outcome("{start},,{prices}", kind)
+  expect outcome("{start},{other}{if other == 1 { "%" } else { "" }},,", kind)
+    == outcome("{start},,{other},", kind)
+}
+
 fn offer(row: Str) -> Offer? {
   [:discount(_, given)] = roles(row) else panic("the row is a discount")
   given
