@@ -104,7 +104,9 @@ pub fn markup_quote(percent: Percent?, amount: Money?) -> Percentage? {
 
   if percent is some(given) { return Percentage { percent: given, amount } }
   if (amount else 0) > 0 {
-    fail Unreadable { why: "A markup with an amount needs a percentage." }
+    fail Unreadable {
+      why: "A markup with an amount needs a percentage. Give it one, such as 1%, or clear the amount.",
+    }
   }
 
   none
@@ -235,10 +237,13 @@ pub fn read_foot_row(cells: Cells, kind: Kind) -> FootLine {
     description: if description.is_empty() { "Markup" } else { description },
   }
 
+  // A bid form may give such a row a quantity of 1 before anyone has priced it.
+  has_nominal_quantity = cells.unit == "%" and is_one(cells.quantity)
+  row = if has_nominal_quantity { Cells { ..cells, quantity: "" } } else { cells }
   role: Role = match kind {
     :tax => :tax
-    :markup => :markup(name, markup_quote(percent_in(cells, kind), read_money(cells.amount)))
-    :discount => :discount(name, discount_in_row(cells))
+    :markup => :markup(name, markup_quote(percent_in(row, kind), read_money(row.amount)))
+    :discount => :discount(name, discount_in_row(row))
   }
 
   FootLine { label: cells.label(), role }
