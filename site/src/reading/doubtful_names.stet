@@ -1,6 +1,8 @@
 // Refuses a row whose name leaves it unclear what kind of row it is.
 import ./foot { Cells, is_heading, is_sum, kind_of, written_name }
-import ./foot_names { cut_at_qualifier, has_numeral, is_total_of_discount_or_tax, leads_with_discount, mentions_percent }
+import ./foot_names {
+  cut_at_qualifier, has_numeral, is_total_of_discount_or_tax, leads_with_discount, mentions_percent,
+}
 import ./numbers { Unreadable }
 
 const name_it_plainly = "Name it for just what it is, such as “Total”, “Discount 10%”, “Overheads "
@@ -9,9 +11,10 @@ const name_it_plainly = "Name it for just what it is, such as “Total”, “Di
 const which_total = "It could be either the bid's total or the sum of its discount or tax. If it's "
   + "the bid's, call it just “Total”. Otherwise, take “Total” out of its name."
 
-const lost_discount = "It looks like a discount with a percentage, but it's laid out as a heading or "
-  + "a sum. If it's a discount, put its percentage, such as 2.5%, under Rate. Otherwise, take the "
-  + "word “discount” out of its name."
+const lost_discount =
+  "It looks like a discount with a percentage, but it's laid out as a heading or "
+    + "a sum. If it's a discount, put its percentage, such as 2.5%, under Rate. Otherwise, take the "
+    + "word “discount” out of its name."
 
 pub fn check_kind(cells: Cells) {
   (label, name) = (cells.label(), written_name(cells).description)

@@ -95,7 +95,10 @@ pub fn has_numeral(text: Str) -> Bool { in_plain_signs(text).bytes.any(c => c.is
 // Whether it has the sign or the words for a percentage, with or without a figure.
 pub fn mentions_percent(text: Str) -> Bool {
   spelled = words_in(text).filter(word => not word.is_empty()).join(" ")
-  text.has('%') or text.contains("％") or spelled.contains("percent") or " {spelled} ".contains(" per cent ")
+  text.has('%')
+    or text.contains("％")
+    or spelled.contains("percent")
+    or " {spelled} ".contains(" per cent ")
 }
 
 fn has_signed_percentage(name: Str) -> Bool {

@@ -2,80 +2,73 @@
 import unicode
 import ./sheet { Sheet, SheetItem }
 
-// The wording that a row is matched by in place of its own, given its number and its own wording.
-type Reworded = Map<(Text, Text), Text>
+// A row's number and description, in the form that they're compared in.
+data Label { number: Text, wording: Text }
+
+fn label_of(code: Str, description: Str) -> Label {
+  Label { number: unicode.name_key(code), wording: unicode.name_key(description) }
+}
+
+fn labels(rows: [SheetItem]) -> List<Label> { rows.map(row => label_of(row.code, row.description)) }
+
+// The wording that a row is matched by in place of its own.
+type Reworded = Map<Label, Text>
 
 pub type Matching = by_number | by_wording(Reworded)
 
 // Rows that have the same key are one item.
 pub fn Matching.key(self, code: Str, description: Str) -> Text {
-  (number, wording) = (unicode.name_key(code), unicode.name_key(description))
-  match self {
-    :by_number => number
-    :by_wording(reworded) => reworded.get((number, wording)) else wording
-  }
+  :by_wording(reworded) = self else return unicode.name_key(code)
+  label = label_of(code, description)
+  reworded.get(label) else label.wording
 }
 
-fn number_of(row: SheetItem) -> Text { unicode.name_key(row.code) }
-fn wording_of(row: SheetItem) -> Text { unicode.name_key(row.description) }
-
-fn repeated_numbers(rows: [SheetItem]) -> List<Text> {
+fn repeated_numbers(rows: [Label]) -> List<Text> {
   var seen = Set<Text>(), repeated = List<Text>()
   for row in rows {
-    if not seen.add(number_of(row)) { repeated.push(number_of(row)) }
+    if not seen.add(row.number) { repeated.push(row.number) }
   }
 
   repeated
 }
 
-spec fn has_row(rows: [SheetItem], number: Str, wording: Str) -> Bool {
-  rows.any(row => number_of(row) == number and wording_of(row) == wording)
-}
-
 // No row that has one of the standard's wordings is given another. Any other row is given only the
 // wording of one of these rows that has its number.
-spec fn is_by_number(reworded: Reworded, standard: [SheetItem], rows: [SheetItem]) -> Bool {
+spec fn follows_numbers(reworded: Reworded, standard: [Label], rows: [Label]) -> Bool {
   every written, meant in reworded {
-    (number, wording) = written
-    not standard.any(row => wording_of(row) == wording)
-      and not number.is_empty()
-      and has_row(rows, number, meant)
+    not standard.any(row => row.wording == written.wording)
+      and not written.number.is_empty()
+      and rows.has(Label { ..written, wording: meant })
   }
 }
 
 // `standard` is the schedule, or the first bid if there's none. A row of `own` that isn't worded as
 // any of its items is the one that `own` lacks, and that another list has under the row's number.
-fn rewordings(
-  own: [SheetItem],
-  rival: [SheetItem],
-  standard: [SheetItem],
-  repeated: Set<Text>,
-) -> Reworded {
-  claim is_by_number(result, standard, standard + rival)
+fn rewordings(own: [Label], rival: [Label], standard: [Label], repeated: Set<Text>) -> Reworded {
+  claim follows_numbers(result, standard, standard + rival)
 
-  (known, listed) = (Set.of(standard.map(wording_of)), Set.of(own.map(wording_of)))
+  (known, listed) = (Set.of(standard.map(it => it.wording)), Set.of(own.map(it => it.wording)))
   var lacking = Map<Text, List<Text>>()
   others = standard + rival
   for row in others {
     invariant every number, wordings in lacking {
-      every wording in wordings { has_row(others, number, wording) }
+      every wording in wordings { others.has(Label { number, wording }) }
     }
 
-    if known.has(wording_of(row)) and not listed.has(wording_of(row)) {
-      lacking.get_or_insert(number_of(row), []).push(wording_of(row))
+    if known.has(row.wording) and not listed.has(row.wording) {
+      lacking.get_or_insert(row.number, []).push(row.wording)
     }
   }
 
   var reworded = Reworded()
   for row in own {
-    invariant is_by_number(reworded, standard, others)
+    invariant follows_numbers(reworded, standard, others)
 
-    (number, wording) = (number_of(row), wording_of(row))
-    if number.is_empty() or repeated.has(number) or known.has(wording) { continue }
-    meant = lacking.get(number) else continue
+    if row.number.is_empty() or repeated.has(row.number) or known.has(row.wording) { continue }
+    meant = lacking.get(row.number) else continue
 
     // If the schedule and the other bid give the number to different items, it could be either.
-    if meant.all(it => it == meant[0]) { reworded[(number, wording)] = meant[0] }
+    if meant.all(it => it == meant[0]) { reworded[row] = meant[0] }
   }
 
   reworded
@@ -87,15 +80,17 @@ pub fn match_rows(a: Sheet, b: Sheet, council: Sheet?) -> Matching {
   spec all_rows = a.items + b.items + (council?.items else [])
   claim (result is :by_number) == all_rows.all(row => not row.code.is_empty())
   claim if result is :by_wording(given) {
-    is_by_number(given, council?.items else a.items, all_rows)
+    standard = labels(council?.items else a.items)
+    follows_numbers(given, standard, standard + labels(a.items) + labels(b.items))
   }
 
   lists = [a.items, b.items, council?.items else []]
   if lists.all(rows => rows.all(row => not row.code.is_empty())) { return :by_number }
 
-  standard = council?.items else a.items
-  repeated = Set.of(lists.flat_map(rows => repeated_numbers(rows)))
-  var reworded = rewordings(a.items, b.items, standard, repeated)
-  for row, wording in rewordings(b.items, a.items, standard, repeated) { reworded[row] = wording }
+  (first, second) = (labels(a.items), labels(b.items))
+  standard = labels(council?.items else a.items)
+  repeated = Set.of([first, second, standard].flat_map(rows => repeated_numbers(rows)))
+  var reworded = rewordings(first, second, standard, repeated)
+  for row, wording in rewordings(second, first, standard, repeated) { reworded[row] = wording }
   :by_wording(reworded)
 }

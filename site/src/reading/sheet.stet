@@ -165,11 +165,15 @@ fn read_row(header: Header, cells: [Text]) -> Row {
   }
 
   row = header.cells(cells)
-  check_kind(row)
-  if foot_kind(row) is some(kind) { return :foot(read_foot_row(row, kind)) }
+  if foot_kind(row) is some(kind) {
+    check_kind(row)
+    return :foot(read_foot_row(row, kind))
+  }
+
   (code, description, unit, counted) = (row.code, row.description, row.unit, row.quantity)
   (rate, amount, label) = (read_money(row.rate), read_money(row.amount), row.label())
   if counted.is_empty() and unit.is_empty() and rate is none {
+    check_kind(row)
     sum = amount else return :heading
     if is_sum(row, label) { return :sum(label, sum) }
   }
