@@ -8,7 +8,7 @@ import ../words/format
 import ./foot { FootLine, Sum }
 import ./foot_names { names_a_tax, percentages_in }
 import ./line_up_feet { discount_in, has_markups, line_up_markups, markup_notes }
-import ./matching { Matching, match_rows }
+import ./matching { Matching, key_of, match_rows }
 import ./numbers { Unreadable }
 import ./sheet { Sheet, SheetItem }
 
@@ -33,7 +33,7 @@ type ByKey = Map<Text, SheetItem>
 fn label(item: SheetItem) -> Text { "“{"{item.code} {item.description}".trim()}”" }
 
 spec fn is_keyed(items: ByKey, matching: Matching) -> Bool {
-  every key, item in items { key == matching.key(item.code, item.description) }
+  every key, item in items { key == key_of(item.code, item.description, matching) }
 }
 
 fn by_key(sheet: Sheet, whose: Str, matching: Matching) -> ByKey {
@@ -41,7 +41,7 @@ fn by_key(sheet: Sheet, whose: Str, matching: Matching) -> ByKey {
     is_keyed(result, matching)
       and (every _, item in result { sheet.items.has(item) })
       and every item in sheet.items {
-        result.get(matching.key(item.code, item.description)) == some(item)
+        result.get(key_of(item.code, item.description, matching)) == some(item)
       }
   }
 
@@ -182,7 +182,8 @@ fn notes_on(bid: Bid, offered: ByKey, schedule: ByKey) -> List<Text> {
 }
 
 spec fn is_same_work(item: Item, offered: SheetItem, matching: Matching) -> Bool {
-  matching.key(item.code, item.description) == matching.key(offered.code, offered.description)
+  key_of(item.code, item.description, matching)
+    == key_of(offered.code, offered.description, matching)
 }
 
 // Each item has the figures and the unit that this bid gave it, gaps and all, and has no figures if
@@ -352,14 +353,14 @@ pub fn line_up(bids: Pair<Bid>, council: Sheet?) -> LinedUp {
   for key, listed in schedule {
     // Each item so far has both bids' figures for its key, and no key has been passed over.
     invariant every added in tender.items {
-      own_key = matching.key(added.code, added.description)
+      own_key = key_of(added.code, added.description, matching)
       is_quote_of(added.quotes.a, added.quantity, added.unit, offered.a.get(own_key))
         and is_quote_of(added.quotes.b, added.quantity, added.unit, offered.b.get(own_key))
     }
 
     invariant every done, _ in schedule {
       _rest.has(done)
-        or tender.items.any(added => matching.key(added.code, added.description) == done)
+        or tender.items.any(added => key_of(added.code, added.description, matching) == done)
     }
 
     item = with_unit(listed, offered.a.get(key), offered.b.get(key))

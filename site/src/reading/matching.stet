@@ -9,15 +9,31 @@ fn label_of(code: Str, description: Str) -> Label {
   Label { number: unicode.name_key(code), wording: unicode.name_key(description) }
 }
 
-fn labels(rows: [SheetItem]) -> List<Label> { rows.map(row => label_of(row.code, row.description)) }
+fn labels(rows: [SheetItem]) -> List<Label> {
+  claim result == rows.map(row => {
+    Label { number: unicode.name_key(row.code), wording: unicode.name_key(row.description) }
+  })
+
+  rows.map(row => label_of(row.code, row.description))
+}
 
 // The wording that a row is matched by in place of its own.
 type Reworded = Map<Label, Text>
 
 pub type Matching = by_number | by_wording(Reworded)
 
-// Rows that have the same key are one item.
+// What an item is matched by. Rows that have the same key are one item.
+pub spec fn key_of(code: Str, description: Str, matching: Matching) -> Str {
+  (number, wording) = (unicode.name_key(code), unicode.name_key(description))
+  match matching {
+    :by_number => number
+    :by_wording(reworded) => reworded.get(Label { number, wording }) else wording
+  }
+}
+
 pub fn Matching.key(self, code: Str, description: Str) -> Text {
+  claim result == key_of(code, description, self)
+
   :by_wording(reworded) = self else return unicode.name_key(code)
   label = label_of(code, description)
   reworded.get(label) else label.wording
