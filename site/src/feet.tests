@@ -1,43 +1,21 @@
 // The cases of the ticket on markups, discounts and tax, and the page's other uses of those rows.
 import test_tabs { BrowserTab, css, open_tab }
-import ./pages { go_to, headline, open_tender, paste, totals }
-import ./reading/samples { ash, birch, from_ash_and_birch, schedule }
+import ./pages {
+  accept, asked_of, break_evens, go_to, headline, no_totals, open_feet, open_tender, paste,
+  set_range, summary, totals,
+}
+import ./reading/samples { ash, birch, from_ash_and_birch, schedule, with_added }
 import ./rules/helpers { discount, item, markup, percentage, ranged, tender_of }
 import ./rules/tender { Quote }
 import ./steps { Step }
 
 with test_tabs
 
-fn paste_feet(a: Str, b: Str, council: Str = "") -> BrowserTab {
-  paste(from_ash_and_birch(ash + a, birch + b, council: council))
-}
-
-fn accept(tab: BrowserTab, irregularities: Str) {
-  expect tab.has_text(css(".summary"), "items line up, with {irregularities} to settle.")
-  tab.click("Compare these bids")
-}
-
-fn open_feet(a: Str, b: Str) -> BrowserTab {
-  tab = paste_feet(a, b)
-  accept(tab, "0 irregularities")
-  tab
-}
-
-fn break_evens(tab: BrowserTab) -> List<Text> {
-  go_to(tab, "Report")
-  tab.texts(css(".break-evens tbody :is(td:nth-child(2), td:nth-child(5))"))
-}
-
-fn letter(tab: BrowserTab, side: Str) -> Text {
-  go_to(tab, "Report")
-  tab.texts(css(".questions.side-{side}")).join("").lower_ascii()
-}
-
 test "a percentage discount follows the quantities, and a fixed one doesn't" {
   set_time_limit(120s)
   is_fixed = each(false, true)
   row = if is_fixed { ",Discount,,,,(140.00)" } else { ",Less discount 10%,,,,-140" }
-  tab = paste_feet("", ",Subtotal,,,,1400\n{row}\n,Total tender sum,,,,1260")
+  tab = paste(with_added("", ",Subtotal,,,,1400\n{row}\n,Total tender sum,,,,1260"))
   expect tab.texts(css(".foot p")) == [
     "“Subtotal”: a subtotal.",
     if is_fixed {
@@ -47,7 +25,7 @@ test "a percentage discount follows the quantities, and a fixed one doesn't" {
     },
     "“Total tender sum”: the total.",
   ]
-  accept(tab, "0 irregularities")
+  accept(tab)
   expect totals(tab) == ["$1,300.00", "$1,260.00"]
   if is_fixed {
     expect break_evens(tab) == ["Dig", "120.01 m3", "Rock", "5.99 m3"]
@@ -56,13 +34,7 @@ test "a percentage discount follows the quantities, and a fixed one doesn't" {
     expect break_evens(tab) == ["Rock", "6.66 m3", "Dig", "150.01 m3"]
   }
 
-  expect not letter(tab, "a").contains("discount")
-}
-
-fn set_range(tab: BrowserTab, low: Str, high: Str) {
-  tab.type("Lowest quantity", low)
-  tab.type("Highest quantity", high)
-  tab.click("Set range")
+  expect not asked_of(tab, :a).contains("discount")
 }
 
 const ash_markups = "3,Overheads,%,,20,260\n4,Contingency,%,10,,156"
@@ -91,7 +63,7 @@ test "an item's slip is listed once, and the report shows what it does to the pe
   set_time_limit(120s)
   slipped = ash.replace("30,300", "30,250") + "3,Overheads,%,,10,125\n,Total,,,,1375"
   tab = paste(from_ash_and_birch(slipped, birch + "3,Overheads,%,,5,60\n,Total,,,,1460"))
-  accept(tab, "2 irregularities")
+  accept(tab, irregularities: 2)
   expect tab.texts(css(".finding h3")) == ["2 Rock", "3 Overheads"]
   expect tab.texts(css(".finding.side-b p")) == [
     "Birch · Arithmetic slip",
@@ -99,7 +71,7 @@ test "an item's slip is listed once, and the report shows what it does to the pe
     "The percentage prevails, so it counts as 5% of the corrected amounts above it.",
   ]
   expect totals(tab) == ["$1,430.00", "$1,470.00"]
-  expect letter(tab, "b").contains("5% of $1,400.00 is $70.00")
+  expect asked_of(tab, :b).contains("5% of $1,400.00 is $70.00")
   expect tab.texts(css(".audit.side-a dd")) == ["$1,375.00", "+$50.00", "+$5.00", "$1,430.00"]
   expect tab.texts(css(".audit.side-a dt"))[2] == "Percentages Effect of the corrections to items"
   expect tab.texts(css(".audit.side-b dd")) == ["$1,460.00", "+$10.00", "$1,470.00"]
@@ -108,14 +80,12 @@ test "an item's slip is listed once, and the report shows what it does to the pe
   expect totals(tab) == ["$1,375.00", "$1,470.00"]
 }
 
-const no_totals: List<Text> = ["No total yet", "No total yet"]
-
 test "a markup that a bid omits is a blank, and isn't in that bidder's letter" {
   set_time_limit(120s)
-  tab = paste_feet(",Contingency (10% of subtotal),,,,130", "")
-  accept(tab, "1 irregularity")
+  tab = paste(with_added(",Contingency (10% of subtotal),,,,130", ""))
+  accept(tab, irregularities: 1)
   expect tab.texts(css(".finding .byline")) == ["Birch · Blank markup"]
-  expect not letter(tab, "b").contains("contingency")
+  expect not asked_of(tab, :b).contains("contingency")
   expect tab.has_text(css(".left-out"), "only Ash's bid lists it: Contingency (% of subtotal).")
   go_to(tab, "Settle")
   for (rule, total) in [
@@ -132,8 +102,8 @@ test "a markup that a bid omits is a blank, and isn't in that bidder's letter" {
 // That button is there only when it has several to settle.
 test "settling all but blanks leaves a blank markup open" {
   set_time_limit(120s)
-  tab = paste_feet(",Contingency (10% of subtotal),,,,130\n,Total,,,,1", ",Total,,,,1")
-  accept(tab, "3 irregularities")
+  tab = paste(with_added(",Contingency (10% of subtotal),,,,130\n,Total,,,,1", ",Total,,,,1"))
+  accept(tab, irregularities: 3)
   tab.click("Use the other bidder's rate")
   tab.click("Settle all but blanks")
   expect tab.count(css(".finding.settled")) == 2 and totals(tab) == no_totals
@@ -141,9 +111,9 @@ test "settling all but blanks leaves a blank markup open" {
 
 test "a schedule's markup is asked about, and its percentage is the engineer's" {
   set_time_limit(120s)
-  tab = paste_feet(",Contingency 10%,,,,130", "", council: schedule + ",Contingency,%,5")
-  accept(tab, "1 irregularity")
-  asked = letter(tab, "b")
+  tab = paste(with_added(",Contingency 10%,,,,130", "", council: ",Contingency,%,5"))
+  accept(tab, irregularities: 1)
+  asked = asked_of(tab, :b)
   expect asked.contains("contingency. no percentage is given.") and not asked.contains("%")
   go_to(tab, "Settle")
   tab.click("Use the engineer's rate")
@@ -153,9 +123,8 @@ test "a schedule's markup is asked about, and its percentage is the engineer's" 
 
 test "tax is left out, with the sums below it" {
   set_time_limit(120s)
-  tab = paste_feet(
-    ",Total excl VAT,,,,1300\n,VAT 20%,,,,260\n,Grand total,,,,1560",
-    ",Total,,,,1400",
+  tab = paste(
+    with_added(",Total excl VAT,,,,1300\n,VAT 20%,,,,260\n,Grand total,,,,1560", ",Total,,,,1400")
   )
   expect tab.texts(css(".foot p"))[..3] == [
     "“Total excl VAT”: the total.",
@@ -163,19 +132,21 @@ test "tax is left out, with the sums below it" {
     "“Grand total”: a sum below tax, left out.",
   ]
   expect tab.is_visible("The row “Total excl VAT”, $1,300.00, was taken as Ash's total.")
-  accept(tab, "0 irregularities")
+  accept(tab)
   expect totals(tab) == ["$1,300.00", "$1,400.00"]
 }
 
 test "measured work is an item, whatever its name has" {
   set_time_limit(120s)
   rows = "3,Landfill tax,t,2,50,100\n4,Fill compacted to 95%,m3,10,5,50"
-  expect totals(open_feet(rows, rows)) == ["$1,450.00", "$1,550.00"]
+  tab = paste(with_added(rows, rows))
+  accept(tab, items: 4)
+  expect totals(tab) == ["$1,450.00", "$1,550.00"]
 }
 
 test "a foot that can't be priced is refused, with the bidder and the row" {
   set_time_limit(120s)
-  tab = paste_feet("", "")
+  tab = paste(with_added("", ""))
   for (bid, row, reason) in [
     (ash.replace("2,Rock", "1a,Profit,%,,10,100\n2,Rock"), "1a Profit", "after the last item"),
     (ash + "3,Overheads,%,,,130", "3 Overheads", "needs a percentage"),
@@ -185,7 +156,7 @@ test "a foot that can't be priced is refused, with the bidder and the row" {
     (ash + ",VAT 20%,,,,260\n,Discount,,,,50", "Discount", "before the tax"),
   ] {
     tab.type("First bid", bid)
-    said = tab.texts(css(".summary")).join("")
+    said = summary(tab)
     expect said.starts_with("Ash's bid can't be read. In the row “{row}") and said.contains(reason)
     expect tab.is_disabled("Compare these bids")
   }
@@ -193,8 +164,8 @@ test "a foot that can't be priced is refused, with the bidder and the row" {
 
 test "work with “discount” in its name is refused, and comes in once it's reworded either way" {
   set_time_limit(120s)
-  tab = paste_feet("3,Paving at the discount store,m2,10,20,200", "")
-  said = tab.texts(css(".summary")).join("")
+  tab = paste(with_added("3,Paving at the discount store,m2,10,20,200", ""))
+  said = summary(tab)
   expect said.starts_with("Ash's bid can't be read. In the row “3 Paving at the discount store")
   expect said.contains("take the word “discount” out") and said.contains("as a lump sum")
   expect tab.is_disabled("Compare these bids")
@@ -207,7 +178,7 @@ test "work with “discount” in its name is refused, and comes in once it's re
   tab.type("Schedule", "")
   tab.type("First bid", ash + "3,Discount,sum,1,50,50")
   expect tab.texts(css(".foot p")) == ["“3 Discount”: a fixed discount of $50.00."]
-  accept(tab, "0 irregularities")
+  accept(tab)
   expect totals(tab) == ["$1,250.00", "$1,400.00"]
 }
 
@@ -244,8 +215,8 @@ test "each bid's foot is in its own order, in Line up, on paper and in the downl
 
 test "a foot has no corrected figures until its blank is settled, and then shows each beside what was written" {
   set_time_limit(120s)
-  tab = paste_feet(",Bond 10%,,,,125", ",Discount 5%,,,,70")
-  accept(tab, "2 irregularities")
+  tab = paste(with_added(",Bond 10%,,,,125", ",Discount 5%,,,,70"))
+  accept(tab, irregularities: 2)
   go_to(tab, "Line up")
   expect foot_cells(tab, "b").join("|")
     == "All items||||Discount|5% off|−$70.00 as written||Bond|Blank|No amount|"

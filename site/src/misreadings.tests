@@ -1,20 +1,9 @@
 // Rows that could be misread, and so mislead the panel about the low bid.
 import test_tabs { BrowserTab, css, role }
-import ./pages { go_to, paste, totals }
-import ./reading/samples { ash, birch, from_ash_and_birch, headings, schedule }
+import ./pages { accept, break_evens, go_to, paste, summary, totals }
+import ./reading/samples { ash, birch, from_ash_and_birch, headings, schedule, with_added }
 
 with test_tabs
-
-fn summary(tab: BrowserTab) -> Text { tab.texts(css(".summary")).join("") }
-
-// The totals of an import that has nothing to settle.
-fn accepted(tab: BrowserTab, items: Int) -> List<Text> {
-  expect summary(tab).starts_with("{items} items line up, with 0 irregularities to settle.")
-  tab.click("Compare these bids")
-  totals(tab)
-}
-
-fn paste_feet(a: Str, b: Str) -> BrowserTab { paste(from_ash_and_birch(ash + a, birch + b)) }
 
 // The import is refused with the row's name, and with `advice` on how to rewrite it.
 fn expect_refused(tab: BrowserTab, rows: Str, name: Str, advice: Str) {
@@ -31,7 +20,8 @@ test "a reworded item is one item, though another has no number" {
   council = each("", schedule + ",Setup,LS,1")
   tab = paste(from_ash_and_birch(ash + setup, reworded + setup, council: council))
   expect tab.texts(css(".summary li")) == ["Birch calls “2 Rock” “Rock excavation”."]
-  expect accepted(tab, 3) == ["$1,350.00", "$1,250.00"]
+  accept(tab, items: 3)
+  expect totals(tab) == ["$1,350.00", "$1,250.00"]
 }
 
 test "beside an item with no number, another may be renumbered, but two can't be swapped" {
@@ -40,12 +30,13 @@ test "beside an item with no number, another may be renumbered, but two can't be
   tab = paste(from_ash_and_birch(ash + setup, swapped + setup))
   expect summary(tab).starts_with("Birch gives “Dig” the number 2, but it's item 1 in Ash's bid.")
   tab.type("Second bid", birch.replace("2,Rock", "5,Rock") + setup)
-  expect accepted(tab, 3) == ["$1,350.00", "$1,450.00"]
+  accept(tab, items: 3)
+  expect totals(tab) == ["$1,350.00", "$1,450.00"]
 }
 
 test "a row isn't taken for what one doubtful word in its name says" {
   set_time_limit(120s)
-  tab = paste_feet("", "")
+  tab = paste(with_added("", ""))
   for (row, name, advice) in [
     (",Tender sum after discount,,,,1260", "Tender sum after discount", "just what it is"),
     (",Discount 10% on total,,,,140", "Discount 10% on total", "just what it is"),
@@ -64,24 +55,28 @@ test "a row isn't taken for what one doubtful word in its name says" {
 
 test "HST is tax, and a total may say what it's before or after" {
   set_time_limit(120s)
-  tab = paste_feet(
-    ",Total excl VAT,,,,1300\n,HST 13%,,,,169\n,Grand total,,,,1469",
-    ",Total before discount,,,,1400\n,Discount 10% of total,,,,140\n,Total after 10% discount,,,,1260",
+  tab = paste(
+    with_added(
+      ",Total excl VAT,,,,1300\n,HST 13%,,,,169\n,Grand total,,,,1469",
+      ",Total before discount,,,,1400\n,Discount 10% of total,,,,140\n,Total after 10% discount,,,,1260",
+    )
   )
   expect tab.is_visible("“HST 13%”: tax, left out.")
-  expect accepted(tab, 2) == ["$1,300.00", "$1,260.00"]
+  accept(tab)
+  expect totals(tab) == ["$1,300.00", "$1,260.00"]
 }
 
 test "work may have “less” in its name, and a markup a dash that stands apart" {
   set_time_limit(120s)
   trench = "3,Trench less than 2 m deep,m,5,4,20\n"
-  tab = paste_feet(trench + ",Overheads - 10%,,,,132", trench + ",Overheads - 5%,,,,71")
-  expect accepted(tab, 3) == ["$1,452.00", "$1,491.00"]
+  tab = paste(with_added(trench + ",Overheads - 10%,,,,132", trench + ",Overheads - 5%,,,,71"))
+  accept(tab, items: 3)
+  expect totals(tab) == ["$1,452.00", "$1,491.00"]
 }
 
 test "a lump-sum discount whose rate and amount differ is refused, with both" {
   set_time_limit(120s)
-  tab = paste_feet("", "")
+  tab = paste(with_added("", ""))
   for amount in ["15", "0.00"] {
     expect_refused(tab, "3,Discount,sum,1,150,{amount}", "3 Discount", "under both Rate and Amount")
     expect summary(tab).contains("Its rate is “150”, but its amount is “{amount}”.")
@@ -89,12 +84,13 @@ test "a lump-sum discount whose rate and amount differ is refused, with both" {
 
   tab.type("Second bid", birch + "3,Discount,sum,1,150,{each("(150)", "")}")
   expect tab.is_visible("“3 Discount”: a fixed discount of $150.00.")
-  expect accepted(tab, 2) == ["$1,300.00", "$1,250.00"]
+  accept(tab)
+  expect totals(tab) == ["$1,300.00", "$1,250.00"]
 }
 
 test "a discount that's written as a percentage is refused if none can be read" {
   set_time_limit(120s)
-  tab = paste_feet("", "")
+  tab = paste(with_added("", ""))
   for (row, name) in [
     (",Discount 2½%,,,,35", "Discount 2½%"),
     ("3,Discount 2½%,%,,,", "3 Discount 2½%"),
@@ -105,7 +101,8 @@ test "a discount that's written as a percentage is refused if none can be read" 
   }
 
   tab.type("Second bid", birch + ",Discount (%),,,,")
-  expect accepted(tab, 2) == ["$1,300.00", "$1,400.00"]
+  accept(tab)
+  expect totals(tab) == ["$1,300.00", "$1,400.00"]
 
   go_to(tab, "Line up")
   tab.click("Add a discount for Birch")
@@ -120,11 +117,10 @@ test "a discount that's written as a percentage is refused if none can be read" 
 
 test "written as 2.5%, it follows the quantities" {
   set_time_limit(120s)
-  tab = paste_feet("", ",Discount 2.5%,,,,35")
-  expect accepted(tab, 2) == ["$1,300.00", "$1,365.00"]
-  go_to(tab, "Report")
-  expect tab.texts(css(".break-evens tbody :is(td:nth-child(2), td:nth-child(5))"))[..2]
-    == ["Dig", "61.76 m3"]
+  tab = paste(with_added("", ",Discount 2.5%,,,,35"))
+  accept(tab)
+  expect totals(tab) == ["$1,300.00", "$1,365.00"]
+  expect break_evens(tab)[..2] == ["Dig", "61.76 m3"]
 }
 
 const overheads = "3,Overheads,%,1,10,130"
@@ -147,9 +143,10 @@ test "a markup with just a quantity of 1 is a blank, and its bidder is asked to 
 
 test "a quantity of 1 is no discount either, but one of 1% is a percentage" {
   set_time_limit(120s)
-  tab = paste_feet(overheads, "")
+  tab = paste(with_added(overheads, ""))
   expect_refused(tab, "3,Discount,%,1,,140", "3 Discount", "such as 2.5%, under Rate")
   expect_refused(tab, "3,Overheads,%,1,,14", "3 Overheads", "such as 1%")
   tab.type("Second bid", birch + "3,Overheads,%,1%,,14")
-  expect accepted(tab, 2) == ["$1,430.00", "$1,414.00"]
+  accept(tab)
+  expect totals(tab) == ["$1,430.00", "$1,414.00"]
 }

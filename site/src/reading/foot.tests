@@ -1,12 +1,7 @@
-import ./samples { ash, headings }
+import ./samples { ash, bid_refusal, headings, no_refusal }
 import ./sheet { read_sheet }
 
 fn roles(rows: Str) -> List<Role> { read_sheet(ash + rows).foot.map(line => line.role) }
-
-fn why(bid: Str) -> Text {
-  _ = read_sheet(bid) catch e { return e.why }
-  "It was read."
-}
 
 fn ten_percent(amount: Money?) -> Percentage { Percentage { percent: 10, amount } }
 
@@ -69,7 +64,7 @@ test "a discount is a percentage if it has one, and otherwise a fixed amount" {
     )
   ) == some(:fixed(500))
   expect offer(each(",Discount,%", "9,Discount,LS,1,,")) is none
-  expect why(ash + "9,Discount,,100,-1,").contains("needs a percentage or an amount")
+  expect bid_refusal(ash + "9,Discount,,100,-1,").contains("needs a percentage or an amount")
 }
 
 test "a discount with a quantity and a unit could be work, so it's refused wherever it stands" {
@@ -81,7 +76,7 @@ test "a discount with a quantity and a unit could be work, so it's refused where
     "3,Discount 5%,m2,10,20,200",
     "9,Discount,m3,100,-1,",
   )
-  expect why(ash + row + each("", "\n4,Kerb,m,5,2,10")).ends_with(work_or_discount)
+  expect bid_refusal(ash + row + each("", "\n4,Kerb,m,5,2,10")).ends_with(work_or_discount)
 }
 
 test "a discount may be a percentage or a lump sum, or lack either a quantity or a unit" {
@@ -108,9 +103,9 @@ test "a fixed discount is refused just if its rate and amount differ, signs asid
   amount = each(rate, other)
   (start, count) = each(("3,Discount,sum,1", 1), (",Discount,,", 1), ("3,Discount,,10", 10))
   figures = each("{rate},{amount}", "-{rate},({amount})", "{rate},{amount}-")
-  said = why("{headings}1,Dig,m3,1,,100000000000\n{start},{figures}")
+  said = bid_refusal("{headings}1,Dig,m3,1,,100000000000\n{start},{figures}")
   expect if rate.units * count == amount.units {
-    said == "It was read."
+    said == no_refusal
   } else {
     figures.split(',').list().all(figure => said.contains("“{figure}”"))
   }
@@ -162,7 +157,8 @@ test "with a bare sign for its percentage, a discount is refused unless it's emp
   sign = each("%", "percent", "per cent")
   start = each("3,Discount ({sign}),sum,1", "3,Discount ({sign}),-,", "3,Discount,{sign} off,")
   expect offer(start + each(",,", ",nil,-")) is none
-  expect why(ash + start + each(",10,", ",,140", ",140,140", ",,0.00")).contains("under Rate")
+  expect bid_refusal(ash + start + each(",10,", ",,140", ",140,140", ",,0.00"))
+    .contains("under Rate")
 }
 
 test "headings, sums and items stay what they are" {
@@ -181,8 +177,8 @@ test "tax is left out, whatever its figures" {
 }
 
 test "a fixed discount may be as large as the amounts above it, and no larger" {
-  expect why(ash + ",Bond 10%,,,,130\n,Discount,,,,1430") == "It was read."
-  expect why(ash + ",Discount,,,,1300.01\n,Bond 10%,,,,130")
+  expect bid_refusal(ash + ",Bond 10%,,,,130\n,Discount,,,,1430") == no_refusal
+  expect bid_refusal(ash + ",Discount,,,,1300.01\n,Bond 10%,,,,130")
     == "In the row “Discount”: The discount is larger than the amounts above it."
 }
 
@@ -208,7 +204,7 @@ test "any run of rows is refused, or has its total found, as a plain model says"
   is_refused = drawn[..last_item + 1].any(it => it is :markup | :discount | :tax)
     or drawn[tax..].any(it => it is :markup | :discount)
     or drawn.count(it => it == :discount) > 1
-  expect (why(bid) != "It was read.") == is_refused
+  expect (bid_refusal(bid) != no_refusal) == is_refused
   if is_refused { return }
 
   // Every sum is called "Total", so one of several is the bid's only if it follows another.

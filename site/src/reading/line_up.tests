@@ -1,59 +1,49 @@
-import ./sheet { read_sheet }
-
-fn sheet(rows: Str) -> Sheet {
-  read_sheet("Item,Description,Unit,Quantity,Rate,Amount\n{rows}")
-}
-
-fn lined_up(a: Str, b: Str, council: Str? = none) -> LinedUp {
-  bids = Pair { a: Bid { name: "Ash", sheet: sheet(a) }, b: Bid { name: "Birch", sheet: sheet(b) } }
-  line_up(bids, if council is some(rows) { sheet(rows) } else { none })
-}
-
-fn why(a: Str, b: Str, council: Str? = none) -> Text {
-  _ = lined_up(a, b, council: council) catch e { return e.why }
-  "They lined up."
-}
+import ./samples { no_refusal, refusal, with_only }
 
 test "items are matched in any order, and one that's left out is a blank" {
-  items =
-    lined_up("1,Dig,m3,5,2,10\n2,Fill,m,4,3,12", "3,Pave,m,1,9,9\n1,Dig,m³,5,4,20").tender.items
+  items = with_only("1,Dig,m3,5,2,10\n2,Fill,m,4,3,12", "3,Pave,m,1,9,9\n1,Dig,m³,5,4,20")
+    .read(:dollar).tender.items
   expect items.map(it => (it.code, it.quotes.a.rate, it.quotes.b.rate))
     == [("1", some(2), some(4)), ("2", some(3), none), ("3", none, some(9))]
   expect items.all(it => it.engineer_rate is none)
 }
 
 test "without numbers, items are matched by description" {
-  items = lined_up(",Dig,m,5,2,10\n,Fill,m,4,3,12", "8,FILL,m,4,1,4\n9,dig,m,5,4,20").tender.items
+  items = with_only(",Dig,m,5,2,10\n,Fill,m,4,3,12", "8,FILL,m,4,1,4\n9,dig,m,5,4,20")
+    .read(:dollar).tender.items
   expect items.map(it => it.quotes.b.rate) == [some(4), some(1)]
 }
 
 test "neither bidder's quantity is preferred, so only the schedule can settle a difference" {
   (a, b) = ("1,Dig,m,5,2,10", "1,Dig,m,6,2,12")
-  expect why(a, b).contains("quantities of 5 and 6")
-  item = lined_up(a, b, council: "1,Dig,m,6,2.50,").tender.items[0]
+  expect refusal(with_only(a, b)).contains("quantities of 5 and 6")
+  item = with_only(a, b, council: "1,Dig,m,6,2.50,").read(:dollar).tender.items[0]
   expect item.quantity == 6 and item.engineer_rate == some(2.50)
   expect item.quotes.a.quantity == some(5) and item.quotes.b.quantity is none
 }
 
 test "a repeated item, another unit or an extra item is refused" {
   dig = "1,Dig,m,5,2,10\n"
-  expect why(dig, dig + dig).contains("Birch lists “1” twice")
-  expect why(dig, "1,Dig,ft,5,2,10").contains("in ft, and not in m")
-  expect why(dig + "2,Extra,m,1,1,1", dig, council: dig).contains("Ash prices “2 Extra”")
+  expect refusal(with_only(dig, dig + dig)).contains("Birch lists “1” twice")
+  expect refusal(with_only(dig, "1,Dig,ft,5,2,10")).contains("in ft, and not in m")
+  expect refusal(with_only(dig + "2,Extra,m,1,1,1", dig, council: dig))
+    .contains("Ash prices “2 Extra”")
 }
 
 test "a different description is matched by its number, and noted" {
-  expect lined_up("1,Dig,m,5,2,10", "1,Pave,m,5,2,10").notes == ["Birch calls “1 Dig” “Pave”."]
+  expect with_only("1,Dig,m,5,2,10", "1,Pave,m,5,2,10").read(:dollar).notes
+    == ["Birch calls “1 Dig” “Pave”."]
 }
 
 test "bids in different units are refused, even if the schedule gives no unit" {
-  expect why("1,Pipe,m,100,10,1000", "1,Pipe,ft,100,4,400", council: "1,Pipe,,100")
+  expect refusal(with_only("1,Pipe,m,100,10,1000", "1,Pipe,ft,100,4,400", council: "1,Pipe,,100"))
     .contains("in ft, and not in m")
 }
 
 test "a lump sum is known as one, whichever bid gives its unit" {
   (a, b) = each(("", "LS"), ("LS", ""))
-  expect lined_up("1,Setup,{a},1,9,9", "1,Setup,{b},1,5,5").tender.items[0].unit == "LS"
+  expect with_only("1,Setup,{a},1,9,9", "1,Setup,{b},1,5,5").read(:dollar).tender.items[0].unit
+    == "LS"
 }
 
 table Work | text: Str | is_rock: Bool {
@@ -99,28 +89,24 @@ test "an import is refused just when a bid has one item's description under anot
   (said, fair) = if scheduled is some([first, second, third]) {
     council: Numbered = [first, second, third]
     (
-      why(numbered_rows(a), numbered_rows(b), council: numbered_rows(council)),
+      refusal(with_only(numbered_rows(a), numbered_rows(b), council: numbered_rows(council))),
       fair_refusals("Ash", a, council, "the schedule")
         + fair_refusals("Birch", b, council, "the schedule"),
     )
   } else {
     (
-      why(numbered_rows(a), numbered_rows(b)),
+      refusal(with_only(numbered_rows(a), numbered_rows(b))),
       fair_refusals("Ash", a, b, "Birch's bid") + fair_refusals("Birch", b, a, "Ash's bid"),
     )
   }
 
-  expect if fair.is_empty() {
-    said == "They lined up."
-  } else {
-    fair.any(it => said.starts_with(it))
-  }
+  expect if fair.is_empty() { said == no_refusal } else { fair.any(it => said.starts_with(it)) }
 }
 
 test "where some item has no number, numbers may start again, but can't be swapped" {
   rows = "1,Dig,m,5,2,10\n2,Rock,m,5,2,10\n1,Pipe,m,5,2,10\n,Fill,m,5,2,10\n"
-  expect why(rows, rows, council: rows) == "They lined up."
-  expect why(rows, rows.replace("1,Dig", "2,Dig"), council: rows)
+  expect refusal(with_only(rows, rows, council: rows)) == no_refusal
+  expect refusal(with_only(rows, rows.replace("1,Dig", "2,Dig"), council: rows))
     .starts_with("Birch gives “Dig” the number 2, but it's item 1 in the schedule.")
 }
 
@@ -167,7 +153,8 @@ test "work is counted once if its wording agrees, or else a number that no list 
     [drawn.a, drawn.b].all(own => scheduled.any(it => is_one_item(own, it, lists)))
   })
 
-  found = lined_up(a, b, council: if has_schedule { council } else { none }) catch e {
+  found = with_only(a, b, council: if has_schedule { council } else { none })
+      .read(:dollar) catch e {
     expect has_schedule and are_counted_once.has(false) and e.why.contains("isn't in the schedule")
     return
   }
@@ -185,18 +172,19 @@ test "work is counted once if its wording agrees, or else a number that no list 
 }
 
 test "a row that lines up by its wording isn't taken by another that has its number" {
-  items = lined_up("2,Rock,m,5,1,5", "2,Fill,m,5,2,10\n,Rock,m,5,3,15").tender.items
+  items = with_only("2,Rock,m,5,1,5", "2,Fill,m,5,2,10\n,Rock,m,5,3,15").read(:dollar).tender.items
   expect items.map(it => (it.description, it.quotes.a.rate, it.quotes.b.rate))
     == [("Rock", some(1), some(3)), ("Fill", none, some(2))]
 }
 
 test "rows that line up by number are held to one unit and one quantity" {
   rock = ",Setup,LS,1,5,5\n2,Rock,m,5,1,5"
-  expect why(rock, "2,Stone,ft,5,1,5") == "Birch measures “2 Stone” in ft, and not in m."
-  expect why(rock, "2,Stone,m,6,1,6").contains("quantities of 5 and 6")
+  expect refusal(with_only(rock, "2,Stone,ft,5,1,5"))
+    == "Birch measures “2 Stone” in ft, and not in m."
+  expect refusal(with_only(rock, "2,Stone,m,6,1,6")).contains("quantities of 5 and 6")
 }
 
 test "a reworded row is refused if the schedule and the other bid give its number to two items" {
-  expect why("2,Rock,m,5,1,5", "2,Stone,m,5,1,5", council: ",Rock,m,5\n2,Fill,m,5")
+  expect refusal(with_only("2,Rock,m,5,1,5", "2,Stone,m,5,1,5", council: ",Rock,m,5\n2,Fill,m,5"))
     == "Birch prices “2 Stone”, which isn't in the schedule."
 }

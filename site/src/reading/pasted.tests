@@ -1,13 +1,12 @@
 import ../rules/findings { findings }
 import ../rules/figures { Money }
 import ../rules/tender { Quote }
-import ./samples { headings }
+import ./samples { from_ash_and_birch, headings, no_refusal, refusal }
 
-// What comes of this bid from Ash, beside an ordinary one from Birch.
-fn import_from_ash(bid: Str) -> LinedUp {
-  bids = Pair { a: Text(bid), b: headings + "1,Dig,m3,100,12,1200\n" }
-  Pasted { names: Pair { a: "Ash", b: "Birch" }, bids }.read(:dollar)
-}
+// This bid from Ash, beside an ordinary one from Birch.
+fn from_ash(bid: Str) -> Pasted { from_ash_and_birch(bid, headings + "1,Dig,m3,100,12,1200\n") }
+
+fn import_from_ash(bid: Str) -> LinedUp { from_ash(bid).read(:dollar) }
 
 fn stated_total(bid: Str) -> Money? { import_from_ash(bid).tender.bidders.a.stated_total }
 
@@ -31,7 +30,7 @@ test "the total at the foot of a bid is read, whatever it's called, unless it ma
   label = (before.map(it => it.name) + ["total"] + after.map(it => it.name)).join(" ")
   bid.add(",{label},,,,{total}\n,Signed for Ash\n")
   expect if label is "total vat" | "total vat vat" {
-    refusal(bid).contains("either the bid's total or the sum of its discount or tax")
+    refusal(from_ash(bid)).contains("either the bid's total or the sum of its discount or tax")
   } else {
     stated_total(bid) == some(total)
   }
@@ -68,11 +67,6 @@ test "the row that's taken as the total agrees with a plain model" (drawn: Lines
   }
 
   expect stated_total(bid).map(it => it.units / 100) == model_total(lines)
-}
-
-fn refusal(bid: Str) -> Text {
-  _ = import_from_ash(bid) catch e { return e.why }
-  "It came in."
 }
 
 type Heading = known | unknown | blank | no_column
@@ -120,7 +114,7 @@ test "a bid is read as written, or refused with the columns at fault" (
       amount: if amounts == :no_column { none } else { some(amount) },
     }
   } else {
-    why = refusal(bid)
+    why = refusal(from_ash(bid))
     expect why.starts_with("Ash's bid") and names.all(name => why.contains(name))
     expect why.contains("“Spec”") == (extra == :numbers)
     expect why.contains("“Rate” for rates") == (rates != :known)
@@ -146,12 +140,12 @@ test "an unread figure counts even if it's written in a way that the page wouldn
     "$12/m3",
     "999999999999999999999",
   )
-  expect refusal(rates_only + cell).contains("“Other”")
+  expect refusal(from_ash(rates_only + cell)).contains("“Other”")
 }
 
 test "words, references and numbers outside an item's row aren't unread figures" {
   cell = each("", "-", "$ -", "incl", "A12", "2.1.3", "03 30 00", "2027-01-09", "\n\tPage\t\t\t\t2")
-  expect refusal(rates_only + cell) == "It came in."
+  expect refusal(from_ash(rates_only + cell)) == no_refusal
 }
 
 test "the council's schedule needs no prices, whatever other columns it has" {
@@ -235,7 +229,7 @@ test "the engineer's rate on a bid form isn't taken for the bidder's" {
 }
 
 test "an empty column of rates doesn't hide the one that the bidder filled in" {
-  expect refusal(dig_under("Rate,Tendered Rate,Amount", ",13,1000"))
+  expect refusal(from_ash(dig_under("Rate,Tendered Rate,Amount", ",13,1000")))
     == "Ash's bid can't be read. No column of rates was found. There are unread figures in “Tendered Rate”. Delete the empty column “Rate”. Use the heading “Rate” for rates."
 }
 
@@ -280,7 +274,7 @@ test "the usual longer headings for a unit and a description are read" {
   top = "Item,Description of Works,Unit of Measure,Quantity,Rate,Amount\n"
   item = import_from_ash(top + "1,Dig,m3,100,10,1000").tender.items[0]
   expect (item.code, item.description, item.unit) == ("1", "Dig", "m3")
-  expect refusal(top + "1,Dig,yd3,100,10,1000").contains("in m3, and not in yd3")
+  expect refusal(from_ash(top + "1,Dig,yd3,100,10,1000")).contains("in m3, and not in yd3")
 }
 
 test "a column that wasn't read is named before the import" {

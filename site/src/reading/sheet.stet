@@ -43,7 +43,7 @@ pub type Kind = bid | schedule
 type Column = code | description | unit | quantity | rate | amount | engineer_rate
 
 // Where a row has several of a column's headings, the earliest here is taken.
-table headings(column: Column) -> Str {
+table headings_for(column: Column) -> Str {
   :code          => "itemno itemnumber no ref code item biditem payitem"
   :description   => "description itemdescription descriptionofwork descriptionofworks work item"
   :unit          => "unit units uom um unitofmeasure unitofmeasurement"
@@ -66,7 +66,7 @@ fn header_in(cells: [Text], kind: Kind) -> Header? {
   names = cells.map(cell => heading_key(cell))
   var positions = Map<Column, Int>()
   for column in Column.all {
-    found = headings(column)
+    found = headings_for(column)
       .split(' ')
       .list()
       .filter_map(heading => names.find_where(it => it == heading))

@@ -1,9 +1,4 @@
-const heading = "Item,Description,Unit,Quantity,Rate,Amount\n"
-
-fn why(text: Str) -> Text {
-  _ = read_sheet(text) catch e { return e.why }
-  "It was read."
-}
+import ./samples { bid_refusal, headings, no_refusal }
 
 test "a pasted bid is read past its title, its headings and its subtotals" {
   sheet = read_sheet(
@@ -37,39 +32,39 @@ test "a pasted bid is read past its title, its headings and its subtotals" {
 }
 
 test "an empty or missing cell is a blank" {
-  item = read_sheet(heading + each("1,Dig,m,5,,", "1,Dig,m,5", "1,Dig,m,5,incl,-")).items[0]
+  item = read_sheet(headings + each("1,Dig,m,5,,", "1,Dig,m,5", "1,Dig,m,5,incl,-")).items[0]
   expect item.rate is none and item.amount is none
 }
 
 test "a section's total isn't taken for the bid's" {
-  text = heading + "1,Dig,m,5,1,5\n,Total,,,,5\n2,Fill,m,5,1,5\n,Total,,,,5\n"
+  text = headings + "1,Dig,m,5,1,5\n,Total,,,,5\n2,Fill,m,5,1,5\n,Total,,,,5\n"
   expect read_sheet(text).total is none
   expect read_sheet(text + ",Grand total,,,,10\n").total?.amount == some(10)
 }
 
 test "money is never dropped or misread without a word" {
-  expect why(heading + "1,Dig,m,1,200,5,6000").contains("more cells than the headings")
-  expect why(heading + ",Contingency,,,,500")
+  expect bid_refusal(headings + "1,Dig,m,1,200,5,6000").contains("more cells than the headings")
+  expect bid_refusal(headings + ",Contingency,,,,500")
     .contains("“Contingency    500”: A quantity is needed.")
-  expect why(heading + "9,Credit,LS,1,-500,-500").contains("isn't a price")
-  expect why("Description,Qty,Rate (A),Rate (B)\nDig,5,1,2").contains("two columns")
-  expect why(heading).contains("no items") and why("1,Dig,m,5,1,5").contains("row of headings")
+  expect bid_refusal(headings + "9,Credit,LS,1,-500,-500").contains("isn't a price")
+  expect bid_refusal("Description,Qty,Rate (A),Rate (B)\nDig,5,1,2").contains("two columns")
+  expect bid_refusal(headings).contains("no items")
+    and bid_refusal("1,Dig,m,5,1,5").contains("row of headings")
 }
 
 test "no text makes it panic" (text: Text) {
-  _ = why(text)
-  _ = why(heading + text)
+  _ = bid_refusal(text)
+  _ = bid_refusal(headings + text)
 }
-
-const pasted_heading = "Item\tDescription\tUnit\tQuantity\tRate\tAmount\n"
 
 test "a ditto mark doesn't swallow the row that it's in" {
   rows = "1\tPipe 4\"\tm\t100\t10\t1000\n2\t\" 6 inch\tm\t10\t90\t900\n3\tBend 8\"\tm\t50\t2\t100\n"
-  expect why(pasted_heading + rows).contains("A quotation mark has run several cells together")
+  expect bid_refusal(headings.replace(",", "\t") + rows)
+    .contains("A quotation mark has run several cells together")
 }
 
 test "a tab in a CSV file's description is just part of it" {
-  expect why(heading + "1,Dig\tdeep,m,5,1,5\n") == "It was read."
+  expect bid_refusal(headings + "1,Dig\tdeep,m,5,1,5\n") == no_refusal
 }
 
 table Wording    | text: Str {
@@ -122,7 +117,7 @@ test "pasted quotation marks never move a figure to another item, or lose it" (d
 }
 
 test "a lump sum for Ward Street isn't an amount carried forward" {
-  expect why(heading + "1,Traffic control for Ward Street,,,,5000\n2,Dig,m,5,1,5\n")
+  expect bid_refusal(headings + "1,Traffic control for Ward Street,,,,5000\n2,Dig,m,5,1,5\n")
     .contains("A quantity is needed.")
 }
 
@@ -141,6 +136,6 @@ table Term        | text: Str         | is_sum: Bool {
 test "a row with just an amount is left out only if a word of its name calls it a sum" (
   terms: (Term, Term),
 ) {
-  text = heading + ",{terms.0.text} {terms.1.text},,,,500\n1,Dig,m,5,1,5\n"
-  expect (why(text) == "It was read.") == (terms.0.is_sum or terms.1.is_sum)
+  text = headings + ",{terms.0.text} {terms.1.text},,,,500\n1,Dig,m,5,1,5\n"
+  expect (bid_refusal(text) == no_refusal) == (terms.0.is_sum or terms.1.is_sum)
 }

@@ -46,7 +46,7 @@ fn nearest(top: Int, bottom: Int) -> Int {
   top.floor_div(bottom) + (if 2 * top.floor_mod(bottom) >= bottom { 1 } else { 0 })
 }
 
-// The ticket's rule, in cents.
+// The total in cents: the items, and then each markup and the discount on the running total.
 pub fn Drawn.total(self, side: Side, quantities: [Quantity]) -> Int {
   var total = 0
   for at, item in @items {

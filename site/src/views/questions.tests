@@ -1,5 +1,5 @@
 import test_tabs { BrowserTab, css, open_tab }
-import ../pages { go_to, open_import, open_step, totals }
+import ../pages { go_to, open_import, open_step, subjects, totals }
 import ../reading/pasted { Pasted }
 import ../reading/samples { ash, birch, from_ash_and_birch, schedule }
 import ../rules/tender { Pair, Side }
@@ -8,14 +8,14 @@ with test_tabs
 
 test "each bidder is asked about their own irregularities and high rates" {
   tab = open_step("Report")
-  expect tab.texts(css(".questions.side-a strong")) == [
+  expect subjects(tab, :a) == [
     "2.4 Dewatering.",
     "3.3 Pipe bedding.",
     "2.2 Rock excavation.",
     "2.3 Unsuitable soil.",
     "Your corrected total.",
   ]
-  expect tab.texts(css(".questions.side-b strong"))
+  expect subjects(tab, :b)
     == ["4.1 Road base.", "4.3 Concrete kerb.", "Bid total.", "Your corrected total."]
 }
 
@@ -30,9 +30,8 @@ test "a bidder's questions can be copied, even while a blank holds up the totals
 }
 
 // The subjects of a bidder's questions, once it's checked that the copy has them too.
-fn subjects(tab: BrowserTab, side: Side, name: Str) -> List<Text> {
-  go_to(tab, "Report")
-  shown = tab.texts(css(".questions.side-{side.name} strong"))
+fn copied_subjects(tab: BrowserTab, side: Side, name: Str) -> List<Text> {
+  shown = subjects(tab, side)
   tab.click("Copy the questions for {name}")
   for subject in shown {
     expect (tab.copied() else "").contains(". {subject.strip_suffix(".") else subject}\n")
@@ -42,9 +41,9 @@ fn subjects(tab: BrowserTab, side: Side, name: Str) -> List<Text> {
 }
 
 fn expect_own_words(tab: BrowserTab, birch_side: Side) {
-  expect subjects(tab, birch_side.other(), "Ash") == ["2 Rock (sublet to Smith)."]
+  expect copied_subjects(tab, birch_side.other(), "Ash") == ["2 Rock (sublet to Smith)."]
   expect (tab.copied() else "").contains("your rate of $30.00 / m3")
-  expect subjects(tab, birch_side, "Birch") == ["2 Rock.", "Your corrected total."]
+  expect copied_subjects(tab, birch_side, "Birch") == ["2 Rock.", "Your corrected total."]
   for text in tab.texts(css(".questions.side-{birch_side.name}")) + [tab.copied() else ""] {
     expect text.contains("but the bid says $250.00") and not text.contains("Smith")
   }
@@ -95,7 +94,7 @@ test "an item that only the other bid lists is a blank that's named to the panel
 test "a bidder is asked about an item of the schedule's that they left out" {
   council = schedule + "3,Night working,LS,1\n"
   tab = open_import(from_ash_and_birch(with_night_work, birch, council: council))
-  expect subjects(tab, :b, "Birch") == ["3 Night working.", "Your corrected total."]
+  expect copied_subjects(tab, :b, "Birch") == ["3 Night working.", "Your corrected total."]
     and tab.count(css(".left-out")) == 0
   expect (tab.copied() else "").contains("No price is given for 1 LS.")
 }
@@ -106,5 +105,5 @@ test "a tender that was saved without the bids' own words opens, with its letter
   tab = open_tab("/")
   tab.store(:local, "tender", saved_earlier)
   tab.reload()
-  expect subjects(tab, :b, "Birch") == ["2 Rock (sublet to Smith).", "Your corrected total."]
+  expect copied_subjects(tab, :b, "Birch") == ["2 Rock (sublet to Smith).", "Your corrected total."]
 }

@@ -1,12 +1,7 @@
 import test_tabs { BrowserTab, css, open_tab, role }
+import ../pages { set_range }
 
 with test_tabs
-
-fn set_range(tab: BrowserTab, low: Str, high: Str) {
-  tab.type("Lowest quantity", low)
-  tab.type("Highest quantity", high)
-  tab.click("Set range")
-}
 
 fn try_quantity(tab: BrowserTab, quantity: Str) -> List<Text> {
   tab.type("Exact quantity", quantity)

@@ -68,15 +68,14 @@ test "without one, the other bid decides whether a rate is asked about, but isn'
 }
 
 test "with no schedule, an item that only the other bid lists isn't asked about" {
-  both = "Item,Description,Unit,Quantity,Rate,Amount\n1,Dig,m,5,2,10\n"
+  both = headings + "1,Dig,m,5,2,10\n"
   tender = Pasted { bids: Pair { a: both + "2,Fill,m,4,3,12\n", b: both } }.read(:dollar).tender
   expect questions(tender, :b).is_empty()
 }
 
 test "the first bid's wording stays out of the second bidder's letter, schedule or no schedule" {
-  top = "Item,Description,Unit,Quantity,Rate,Amount\n"
-  bids = Pair { a: top + "1,Rock (sublet to Smith),m,5,10,50", b: top + "1,Rock,m,5" }
-  schedule = each("", top + "1,Rock,m,5")
+  bids = Pair { a: headings + "1,Rock (sublet to Smith),m,5,10,50", b: headings + "1,Rock,m,5" }
+  schedule = each("", headings + "1,Rock,m,5")
   tender = Pasted { bids, schedule }.read(:dollar).tender
   expect questions(tender, :b).map(it => it.subject) == ["1 Rock", "Your corrected total"]
 }
