@@ -1,9 +1,9 @@
 import json
 import test_tabs { css, open_tab }
-import ./pages { go_to, open_step, open_tender }
+import ./pages { go_to, open_step, open_tender, totals }
 import ./rules/figures { Estimate, Money }
 import ./rules/findings { findings, settle }
-import ./rules/helpers { item, quote, ranged, tender_of }
+import ./rules/helpers { discount, item, markup, percentage, quote, ranged, tender_of }
 import ./rules/tender { Pair, Policy, Quote, Range, Side, SlipRule, Tender }
 
 with test_tabs
@@ -112,4 +112,29 @@ test "saving a form that was left open never takes back another tab's change" {
   tab.store(:local, "tender", json.encode(theirs))
   tab.click(form.button)
   expect json.try_decode<Tender>(tab.stored(:local, "tender") else "") == some(theirs)
+}
+
+test "the largest figures can be shown, and so can a total that's below zero" {
+  set_time_limit(120s)
+  dearest = Quote { amount: 100_000_000_000, quantity: 0.001 }
+  var tender = tender_of([ranged(item(1_000_000_000, dearest, dearest), 0, 1_000_000_000)])
+  tender.markups = List.filled(4, markup(1, percentage(99.99), percentage(99.98)))
+  tender.bidders.a.discount = discount(0, :fixed(100_000_000_000))
+  tab = open_tender(tender)
+  tab.type("Exact quantity", "0")
+  tab.click("Try this quantity")
+  expect tab.texts(css(".scoreboard dd")) == ["−$1,599,680,023,999.20", "$0.00"]
+  for step in Step.all { go_to(tab, step.title) }
+  expect tab.count(css(".audit .total")) == 2
+}
+
+// Before there were markups, this row came in as an item.
+const saved_before_markups = `{"title":"Old","currency":"dollar","bidders":{"a":{"name":"Ash"},"b":{"name":"Birch"}},"items":[{"code":"3","description":"Overheads","unit":"%","quantity":10.000,"quotes":{"a":{"rate":13.00,"amount":130.00},"b":{"rate":7.00,"amount":70.00}},"agreed":{}}],"policy":{"slips":"rate"}}`
+
+test "a tender that was saved earlier keeps its items and its totals" {
+  set_time_limit(120s)
+  tab = open_tab("/")
+  tab.store(:local, "tender", saved_before_markups)
+  tab.reload()
+  expect totals(tab) == ["$130.00", "$70.00"]
 }

@@ -8,6 +8,10 @@ pub const ash = headings + "1,Dig,m3,100,10,1000\n2,Rock,m3,10,30,300\n"
 pub const birch = headings + "1,Dig,m3,100,12,1200\n2,Rock,m3,10,20,200\n"
 pub const schedule = "Item,Description,Unit,Quantity\n1,Dig,m3,100\n2,Rock,m3,10\n"
 
+// Feet for Ash and for Birch that have the same rows in different orders.
+pub const discount_first = ",Discount,,,,50\n3,Bond,%,,2.25,28.13"
+pub const discount_last = "3,Bond,%,,2.25,31.50\n,Discount,,,,150"
+
 pub fn from_ash_and_birch(a: Str, b: Str, council: Str = "") -> Pasted {
   Pasted { names: Pair { a: "Ash", b: "Birch" }, bids: Pair { a, b }, schedule: council }
 }

@@ -1,5 +1,6 @@
 import test_tabs { BrowserTab, css, open_tab, role }
-import ../pages { go_to, open_tender, totals }
+import ../pages { go_to, no_totals, open_feet, open_tender, totals }
+import ../reading/samples { discount_first, discount_last }
 import ../rules/helpers { dig_and_rock, discount, markup, percentage }
 import ../rules/tender { Tender }
 
@@ -21,7 +22,7 @@ test "a markup can be added, edited and removed, and only a bidder who has it he
   expect tab.has_text(role(:alert), "needs a percentage")
   tab.type("Percentage from Bidder A", "10%")
   tab.click("Save")
-  expect totals(tab) == ["No total yet", "No total yet"]
+  expect totals(tab) == no_totals
   go_to(tab, "Report")
   expect tab.has_text(css(".questions.side-a"), "Bond")
   expect not tab.has_text(css(".questions.side-b"), "Bond")
@@ -78,4 +79,25 @@ test "a row that another tab has removed isn't brought back, and no other is rem
   second.click("Remove")
   first.click(each("Save", "Remove"))
   expect first.has_text(role(:alert), "changed in another tab")
+}
+
+test "a foot survives a reload and a file, and a discount can be removed and added" {
+  set_time_limit(120s)
+  first = open_feet(discount_first, discount_last)
+  first.reload()
+  expect totals(first) == ["$1,278.13", "$1,281.50"]
+  first.click("Save to a file")
+  tab = open_tab("/", browser: "laptop")
+  tab.add_file("tender.json", "application/json", first.downloads()[0].text().bytes)
+  tab.type(css("input[type=file]"), "tender.json")
+  expect totals(tab) == ["$1,278.13", "$1,281.50"]
+
+  tab.click("Edit Discount for Birch")
+  tab.click("Remove")
+  expect totals(tab) == ["$1,278.13", "$1,431.50"]
+  tab.click("Add a discount for Birch")
+  tab.type("Percentage from Birch", "10")
+  tab.type("Amount from Birch", "143.15")
+  tab.click("Save")
+  expect totals(tab) == ["$1,278.13", "$1,288.35"] and tab.count(css(".provisional")) == 0
 }

@@ -1,5 +1,5 @@
 import test_tabs { BrowserTab, css, open_tab, role }
-import ../pages { go_to, headline, open_import, open_step, row, totals }
+import ../pages { go_to, headline, no_totals, open_import, open_step, row, totals }
 import ../reading/samples { ash, birch, from_ash_and_birch, schedule }
 
 with test_tabs
@@ -12,7 +12,7 @@ test "a new item with an empty price is a blank" {
   tab.type("Rate from Harlow Civil", "$4")
   tab.click("Save")
   expect row(tab, 14)[4..8] == ["$4.00", "blank $4,802.00", "Blank", "No price"]
-  expect totals(tab) == ["No total yet", "No total yet"]
+  expect totals(tab) == no_totals
 }
 
 test "saving an item unchanged keeps it settled, and changing what it was settled on doesn't" {
@@ -23,7 +23,7 @@ test "saving an item unchanged keeps it settled, and changing what it was settle
   tab.click("Edit 2.4 Dewatering")
   tab.type("Rate from Okafor Works", "500")
   tab.click("Save")
-  expect totals(tab) == ["No total yet", "No total yet"]
+  expect totals(tab) == no_totals
 }
 
 test "a figure that can't be read keeps the form open, and Cancel changes nothing" {
@@ -55,30 +55,6 @@ test "an item that another tab has moved isn't overwritten" {
   first.click(each("Save", "Remove"))
   expect first.has_text(role(:alert), "changed in another tab")
   expect totals(open_tab("/")) == ["$912,927.50", "$912,058.00"]
-}
-
-test "the bidders can be renamed, but not to the same name" {
-  tab = open_step("Line up")
-  tab.click("Names and totals")
-  tab.type("First bidder", "okafor works")
-  tab.click("Save")
-  expect tab.has_text(role(:alert), "a name of their own")
-  tab.type("First bidder", "Birch")
-  tab.type("Currency", "€")
-  tab.type("Second bid's total", "958,508")
-  tab.click("Save")
-  expect tab.has_text(css("h1"), "Birch is €9,630.50 cheaper")
-  expect tab.is_visible("Provisional: 3 to settle")
-}
-
-test "names and totals that were left open aren't put on another tab's new tender" {
-  (first, second) = (open_step("Line up"), open_step("Line up"))
-  first.click("Names and totals")
-  second.click("New")
-  second.click("An empty tender")
-  first.click("Save")
-  expect second.texts(css(".bid-total .bidder")) == ["Bidder A", "Bidder B"]
-  expect first.has_text(role(:alert), "changed in another tab")
 }
 
 // Opens an item's form and types a new quantity, without saving it.

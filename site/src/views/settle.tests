@@ -1,5 +1,8 @@
 import test_tabs { css }
-import ../pages { go_to, headline, open_items, open_step, totals }
+import ../pages {
+  accept, asked_of, go_to, headline, no_totals, open_items, open_step, paste, totals,
+}
+import ../reading/samples { with_added }
 import ../rules/helpers { item, quote }
 import ../rules/tender { Quote }
 
@@ -54,7 +57,7 @@ test "a new rule for slips applies to both bids, and reopens what the old one de
 test "choosing to deem blanks included doesn't make one zero until it's settled" {
   tab = open_step("Settle")
   tab.click("Deem it included in other rates")
-  expect totals(tab) == ["No total yet", "No total yet"]
+  expect totals(tab) == no_totals
   tab.click("Settle 2.4 Dewatering for Harlow Civil")
   expect totals(tab) == ["$940,477.50", "$964,058.00"]
   tab.click("Reopen 2.4 Dewatering for Harlow Civil")
@@ -75,7 +78,7 @@ test "settling everything at once leaves a blank open" {
   tab.click("Reopen 2.4 Dewatering for Harlow Civil")
   tab.click("Settle all but blanks")
   expect tab.texts(css(".finding:not(.settled) h3")) == ["2.4 Dewatering"]
-  expect totals(tab) == ["No total yet", "No total yet"]
+  expect totals(tab) == no_totals
 }
 
 test "a double click settles once" {
@@ -90,12 +93,12 @@ test "Undo takes back the settling of a blank, and Redo can't bring it back afte
   tab.click("Use the other bidder's rate")
   tab.click("Settle 1 Digging for Bidder A")
   tab.click("Undo")
-  expect totals(tab) == ["No total yet", "No total yet"]
+  expect totals(tab) == no_totals
   tab.click("Redo")
   expect totals(tab) == ["$50.00", "$50.00"]
   tab.click("Undo")
   tab.click("Deem it included in other rates")
-  expect tab.is_disabled("Redo") and totals(tab) == ["No total yet", "No total yet"]
+  expect tab.is_disabled("Redo") and totals(tab) == no_totals
 }
 
 test "two tabs each settle a blank, and neither settles the other's or loses it" {
@@ -104,7 +107,7 @@ test "two tabs each settle a blank, and neither settles the other's or loses it"
   first.click("Use the other bidder's rate")
   second = open_step("Settle")
   first.click("Settle 1 Digging for Bidder A")
-  expect totals(second) == ["No total yet", "No total yet"]
+  expect totals(second) == no_totals
   second.click("Settle 1 Digging for Bidder B")
   expect totals(first) == ["$120.00", "$120.00"] and first.is_disabled("Undo")
 }
@@ -112,7 +115,48 @@ test "two tabs each settle a blank, and neither settles the other's or loses it"
 test "a blank's agreement lapses under another rule, and holds again if the panel goes back" {
   tab = open_step("Settle")
   tab.click("Use the engineer's rate")
-  expect totals(tab) == ["No total yet", "No total yet"]
+  expect totals(tab) == no_totals
   tab.click("Use the other bidder's rate")
   expect totals(tab) == ["$954,427.50", "$964,058.00"]
+}
+
+test "a markup that a bid omits is a blank, and isn't in that bidder's letter" {
+  set_time_limit(120s)
+  tab = paste(with_added(",Contingency (10% of subtotal),,,,130", ""))
+  accept(tab, irregularities: 1)
+  expect tab.texts(css(".finding .byline")) == ["Birch · Blank markup"]
+  expect not asked_of(tab, :b).contains("contingency")
+  expect tab.has_text(css(".left-out"), "only Ash's bid lists it: Contingency (% of subtotal).")
+  go_to(tab, "Settle")
+  for (rule, total) in [
+    ("Use the other bidder's rate", "$1,540.00"),
+    ("Deem it included in other rates", "$1,400.00"),
+  ] {
+    tab.click(rule)
+    expect totals(tab) == no_totals and tab.has_text(css(".detail"), "1 blank price is waiting")
+    tab.click("Settle Contingency (% of subtotal) for Birch")
+    expect totals(tab) == ["$1,430.00", total]
+  }
+}
+
+// That button is there only when it has several to settle.
+test "settling all but blanks leaves a blank markup open" {
+  set_time_limit(120s)
+  tab = paste(with_added(",Contingency (10% of subtotal),,,,130\n,Total,,,,1", ",Total,,,,1"))
+  accept(tab, irregularities: 3)
+  tab.click("Use the other bidder's rate")
+  tab.click("Settle all but blanks")
+  expect tab.count(css(".finding.settled")) == 2 and totals(tab) == no_totals
+}
+
+test "a schedule's markup is asked about, and its percentage is the engineer's" {
+  set_time_limit(120s)
+  tab = paste(with_added(",Contingency 10%,,,,130", "", council: ",Contingency,%,5"))
+  accept(tab, irregularities: 1)
+  asked = asked_of(tab, :b)
+  expect asked.contains("contingency. no percentage is given.") and not asked.contains("%")
+  go_to(tab, "Settle")
+  tab.click("Use the engineer's rate")
+  tab.click("Settle Contingency for Birch")
+  expect totals(tab) == ["$1,430.00", "$1,470.00"]
 }

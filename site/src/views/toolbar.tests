@@ -1,5 +1,5 @@
 import test_tabs { css, open_tab }
-import ../pages { go_to, open_step, totals }
+import ../pages { go_to, no_totals, open_step, totals }
 
 with test_tabs
 
@@ -33,7 +33,7 @@ test "replacing someone's work asks first" {
   tab.click("New")
   tab.click("An empty tender")
   tab.click("Replace")
-  expect tab.is_visible("Add an item") and totals(tab) == ["No total yet", "No total yet"]
+  expect tab.is_visible("Add an item") and totals(tab) == no_totals
   tab.click("Undo")
   expect totals(tab) == amount_totals
 }

@@ -1,5 +1,5 @@
 import test_tabs { css, open_tab }
-import ../pages { headline, open_items, totals }
+import ../pages { headline, no_totals, open_items, totals }
 import ../rules/helpers { item, quote, ranged, rated }
 import ../rules/tender { Item, Quote }
 
@@ -29,7 +29,7 @@ test "the second bidder can be the low one, and lose by work that shrinks" {
 test "a blank leaves no totals and no ranking" {
   tab = open_items([item(10, Quote {}, quote(5, 50))])
   expect headline(tab) == "There's no low bid until every item has a price."
-  expect totals(tab) == ["No total yet", "No total yet"]
+  expect totals(tab) == no_totals
   expect tab.has_text(css(".detail"), "1 blank price is waiting")
 }
 
@@ -37,7 +37,7 @@ test "a tie, a bid that can't be caught, and an empty tender each say so" {
   expect headline(open_items([rated(10, 5, 5)])) == "The bids are level to the cent."
   expect headline(open_items([rated(10, 5, 6)]))
     == "Bidder A is $10.00 cheaper, and no one item can change that."
-  expect totals(open_items([])) == ["No total yet", "No total yet"]
+  expect totals(open_items([])) == no_totals
 }
 
 test "the headline says which of two items with the same description it means" {

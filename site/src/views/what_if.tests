@@ -1,5 +1,5 @@
 import test_tabs { BrowserTab, css, open_tab }
-import ../pages { open_items }
+import ../pages { break_evens, go_to, open_feet, open_items, set_range, totals }
 import ../rules/helpers { item, quote, ranged, rated }
 import ../rules/tender { Item, Quote }
 
@@ -89,4 +89,26 @@ test "a schedule of 600 items can be searched and charted" {
   tab.type("Slide the quantity", "600000")
   expect outcome(tab)
     == ["The low bid loses. Bidder B is $100.00 cheaper.", "$689,000.00", "$688,900.00"]
+}
+
+const ash_markups = "3,Overheads,%,,20,260\n4,Contingency,%,10,,156"
+const birch_markups = "3,Overheads,%,,5,70\n4,Contingency,%,10,,147"
+
+test "markups follow the quantities that are tried, and the ranges" {
+  set_time_limit(120s)
+  tab = open_feet(ash_markups, birch_markups)
+  expect totals(tab) == ["$1,716.00", "$1,617.00"]
+  expect break_evens(tab) == ["Rock", "3.99 m3", "Dig", "250.01 m3"]
+  go_to(tab, "What if")
+  tab.click("Chart 1 Dig")
+  tab.type("Exact quantity", "200")
+  tab.click("Try this quantity")
+  expect tab.texts(css(".scoreboard dd")) == ["$3,036.00", "$3,003.00"]
+  set_range(tab, "80", "240")
+  expect tab.has_text(css(".detail"), "the low bid stays low, by $6.60 in the worst case.")
+  expect tab.is_visible("The low bid loses in 0 of 1,000 trial jobs")
+  set_range(tab, "80", "260")
+  expect tab.has_text(css(".detail"), "the low bid can end up $6.60 dearer.")
+  tab.click("Try it: The fewest surprises")
+  expect tab.texts(css(".scoreboard dd")) == ["$3,828.00", "$3,834.60"]
 }
