@@ -46,7 +46,7 @@ const four = "3,A,%,,1\n4,B,%,,1\n5,C,%,,1\n6,D,%,,1\n"
 test "a tender's fifth markup is refused, whichever sheet has it" {
   expect refusal(with_added(four, four)) == no_refusal
   expect refusal(with_added(four + "7,E,%,,1", ""))
-    .starts_with("Ash has “7 E”, which would be the tender's fifth")
+    == "Ash has “7 E”, which would be the tender's fifth markup. It can have four."
   expect refusal(with_added(four, "7,E,%,,1")).starts_with("Birch has “7 E”")
   expect refusal(with_added("7,E,%,,1", "", council: four.replace(",,", ",")))
     .starts_with("Ash has “7 E”")

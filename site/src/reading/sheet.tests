@@ -1,4 +1,4 @@
-import ./samples { bid_refusal, headings, no_refusal }
+import ./samples { bid_refusal, birch, headings, no_refusal }
 
 test "a pasted bid is read past its title, its headings and its subtotals" {
   sheet = read_sheet(
@@ -138,4 +138,15 @@ test "a row with just an amount is left out only if a word of its name calls it 
 ) {
   text = headings + ",{terms.0.text} {terms.1.text},,,,500\n1,Dig,m,5,1,5\n"
   expect (bid_refusal(text) == no_refusal) == (terms.0.is_sum or terms.1.is_sum)
+}
+
+test "a row with two faults is refused for just one" {
+  expect bid_refusal(birch + ",Tender sum on total,,,,12.345").contains(": “12.345” isn't a price.")
+  expect bid_refusal(birch + ",Tender sum after discount,,,,12.345").contains("tax after “after”,")
+  expect bid_refusal(birch + ",Less 100%,,,,140").ends_with("take the word “less” out of its name.")
+}
+
+test "a bid with two faulty rows is refused for the one that's met first" {
+  expect bid_refusal(birch + ",VAT,,,,280\n3,Kerb,m,5,2,10\n4,Fill,m,5,2O,100")
+    == "In the row “VAT”: It's tax, so it has to come after the last item."
 }

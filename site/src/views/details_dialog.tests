@@ -24,5 +24,8 @@ test "names and totals that were left open aren't put on another tab's new tende
   second.click("An empty tender")
   first.click("Save")
   expect second.texts(css(".bid-total .bidder")) == ["Bidder A", "Bidder B"]
-  expect first.has_text(role(:alert), "changed in another tab")
+  expect first.has_text(
+    role(:alert),
+    "These were changed in another tab. Cancel, and open them again.",
+  )
 }

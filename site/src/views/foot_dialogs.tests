@@ -51,8 +51,10 @@ fn with_foot(markups: Int) -> Tender {
 
 test "there's no way to add a fifth markup or a second discount, even from two tabs" {
   set_time_limit(120s)
-  (opener, refusal) =
-    each(("Add a markup", "only four"), ("Add a discount for Bidder B", "another tab"))
+  (opener, refusal) = each(
+    ("Add a markup", "A tender can have only four markups."),
+    ("Add a discount for Bidder B", "another tab"),
+  )
   first = line_up(with_foot(3))
   second = open_tab("/")
   go_to(second, "Line up")
@@ -78,7 +80,7 @@ test "a row that another tab has removed isn't brought back, and no other is rem
   second.click(opener)
   second.click("Remove")
   first.click(each("Save", "Remove"))
-  expect first.has_text(role(:alert), "changed in another tab")
+  expect first.has_text(role(:alert), "This was changed in another tab. Cancel, and open it again.")
 }
 
 test "a foot survives a reload and a file, and a discount can be removed and added" {
@@ -100,4 +102,17 @@ test "a foot survives a reload and a file, and a discount can be removed and add
   tab.type("Amount from Birch", "143.15")
   tab.click("Save")
   expect totals(tab) == ["$1,278.13", "$1,288.35"] and tab.count(css(".provisional")) == 0
+}
+
+test "the form takes a markup that the tender already has, and it's charged again" {
+  set_time_limit(120s)
+  tab = open_feet("3,Overheads,%,,20,260", "3,Overheads,%,,5,70")
+  go_to(tab, "Line up")
+  tab.click("Add a markup")
+  tab.type("Item number", "3")
+  tab.type("Description", "Overheads")
+  tab.type("Percentage from Ash", "20")
+  tab.type("Percentage from Birch", "5")
+  tab.click("Save")
+  expect totals(tab) == ["$1,872.00", "$1,543.50"]
 }

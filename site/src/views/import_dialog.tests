@@ -432,3 +432,47 @@ test "a quantity of 1 is no discount either, but one of 1% is a percentage" {
   accept(tab)
   expect totals(tab) == ["$1,430.00", "$1,414.00"]
 }
+
+test "the notes start with what went unread, and end with the markups" {
+  set_time_limit(120s)
+  a = "Deposit,500\n{ash},Contingency 10%,,,,"
+  b = headings
+    + "1,Dig,m3,100,12,1200\n,Pumping,,,Included,\n2,Hard rock,m3,10,20,200\n,Subtotal,,,,1400\n"
+    + "3,Bond,%,,1,14"
+  tab = paste(from_ash_and_birch(a, b, council: schedule))
+  expect tab.texts(css(".summary li")) == [
+    "In Ash's bid, 1 row with figures is above the headings and went unread, starting at “Deposit 500”.",
+    "In Birch's bid, the row “Pumping Included” was taken for a heading, since it has no unit, quantity or price.",
+    "In Ash's bid, the percentage in “Contingency 10%” isn't counted. If it should be, give that row the unit %.",
+    "Birch calls “2 Rock” “Hard rock”.",
+    "Left out of Birch's items, as subtotals: Subtotal.",
+    "Birch has the markup “3 Bond”, which isn't in the schedule.",
+  ]
+  accept(tab, irregularities: 1)
+}
+
+test "a row of headings that's repeated below the last item is listed as a heading" {
+  set_time_limit(120s)
+  tab = paste(with_added("", headings + ",Total,,,,1400"))
+  expect tab.texts(css(".foot p"))
+    == ["“Item Description”: a heading, with no unit, quantity or price.", "“Total”: the total."]
+  accept(tab)
+}
+
+test "a discount with just a quantity is empty, unless its unit is %" {
+  set_time_limit(120s)
+  (row, taken_for, problems, total) = each(
+    (",Discount,,10,,", "“Discount”: an empty discount, left out.", List<Text>(), "$1,400.00"),
+    (
+      "3,Discount,%,-1,,140",
+      "“3 Discount”: a discount of 1%.",
+      List<Text>() + ["1% of $1,400.00 is $14.00, but the bid says $140.00."],
+      "$1,386.00",
+    ),
+  )
+  tab = paste(with_added("", row))
+  expect tab.texts(css(".foot p")) == [taken_for]
+  accept(tab, irregularities: problems.size)
+  go_to(tab, "Settle")
+  expect tab.texts(css(".finding .problem")) == problems and totals(tab) == ["$1,300.00", total]
+}

@@ -53,7 +53,10 @@ test "an item that another tab has moved isn't overwritten" {
   second.click("Edit 1.1 Site setup")
   second.click("Remove")
   first.click(each("Save", "Remove"))
-  expect first.has_text(role(:alert), "changed in another tab")
+  expect first.has_text(
+    role(:alert),
+    "This item was changed in another tab. Cancel, and open it again.",
+  )
   expect totals(open_tab("/")) == ["$912,927.50", "$912,058.00"]
 }
 

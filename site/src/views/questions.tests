@@ -1,7 +1,9 @@
 import test_tabs { BrowserTab, css, open_tab }
-import ../pages { go_to, no_totals, open_import, open_step, open_tender, subjects, totals }
+import ../pages {
+  asked_of, go_to, no_totals, open_import, open_step, open_tender, subjects, totals,
+}
 import ../reading/pasted { Pasted }
-import ../reading/samples { ash, birch, from_ash_and_birch, schedule }
+import ../reading/samples { ash, birch, from_ash_and_birch, headings, schedule }
 import ../rules/tender { Pair, Side }
 
 with test_tabs
@@ -244,4 +246,32 @@ test "there's no warning about a letter that has no total, or for the other bid'
     (ash.replace("30,300", ","), birch + ",Total,,,,1490"),
   )
   expect warnings(open_report(a, b)).is_empty()
+}
+
+test "a letter asks about items, then the foot, the addition, the rates and the corrected total" {
+  set_time_limit(120s)
+  tab = open_report(
+    ash + "3,Kerb,m,5,2,10\n4,Overheads,%,,10,131",
+    headings
+      + "1,Dig,m3,100,12,1100\n2,Rock,m3,10,40,400\n3,Kerb,m,5,0,0\n4,Overheads,%,,10,\n"
+      + ",Total,,,,1600",
+  )
+  expect totals(tab) == ["$1,441.00", "$1,760.00"]
+  expect subjects(tab, :b)
+    == ["1 Dig.", "4 Overheads.", "Bid total.", "2 Rock.", "3 Kerb.", "Your corrected total."]
+  expect tab.texts(css(".questions.side-b li"))[1]
+    == "4 Overheads. 10% of $1,500.00 is $150.00, but no amount is given. Was it counted in your total?"
+  expect_figures(tab, :b, "$1,600.00", "$1,760.00", "$160.00 more")
+}
+
+test "once a blank's price is entered, a bidder with no other irregularity is asked nothing" {
+  set_time_limit(120s)
+  tab = open_report(ash, birch.replace("20,200", ","))
+  go_to(tab, "Line up")
+  tab.click("Edit 2 Rock")
+  tab.type("Rate from Birch", "20")
+  tab.type("Amount from Birch", "200")
+  tab.click("Save")
+  expect totals(tab) == ["$1,300.00", "$1,400.00"]
+  expect asked_of(tab, :b).contains("this bid raises no questions.")
 }

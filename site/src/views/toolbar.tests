@@ -1,5 +1,5 @@
 import test_tabs { css, open_tab }
-import ../pages { go_to, no_totals, open_step, totals }
+import ../pages { go_to, no_totals, open_feet, open_step, totals }
 
 with test_tabs
 
@@ -67,4 +67,17 @@ test "quantities being tried don't pass to other items when one is removed" {
   tab.click("Remove")
   go_to(tab, "What if")
   expect tab.is_visible("Every quantity is as estimated.")
+}
+
+test "Undo takes back the last 100 changes, and no more" {
+  set_time_limit(120s)
+  tab = open_feet("", "")
+  go_to(tab, "Settle")
+  for change in 1..=101 {
+    tab.click(if change % 2 == 1 { "The amount prevails" } else { "The rate prevails" })
+  }
+
+  for _ in 1..=100 { tab.click("Undo") }
+  expect tab.is_disabled("Undo") and tab.is_checked("The amount prevails")
+  expect totals(tab) == ["$1,300.00", "$1,400.00"]
 }
