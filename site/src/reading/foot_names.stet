@@ -2,9 +2,13 @@
 import unicode
 import ./numbers { Unreadable, minus_signs }
 
+// The text in lower case, with a space for every byte that isn't a letter, so nothing moves.
+fn letters_and_spaces(text: Str) -> Text {
+  text.lower_ascii().bytes.map(c => if c is 'a'..='z' { c } else { ' ' }).utf8_lossy()
+}
+
 pub fn words_in(text: Str) -> List<Text> {
-  spaced = text.lower_ascii().bytes.map(c => if c is 'a'..='z' { c } else { ' ' }).utf8_lossy()
-  spaced.split(' ').list().map(word => Text(word))
+  letters_and_spaces(text).words().list().map(word => Text(word))
 }
 
 pub const grand_totals: List<Text> = [
@@ -34,13 +38,9 @@ const qualifiers: List<Text> = [
 
 // Gives the part of the name that's before its first qualifier, and that qualifier.
 pub fn cut_at_qualifier(name: Str) -> (Text, Text)? {
-  var at = 0
-  for word in words_in(name) {
-    if qualifiers.has(word) { return (name[..at], word) }
-    at += word.size + 1  // There's one byte between each word and the next, and some are empty.
-  }
-
-  none
+  qualifier = try words_in(name).first_where(word => qualifiers.has(word))
+  before = " {letters_and_spaces(name)} ".cut_text(" {qualifier} ").0.size
+  (name[..before], qualifier)
 }
 
 // Whether it has a word for a discount before any qualifier, or any word for a sum.
@@ -54,7 +54,7 @@ pub fn leads_with_discount(name: Str) -> Bool {
 
 // Whether it's just "Total" and then what's totalled, as "Total discount" and "Total GST/HST" are.
 pub fn is_total_of_discount_or_tax(name: Str) -> Bool {
-  words = words_in(without_percentage(name).replace(".", "")).filter(word => not word.is_empty())
+  words = words_in(without_percentage(name).replace(".", ""))
   words is ["total" | "totals", _, ..]
     and words[1..].all(word => names_a_discount(word) or names_a_tax(word))
 }
@@ -73,9 +73,20 @@ fn last_number(text: Str) -> (Text, Text)? {
   (whole[..start], whole[start..])
 }
 
-pub fn percentages_in(name: Str) -> List<Text> {
+// The text around one % sign, as far as the sign on each side of it. `number` is the figure just in
+// front of the sign, if there is one, and isn't part of `before`.
+data PercentSign { before: Text, number: Text?, after: Text }
+
+fn percent_signs(name: Str) -> List<PercentSign> {
   parts = name.split('%').list()
-  parts[..parts.size - 1].filter_map(part => last_number(part).map(((_, number)) => "{number}%"))
+  List.filled_by(parts.size - 1, at => match last_number(parts[at]) {
+    some((before, number)) => PercentSign { before, number, after: parts[at + 1] }
+    none => PercentSign { before: parts[at], number: none, after: parts[at + 1] }
+  })
+}
+
+pub fn percentages_in(name: Str) -> List<Text> {
+  percent_signs(name).filter_map(sign => sign.number.map(number => "{number}%"))
 }
 
 pub fn percentage_in(name: Str) -> Text? {
@@ -94,7 +105,7 @@ pub fn has_numeral(text: Str) -> Bool { in_plain_signs(text).bytes.any(c => c.is
 
 // Whether it has the sign or the words for a percentage, with or without a figure.
 pub fn mentions_percent(text: Str) -> Bool {
-  spelled = words_in(text).filter(word => not word.is_empty()).join(" ")
+  spelled = words_in(text).join(" ")
   text.has('%')
     or text.contains("％")
     or spelled.contains("percent")
@@ -102,13 +113,10 @@ pub fn mentions_percent(text: Str) -> Bool {
 }
 
 fn has_signed_percentage(name: Str) -> Bool {
-  parts = in_plain_signs(name).split('%').list()
-  for at, part in parts[..parts.size - 1] {
-    (before, _) = last_number(part) else continue
-    if minus_signs.any(it => before.ends_with(it) or parts[at + 1].starts_with(it)) { return true }
-  }
-
-  false
+  percent_signs(in_plain_signs(name)).any(sign => {
+    sign.number is not none
+      and minus_signs.any(minus => sign.before.ends_with(minus) or sign.after.starts_with(minus))
+  })
 }
 
 const reduction_words: List<Text> = [
@@ -142,22 +150,19 @@ fn without_lead_in(text: Str) -> Text {
 }
 
 pub fn without_percentage(name: Str) -> Text {
-  parts = name.split('%').list()
+  signs = percent_signs(name)
   var kept = ""
-  for at, part in parts[..parts.size - 1] {
-    kept.add(match last_number(part) {
-      none => "{part}%"
-      some((before, _)) if parts[at + 1].lower_ascii().starts_with(" of") => "{before}%"
-      some((before, _)) => without_lead_in(before)
-    })
+  for sign in signs {
+    keeps_sign = sign.number is none or sign.after.lower_ascii().starts_with(" of")
+    kept.add(if keeps_sign { "{sign.before}%" } else { without_lead_in(sign.before) })
   }
 
-  kept.add(parts[parts.size - 1])
+  kept.add(signs.last()?.after else name)
   kept.replace("()", "").words().list().join(" ")
 }
 
 // Markups are matched by this, so that "Bond (%)" is the same as "BOND:".
-pub fn name_key(description: Str) -> Text {
+pub fn markup_key(description: Str) -> Text {
   spaced = unicode.name_key(description).bytes.map(c => {
     if c < 128 and c is not 'a'..='z' | '0'..='9' { ' ' } else { c }
   })

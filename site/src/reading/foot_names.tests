@@ -22,5 +22,12 @@ test "only a whole word makes a discount or a tax" {
 }
 
 test "no name makes it panic" (name: Text, mark: Text) {
-  _ = name_key(without_percentage("{name}{mark}5%{name}"))
+  _ = markup_key(without_percentage("{name}{mark}5%{name}"))
+}
+
+test "a name is cut at the first qualifier that's a whole word" {
+  expect words_in(" Sub-total (excl. VAT)") == ["sub", "total", "excl", "vat"]
+  expect cut_at_qualifier("Façade bond, ON total after tax") == some(("Façade bond, ", "on"))
+  expect cut_at_qualifier("Before tax") == some(("", "before"))
+  expect cut_at_qualifier("Oncosts") is none
 }

@@ -4,7 +4,7 @@ import unicode
 import ../rules/tender { Discount, Markup, Markups, Name, Origin, Pair, Side, max_markups }
 import ../words/format
 import ./foot { FootLine }
-import ./foot_names { name_key }
+import ./foot_names { markup_key }
 import ./numbers { Unreadable }
 
 fn is_numbered_like(one: Name, other: Name) -> Bool {
@@ -12,7 +12,7 @@ fn is_numbered_like(one: Name, other: Name) -> Bool {
 }
 
 fn is_named_like(one: Name, other: Name) -> Bool {
-  name_key(one.description) == name_key(other.description)
+  markup_key(one.description) == markup_key(other.description)
 }
 
 // Two markups are matched by number if both have one, and otherwise by name.
