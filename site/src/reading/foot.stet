@@ -3,32 +3,16 @@ import ../rules/figures { Cents, Money, Percent, Price, Quantity }
 import ../rules/tender { Name, Offer, Percentage }
 import ../rules/units
 import ../rules/written { Written }
+import ./cells { Cells, has_number }
 import ./foot_names {
   check_markup_name, has_numeral, mentions_percent, names_a_discount, names_a_sum, names_a_tax,
   percentage_in, percentages_in, without_percentage,
 }
 import ./numbers { Unreadable, is_signed, read_money, read_percent, read_quantity, unsigned }
-
-// A row's cells, with no spaces at their ends.
-pub data Cells {
-  code: Text,
-  description: Text,
-  unit: Text,
-  quantity: Text,
-  rate: Text,
-  amount: Text,
-}
-
-pub fn Cells.label(self) -> Text { "{@code} {@description}".trim() }
+import ./row_kind { RowKind }
 
 // A row that adds up others. `row` is its position below the headings.
 pub data Sum { label: Text, amount: Money, items_above: Int, row: Int }
-
-pub table Kind | noun: Str {
-  markup       | "a markup"
-  discount     | "a discount"
-  tax          | "tax"
-}
 
 // What a row was taken for. A markup or a discount that was left empty has none.
 pub type Role =
@@ -39,58 +23,20 @@ pub type Role =
   | discount(Name, Offer?)
   | tax
 
-pub fn Role.kind(self) -> Kind? {
+pub fn Role.kind(self) -> RowKind {
   match self {
+    :heading => :heading
+    :sum(_) | :sum_below_tax => :sum
     :markup(_, _) => :markup
     :discount(_, _) => :discount
     :tax => :tax
-    :heading | :sum(_) | :sum_below_tax => none
   }
 }
 
 pub data FootLine { label: Text, role: Role }
 
-fn has_number(cell: Str) -> Bool { cell.bytes.any(c => c.is_digit()) }
-
-fn percentage_cell(cells: Cells) -> Text? {
-  [cells.rate, cells.quantity].first_where(
-    it => has_number(it) and (it.has('%') or cells.unit == "%")
-  )
-}
-
-// A row that has no number may have its name in that column.
-pub fn written_name(cells: Cells) -> Name {
-  if cells.description.is_empty() { return Name { description: cells.code } }
-  Name { code: cells.code, description: cells.description }
-}
-
-fn is_bare(cells: Cells) -> Bool {
-  cells.unit.is_empty() and cells.quantity.is_empty() and not has_number(cells.rate)
-}
-
-pub fn is_heading(cells: Cells) -> Bool { is_bare(cells) and not has_number(cells.amount) }
-
-// `name` is as much of the row's label as is searched for a word that says what it is. No sum is
-// negative, so "Discount on total" is a discount if its amount has a sign.
-pub fn is_sum(cells: Cells, name: Str) -> Bool {
-  if not is_bare(cells) or not has_number(cells.amount) or is_signed(cells.amount) { return false }
-  names_a_sum(name) and not cells.label().lower_ascii().contains("% of")
-}
-
-// It's none for a heading, a sum or an item. `name` is as it is for `is_sum`.
-pub fn kind_of(cells: Cells, name: Str) -> Kind? {
-  if is_heading(cells) or is_sum(cells, name) { return none }
-  is_unmeasured = cells.unit.is_empty() and (cells.quantity.is_empty() or cells.quantity.has('%'))
-  if names_a_discount(name) { return :discount }
-  if cells.unit != "%" and not is_unmeasured { return none }
-  if names_a_tax(name) { return :tax }
-  has_percentage = percentage_cell(cells) is not none
-    or not percentages_in(written_name(cells).description).is_empty()
-  if cells.unit == "%" or has_percentage { :markup } else { none }
-}
-
-fn percent_in(cells: Cells, kind: Kind) -> Percent? {
-  typed = percentage_cell(cells) else try percentage_in(written_name(cells).description)
+fn percent_in(cells: Cells, kind: RowKind) -> Percent? {
+  typed = cells.percentage_cell() else try percentage_in(cells.name().description)
   read_percent(if kind == :discount { unsigned(typed) } else { typed })
 }
 
@@ -160,7 +106,7 @@ fn is_in_percent(cells: Cells) -> Bool {
 // A lump sum has its quantity of 1 even when the bidder leaves it empty.
 fn has_figure_besides_prices(cells: Cells) -> Bool {
   is_lump_sum = units.step(cells.unit, 1) is none and is_one(cells.quantity)
-  has_numeral(written_name(cells).description) or (has_numeral(cells.quantity) and not is_lump_sum)
+  has_numeral(cells.name().description) or (has_numeral(cells.quantity) and not is_lump_sum)
 }
 
 const unread_percentage = "It's written as a percentage, but has none that can be read. Put the "
@@ -185,7 +131,7 @@ fn could_be_work(cells: Cells) -> Bool {
   if units.step(cells.unit, 1) is not none { return true }
 
   // A unit such as "item" is a lump sum only if there's one of it.
-  not is_one(unsigned(cells.quantity)) and percentage_cell(cells) is none
+  not is_one(unsigned(cells.quantity)) and cells.percentage_cell() is none
 }
 
 const work_or_discount = "It has a quantity and a unit, so it could be either work or a discount. "
@@ -206,10 +152,8 @@ spec fn comes_to(cells: Cells, sum: Money) -> Bool fails Unreadable {
     }
 }
 
-pub fn read_foot_row(cells: Cells, kind: Kind) -> FootLine {
-  claim if succeeds {
-    result.label == cells.label() and result.role.kind() == some(kind)
-  }
+pub fn read_foot_row(cells: Cells, kind: RowKind) -> FootLine {
+  claim if succeeds { result.label == cells.label() and result.role.kind() == kind }
 
   claim if succeeds and result.role is :discount(_, some(:fixed(sum))) { comes_to(cells, sum) }
 
@@ -229,7 +173,7 @@ pub fn read_foot_row(cells: Cells, kind: Kind) -> FootLine {
 
   if kind == :discount and could_be_work(cells) { fail Unreadable { why: work_or_discount } }
   if kind == :markup { check_markup_name(cells.label()) }
-  written = written_name(cells)
+  written = cells.name()
   if written.description.is_empty() { fail Unreadable { why: "It has no description." } }
   description = without_percentage(written.description)
   name = Name {
@@ -244,6 +188,7 @@ pub fn read_foot_row(cells: Cells, kind: Kind) -> FootLine {
     :tax => :tax
     :markup => :markup(name, markup_quote(percent_in(row, kind), read_money(row.amount)))
     :discount => :discount(name, discount_in_row(row))
+    :heading | :sum | :item => panic("it isn't a row of the foot")
   }
 
   FootLine { label: cells.label(), role }
@@ -255,10 +200,11 @@ fn refusal(line: FootLine, why: Str) -> Unreadable {
 
 // `rows` are those between an item and the one before it.
 pub fn check_above_item(rows: [FootLine]) {
-  claim succeeds == rows.all(line => line.role.kind() is none)
+  claim succeeds == rows.all(line => not line.role.kind().is_foot_only)
 
   for line in rows {
-    if line.role.kind() is some(kind) {
+    kind = line.role.kind()
+    if kind.is_foot_only {
       fail refusal(line, "It's {kind.noun}, so it has to come after the last item.")
     }
   }
@@ -267,14 +213,14 @@ pub fn check_above_item(rows: [FootLine]) {
 pub fn check_order(rows: [FootLine]) {
   claim succeeds == every at, line in rows {
     every earlier in rows[..at] {
-      not (earlier.role == :tax and line.role.kind() is some(:markup | :discount))
+      not (earlier.role == :tax and line.role.kind() is :markup | :discount)
         and not (earlier.role is :discount(_, _) and line.role is :discount(_, _))
     }
   }
 
   for at, line in rows {
-    kind = line.role.kind() else continue
-    if kind != :tax and rows[..at].any(it => it.role == :tax) {
+    kind = line.role.kind()
+    if kind is :markup | :discount and rows[..at].any(it => it.role == :tax) {
       fail refusal(line, "It's {kind.noun}, so it has to come before the tax.")
     }
 

@@ -1,5 +1,5 @@
 import ./samples { ash, bid_refusal, headings, no_refusal }
-import ./sheet { read_sheet }
+import ./sheet { Document, read_sheet }
 
 fn roles(rows: Str) -> List<Role> { read_sheet(ash + rows).foot.map(line => line.role) }
 
@@ -27,8 +27,11 @@ test "a markup may be left empty, or lack its amount" {
 }
 
 // The row's roles, or else the reason that it's refused, which follows the row's own cells.
-fn outcome(row: Str, kind: sheet.Kind) -> (List<Role>, Text) {
-  found = read_sheet(ash + row, kind: kind) catch e { return ([], e.why.cut(':').1 else "") }
+fn outcome(row: Str, document: Document) -> (List<Role>, Text) {
+  found = read_sheet(ash + row, document: document) catch e {
+    return ([], e.why.cut(':').1 else "")
+  }
+
   (found.foot.map(line => line.role), "")
 }
 
@@ -37,13 +40,13 @@ test "beside the unit %, a quantity of 1 changes nothing, and any other is the p
   amount: Money?,
   other: Percent,
 ) {
-  kind = each(sheet.Kind.bid, :schedule)
+  document = each(Document.bid, :schedule)
   start = "3,{each("Bond", "Bond 5%", "Discount", "Discount 5%", "VAT")},%"
   prices = "{rate.map(it => "{it}") else "-"},{amount.map(it => "{it}") else ""}"
-  expect outcome("{start},{each("1", "1.000", "01")},{prices}", kind)
-    == outcome("{start},,{prices}", kind)
-  expect outcome("{start},{other}{if other == 1 { "%" } else { "" }},,", kind)
-    == outcome("{start},,{other},", kind)
+  expect outcome("{start},{each("1", "1.000", "01")},{prices}", document)
+    == outcome("{start},,{prices}", document)
+  expect outcome("{start},{other}{if other == 1 { "%" } else { "" }},,", document)
+    == outcome("{start},,{other},", document)
 }
 
 fn offer(row: Str) -> Offer? {

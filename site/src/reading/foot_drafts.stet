@@ -4,13 +4,15 @@ import ../rules/figures { Percent }
 import ../rules/markups { next_place }
 import ../rules/tender { Discount, Markup, Name, Pair, Percentage, Side, Tender }
 import ../rules/written { written_above }
-import ./doubtful_names { check_kind }
+import ./cells { Cells }
+import ./doubtful_names { check_name }
 import ./drafts { money_text }
-import ./foot { Cells, discount_offer, markup_quote, too_large_a_discount }
+import ./foot { discount_offer, markup_quote, too_large_a_discount }
 import ./foot_names {
   check_markup_name, mentions_percent, names_a_discount, names_a_tax, without_percentage,
 }
 import ./numbers { Unreadable, has_digit, read_money, read_percent, unsigned }
+import ./row_kind { kind_of }
 
 pub data Figures { percent: Text = "", amount: Text = "" }
 
@@ -88,7 +90,7 @@ pub fn read_markup(draft: MarkupDraft, earlier: Markup?, tender: Tender) -> Mark
 
   name = read_name(draft.name, earlier?.name)
   row = as_row(draft.name, true)
-  check_kind(row)
+  check_name(row, kind_of(row))
   if names_a_discount(name.description) or names_a_tax(name.description) {
     fail Unreadable { why: "A markup can't be a discount or tax. Bids are compared before tax." }
   }
@@ -130,7 +132,8 @@ pub fn read_discount(draft: DiscountDraft, tender: Tender, side: Side) -> Discou
 
   // The form shows no sign, which may be what let an import take this name for a discount's.
   if earlier?.name != draft.name {
-    check_kind(as_row(draft.name, percent is not none, amount: draft.figures.amount))
+    row = as_row(draft.name, percent is not none, amount: draft.figures.amount)
+    check_name(row, kind_of(row))
   }
 
   discount = Discount {

@@ -6,7 +6,7 @@ import ../words/format
 import ./drafts { money_text, read_names }
 import ./line_up { Bid, LinedUp, are_in_own_words, has_feet, is_lined_up, line_up }
 import ./numbers { Unreadable }
-import ./sheet { Kind, Sheet, read_sheet }
+import ./sheet { Document, Sheet, read_sheet }
 
 pub data Pasted {
   title: Text = "",
@@ -15,10 +15,12 @@ pub data Pasted {
   schedule: Text = "",
 }
 
-fn sheet_of(whose: Str, kind: Kind, text: Str) -> Sheet {
-  claim if succeeds { identical(result, read_sheet(text, kind: kind)) }
+fn sheet_of(whose: Str, document: Document, text: Str) -> Sheet {
+  claim if succeeds { identical(result, read_sheet(text, document: document)) }
 
-  read_sheet(text, kind: kind) catch e { fail Unreadable { why: "{whose} can't be read. {e.why}" } }
+  read_sheet(text, document: document) catch e {
+    fail Unreadable { why: "{whose} can't be read. {e.why}" }
+  }
 }
 
 // The currency whose symbol appears in the text, or whose code heads some prices, if there is one.
@@ -36,7 +38,12 @@ fn Pasted.currency(self, headed: [Currency]) -> Currency? {
 // `usual` is the currency for prices that name none.
 pub fn Pasted.read(self, usual: Currency) -> LinedUp {
   claim if succeeds {
-    council = if @schedule.is_blank() { none } else { some(read_sheet(@schedule, kind: :schedule)) }
+    council = if @schedule.is_blank() {
+      none
+    } else {
+      some(read_sheet(@schedule, document: :schedule))
+    }
+
     is_lined_up(result.tender.items, read_sheet(@bids.a), read_sheet(@bids.b), council)
       and has_feet(result.tender, read_sheet(@bids.a), read_sheet(@bids.b), council)
   }

@@ -4,13 +4,12 @@ import unicode
 import ../rules/figures { Estimate, Money }
 import ../rules/tender { Currency }
 import ../rules/units
-import ./doubtful_names { check_kind }
-import ./foot {
-  Cells, FootLine, Sum, check_above_item, check_fixed_discount, check_order, is_sum, kind_of,
-  read_foot_row,
-}
+import ./cells { Cells }
+import ./doubtful_names { check_name }
+import ./foot { FootLine, Sum, check_above_item, check_fixed_discount, check_order, read_foot_row }
 import ./foot_names { grand_totals, words_in }
 import ./numbers { Unreadable, has_digit, is_figure, read_estimate, read_money }
+import ./row_kind { kind_of }
 
 pub data SheetItem {
   code: Text,
@@ -38,7 +37,7 @@ pub data Sheet {
 }
 
 // Only a bid has to have prices. A schedule's rates are the engineer's.
-pub type Kind = bid | schedule
+pub type Document = bid | schedule
 
 type Column = code | description | unit | quantity | rate | amount | engineer_rate
 
@@ -62,7 +61,7 @@ fn heading_key(cell: Str) -> Text { letters(cell.cut('(').0) }
 
 data Header { positions: Map<Column, Int>, width: Int }
 
-fn header_in(cells: [Text], kind: Kind) -> Header? {
+fn header_in(cells: [Text], document: Document) -> Header? {
   names = cells.map(cell => heading_key(cell))
   var positions = Map<Column, Int>()
   for column in Column.all {
@@ -77,7 +76,7 @@ fn header_in(cells: [Text], kind: Kind) -> Header? {
 
   // With no other description, a column called "Item" is that, and not a number.
   if positions.get(:code) == positions.get(:description) { _ = positions.swap_remove(:code) }
-  if kind == :schedule and positions.get(:engineer_rate) is some(at) { positions[:rate] = at }
+  if document == :schedule and positions.get(:engineer_rate) is some(at) { positions[:rate] = at }
   Header { positions, width: cells.size }
 }
 
@@ -118,15 +117,13 @@ fn Header.cells(self, row: [Text]) -> Cells {
   }
 }
 
-fn foot_kind(cells: Cells) -> foot.Kind? { kind_of(cells, cells.label()) }
-
 type Row = heading | sum(label: Text, amount: Money) | foot(FootLine) | item(SheetItem)
 
 // The row is a markup, a discount or tax, and this is what was made of it.
 spec fn is_line_for(line: FootLine, header: Header, cells: [Text]) -> Bool {
   line.label == header.cells(cells).label()
-    and line.role.kind() is not none
-    and line.role.kind() == foot_kind(header.cells(cells))
+    and line.role.kind().is_foot_only
+    and line.role.kind() == kind_of(header.cells(cells))
 }
 
 // The item is this row's, and has a rate or an amount just if the row has a figure in that column.
@@ -145,7 +142,7 @@ fn read_row(header: Header, cells: [Text]) -> Row {
   claim if succeeds and result is :item(item) { is_read_from(item, header, cells) }
   claim if succeeds and result is :foot(line) { is_line_for(line, header, cells) }
   claim if succeeds {
-    (result is :foot(_)) == (foot_kind(header.cells(cells)) is not none)
+    (result is :foot(_)) == kind_of(header.cells(cells)).is_foot_only
   }
 
   claim if succeeds and has_work(header, cells) { result is :item(_) | :foot(_) }
@@ -165,23 +162,30 @@ fn read_row(header: Header, cells: [Text]) -> Row {
   }
 
   row = header.cells(cells)
-  if foot_kind(row) is some(kind) {
-    check_kind(row)
-    return :foot(read_foot_row(row, kind))
-  }
+  kind = kind_of(row)
 
-  (code, description, unit, counted) = (row.code, row.description, row.unit, row.quantity)
-  (rate, amount, label) = (read_money(row.rate), read_money(row.amount), row.label())
-  if counted.is_empty() and unit.is_empty() and rate is none {
-    check_kind(row)
-    sum = amount else return :heading
-    if is_sum(row, label) { return :sum(label, sum) }
+  // A price that can't be read is reported before a doubtful name. A markup, a discount or tax may
+  // have a sign in those cells, so its figures aren't read as prices.
+  (rate, amount) = if kind.is_foot_only { (none, none) } else { prices_in(row) }
+  check_name(row, kind)
+  match kind {
+    :heading => :heading
+    :sum => :sum(row.label(), amount else panic("a sum has an amount"))
+    :item => :item(read_item(row, rate, amount))
+    :markup | :discount | :tax => :foot(read_foot_row(row, kind))
   }
+}
 
+fn prices_in(cells: Cells) -> (Money?, Money?) {
+  (read_money(cells.rate), read_money(cells.amount))
+}
+
+fn read_item(cells: Cells, rate: Money?, amount: Money?) -> SheetItem {
+  Cells { code, description, unit, .. } = cells
   if description.is_empty() { fail Unreadable { why: "It has no description." } }
-  is_lump_sum = counted.is_empty() and units.step(unit, 1) is none
-  quantity: Estimate = if is_lump_sum { 1 } else { read_estimate(counted) }
-  :item(SheetItem { code, description, unit, quantity, rate, amount })
+  is_lump_sum = cells.quantity.is_empty() and units.step(unit, 1) is none
+  quantity: Estimate = if is_lump_sum { 1 } else { read_estimate(cells.quantity) }
+  SheetItem { code, description, unit, quantity, rate, amount }
 }
 
 // What a heading says, if its rate or its amount has a letter in it.
@@ -266,10 +270,10 @@ fn split_at(text: Str, separator: csv.Separator) -> List<List<Text>> {
 const separators: List<csv.Separator> = ['\t', ',', ';', '|']
 
 // The separator is the one that gives a row of headings.
-fn table_in(text: Str, kind: Kind) -> List<List<Text>> {
+fn table_in(text: Str, document: Document) -> List<List<Text>> {
   for separator in separators {
     rows = split_at(text, separator) catch _ { continue }
-    if rows.any(cells => header_in(cells, kind) is not none) { return rows }
+    if rows.any(cells => header_in(cells, document) is not none) { return rows }
   }
 
   // It will be refused, and the likeliest separator gives the best reason.
@@ -285,7 +289,7 @@ spec fn are_read_from(
 ) -> Bool {
   (every item in items { rows.any(cells => is_read_from(item, header, cells)) })
     and every cells in rows {
-      if cells != headings and foot_kind(header.cells(cells)) is not none {
+      if cells != headings and kind_of(header.cells(cells)).is_foot_only {
         below.any(line => is_line_for(line, header, cells))
       } else if cells != headings and has_work(header, cells) {
         items.any(item => is_read_from(item, header, cells))
@@ -302,22 +306,22 @@ fn heading_line(header: Header, cells: [Text]) -> FootLine? {
   if said.is_empty() { none } else { FootLine { label: said, role: :heading } }
 }
 
-pub fn read_sheet(text: Str, kind: Kind = :bid) -> Sheet {
+pub fn read_sheet(text: Str, document: Document = :bid) -> Sheet {
   // Every item is read from a row below the headings, and no row with a quantity or a rate is lost.
   // Each markup, discount and tax is in the foot.
   claim if succeeds {
-    rows = table_in(text, kind)
-    rows.find_where(cells => header_in(cells, kind) is not none) is some(first)
-      and header_in(rows[first], kind) is some(header)
+    rows = table_in(text, document)
+    rows.find_where(cells => header_in(cells, document) is not none) is some(first)
+      and header_in(rows[first], document) is some(header)
       and are_read_from(result.items, result.foot, header, rows[first], rows[first + 1..])
   }
 
-  rows = table_in(text, kind)
-  first = rows.find_where(cells => header_in(cells, kind) is not none) else fail Unreadable {
+  rows = table_in(text, document)
+  first = rows.find_where(cells => header_in(cells, document) is not none) else fail Unreadable {
     why: "It needs a row of headings, such as Item, Description, Unit, Quantity, Rate and Amount.",
   }
 
-  header = header_in(rows[first], kind) else panic("it was just found")
+  header = header_in(rows[first], document) else panic("it was just found")
   check_headings(rows[first], header)
   var sheet = Sheet {}, sums = List<Sum>(), item_rows = List<List<Text>>()
   for at, cells in rows[first + 1..] {
@@ -364,7 +368,7 @@ pub fn read_sheet(text: Str, kind: Kind = :bid) -> Sheet {
 
   if sheet.items.is_empty() { fail Unreadable { why: "It has headings, but no items." } }
   check_order(sheet.foot)
-  if kind == :bid {
+  if document == :bid {
     check_price_columns(rows[first], header, item_rows)
     check_fixed_discount(sheet.foot, sheet.items.sum(item => i128(item.amount?.units else 0)))
   }
