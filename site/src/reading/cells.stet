@@ -1,5 +1,7 @@
 // One row of a bid or the schedule, as the text in each column.
 import ../rules/tender { Name }
+import ./foot_names { percentage_in }
+import ./numbers { is_one }
 
 // No cell has spaces at its ends.
 pub data Cells {
@@ -29,4 +31,14 @@ pub fn Cells.is_bare(self) -> Bool {
 // The rate, or else the quantity, if that's a percentage.
 pub fn Cells.percentage_cell(self) -> Text? {
   [@rate, @quantity].first_where(it => has_number(it) and (it.has('%') or @unit == "%"))
+}
+
+// The percentage of a markup or a discount, as it's written in a cell, or else in the name.
+pub fn Cells.percentage(self) -> Text? {
+  if @percentage_cell() is some(cell) { cell } else { percentage_in(@name().description) }
+}
+
+// A bid form may give a row in % a quantity of 1 before anyone has priced it. That isn't 1%.
+pub fn Cells.without_nominal_quantity(self) -> Cells {
+  if @unit == "%" and is_one(@quantity) { Cells { ..self, quantity: "" } } else { self }
 }

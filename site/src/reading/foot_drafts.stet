@@ -1,13 +1,14 @@
 // A markup or a discount as the text in a form's fields, and back again.
 import unicode
-import ../rules/figures { Percent }
+import ../rules/figures { Money, Percent }
 import ../rules/markups { next_place }
-import ../rules/tender { Discount, Markup, Name, Pair, Percentage, Side, Tender }
+import ../rules/tender { Discount, Markup, Name, Offer, Pair, Percentage, Side, Tender }
 import ../rules/written { written_above }
 import ./cells { Cells }
+import ./discount { needs_a_figure }
 import ./doubtful_names { check_name }
 import ./drafts { money_text }
-import ./foot { discount_offer, markup_quote, too_large_a_discount }
+import ./foot { markup_quote, too_large_a_discount }
 import ./foot_names {
   check_markup_name, mentions_percent, names_a_discount, names_a_tax, without_percentage,
 }
@@ -106,6 +107,14 @@ pub fn read_markup(draft: MarkupDraft, earlier: Markup?, tender: Tender) -> Mark
   }
 }
 
+fn discount_offer(percent: Percent?, amount: Money?) -> Offer? {
+  if percent is some(given) {
+    :percentage(Percentage { percent: given, amount })
+  } else {
+    :fixed(try amount)
+  }
+}
+
 // It takes the place of any discount that the bid has, and otherwise goes last.
 pub fn read_discount(draft: DiscountDraft, tender: Tender, side: Side) -> Discount {
   // It has the percentage that was typed, and one with a % sign in its name is never frozen.
@@ -122,7 +131,7 @@ pub fn read_discount(draft: DiscountDraft, tender: Tender, side: Side) -> Discou
   earlier = tender.bidders.of(side).discount
   percent = read_percent(unsigned(draft.figures.percent))
   offer = discount_offer(percent, read_money(unsigned(draft.figures.amount)))
-    else fail Unreadable { why: "A discount needs a percentage or an amount." }
+    else fail Unreadable { why: needs_a_figure }
 
   if offer is :fixed(_) and [draft.name.code, draft.name.description].any(mentions_percent) {
     fail Unreadable {

@@ -100,6 +100,10 @@ pub fn read_quantity(typed: Str) -> Quantity {
   Quantity.of(Thousandths.read(digits) else fail too_large(text)) else fail too_large(text)
 }
 
+pub fn is_one(quantity: Str) -> Bool {
+  (read_quantity(quantity) == 1) catch _ { false }
+}
+
 pub fn read_estimate(typed: Str) -> Estimate {
   Estimate.of(read_quantity(typed))
     else fail Unreadable { why: "A quantity can't be 0. Give a rate-only item a nominal one." }

@@ -1,5 +1,6 @@
 // Two small bids and their schedule, for tests to vary. Ash comes to 1,300 and Birch to 1,400.
 import ../rules/tender { Pair }
+import ./foot { Role }
 import ./pasted { Pasted }
 import ./sheet { read_sheet }
 
@@ -25,6 +26,9 @@ pub fn with_only(a: Str, b: Str, council: Str? = none) -> Pasted {
 pub fn with_added(a: Str, b: Str, council: Str? = none) -> Pasted {
   from_ash_and_birch(ash + a, birch + b, council: council.map(it => schedule + it) else "")
 }
+
+// What each of these rows is read as, below Ash's items.
+pub fn roles(rows: Str) -> List<Role> { read_sheet(ash + rows).foot.map(line => line.role) }
 
 pub const no_refusal = "It was read."
 

@@ -3,7 +3,7 @@ import csv
 import unicode
 import ../rules/figures { Estimate, Money }
 import ../rules/tender { Currency }
-import ../rules/units
+import ../rules/units { is_lump_sum }
 import ./cells { Cells }
 import ./doubtful_names { check_name }
 import ./foot { FootLine, Sum, check_above_item, check_fixed_discount, check_order, read_foot_row }
@@ -183,8 +183,8 @@ fn prices_in(cells: Cells) -> (Money?, Money?) {
 fn read_item(cells: Cells, rate: Money?, amount: Money?) -> SheetItem {
   Cells { code, description, unit, .. } = cells
   if description.is_empty() { fail Unreadable { why: "It has no description." } }
-  is_lump_sum = cells.quantity.is_empty() and units.step(unit, 1) is none
-  quantity: Estimate = if is_lump_sum { 1 } else { read_estimate(cells.quantity) }
+  needs_no_quantity = cells.quantity.is_empty() and is_lump_sum(unit, 1)
+  quantity: Estimate = if needs_no_quantity { 1 } else { read_estimate(cells.quantity) }
   SheetItem { code, description, unit, quantity, rate, amount }
 }
 

@@ -4,7 +4,7 @@ import unicode
 import ./corrections { is_blank, price }
 import ./figures { Price }
 import ./tender { Item, Policy, Side, Tender }
-import ./units
+import ./units { is_lump_sum }
 
 // A rate is unusual once it's this far above its benchmark.
 pub const unusual_percent = 25
@@ -38,7 +38,7 @@ fn names_hidden_work(description: Str) -> Bool {
 
 // Why an item is likely to grow, if it is. A range that allows no growth overrules the description.
 fn growth(item: Item) -> Growth? {
-  if units.step(item.unit, item.quantity) is none { return none }
+  if is_lump_sum(item.unit, item.quantity) { return none }
   if item.range is some(range) {
     if range.high - item.quantity > item.quantity - range.low { return :range_leans_up }
     if range.high == item.quantity { return none }

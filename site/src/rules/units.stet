@@ -21,6 +21,10 @@ pub fn step(unit: Str, quantity: Estimate) -> Estimate? {
   if quantity % 0.01 == 0 { 0.01 } else { 0.001 }
 }
 
+// A lump sum is one "LS", "sum", "item" or the like. Four "item" are things that are counted.
+pub fn is_lump_sum(unit: Str, quantity: Estimate) -> Bool { step(unit, quantity) is none }
+
+expect is_lump_sum("Item", 1) and not is_lump_sum("Item", 4) and not is_lump_sum("m", 1)
 expect step("L.S.", 1) is none
 expect step("Each", 6) == some(1)
 expect step("item", 4) == some(1)
