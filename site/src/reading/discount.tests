@@ -1,9 +1,9 @@
 import ../rules/figures { Percent }
 import ../rules/helpers { percentage }
-import ./samples { ash, bid_refusal, headings, no_refusal, roles }
+import ./samples { ash, bid_refusal, contents, headings, no_refusal }
 
 fn offer(row: Str) -> Offer? {
-  [:discount(_, given)] = roles(row) else panic("the row is a discount")
+  [:discount(_, given)] = contents(row) else panic("the row is a discount")
   given
 }
 
@@ -97,7 +97,7 @@ test "a discount with a percentage in it has that percentage or is refused, howe
       "3,Discount,,,*,35",
     ] {
       row = layout.replace("*", spelling.text)
-      found = roles(row) catch _ { continue }
+      found = contents(row) catch _ { continue }
       percent = if found is [:discount(_, some(:percentage(given)))] {
         some(given.percent)
       } else {

@@ -4,7 +4,7 @@ import ./sheet { read_sheet }
 // What the row below Ash's items does to the bid.
 fn effect(row: Str) -> Text {
   sheet = read_sheet(ash + row) catch _ { return "refused" }
-  match sheet.foot.first()?.role {
+  match sheet.foot.rows.first()?.content {
     none => "work"
     some(:markup(_, _)) => "added"
     some(:discount(_, _)) => "taken off"

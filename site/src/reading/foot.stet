@@ -1,116 +1,89 @@
-// Reads the rows below a bid's last item: its markups, its discount and its tax.
-import ../rules/figures { Cents, Money, Percent }
-import ../rules/tender { Name, Offer, Percentage }
+// A sheet's foot is every row below its last item. This finds it and the sheet's total, and checks
+// that its markups, its discount and its tax are where they can be priced.
+import ../rules/figures { Cents, Money }
 import ../rules/written { Written }
-import ./cells { Cells }
-import ./discount { read_discount_row }
-import ./foot_names { check_markup_name, without_percentage }
-import ./numbers { Unreadable, read_money, read_percent }
-import ./row_kind { RowKind }
+import ./foot_names { grand_totals, letters }
+import ./numbers { Unreadable }
+import ./row { Row }
 
-// A row that adds up others. `row` is its position below the headings.
-pub data Sum { label: Text, amount: Money, items_above: Int, row: Int }
+// A row that adds up others. `at` is its position below the headings.
+pub data Sum { at: Int, label: Text, amount: Money }
 
-// What a row was taken for. A markup or a discount that was left empty has none.
-pub type Role =
-  | heading
-  | sum(Sum)
-  | sum_below_tax
-  | markup(Name, Percentage?)
-  | discount(Name, Offer?)
-  | tax
+// The total and the subtotals may stand above the last item too. A sum below tax is neither.
+pub data SheetFoot { rows: List<Row> = [], total: Sum? = none, subtotals: List<Sum> = [] }
 
-pub fn Role.kind(self) -> RowKind {
-  match self {
-    :heading => :heading
-    :sum(_) | :sum_below_tax => :sum
-    :markup(_, _) => :markup
-    :discount(_, _) => :discount
-    :tax => :tax
+// A plain "Total" is the bid's only if there's no other, since each section may have one.
+fn is_grand_total(label: Str, sums: [Sum]) -> Bool {
+  grand_totals.has(letters(label))
+    or (letters(label) == "total" and sums.count(it => letters(it.label) == "total") == 1)
+}
+
+// No list of wordings is complete, so a total that isn't known by its name is known by its place.
+// A last sum that has items between it and the one before may be just the last section's.
+fn find_total(sums: [Sum], last_item: Int) -> Sum? {
+  if sums.last_where(it => is_grand_total(it.label, sums)) is some(named) { return named }
+  match sums {
+    [only] if only.at > last_item => only
+    [.., previous, last] if previous.at > last_item => last
+    else => none
   }
 }
 
-pub data FootLine { label: Text, role: Role }
-
-// A spreadsheet works out an amount of 0.00 beside an empty percentage, so that's a blank too.
-pub fn markup_quote(percent: Percent?, amount: Money?) -> Percentage? {
-  claim if succeeds {
-    result == percent.map(given => Percentage { percent: given, amount })
-  }
-
-  claim fails == (percent is none and amount is some(written) and written > 0)
-
-  if percent is some(given) { return Percentage { percent: given, amount } }
-  if (amount else 0) > 0 {
-    fail Unreadable {
-      why: "A markup with an amount needs a percentage. Give it one, such as 1%, or clear the amount.",
-    }
-  }
-
-  none
+fn sum_in(row: Row) -> Sum? {
+  :sum(amount) = row.content else return none
+  Sum { at: row.at, label: row.label, amount }
 }
 
-fn read_markup_row(cells: Cells) -> Percentage? {
-  percent = read_percent(cells.without_nominal_quantity().percentage() else "")
-  markup_quote(percent, read_money(cells.amount))
+// `rows` are all that are below the headings.
+pub fn foot_of(rows: [Row]) -> SheetFoot {
+  last_item = rows.find_last_where(row => row.content is :item(_)) else -1
+  last_charge = rows.find_last_where(row => row.content.kind() is :markup | :discount) else -1
+  tax = rows.find_where(row => row.content is :tax) else rows.size
+  sums = rows[..tax].filter_map(sum_in)
+
+  // No sum above a markup or a discount can be the total.
+  total = find_total(sums.filter(sum => sum.at > last_charge), last_item)
+  SheetFoot {
+    rows: rows[last_item + 1..].filter(
+      row => not (row.content is :heading and row.label.is_empty())
+    ),
+    total,
+    subtotals: sums.filter(sum => total?.at != some(sum.at)),
+  }
 }
 
-pub fn read_foot_row(cells: Cells, kind: RowKind) -> FootLine {
-  claim if succeeds { result.label == cells.label() and result.role.kind() == kind }
-
-  claim if succeeds and result.role is :discount(_, offer) { offer == read_discount_row(cells) }
-
-  if kind == :markup { check_markup_name(cells.label()) }
-  written = cells.name()
-  if written.description.is_empty() { fail Unreadable { why: "It has no description." } }
-  description = without_percentage(written.description)
-  name = Name {
-    ..written,
-    description: if description.is_empty() { "Markup" } else { description },
-  }
-
-  role: Role = match kind {
-    :tax => :tax
-    :markup => :markup(name, read_markup_row(cells))
-    :discount => :discount(name, read_discount_row(cells))
-    :heading | :sum | :item => panic("it isn't a row of the foot")
-  }
-
-  FootLine { label: cells.label(), role }
-}
-
-fn refusal(line: FootLine, why: Str) -> Unreadable {
-  Unreadable { why: "In the row “{line.label}”: {why}" }
+fn refusal(row: Row, why: Str) -> Unreadable {
+  Unreadable { why: "In the row “{row.label}”: {why}" }
 }
 
 // `rows` are those between an item and the one before it.
-pub fn check_above_item(rows: [FootLine]) {
-  claim succeeds == rows.all(line => not line.role.kind().is_foot_only)
+pub fn check_above_item(rows: [Row]) {
+  claim succeeds == rows.all(row => not row.content.kind().is_foot_only)
 
-  for line in rows {
-    kind = line.role.kind()
+  for row in rows {
+    kind = row.content.kind()
     if kind.is_foot_only {
-      fail refusal(line, "It's {kind.noun}, so it has to come after the last item.")
+      fail refusal(row, "It's {kind.noun}, so it has to come after the last item.")
     }
   }
 }
 
-pub fn check_order(rows: [FootLine]) {
-  claim succeeds == every at, line in rows {
+pub fn check_order(rows: [Row]) {
+  claim succeeds == every at, row in rows {
     every earlier in rows[..at] {
-      not (earlier.role == :tax and line.role.kind() is :markup | :discount)
-        and not (earlier.role is :discount(_, _) and line.role is :discount(_, _))
+      not (earlier.content == :tax and row.content.kind() is :markup | :discount)
+        and not (earlier.content is :discount(_, _) and row.content is :discount(_, _))
     }
   }
 
-  for at, line in rows {
-    kind = line.role.kind()
-    if kind is :markup | :discount and rows[..at].any(it => it.role == :tax) {
-      fail refusal(line, "It's {kind.noun}, so it has to come before the tax.")
+  for at, row in rows {
+    kind = row.content.kind()
+    if kind is :markup | :discount and rows[..at].any(it => it.content == :tax) {
+      fail refusal(row, "It's {kind.noun}, so it has to come before the tax.")
     }
 
-    if kind == :discount and rows[..at].any(it => it.role is :discount(_, _)) {
-      fail refusal(line, "A bid can have only one discount.")
+    if kind == :discount and rows[..at].any(it => it.content is :discount(_, _)) {
+      fail refusal(row, "A bid can have only one discount.")
     }
   }
 }
@@ -118,13 +91,13 @@ pub fn check_order(rows: [FootLine]) {
 pub const too_large_a_discount = "The discount is larger than the amounts above it."
 
 // `items` is the sum of the items' amounts.
-pub fn check_fixed_discount(rows: [FootLine], items: Cents) {
+pub fn check_fixed_discount(rows: [Row], items: Cents) {
   var above = items
-  for line in rows {
-    match line.role {
+  for row in rows {
+    match row.content {
       :markup(_, some(given)) => above += Written.markup(given).cents()
       :discount(_, some(:fixed(amount))) if amount.units > above =>
-        fail refusal(line, too_large_a_discount)
+        fail refusal(row, too_large_a_discount)
       else => {}
     }
   }

@@ -8,11 +8,12 @@ import ./cells { Cells }
 import ./discount { needs_a_figure }
 import ./doubtful_names { check_name }
 import ./drafts { money_text }
-import ./foot { markup_quote, too_large_a_discount }
+import ./foot { too_large_a_discount }
 import ./foot_names {
   check_markup_name, mentions_percent, names_a_discount, names_a_tax, without_percentage,
 }
 import ./numbers { Unreadable, has_digit, read_money, read_percent, unsigned }
+import ./row { markup_quote }
 import ./row_kind { kind_of }
 
 pub data Figures { percent: Text = "", amount: Text = "" }

@@ -11,6 +11,11 @@ pub fn words_in(text: Str) -> List<Text> {
   letters_and_spaces(text).words().list().map(word => Text(word))
 }
 
+// "Sub-total:" becomes "subtotal".
+pub fn letters(text: Str) -> Text {
+  text.lower_ascii().bytes.filter(c => c is 'a'..='z').utf8_lossy()
+}
+
 pub const grand_totals: List<Text> = [
   "grandtotal", "bidtotal", "totalbid", "tendertotal", "totaltender",
 ]

@@ -5,22 +5,21 @@ import ../rules/figures { Estimate }
 import ../rules/tender { Bidder, Currency, Item, Pair, Quote, Side, Tender, Wording }
 import ../rules/units { unit_key }
 import ../words/format
-import ./foot { FootLine, Sum }
+import ./foot { SheetFoot }
 import ./foot_names { names_a_tax, percentages_in }
 import ./line_up_feet { discount_in, has_markups, line_up_markups, markup_notes }
 import ./matching { Matching, key_of, match_rows }
 import ./numbers { Unreadable }
-import ./sheet { Sheet, SheetItem }
+import ./row { SheetItem }
+import ./sheet { Sheet }
 
 pub data Bid { name: Text, sheet: Sheet }
 
 // All but `tender` are things to check by eye, which don't stop the comparison.
 pub type LinedUp {
   pub readonly tender: Tender,
-  pub readonly total_rows: Pair<Sum?>,
-  pub readonly feet: Pair<List<FootLine>>,
-  pub readonly schedule_foot: List<FootLine>,
-  pub readonly schedule_total: Sum?,
+  pub readonly feet: Pair<SheetFoot>,
+  pub readonly schedule_foot: SheetFoot,
   pub readonly notes: List<Text>,
 }
   claim has_no_agreement(@tender)
@@ -154,7 +153,7 @@ fn doubtful_in(whose: Str, sheet: Sheet) -> List<Text> {
 
 // Such a row looks like a markup or a discount, but isn't counted as one.
 fn percent_headings_in(bid: Bid) -> List<Text> {
-  headings = bid.sheet.foot.filter(it => it.role == :heading and not names_a_tax(it.label))
+  headings = bid.sheet.foot.rows.filter(it => it.content == :heading and not names_a_tax(it.label))
   headings.filter(it => not percentages_in(it.label).is_empty()).map(it => {
     "In {bid.name}'s bid, the percentage in “{it.label}” isn't counted. If it should be, give that row the unit %."
   })
@@ -174,8 +173,10 @@ fn notes_on(bid: Bid, offered: ByKey, schedule: ByKey) -> List<Text> {
     }
   }
 
-  if not bid.sheet.subtotals.is_empty() {
-    notes.push("Left out of {bid.name}'s items, as subtotals: {bid.sheet.subtotals.join(", ")}.")
+  if not bid.sheet.foot.subtotals.is_empty() {
+    notes.push(
+      "Left out of {bid.name}'s items, as subtotals: {bid.sheet.foot.subtotals.map(it => it.label).join(", ")}."
+    )
   }
 
   notes
@@ -264,8 +265,8 @@ fn check_numbers(bid: Bid, standard: Sheet, whose: Str) {
 // A sheet's markups as though they were its items, so that their numbers are checked in the same
 // way.
 fn markups_as_items(sheet: Sheet) -> Sheet {
-  items = sheet.foot.filter_map(line => {
-    :markup(name, _) = line.role else return none
+  items = sheet.foot.rows.filter_map(line => {
+    :markup(name, _) = line.content else return none
     some(SheetItem {
       code: name.code,
       description: name.description,
@@ -291,9 +292,9 @@ fn check_markup_numbers(bids: Pair<Bid>, council: Sheet) {
 
 // The tender has each bid's markups and discount, and none that weren't read.
 pub spec fn has_feet(tender: Tender, a: Sheet, b: Sheet, council: Sheet?) -> Bool {
-  has_markups(tender.markups, Pair { a: a.foot, b: b.foot }, council?.foot else [])
-    and tender.bidders.a.discount == discount_in(a.foot)
-    and tender.bidders.b.discount == discount_in(b.foot)
+  has_markups(tender.markups, Pair { a: a.foot.rows, b: b.foot.rows }, council?.foot.rows else [])
+    and tender.bidders.a.discount == discount_in(a.foot.rows)
+    and tender.bidders.b.discount == discount_in(b.foot.rows)
 }
 
 pub fn line_up(bids: Pair<Bid>, council: Sheet?) -> LinedUp {
@@ -328,8 +329,8 @@ pub fn line_up(bids: Pair<Bid>, council: Sheet?) -> LinedUp {
   }
 
   check_markup_numbers(bids, council else Sheet {})
-  feet = Pair { a: bids.a.sheet.foot, b: bids.b.sheet.foot }
-  schedule_foot = council?.foot else []
+  feet = Pair { a: bids.a.sheet.foot.rows, b: bids.b.sheet.foot.rows }
+  schedule_foot = council?.foot.rows else []
   markups = line_up_markups(Pair { a: bids.a.name, b: bids.b.name }, feet, schedule_foot)
 
   // What went unread comes first, so that a long list doesn't scroll it out of sight.
@@ -391,14 +392,18 @@ pub fn line_up(bids: Pair<Bid>, council: Sheet?) -> LinedUp {
     }
   }
 
-  total_rows = Pair { a: bids.a.sheet.total, b: bids.b.sheet.total }
-  LinedUp { tender, total_rows, feet, schedule_foot, schedule_total: council?.total, notes }
+  LinedUp {
+    tender,
+    feet: Pair { a: bids.a.sheet.foot, b: bids.b.sheet.foot },
+    schedule_foot: council?.foot else SheetFoot {},
+    notes,
+  }
 }
 
 fn bidder(bid: Bid) -> Bidder {
   Bidder {
     name: bid.name,
-    stated_total: bid.sheet.total?.amount,
-    discount: discount_in(bid.sheet.foot),
+    stated_total: bid.sheet.foot.total?.amount,
+    discount: discount_in(bid.sheet.foot.rows),
   }
 }

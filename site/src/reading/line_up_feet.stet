@@ -3,9 +3,9 @@
 import unicode
 import ../rules/tender { Discount, Markup, Markups, Name, Origin, Pair, Side, max_markups }
 import ../words/format
-import ./foot { FootLine }
 import ./foot_names { markup_key }
 import ./numbers { Unreadable }
+import ./row { Row }
 
 fn is_numbered_like(one: Name, other: Name) -> Bool {
   not one.code.is_empty() and unicode.name_key(one.code) == unicode.name_key(other.code)
@@ -22,18 +22,18 @@ fn find_markup(markups: [Markup], name: Name) -> Int? {
   })
 }
 
-fn listed_twice(whose: Str, line: FootLine) -> Unreadable {
-  Unreadable { why: "{whose} lists “{line.label}” twice. Give every markup a number of its own." }
+fn listed_twice(whose: Str, row: Row) -> Unreadable {
+  Unreadable { why: "{whose} lists “{row.label}” twice. Give every markup a number of its own." }
 }
 
-fn fifth(whose: Str, line: FootLine) -> Unreadable {
+fn fifth(whose: Str, row: Row) -> Unreadable {
   Unreadable {
-    why: "{whose} has “{line.label}”, which would be the tender's fifth markup. It can have four.",
+    why: "{whose} has “{row.label}”, which would be the tender's fifth markup. It can have four.",
   }
 }
 
 // Until a bid is found to list it, it's a blank that comes after all of that bid's rows.
-fn unlisted(name: Name, origin: Origin, feet: Pair<List<FootLine>>, at: Size) -> Markup {
+fn unlisted(name: Name, origin: Origin, feet: Pair<List<Row>>, at: Size) -> Markup {
   Markup {
     name,
     origin,
@@ -43,64 +43,52 @@ fn unlisted(name: Name, origin: Origin, feet: Pair<List<FootLine>>, at: Size) ->
 }
 
 // The markup has the figures and the name of the row at its place, or it's a blank that comes last.
-spec fn is_read_from(markup: Markup, side: Side, foot: [FootLine]) -> Bool {
+spec fn is_read_from(markup: Markup, side: Side, foot: [Row]) -> Bool {
   (place, quote) = (markup.places.of(side), markup.quotes.of(side))
   if place >= foot.size {
     quote is none and (if markup.origin is :bids(own) { own.of(side) is none })
   } else {
     place >= 0
-      and foot[place].role is :markup(name, written)
+      and foot[place].content is :markup(name, written)
       and quote == written
       and (if markup.origin is :bids(own) { own.of(side) == some(name) })
   }
 }
 
 // None of these rows' markups is missing.
-spec fn has_all(markups: [Markup], side: Side, foot: [FootLine]) -> Bool {
-  every place, line in foot {
-    if line.role is :markup(_, _) { markups.any(it => it.places.of(side) == place) }
+spec fn has_all(markups: [Markup], side: Side, foot: [Row]) -> Bool {
+  every place, row in foot {
+    if row.content is :markup(_, _) { markups.any(it => it.places.of(side) == place) }
   }
 }
 
 // The tender has each bid's markups as they were read, in that bid's order. Only those that the
 // schedule names are public.
-pub spec fn has_markups(
-  markups: [Markup],
-  feet: Pair<List<FootLine>>,
-  scheduled: [FootLine],
-) -> Bool {
+pub spec fn has_markups(markups: [Markup], feet: Pair<List<Row>>, scheduled: [Row]) -> Bool {
   has_all(markups, :a, feet.a)
     and has_all(markups, :b, feet.b)
     and are_read_from(markups, feet, scheduled)
 }
 
-spec fn are_read_from(
-  markups: [Markup],
-  feet: Pair<List<FootLine>>,
-  scheduled: [FootLine],
-) -> Bool {
+spec fn are_read_from(markups: [Markup], feet: Pair<List<Row>>, scheduled: [Row]) -> Bool {
   every markup in markups {
     is_read_from(markup, :a, feet.a)
       and is_read_from(markup, :b, feet.b)
       and markup.agreed.a is none
       and markup.agreed.b is none
       and (markup.origin is :bids(_)
-        or scheduled.any(line => line.role is :markup(name, _) and name == markup.name))
+        or scheduled.any(row => row.content is :markup(name, _) and name == markup.name))
   }
 }
 
-pub fn line_up_markups(
-  names: Pair<Text>,
-  feet: Pair<List<FootLine>>,
-  scheduled: [FootLine],
-) -> Markups {
+pub fn line_up_markups(names: Pair<Text>, feet: Pair<List<Row>>, scheduled: [Row]) -> Markups {
   claim if succeeds { has_markups(result, feet, scheduled) }
 
   var markups: Markups = []
-  for line in scheduled {
-    :markup(name, written) = line.role else continue
-    if find_markup(markups, name) is not none { fail listed_twice("The schedule", line) }
-    if markups.size == max_markups { fail fifth("The schedule", line) }
+  for row in scheduled {
+    :markup(name, written) = row.content else continue
+    if find_markup(markups, name) is not none { fail listed_twice("The schedule", row) }
+    if markups.size == max_markups { fail fifth("The schedule", row) }
     markup = unlisted(name, :schedule, feet, markups.size)
     markups.push(Markup { ..markup, engineer_percent: written?.percent })
   }
@@ -110,13 +98,7 @@ pub fn line_up_markups(
   markups
 }
 
-fn add_bid(
-  edit markups: Markups,
-  side: Side,
-  whose: Str,
-  feet: Pair<List<FootLine>>,
-  scheduled: [FootLine],
-) {
+fn add_bid(edit markups: Markups, side: Side, whose: Str, feet: Pair<List<Row>>, scheduled: [Row]) {
   proved require are_read_from(markups, feet, scheduled)
   spec rival = side.other()
   spec had_rivals = has_all(old markups, rival, feet.of(rival))
@@ -126,35 +108,35 @@ fn add_bid(
       and (if had_rivals { has_all(markups, rival, feet.of(rival)) })
   }
 
-  for place, line in feet.of(side) {
+  for place, row in feet.of(side) {
     invariant are_read_from(markups, feet, scheduled)
     invariant has_all(markups, side, feet.of(side)[..place])
 
-    :markup(name, written) = line.role else continue
+    :markup(name, written) = row.content else continue
     at = find_markup(markups, name) else markups.size
-    if at == max_markups { fail fifth(whose, line) }
+    if at == max_markups { fail fifth(whose, row) }
     if at == markups.size {
       markups.push(unlisted(name, :bids(Pair { a: none, b: none }), feet, at))
     }
 
     edit markup = markups[at]
-    if markup.places.of(side) < feet.of(side).size { fail listed_twice(whose, line) }
+    if markup.places.of(side) < feet.of(side).size { fail listed_twice(whose, row) }
     markup.places.of(side) = place
     markup.quotes.of(side) = written
     if edit markup.origin is :bids(own) { own.of(side) = name }
   }
 }
 
-pub fn discount_in(foot: [FootLine]) -> Discount? {
+pub fn discount_in(foot: [Row]) -> Discount? {
   claim if result is some(found) {
     0 <= found.place < foot.size
-      and foot[found.place].role == :discount(found.name, some(found.offer))
+      and foot[found.place].content == :discount(found.name, some(found.offer))
   } else {
-    not foot.any(line => line.role is :discount(_, some(_)))
+    not foot.any(row => row.content is :discount(_, some(_)))
   }
 
-  for place, line in foot {
-    if line.role is :discount(name, some(offer)) { return Discount { name, offer, place } }
+  for place, row in foot {
+    if row.content is :discount(name, some(offer)) { return Discount { name, offer, place } }
   }
 
   none
@@ -164,12 +146,12 @@ pub fn markup_notes(
   markups: [Markup],
   side: Side,
   whose: Str,
-  foot: [FootLine],
+  foot: [Row],
   has_schedule: Bool,
 ) -> List<Text> {
   var notes = List<Text>()
   for markup in markups {
-    some(:markup(own, _)) = foot.get(markup.places.of(side))?.role else continue
+    some(:markup(own, _)) = foot.get(markup.places.of(side))?.content else continue
     if not is_named_like(own, markup.name) {
       notes.push("{whose} calls “{format.foot_label(markup.name)}” “{own.description}”.")
     }

@@ -1,6 +1,7 @@
 // Decides which rows of the two bids and the schedule are one item.
 import unicode
-import ./sheet { Sheet, SheetItem }
+import ./row { SheetItem }
+import ./sheet { Sheet }
 
 // A row's number and description, in the form that they're compared in.
 data Label { number: Text, wording: Text }

@@ -1,7 +1,7 @@
 // Two small bids and their schedule, for tests to vary. Ash comes to 1,300 and Birch to 1,400.
 import ../rules/tender { Pair }
-import ./foot { Role }
 import ./pasted { Pasted }
+import ./row { Content }
 import ./sheet { read_sheet }
 
 pub const headings = "Item,Description,Unit,Quantity,Rate,Amount\n"
@@ -28,7 +28,9 @@ pub fn with_added(a: Str, b: Str, council: Str? = none) -> Pasted {
 }
 
 // What each of these rows is read as, below Ash's items.
-pub fn roles(rows: Str) -> List<Role> { read_sheet(ash + rows).foot.map(line => line.role) }
+pub fn contents(rows: Str) -> List<Content> {
+  read_sheet(ash + rows).foot.rows.map(it => it.content)
+}
 
 pub const no_refusal = "It was read."
 

@@ -1,34 +1,20 @@
 // Reads one bid, or the council's schedule, from CSV or from cells pasted out of a spreadsheet.
 import csv
 import unicode
-import ../rules/figures { Estimate, Money }
 import ../rules/tender { Currency }
-import ../rules/units { is_lump_sum }
 import ./cells { Cells }
-import ./doubtful_names { check_name }
-import ./foot { FootLine, Sum, check_above_item, check_fixed_discount, check_order, read_foot_row }
-import ./foot_names { grand_totals, words_in }
-import ./numbers { Unreadable, has_digit, is_figure, read_estimate, read_money }
-import ./row_kind { kind_of }
+import ./foot { SheetFoot, check_above_item, check_fixed_discount, check_order, foot_of }
+import ./foot_names { letters, words_in }
+import ./numbers { Unreadable, has_digit, is_figure }
+import ./row { Row, SheetItem, read_content }
+import ./row_kind { RowKind, kind_of }
 
-pub data SheetItem {
-  code: Text,
-  description: Text,
-  unit: Text,
-  quantity: Estimate,
-  rate: Money?,
-  amount: Money?,
-}
-
-// The last four name what was left out, so that a person can check it.
+// The last three name what was left out, so that a person can check it.
 pub data Sheet {
   items: List<SheetItem> = [],
-  // Every row below the last item.
-  foot: List<FootLine> = [],
-  total: Sum? = none,
+  foot: SheetFoot = SheetFoot {},
   // Those whose code is in the heading of its rates or its amounts.
   currencies: List<Currency> = [],
-  subtotals: List<Text> = [],
   unread_columns: List<Text> = [],
   // Those above the headings that have a figure.
   unread_rows: List<Text> = [],
@@ -50,10 +36,6 @@ table headings_for(column: Column) -> Str {
   :rate          => "rate unitrate unitprice unitcost price"
   :amount        => "amount extension extendedprice totalprice totalamount total"
   :engineer_rate => "engineersrate"
-}
-
-fn letters(text: Str) -> Text {
-  text.lower_ascii().bytes.filter(c => c is 'a'..='z').utf8_lossy()
 }
 
 // "Unit Price (USD)" becomes "unitprice".
@@ -117,13 +99,9 @@ fn Header.cells(self, row: [Text]) -> Cells {
   }
 }
 
-type Row = heading | sum(label: Text, amount: Money) | foot(FootLine) | item(SheetItem)
-
-// The row is a markup, a discount or tax, and this is what was made of it.
-spec fn is_line_for(line: FootLine, header: Header, cells: [Text]) -> Bool {
-  line.label == header.cells(cells).label()
-    and line.role.kind().is_foot_only
-    and line.role.kind() == kind_of(header.cells(cells))
+// The row has these cells' label, and was read as the kind that they are.
+spec fn is_row_for(row: Row, header: Header, cells: [Text]) -> Bool {
+  row.label == header.cells(cells).label() and row.content.kind() == kind_of(header.cells(cells))
 }
 
 // The item is this row's, and has a rate or an amount just if the row has a figure in that column.
@@ -138,14 +116,27 @@ spec fn has_work(header: Header, cells: [Text]) -> Bool {
   has_figure(header, cells, :quantity) or has_figure(header, cells, :rate)
 }
 
-fn read_row(header: Header, cells: [Text]) -> Row {
-  claim if succeeds and result is :item(item) { is_read_from(item, header, cells) }
-  claim if succeeds and result is :foot(line) { is_line_for(line, header, cells) }
-  claim if succeeds {
-    (result is :foot(_)) == kind_of(header.cells(cells)).is_foot_only
-  }
+// A row that has a quantity or a rate is never taken for a heading or a sum.
+spec fn is_reading_of(row: Row, header: Header, cells: [Text]) -> Bool {
+  kind = row.content.kind()
+  kind == kind_of(header.cells(cells))
+    and (if kind != :heading { is_row_for(row, header, cells) })
+    and (if row.content is :item(item) { is_read_from(item, header, cells) })
+    and (if has_work(header, cells) { kind == :item or kind.is_foot_only })
+}
 
-  claim if succeeds and has_work(header, cells) { result is :item(_) | :foot(_) }
+// A heading with no name is known by whatever its other cells say.
+fn heading_row(at: Int, header: Header, cells: [Text]) -> Row {
+  label = header.cells(cells).label()
+  Row {
+    at,
+    label: if label.is_empty() { cells.join(" ").trim() } else { label },
+    content: :heading,
+  }
+}
+
+fn read_row(at: Int, header: Header, cells: [Text]) -> Row {
+  claim if succeeds { is_reading_of(result, header, cells) }
 
   if cells.size > header.width {
     fail Unreadable {
@@ -161,31 +152,42 @@ fn read_row(header: Header, cells: [Text]) -> Row {
     }
   }
 
-  row = header.cells(cells)
-  kind = kind_of(row)
+  named = header.cells(cells)
+  content = read_content(named)
+  if content is :heading { return heading_row(at, header, cells) }
+  Row { at, label: named.label(), content }
+}
 
-  // A price that can't be read is reported before a doubtful name. A markup, a discount or tax may
-  // have a sign in those cells, so its figures aren't read as prices.
-  (rate, amount) = if kind.is_foot_only { (none, none) } else { prices_in(row) }
-  check_name(row, kind)
-  match kind {
-    :heading => :heading
-    :sum => :sum(row.label(), amount else panic("a sum has an amount"))
-    :item => :item(read_item(row, rate, amount))
-    :markup | :discount | :tax => :foot(read_foot_row(row, kind))
+fn row_name(cells: [Text]) -> Text { "“{cells.join(" ").trim().first_bytes(40)}”" }
+
+// There's a row for each of those below the headings. The first fault that's met is the one that's
+// reported, so each item is checked against the rows above it as it's read.
+fn read_rows(header: Header, headings: [Text], below: [List<Text>]) -> List<Row> {
+  var rows = List<Row>(), after_item = 0
+  for at, cells in below {
+    // A long schedule repeats its headings on each page.
+    row = if cells == headings {
+      heading_row(at, header, cells)
+    } else {
+      read_row(at, header, cells) catch e {
+        fail Unreadable { why: "In the row {row_name(cells)}: {e.why}" }
+      }
+    }
+
+    if row.content is :item(_) {
+      check_above_item(rows[after_item..])
+      after_item = at + 1
+    }
+
+    rows.push(row)
   }
+
+  rows
 }
 
-fn prices_in(cells: Cells) -> (Money?, Money?) {
-  (read_money(cells.rate), read_money(cells.amount))
-}
-
-fn read_item(cells: Cells, rate: Money?, amount: Money?) -> SheetItem {
-  Cells { code, description, unit, .. } = cells
-  if description.is_empty() { fail Unreadable { why: "It has no description." } }
-  needs_no_quantity = cells.quantity.is_empty() and is_lump_sum(unit, 1)
-  quantity: Estimate = if needs_no_quantity { 1 } else { read_estimate(cells.quantity) }
-  SheetItem { code, description, unit, quantity, rate, amount }
+// The cells of each row that's of one kind.
+fn cells_of(kind: RowKind, rows: [Row], below: [List<Text>]) -> List<List<Text>> {
+  rows.filter_map(row => if row.content.kind() == kind { some(below[row.at]) } else { none })
 }
 
 // What a heading says, if its rate or its amount has a letter in it.
@@ -193,25 +195,6 @@ fn doubtful_heading(header: Header, cells: [Text]) -> Text? {
   if letters(header.cell(cells, :rate) + header.cell(cells, :amount)).is_empty() { return none }
   said = [Column.code, :description, :rate, :amount].map(column => header.cell(cells, column))
   said.filter(cell => not cell.is_empty()).join(" ")
-}
-
-// A plain "Total" is the bid's only if there's no other, since each section may have one.
-fn is_grand_total(label: Str, sums: [Sum]) -> Bool {
-  grand_totals.has(letters(label))
-    or (letters(label) == "total" and sums.count(it => letters(it.label) == "total") == 1)
-}
-
-// No list of wordings is complete, so a total that isn't known by its name is known by its place.
-// A last sum that has items between it and the one before may be just the last section's.
-fn find_total(sums: [Sum], item_count: Int) -> Int? {
-  if sums.find_last_where(it => is_grand_total(it.label, sums)) is some(at) { return at }
-  is_at_foot = match sums {
-    [] => false
-    [only] => only.items_above == item_count
-    [.., previous, _] => previous.items_above == item_count
-  }
-
-  if is_at_foot { sums.size - 1 } else { none }
 }
 
 // Names each column that wasn't read, and that has a cell that matters in one of the rows.
@@ -282,103 +265,59 @@ fn table_in(text: Str, document: Document) -> List<List<Text>> {
 
 spec fn are_read_from(
   items: [SheetItem],
-  below: [FootLine],
+  foot: [Row],
   header: Header,
   headings: [Text],
-  rows: [List<Text>],
+  below: [List<Text>],
 ) -> Bool {
-  (every item in items { rows.any(cells => is_read_from(item, header, cells)) })
-    and every cells in rows {
+  (every item in items { below.any(cells => is_read_from(item, header, cells)) })
+    and every cells in below {
       if cells != headings and kind_of(header.cells(cells)).is_foot_only {
-        below.any(line => is_line_for(line, header, cells))
+        foot.any(row => is_row_for(row, header, cells))
       } else if cells != headings and has_work(header, cells) {
         items.any(item => is_read_from(item, header, cells))
       }
     }
 }
 
-fn row_name(cells: [Text]) -> Text { "“{cells.join(" ").trim().first_bytes(40)}”" }
-
-// A row with nothing in it isn't listed.
-fn heading_line(header: Header, cells: [Text]) -> FootLine? {
-  label = header.cells(cells).label()
-  said = if label.is_empty() { Text(cells.join(" ").trim()) } else { label }
-  if said.is_empty() { none } else { FootLine { label: said, role: :heading } }
-}
-
 pub fn read_sheet(text: Str, document: Document = :bid) -> Sheet {
   // Every item is read from a row below the headings, and no row with a quantity or a rate is lost.
   // Each markup, discount and tax is in the foot.
   claim if succeeds {
-    rows = table_in(text, document)
-    rows.find_where(cells => header_in(cells, document) is not none) is some(first)
-      and header_in(rows[first], document) is some(header)
-      and are_read_from(result.items, result.foot, header, rows[first], rows[first + 1..])
+    grid = table_in(text, document)
+    grid.find_where(cells => header_in(cells, document) is not none) is some(first)
+      and header_in(grid[first], document) is some(header)
+      and are_read_from(result.items, result.foot.rows, header, grid[first], grid[first + 1..])
   }
 
-  rows = table_in(text, document)
-  first = rows.find_where(cells => header_in(cells, document) is not none) else fail Unreadable {
+  grid = table_in(text, document)
+  first = grid.find_where(cells => header_in(cells, document) is not none) else fail Unreadable {
     why: "It needs a row of headings, such as Item, Description, Unit, Quantity, Rate and Amount.",
   }
 
-  header = header_in(rows[first], document) else panic("it was just found")
-  check_headings(rows[first], header)
-  var sheet = Sheet {}, sums = List<Sum>(), item_rows = List<List<Text>>()
-  for at, cells in rows[first + 1..] {
-    invariant are_read_from(sheet.items, sheet.foot, header, rows[first], rows[first + 1..][..at])
+  (above, headings, below) = (grid[..first], grid[first][..], grid[first + 1..])
+  header = header_in(headings, document) else panic("it was just found")
+  check_headings(headings, header)
+  rows = read_rows(header, headings, below)
+  items = rows.filter_map(row => if row.content is :item(item) { some(item) } else { none })
+  if items.is_empty() { fail Unreadable { why: "It has headings, but no items." } }
 
-    // A long schedule repeats its headings on each page.
-    if cells == rows[first] {
-      if heading_line(header, cells) is some(line) { sheet.foot.push(line) }
-      continue
-    }
-
-    row = read_row(header, cells) catch e {
-      fail Unreadable { why: "In the row {row_name(cells)}: {e.why}" }
-    }
-
-    match row {
-      :heading => {
-        if doubtful_heading(header, cells) is some(said) { sheet.doubtful_headings.push(said) }
-        if heading_line(header, cells) is some(line) { sheet.foot.push(line) }
-      }
-      :sum(label, _) if sheet.foot.any(line => line.role == :tax) =>
-        sheet.foot.push(FootLine { label, role: :sum_below_tax })
-      :sum(label, amount) => {
-        sum = Sum { label, amount, items_above: sheet.items.size, row: at }
-        sheet.foot.push(FootLine { label, role: :sum(sum) })
-        sums.push(sum)
-      }
-      :foot(line) => {
-        // No sum above a markup or a discount can be the total.
-        if line.role != :tax {
-          sheet.subtotals += replace(edit sums, []).map(it => it.label)
-        }
-
-        sheet.foot.push(line)
-      }
-      :item(item) => {
-        check_above_item(sheet.foot)
-        sheet.foot.clear()
-        sheet.items.push(item)
-        item_rows.push(cells)
-      }
-    }
-  }
-
-  if sheet.items.is_empty() { fail Unreadable { why: "It has headings, but no items." } }
-  check_order(sheet.foot)
+  foot = foot_of(rows)
+  check_order(foot.rows)
   if document == :bid {
-    check_price_columns(rows[first], header, item_rows)
-    check_fixed_discount(sheet.foot, sheet.items.sum(item => i128(item.amount?.units else 0)))
+    check_price_columns(headings, header, cells_of(:item, rows, below))
+    check_fixed_discount(foot.rows, items.sum(item => i128(item.amount?.units else 0)))
   }
 
-  if find_total(sums, sheet.items.size) is some(at) { sheet.total = sums.remove(at) }
-  sheet.currencies = currencies_in(rows[first], header)
-  sheet.subtotals += sums.map(it => it.label)
-  below = rows[first + 1..].filter(cells => cells != rows[first])
-  sheet.unread_columns = unread_columns(rows[first], header, below, cell => not cell.is_blank())
-  sheet.unread_rows =
-    rows[..first].filter(cells => cells.any(cell => is_figure(cell))).map(cells => row_name(cells))
-  sheet
+  body = below.filter(cells => cells != headings)
+  Sheet {
+    items,
+    foot,
+    currencies: currencies_in(headings, header),
+    unread_columns: unread_columns(headings, header, body, cell => not cell.is_blank()),
+    unread_rows: above.filter(cells => cells.any(is_figure)).map(cells => row_name(cells)),
+    doubtful_headings: cells_of(:heading, rows, below)
+      .filter(cells => cells != headings)
+      .filter_map(cells => doubtful_heading(header, cells)),
+  }
 }

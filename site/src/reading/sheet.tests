@@ -28,7 +28,8 @@ test "a pasted bid is read past its title, its headings and its subtotals" {
       amount: 900,
     },
   ]
-  expect sheet.total?.amount == some(6300) and sheet.subtotals == ["Subtotal"]
+  expect sheet.foot.total?.amount == some(6300)
+    and sheet.foot.subtotals.map(it => it.label) == ["Subtotal"]
 }
 
 test "an empty or missing cell is a blank" {
@@ -38,8 +39,8 @@ test "an empty or missing cell is a blank" {
 
 test "a section's total isn't taken for the bid's" {
   text = headings + "1,Dig,m,5,1,5\n,Total,,,,5\n2,Fill,m,5,1,5\n,Total,,,,5\n"
-  expect read_sheet(text).total is none
-  expect read_sheet(text + ",Grand total,,,,10\n").total?.amount == some(10)
+  expect read_sheet(text).foot.total is none
+  expect read_sheet(text + ",Grand total,,,,10\n").foot.total?.amount == some(10)
 }
 
 test "money is never dropped or misread without a word" {

@@ -4,7 +4,7 @@ import widgets/dialog
 import ../desk
 import ../documents { replace_tender }
 import ../example { example }
-import ../reading/foot { FootLine, Sum }
+import ../reading/foot { SheetFoot }
 import ../reading/line_up { LinedUp }
 import ../reading/pasted { Pasted, as_pasted }
 import ../rules/findings { findings }
@@ -154,7 +154,7 @@ view TotalRow(lined_up: LinedUp, side: Side) {
   name = lined_up.tender.name(side)
 
   <p class="total-row">
-    if lined_up.total_rows.of(side) is some(row) {
+    if lined_up.feet.of(side).total is some(row) {
       amount = format.written(row.amount, lined_up.tender.currency)
       "The row “{row.label}”, {amount}, was taken as {name}'s total."
     } else {
@@ -168,29 +168,19 @@ view Feet(lined_up: LinedUp) {
 
   <div class="feet">
     for side in Side.all {
-      <Foot
-        whose={tender.name(side)}
-        rows={lined_up.feet.of(side)}
-        total={lined_up.total_rows.of(side)}
-        currency={tender.currency}
-      />
+      <Foot whose={tender.name(side)} foot={lined_up.feet.of(side)} currency={tender.currency}/>
     }
-    <Foot
-      whose="the schedule"
-      rows={lined_up.schedule_foot}
-      total={lined_up.schedule_total}
-      currency={tender.currency}
-    />
+    <Foot whose="the schedule" foot={lined_up.schedule_foot} currency={tender.currency}/>
   </div>
 }
 
-view Foot(whose: Str, rows: List<FootLine>, total: Sum?, currency: Currency) {
-  if rows.is_empty() { return }
+view Foot(whose: Str, foot: SheetFoot, currency: Currency) {
+  if foot.rows.is_empty() { return }
 
   <section class="foot" tabindex="0" aria-label="Below {whose}'s last item">
     <h3>"Below {whose}'s last item"</h3>
-    for at, row in rows key at {
-      <p>"“{row.label}”: {words.taken_for(row.role, total, currency)}."</p>
+    for at, row in foot.rows key at {
+      <p>"“{row.label}”: {words.taken_for(row, foot, currency)}."</p>
     }
   </section>
 }

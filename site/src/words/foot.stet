@@ -1,15 +1,17 @@
 // The rows at the foot of a bid, in words.
-import ../reading/foot { Role, Sum }
+import ../reading/foot { SheetFoot }
+import ../reading/row { Row }
 import ../rules/charges { Charge }
 import ../rules/tender { Currency }
 import ./format
 
-// `total` is the row that was taken as that sheet's total.
-pub fn taken_for(role: Role, total: Sum?, currency: Currency) -> Text {
-  match role {
+pub fn taken_for(row: Row, foot: SheetFoot, currency: Currency) -> Text {
+  match row.content {
     :heading => "a heading, with no unit, quantity or price"
-    :sum(sum) => if total == sum { "the total" } else { "a subtotal" }
-    :sum_below_tax => "a sum below tax, left out"
+    :sum(_) if foot.total?.at == some(row.at) => "the total"
+    :sum(_) if foot.subtotals.any(sum => sum.at == row.at) => "a subtotal"
+    :sum(_) => "a sum below tax, left out"
+    :item(_) => "an item"
     :tax => "tax, left out"
     :markup(_, none) => "a markup, left blank"
     :markup(_, some(given)) => "a markup of {format.percentage(given.percent)}"
