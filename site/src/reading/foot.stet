@@ -1,6 +1,7 @@
 // A sheet's foot is every row below its last item. This finds it and the sheet's total, and checks
 // that its markups, its discount and its tax are where they can be priced.
 import ../rules/figures { Cents, Money }
+import ../rules/tender { Name }
 import ../rules/written { Written }
 import ./foot_names { grand_totals, letters }
 import ./numbers { Unreadable }
@@ -11,6 +12,10 @@ pub data Sum { at: Int, label: Text, amount: Money }
 
 // The total and the subtotals may stand above the last item too. A sum below tax is neither.
 pub data SheetFoot { rows: List<Row> = [], total: Sum? = none, subtotals: List<Sum> = [] }
+
+pub fn SheetFoot.markup_names(self) -> List<Name> {
+  @rows.filter_map(row => if row.content is :markup(name, _) { some(name) } else { none })
+}
 
 // A plain "Total" is the bid's only if there's no other, since each section may have one.
 fn is_grand_total(label: Str, sums: [Sum]) -> Bool {

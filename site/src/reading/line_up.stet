@@ -8,12 +8,11 @@ import ../words/format
 import ./foot { SheetFoot }
 import ./foot_names { names_a_tax, percentages_in }
 import ./line_up_feet { discount_in, has_markups, line_up_markups, markup_notes }
-import ./matching { Matching, key_of, match_rows }
+import ./matching { ByKey, Matching, key_of, match_rows }
+import ./numbering { check_item_numbers, check_markup_numbers, keeps_numbers }
 import ./numbers { Unreadable }
 import ./row { SheetItem }
-import ./sheet { Sheet }
-
-pub data Bid { name: Text, sheet: Sheet }
+import ./sheet { Bid, Sheet }
 
 // All but `tender` are things to check by eye, which don't stop the comparison.
 pub type LinedUp {
@@ -26,10 +25,6 @@ pub type LinedUp {
 
 pub fn LinedUp.set_currency(edit self, currency: Currency) { @tender.currency = currency }
 pub fn LinedUp.set_title(edit self, title: Str) { @tender.title = title }
-
-type ByKey = Map<Text, SheetItem>
-
-fn label(item: SheetItem) -> Text { "“{"{item.code} {item.description}".trim()}”" }
 
 spec fn is_keyed(items: ByKey, matching: Matching) -> Bool {
   every key, item in items { key == key_of(item.code, item.description, matching) }
@@ -78,7 +73,7 @@ fn schedule_from(bids: Pair<ByKey>) -> ByKey {
       if first.quantity != item.quantity {
         quantities = "{format.quantity(first.quantity)} and {format.quantity(item.quantity)}"
         fail Unreadable {
-          why: "The bids give {label(item)} quantities of {quantities}. Add the council's schedule to say which is right.",
+          why: "The bids give “{item.label()}” quantities of {quantities}. Add the council's schedule to say which is right.",
         }
       }
     }
@@ -118,7 +113,7 @@ fn quote_for(scheduled: SheetItem, offered: SheetItem?, whose: Str) -> Quote {
   item = offered else return Quote {}
   if not item.unit.is_empty() and unit_key(item.unit) != unit_key(scheduled.unit) {
     fail Unreadable {
-      why: "{whose} measures {label(item)} in {item.unit}, and not in {scheduled.unit}.",
+      why: "{whose} measures “{item.label()}” in {item.unit}, and not in {scheduled.unit}.",
     }
   }
 
@@ -166,10 +161,12 @@ fn notes_on(bid: Bid, offered: ByKey, schedule: ByKey) -> List<Text> {
 
   var notes = List<Text>()
   for key, item in offered {
-    scheduled = schedule.get(key)
-      else fail Unreadable { why: "{bid.name} prices {label(item)}, which isn't in the schedule." }
+    scheduled = schedule.get(key) else fail Unreadable {
+      why: "{bid.name} prices “{item.label()}”, which isn't in the schedule.",
+    }
+
     if unicode.name_key(item.description) != unicode.name_key(scheduled.description) {
-      notes.push("{bid.name} calls {label(scheduled)} “{item.description}”.")
+      notes.push("{bid.name} calls “{scheduled.label()}” “{item.description}”.")
     }
   }
 
@@ -227,69 +224,6 @@ pub spec fn are_in_own_words(items: [Item], sheets: Pair<Sheet>) -> Bool {
   }
 }
 
-spec fn is_alike(one: Str, other: Str) -> Bool { unicode.name_key(one) == unicode.name_key(other) }
-
-// No row has one item's number and another's description, unless that's a real item too.
-spec fn keeps_numbers(bid: Sheet, standard: Sheet) -> Bool {
-  opaque
-
-  every row in bid.items {
-    numbered = standard.items.filter(it => not it.code.is_empty())
-    if numbered.any(it => is_alike(it.code, row.code))
-        and numbered.any(it => is_alike(it.description, row.description)) {
-      numbered.any(it => is_alike(it.code, row.code) and is_alike(it.description, row.description))
-    }
-  }
-}
-
-// `standard` is the schedule, or the other bid if there's none, and `whose` is what to call it.
-fn check_numbers(bid: Bid, standard: Sheet, whose: Str) {
-  claim if succeeds { keeps_numbers(bid.sheet, standard) }
-
-  numbered = standard.items.filter(it => not it.code.is_empty())
-  numbers = Set.of(numbered.map(it => unicode.name_key(it.code)))
-  listed = Set.of(numbered.map(it => (unicode.name_key(it.code), unicode.name_key(it.description))))
-  number_of = Map.of(numbered, it => (unicode.name_key(it.description), it.code))
-  for row in bid.sheet.items {
-    (number, work) = (unicode.name_key(row.code), unicode.name_key(row.description))
-    if numbers.has(number)
-        and not listed.has((number, work))
-        and number_of.get(work) is some(other) {
-      fail Unreadable {
-        why: "{bid.name} gives “{row.description}” the number {row.code}, but it's item {other} in {whose}. Give each item the same number in both.",
-      }
-    }
-  }
-}
-
-// A sheet's markups as though they were its items, so that their numbers are checked in the same
-// way.
-fn markups_as_items(sheet: Sheet) -> Sheet {
-  items = sheet.foot.rows.filter_map(line => {
-    :markup(name, _) = line.content else return none
-    some(SheetItem {
-      code: name.code,
-      description: name.description,
-      unit: "%",
-      quantity: 1,
-      rate: none,
-      amount: none,
-    })
-  })
-
-  Sheet { items }
-}
-
-// A markup needn't be in the schedule, so the bids are always held to each other too.
-fn check_markup_numbers(bids: Pair<Bid>, council: Sheet) {
-  for side in [Side.b, :a] {
-    (own, rival) = (bids.of(side), bids.of(side.other()))
-    bid = Bid { name: own.name, sheet: markups_as_items(own.sheet) }
-    check_numbers(bid, markups_as_items(council), "the schedule")
-    check_numbers(bid, markups_as_items(rival.sheet), "{rival.name}'s bid")
-  }
-}
-
 // The tender has each bid's markups and discount, and none that weren't read.
 pub spec fn has_feet(tender: Tender, a: Sheet, b: Sheet, council: Sheet?) -> Bool {
   has_markups(tender.markups, Pair { a: a.foot.rows, b: b.foot.rows }, council?.foot.rows else [])
@@ -308,8 +242,8 @@ pub fn line_up(bids: Pair<Bid>, council: Sheet?) -> LinedUp {
   }
 
   claim if succeeds {
-    keeps_numbers(bids.a.sheet, council else bids.b.sheet)
-      and keeps_numbers(bids.b.sheet, council else bids.a.sheet)
+    keeps_numbers(bids.a.sheet.item_names(), (council else bids.b.sheet).item_names())
+      and keeps_numbers(bids.b.sheet.item_names(), (council else bids.a.sheet).item_names())
   }
 
   matching = match_rows(bids.a.sheet, bids.b.sheet, council)
@@ -318,17 +252,14 @@ pub fn line_up(bids: Pair<Bid>, council: Sheet?) -> LinedUp {
     b: by_key(bids.b.sheet, bids.b.name, matching),
   }
 
+  check_item_numbers(bids, council)
   schedule = if council is some(sheet) {
-    check_numbers(bids.a, sheet, "the schedule")
-    check_numbers(bids.b, sheet, "the schedule")
     by_key(sheet, "The schedule", matching)
   } else {
-    check_numbers(bids.b, bids.a.sheet, "{bids.a.name}'s bid")
-    check_numbers(bids.a, bids.b.sheet, "{bids.b.name}'s bid")
     schedule_from(offered)
   }
 
-  check_markup_numbers(bids, council else Sheet {})
+  check_markup_numbers(bids, council)
   feet = Pair { a: bids.a.sheet.foot.rows, b: bids.b.sheet.foot.rows }
   schedule_foot = council?.foot.rows else []
   markups = line_up_markups(Pair { a: bids.a.name, b: bids.b.name }, feet, schedule_foot)

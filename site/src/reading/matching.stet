@@ -4,9 +4,9 @@ import ./row { SheetItem }
 import ./sheet { Sheet }
 
 // A row's number and description, in the form that they're compared in.
-data Label { number: Text, wording: Text }
+pub data Label { number: Text, wording: Text }
 
-fn label_of(code: Str, description: Str) -> Label {
+pub fn label_of(code: Str, description: Str) -> Label {
   Label { number: unicode.name_key(code), wording: unicode.name_key(description) }
 }
 
@@ -39,6 +39,9 @@ pub fn Matching.key(self, code: Str, description: Str) -> Text {
   label = label_of(code, description)
   reworded.get(label) else label.wording
 }
+
+// A sheet's items, under the keys that they're matched by.
+pub type ByKey = Map<Text, SheetItem>
 
 fn repeated_numbers(rows: [Label]) -> List<Text> {
   var seen = Set<Text>(), repeated = List<Text>()

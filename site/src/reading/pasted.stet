@@ -4,9 +4,9 @@ import ../rules/corrections { quoted_quantity }
 import ../rules/tender { Currency, Pair, Side, Tender }
 import ../words/format
 import ./drafts { money_text, read_names }
-import ./line_up { Bid, LinedUp, are_in_own_words, has_feet, is_lined_up, line_up }
+import ./line_up { LinedUp, are_in_own_words, has_feet, is_lined_up, line_up }
 import ./numbers { Unreadable }
-import ./sheet { Document, Sheet, read_sheet }
+import ./sheet { Bid, Document, Sheet, read_sheet }
 
 pub data Pasted {
   title: Text = "",

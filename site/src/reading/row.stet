@@ -18,6 +18,8 @@ pub data SheetItem {
   amount: Money?,
 }
 
+pub fn SheetItem.label(self) -> Text { "{@code} {@description}".trim() }
+
 // What was read from a row of each kind. A markup or a discount that was left empty has none.
 pub type Content =
   | heading

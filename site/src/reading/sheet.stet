@@ -1,7 +1,7 @@
 // Reads one bid, or the council's schedule, from CSV or from cells pasted out of a spreadsheet.
 import csv
 import unicode
-import ../rules/tender { Currency }
+import ../rules/tender { Currency, Name }
 import ./cells { Cells }
 import ./foot { SheetFoot, check_above_item, check_fixed_discount, check_order, foot_of }
 import ./foot_names { letters, words_in }
@@ -21,6 +21,15 @@ pub data Sheet {
   // The rows that were taken for headings, though they have a word such as "Included" for a price.
   doubtful_headings: List<Text> = [],
 }
+
+pub fn Sheet.item_names(self) -> List<Name> {
+  claim result == @items.map(item => Name { code: item.code, description: item.description })
+
+  @items.map(item => Name { code: item.code, description: item.description })
+}
+
+// `name` is the bidder's.
+pub data Bid { name: Text, sheet: Sheet }
 
 // Only a bid has to have prices. A schedule's rates are the engineer's.
 pub type Document = bid | schedule
