@@ -1,14 +1,13 @@
-// Matches the items of two bids, which may be in different orders, against one schedule.
-import unicode
+// Builds one tender from two bids, whose rows may be in different orders, and from any schedule.
 import ../rules/agreements { has_no_agreement }
 import ../rules/figures { Estimate }
 import ../rules/tender { Bidder, Currency, Item, Pair, Quote, Side, Tender, Wording }
 import ../rules/units { unit_key }
 import ../words/format
 import ./foot { SheetFoot }
-import ./foot_names { names_a_tax, percentages_in }
-import ./line_up_feet { discount_in, has_markups, line_up_markups, markup_notes }
+import ./line_up_feet { discount_in, has_markups, line_up_markups }
 import ./matching { ByKey, Matching, key_of, match_rows }
+import ./notes { import_notes }
 import ./numbering { check_item_numbers, check_markup_numbers, keeps_numbers }
 import ./numbers { Unreadable }
 import ./row { SheetItem }
@@ -126,57 +125,38 @@ fn wording_of(offered: SheetItem?) -> Wording? {
   Wording { code: item.code, description: item.description, unit: item.unit }
 }
 
-fn unread_in(whose: Str, sheet: Sheet) -> List<Text> {
-  var notes = List<Text>()
-  if sheet.unread_rows.first() is some(first) {
-    rows = sheet.unread_rows.size.with_noun("row with figures is", "rows with figures are")
-    notes.push("In {whose}, {rows} above the headings and went unread, starting at {first}.")
+// `listed` is the schedule's row under this key. Unless that's the council's, it's confidential.
+fn item_for(
+  key: Str,
+  listed: SheetItem,
+  offered: Pair<ByKey>,
+  names: Pair<Text>,
+  is_public: Bool,
+) -> Item {
+  (a, b) = (offered.a.get(key), offered.b.get(key))
+  scheduled = with_unit(listed, a, b)
+  SheetItem { code, description, unit, quantity, rate, .. } = scheduled
+  Item {
+    code,
+    description,
+    unit,
+    quantity,
+    engineer_rate: rate,
+    quotes: Pair { a: quote_for(scheduled, a, names.a), b: quote_for(scheduled, b, names.b) },
+    own_words: if is_public { none } else { some(Pair { a: wording_of(a), b: wording_of(b) }) },
   }
-
-  if not sheet.unread_columns.is_empty() {
-    notes.push("In {whose}, nothing was read from {sheet.unread_columns.join(" or ")}.")
-  }
-
-  notes
 }
 
-fn doubtful_in(whose: Str, sheet: Sheet) -> List<Text> {
-  sheet.doubtful_headings.map(row => {
-    "In {whose}, the row “{row}” was taken for a heading, since it has no unit, quantity or price."
-  })
-}
-
-// Such a row looks like a markup or a discount, but isn't counted as one.
-fn percent_headings_in(bid: Bid) -> List<Text> {
-  headings = bid.sheet.foot.rows.filter(it => it.content == :heading and not names_a_tax(it.label))
-  headings.filter(it => not percentages_in(it.label).is_empty()).map(it => {
-    "In {bid.name}'s bid, the percentage in “{it.label}” isn't counted. If it should be, give that row the unit %."
-  })
-}
-
-fn notes_on(bid: Bid, offered: ByKey, schedule: ByKey) -> List<Text> {
+fn check_scheduled(whose: Str, offered: ByKey, schedule: ByKey) {
   claim if succeeds {
     every key, _ in offered { schedule.has(key) }
   }
 
-  var notes = List<Text>()
   for key, item in offered {
-    scheduled = schedule.get(key) else fail Unreadable {
-      why: "{bid.name} prices “{item.label()}”, which isn't in the schedule.",
-    }
-
-    if unicode.name_key(item.description) != unicode.name_key(scheduled.description) {
-      notes.push("{bid.name} calls “{scheduled.label()}” “{item.description}”.")
+    if not schedule.has(key) {
+      fail Unreadable { why: "{whose} prices “{item.label()}”, which isn't in the schedule." }
     }
   }
-
-  if not bid.sheet.foot.subtotals.is_empty() {
-    notes.push(
-      "Left out of {bid.name}'s items, as subtotals: {bid.sheet.foot.subtotals.map(it => it.label).join(", ")}."
-    )
-  }
-
-  notes
 }
 
 spec fn is_same_work(item: Item, offered: SheetItem, matching: Matching) -> Bool {
@@ -260,27 +240,15 @@ pub fn line_up(bids: Pair<Bid>, council: Sheet?) -> LinedUp {
   }
 
   check_markup_numbers(bids, council)
-  feet = Pair { a: bids.a.sheet.foot.rows, b: bids.b.sheet.foot.rows }
-  schedule_foot = council?.foot.rows else []
-  markups = line_up_markups(Pair { a: bids.a.name, b: bids.b.name }, feet, schedule_foot)
-
-  // What went unread comes first, so that a long list doesn't scroll it out of sight.
-  notes = unread_in("{bids.a.name}'s bid", bids.a.sheet)
-    + unread_in("{bids.b.name}'s bid", bids.b.sheet)
-    + unread_in("the schedule", council else Sheet {})
-    + doubtful_in("{bids.a.name}'s bid", bids.a.sheet)
-    + doubtful_in("{bids.b.name}'s bid", bids.b.sheet)
-    + doubtful_in("the schedule", council else Sheet {})
-    + percent_headings_in(bids.a)
-    + percent_headings_in(bids.b)
-    + notes_on(bids.a, offered.a, schedule)
-    + notes_on(bids.b, offered.b, schedule)
-    + markup_notes(markups, :a, bids.a.name, feet.a, council is not none)
-    + markup_notes(markups, :b, bids.b.name, feet.b, council is not none)
-
+  feet = Pair { a: bids.a.sheet.foot, b: bids.b.sheet.foot }
+  schedule_foot = council?.foot else SheetFoot {}
+  names = Pair { a: bids.a.name, b: bids.b.name }
   var tender = Tender.empty()
   tender.bidders = Pair { a: bidder(bids.a), b: bidder(bids.b) }
-  tender.markups = markups
+  tender.markups =
+    line_up_markups(names, Pair { a: feet.a.rows, b: feet.b.rows }, schedule_foot.rows)
+  check_scheduled(names.a, offered.a, schedule)
+  check_scheduled(names.b, offered.b, schedule)
   prove is_keyed(schedule, matching)
   for key, listed in schedule {
     // Each item so far has both bids' figures for its key, and no key has been passed over.
@@ -295,24 +263,7 @@ pub fn line_up(bids: Pair<Bid>, council: Sheet?) -> LinedUp {
         or tender.items.any(added => key_of(added.code, added.description, matching) == done)
     }
 
-    item = with_unit(listed, offered.a.get(key), offered.b.get(key))
-    SheetItem { code, description, unit, quantity, rate, .. } = item
-    quotes = Pair {
-      a: quote_for(item, offered.a.get(key), bids.a.name),
-      b: quote_for(item, offered.b.get(key), bids.b.name),
-    }
-
-    words = Pair { a: wording_of(offered.a.get(key)), b: wording_of(offered.b.get(key)) }
-    own_words = if council is none { some(words) } else { none }
-    tender.items.push(Item {
-      code,
-      description,
-      unit,
-      quantity,
-      engineer_rate: rate,
-      quotes,
-      own_words,
-    })
+    tender.items.push(item_for(key, listed, offered, names, council is not none))
   }
 
   prove has_bid(tender.items, :a, bids.a.sheet, matching)
@@ -323,12 +274,8 @@ pub fn line_up(bids: Pair<Bid>, council: Sheet?) -> LinedUp {
     }
   }
 
-  LinedUp {
-    tender,
-    feet: Pair { a: bids.a.sheet.foot, b: bids.b.sheet.foot },
-    schedule_foot: council?.foot else SheetFoot {},
-    notes,
-  }
+  notes = import_notes(bids, council, offered, schedule, tender.markups)
+  LinedUp { tender, feet, schedule_foot, notes }
 }
 
 fn bidder(bid: Bid) -> Bidder {

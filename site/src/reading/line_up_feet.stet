@@ -2,7 +2,6 @@
 // schedule's. A row's place in its bid is its position below the last item.
 import unicode
 import ../rules/tender { Discount, Markup, Markups, Name, Origin, Pair, Side, max_markups }
-import ../words/format
 import ./foot_names { markup_key }
 import ./numbers { Unreadable }
 import ./row { Row }
@@ -11,7 +10,7 @@ fn is_numbered_like(one: Name, other: Name) -> Bool {
   not one.code.is_empty() and unicode.name_key(one.code) == unicode.name_key(other.code)
 }
 
-fn is_named_like(one: Name, other: Name) -> Bool {
+pub fn is_named_like(one: Name, other: Name) -> Bool {
   markup_key(one.description) == markup_key(other.description)
 }
 
@@ -140,26 +139,4 @@ pub fn discount_in(foot: [Row]) -> Discount? {
   }
 
   none
-}
-
-pub fn markup_notes(
-  markups: [Markup],
-  side: Side,
-  whose: Str,
-  foot: [Row],
-  has_schedule: Bool,
-) -> List<Text> {
-  var notes = List<Text>()
-  for markup in markups {
-    some(:markup(own, _)) = foot.get(markup.places.of(side))?.content else continue
-    if not is_named_like(own, markup.name) {
-      notes.push("{whose} calls “{format.foot_label(markup.name)}” “{own.description}”.")
-    }
-
-    if has_schedule and markup.origin != :schedule {
-      notes.push("{whose} has the markup “{format.foot_label(own)}”, which isn't in the schedule.")
-    }
-  }
-
-  notes
 }

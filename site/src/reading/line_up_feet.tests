@@ -1,5 +1,6 @@
 import ../rules/markups { foot_rows }
 import ./samples { ash, birch, from_ash_and_birch, no_refusal, refusal, with_added }
+import ../words/format
 
 fn percents(a: Str, b: Str) -> List<Text> {
   with_added(a, b).read(:dollar).tender.markups.map(it => {
