@@ -2,8 +2,8 @@
 import ./agreements { agrees_to_no_blank }
 import ./comparison { Totals, compare }
 import ./corrections { Fault, fault, is_settled, proposal }
-import ./markups { FootRow, filling, foot_rows, markup_percent }
-import ./tender { Addition, Check, Item, Markup, Policy, Ruling, Side, Tender }
+import ./markups { FootRow, filling, foot_rows, markup_percent, name_of }
+import ./tender { Addition, Check, Item, Markup, Name, Policy, Ruling, Side, Tender }
 import ./written { amounts_in, written_above, written_in, written_sum }
 
 // `at` is the position of an item in the schedule, or of a markup in the tender.
@@ -16,6 +16,24 @@ pub type Place =
 pub data Finding { side: Side, place: Place, is_settled: Bool }
 
 pub fn Finding.is_blank(self) -> Bool { @place is :line(_, :blank) | :blank_markup(_) }
+
+// An irregularity as it's put into words, for the panel or for its bidder. A row of the foot is
+// known by its name, since its position in the tender depends on what the other bid has.
+pub type Flaw =
+  | line(at: Int, side: Side, fault: Fault)
+  | blank_markup(Name)
+  | percentage(Name, Check)
+  | total(Addition)
+
+// It has the names that the panel knows.
+pub fn flaw_of(tender: Tender, finding: Finding) -> Flaw {
+  match finding.place {
+    :line(at, kind) => :line(at, finding.side, kind)
+    :blank_markup(at) => :blank_markup(tender.markups[at].name)
+    :percentage(row, check) => :percentage(name_of(tender, finding.side, row), check)
+    :total(addition) => :total(addition)
+  }
+}
 
 pub fn wrong_addition(tender: Tender, side: Side) -> Addition? {
   stated = try tender.bidders.of(side).stated_total

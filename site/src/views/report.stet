@@ -6,6 +6,7 @@ import ../desk
 import ../rules/audit { audit }
 import ../rules/comparison { Comparison }
 import ../rules/figures { Cents }
+import ../rules/findings { flaw_of }
 import ../rules/tender { Side }
 import ../words/break_evens { rows, spreadsheet }
 import ../words/findings as words
@@ -73,7 +74,7 @@ view AuditTrail(comparison: Comparison, side: Side) {
         finding = adjustment.finding
         <div>
           <dt>
-            "{words.subject(desk.tender, finding)} "
+            "{words.subject(desk.tender, flaw_of(desk.tender, finding))} "
             <small>
               "{words.kind(finding)}" if not finding.is_settled { ", not yet settled" }
             </small>

@@ -1,7 +1,9 @@
 // The panel chooses its policy, and settles each irregularity under it.
 import icons { Icon }
 import ../desk
-import ../rules/findings { Finding, can_settle, reopen, settle_all_but_blanks, totals_under }
+import ../rules/findings {
+  Finding, can_settle, flaw_of, reopen, settle_all_but_blanks, totals_under,
+}
 import ../rules/tender { BlankRule, Policy, Side, SlipRule }
 import ../words/findings as words
 import ../words/format
@@ -123,7 +125,8 @@ fn toggle(finding: Finding, click: PointerEvent) {
 
 view Irregularity(finding: Finding) {
   tender = desk.tender
-  (name, subject) = (tender.name(finding.side), words.subject(tender, finding))
+  flaw = flaw_of(tender, finding)
+  (name, subject) = (tender.name(finding.side), words.subject(tender, flaw))
   verb = if finding.is_settled { "Reopen" } else { "Settle" }
 
   <li class="finding panel side-{finding.side.name}" class.settled={finding.is_settled}>
@@ -135,7 +138,7 @@ view Irregularity(finding: Finding) {
         }
       </h3>
       <p class="byline"><span class="bidder">{name}</span> " · {words.kind(finding)}"</p>
-      <p class="problem">{words.problem(tender, finding)}</p>
+      <p class="problem">{words.problem(tender, flaw)}</p>
       <p class="remedy">{words.remedy(tender, finding)}</p>
     </div>
     <button

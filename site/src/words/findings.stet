@@ -1,9 +1,9 @@
 // The policy, the irregularities and the high rates in sentences.
 import ../rules/corrections { proposal, quoted_quantity }
 import ../rules/figures { Money, Price }
-import ../rules/findings { Finding }
+import ../rules/findings { Finding, Flaw }
 import ../rules/high_rates { HighRate }
-import ../rules/markups { filling, name_of }
+import ../rules/markups { filling }
 import ../rules/tender { BlankRule, Check, Currency, Item, Markup, Policy, Side, SlipRule, Tender }
 import ./format
 
@@ -40,11 +40,10 @@ pub fn kind(finding: Finding) -> Str {
   }
 }
 
-pub fn subject(tender: Tender, finding: Finding) -> Text {
-  match finding.place {
-    :line(at, _) => format.label(tender.items[at])
-    :blank_markup(at) => format.foot_label(tender.markups[at].name)
-    :percentage(row, _) => format.foot_label(name_of(tender, finding.side, row))
+pub fn subject(tender: Tender, flaw: Flaw) -> Text {
+  match flaw {
+    :line(at, _, _) => format.label(tender.items[at])
+    :blank_markup(name) | :percentage(name, _) => format.foot_label(name)
     :total(_) => "Bid total"
   }
 }
@@ -61,36 +60,34 @@ fn slip(item: Item, side: Side, currency: Currency) -> Text {
   "{sum} is {product}, but the bid says {figure(quote.amount, currency)}."
 }
 
-pub const no_percentage = "No percentage is given."
-
-pub fn wrong_percentage(check: Check, currency: Currency) -> Text {
+fn wrong_percentage(check: Check, currency: Currency) -> Text {
   sum = "{format.percentage(check.written.percent)} of {format.money(check.base, currency)}"
   said = check.written.amount.map(it => "the bid says {format.written(it, currency)}")
   "{sum} is {format.money(check.due(), currency)}, but {said else "no amount is given"}."
 }
 
 // What's wrong. It uses only the bidder's own figures, so it can go in a letter to them.
-pub fn problem(tender: Tender, finding: Finding) -> Text {
+pub fn problem(tender: Tender, flaw: Flaw) -> Text {
   currency = tender.currency
-  match finding.place {
+  match flaw {
     :total(addition) => {
       sum = format.money(addition.sum, currency)
       "The amounts add up to {sum}, but the bid's total is {figure(addition.stated, currency)}."
     }
-    :blank_markup(_) => no_percentage
+    :blank_markup(_) => "No percentage is given."
     :percentage(_, check) => wrong_percentage(check, currency)
-    :line(at, fault) => {
+    :line(at, side, fault) => {
       item = tender.items[at]
-      quote = item.quotes.of(finding.side)
+      quote = item.quotes.of(side)
       sentence = match fault {
         :blank => "No price is given for {format.measure(item.quantity, item.unit)}."
-        :slip => slip(item, finding.side, currency)
+        :slip => slip(item, side, currency)
         :no_rate => "The amount is {figure(quote.amount, currency)}, but no rate is given."
         :no_amount => "The rate is {figure(quote.rate, currency)}, but no amount is given."
         :own_quantity => ""
       }
 
-      "{sentence} {altered_quantity(item, finding.side)}".trim()
+      "{sentence} {altered_quantity(item, side)}".trim()
     }
   }
 }

@@ -1,14 +1,11 @@
 // Questions to put to each bidder. Bids are confidential, so a question quotes only that bidder's
 // own bid and what's public, and never the other bid or the engineer's rates.
-import ../rules/confidence {
-  OwnRow, items_known_to, look_alike_to, nothing_else_is_seen, own_foot, seen_by,
-}
+import ../rules/brief { Brief, brief_for, high_items }
+import ../rules/confidence { look_alike_to, nothing_else_is_seen }
 import ../rules/corrections { price }
 import ../rules/figures { Cents }
-import ../rules/findings { Finding, findings, wrong_addition }
-import ../rules/high_rates { high_rates }
-import ../rules/own_total { own_total }
-import ../rules/tender { Addition, Currency, Item, Side, Tender }
+import ../rules/findings { Flaw }
+import ../rules/tender { Item, Side, Tender }
 import ../rules/written { items_sum, written_sum }
 import ./findings as described
 import ./format
@@ -19,46 +16,21 @@ pub data Question { subject: Text, text: Text }
 const left_out =
   "Was it left out by mistake, or is its cost included in other rates? If so, in which?"
 
-const which_figure = "Which figure did you intend?"
-
-fn request(finding: Finding) -> Str {
-  match finding.place {
-    :line(_, :blank) => left_out
-    :line(_, :slip) => which_figure
-    :line(_, :no_rate) => "What rate would apply if the quantity changed?"
-    :line(_, :no_amount) => "Was this item counted in your total?"
-    :line(_, :own_quantity) => "Does your price stand for the scheduled quantity?"
+fn request(flaw: Flaw) -> Str {
+  match flaw {
+    :line(_, _, :blank) | :blank_markup(_) => left_out
+    :line(_, _, :no_rate) => "What rate would apply if the quantity changed?"
+    :line(_, _, :no_amount) => "Was this item counted in your total?"
+    :line(_, _, :own_quantity) => "Does your price stand for the scheduled quantity?"
+    :percentage(_, check) if check.written.amount is none => "Was it counted in your total?"
+    :line(_, _, :slip) | :percentage(_, _) => "Which figure did you intend?"
     :total(_) => "Does the difference come from an error, or from an adjustment that isn't shown?"
-    :blank_markup(_) | :percentage(_, _) => panic("the foot is asked about by about_foot")
   }
 }
 
-fn about_finding(tender: Tender, finding: Finding) -> Question {
-  text = "{described.problem(tender, finding)} {request(finding)}"
-  Question { subject: described.subject(tender, finding), text }
-}
-
-// `items` is the sum of the bidder's amounts for the items.
-fn about_foot(rows: [OwnRow], items: Cents, currency: Currency) -> List<Question> {
-  var asked = List<Question>(), above = items
-  for row in rows {
-    wrong = row.written.wrong_on(above)
-    above += row.written.cents()
-    subject = format.foot_label(row.name else continue)
-    if row.written == :nothing {
-      asked.push(Question { subject, text: "{described.no_percentage} {left_out}" })
-    } else if wrong is some(check) {
-      ask = if check.written.amount is none {
-        "Was it counted in your total?"
-      } else {
-        which_figure
-      }
-
-      asked.push(Question { subject, text: "{described.wrong_percentage(check, currency)} {ask}" })
-    }
-  }
-
-  asked
+fn about_flaw(seen: Tender, flaw: Flaw) -> Question {
+  text = "{described.problem(seen, flaw)} {request(flaw)}"
+  Question { subject: described.subject(seen, flaw), text }
 }
 
 fn about_high_rate(tender: Tender, at: Int, side: Side) -> Question {
@@ -75,57 +47,32 @@ fn about_zero_rate(item: Item) -> Question {
   Question { subject: format.label(item), text }
 }
 
-fn about_total(tender: Tender, side: Side) -> Question {
-  (own, foot) = (own_total(tender, side), own_foot(tender, side))
-  text = total_words.acceptance(own, tender.policy.slips, foot, tender.currency)
+fn about_total(brief: Brief) -> Question {
+  seen = brief.seen
+  text = total_words.acceptance(brief.total, seen.policy.slips, brief.foot, seen.currency)
   Question { subject: "Your corrected total", text }
 }
 
-// The positions, among the items that this bidder knows of, of those on which their rate is high.
-// It's all that their questions take from the other bid, the engineer's rates or the panel's
-// ranges.
-fn high_items(tender: Tender, side: Side) -> List<Int> {
-  known = Tender { ..tender, items: items_known_to(tender, side) }
-  high_rates(known).filter(it => it.side == side).map(it => it.at)
-}
+// High or zero rates alone don't change the total.
+fn asks_about_total(brief: Brief) -> Bool { not brief.flaws.is_empty() }
 
-fn questions_from(
-  seen: Tender,
-  side: Side,
-  on_foot: [Question],
-  addition: Addition?,
-  high_at: [Int],
-  on_total: Question,
-) -> List<Question> {
-  found = findings(seen).filter(it => it.side == side and it.place is :line(_, _))
-  var irregular = found.map(it => about_finding(seen, it))
-  irregular.extend(on_foot)
-  if addition is some(wrong) {
-    irregular.push(about_finding(seen, Finding { side, place: :total(wrong), is_settled: false }))
-  }
-
-  high = high_at.map(at => about_high_rate(seen, at, side))
+fn questions_from(brief: Brief) -> List<Question> {
+  Brief { seen, side, .. } = brief
+  irregular = brief.flaws.map(flaw => about_flaw(seen, flaw))
+  high = brief.high_at.map(at => about_high_rate(seen, at, side))
   free = seen.items.filter(it => it.quotes.of(side).rate == some(0)).map(it => about_zero_rate(it))
-  if irregular.is_empty() { high + free } else { irregular + high + free + [on_total] }
+  asked = irregular + high + free
+  if asks_about_total(brief) { asked + [about_total(brief)] } else { asked }
 }
 
 pub fn questions(tender: Tender, side: Side) -> List<Question> {
-  // The panel may have entered this bidder's amount for an item that's left out, so the percentages
-  // and the addition are checked on the whole tender.
-  questions_from(
-    seen_by(tender, side),
-    side,
-    about_foot(own_foot(tender, side), items_sum(tender, side), tender.currency),
-    wrong_addition(tender, side),
-    high_items(tender, side),
-    about_total(tender, side),
-  )
+  questions_from(brief_for(tender, side))
 }
 
 // The total that this bidder is asked to accept, if their letter has one.
 pub fn total_to_accept(tender: Tender, side: Side) -> Cents? {
-  if not questions(tender, side).has(about_total(tender, side)) { return none }
-  own_total(tender, side).corrected?.total
+  brief = brief_for(tender, side)
+  if asks_about_total(brief) { brief.total.corrected?.total } else { none }
 }
 
 fn letter_from(title: Str, name: Str, asked: [Question]) -> Text {

@@ -4,7 +4,7 @@ import ../reading/pasted { Pasted }
 import ../reading/samples { ash, birch, from_ash_and_birch, headings }
 import ../rules/drawn { Drawn }
 import ../rules/figures { Money }
-import ../rules/findings { settle }
+import ../rules/findings { findings, flaw_of, settle }
 import ../rules/helpers { dig_and_rock, discount, item, markup, percentage, quote, tender_of }
 import ../rules/tender { Markup, Name, Pair, Policy, Quote }
 
@@ -28,12 +28,12 @@ test "a missing figure and a rate of zero each get a question" {
   ])
   expect questions(tender, :a).map(it => it.text) == [
     "The amount is $50.00, but no rate is given. What rate would apply if the quantity changed?",
-    about_total(tender, :a).text,
+    about_total(brief_for(tender, :a)).text,
   ]
   expect questions(tender, :b).map(it => it.text) == [
     "The rate is $5.00, but no amount is given. Was this item counted in your total?",
     "The rate is zero. Will you do this work at no charge, whatever its final quantity?",
-    about_total(tender, :b).text,
+    about_total(brief_for(tender, :b)).text,
   ]
 }
 
@@ -174,7 +174,7 @@ test "a wrong or missing amount for a percentage is asked about, and so is a sch
   ]
   expect questions(tender, :b).map(it => "{it.subject}: {it.text}") == [
     "Overheads: No percentage is given. {left_out}",
-    "Your corrected total: {about_total(tender, :b).text}",
+    "Your corrected total: {about_total(brief_for(tender, :b)).text}",
   ]
 }
 
@@ -222,7 +222,7 @@ test "the questions on a foot are about just what Settle lists" (
   asked = questions(tender, :a).filter(it => it.subject is "Overheads" | "Discount")
   expect asked.size == listed.size
   for at, finding in listed {
-    expect asked[at].text.starts_with(described.problem(tender, finding))
+    expect asked[at].text.starts_with(described.problem(tender, flaw_of(tender, finding)))
   }
 }
 
