@@ -1,7 +1,7 @@
 // The rows at the foot of each bid: their order, and the percentage that the policy gives each.
 import ./charges { Charge, max_charges }
 import ./figures { Percent }
-import ./tender { BlankRule, Markup, Name, Policy, Ruling, Side, Tender }
+import ./tender { BlankRule, Markup, Name, Offer, Policy, Ruling, Side, Tender }
 
 // `at` is the markup's position in the tender.
 pub type FootRow = markup(at: Int) | discount
@@ -91,14 +91,22 @@ pub fn markup_percent(markup: Markup, side: Side, policy: Policy) -> Percent? {
   }
 }
 
+pub fn discount_charge(offer: Offer) -> Charge {
+  // The report and the letters both use this, so their agreeing wouldn't show a slip in it.
+  claim if offer is :percentage(written) { result == :discount(written.percent) }
+  claim if offer is :fixed(amount) { result == :fixed_discount(amount) }
+
+  match offer {
+    :percentage(written) => :discount(written.percent)
+    :fixed(amount) => :fixed_discount(amount)
+  }
+}
+
 // What a row does to its bid's total. It's none for a blank that isn't settled.
 pub fn charge(tender: Tender, side: Side, row: FootRow) -> Charge? {
   match row {
     :markup(at) => :markup(try markup_percent(try tender.markups.get(at), side, tender.policy))
-    :discount => match (try tender.bidders.of(side).discount).offer {
-      :percentage(written) => :discount(written.percent)
-      :fixed(amount) => :fixed_discount(amount)
-    }
+    :discount => discount_charge(try tender.bidders.of(side).discount?.offer)
   }
 }
 

@@ -6,7 +6,7 @@ import ./comparison { Line, compare, subtotal }
 import ./confidence { OwnRow, is_known_to, items_known_to, name_for, own_foot, seen_by }
 import ./corrections { fault, is_blank, price }
 import ./figures { Cents }
-import ./markups { are_charges_of, foot_rows }
+import ./markups { are_charges_of, discount_charge, foot_rows }
 import ./tender { Item, Policy, Side, SlipRule, Tender }
 import ./written { Written, items_sum, written_cents }
 
@@ -36,12 +36,13 @@ fn item_corrections(seen: Tender, side: Side) -> Cents? {
   added
 }
 
+// The report's `charge` fills a settled blank with the other bid's percentage or the engineer's,
+// which a total would give away. Here a blank has no charge, settled or not.
 fn charge_for(written: Written) -> Charge? {
   match written {
     :nothing => none
     :markup(given) => :markup(given.percent)
-    :discount(:percentage(given)) => :discount(given.percent)
-    :discount(:fixed(amount)) => :fixed_discount(amount)
+    :discount(offer) => discount_charge(offer)
   }
 }
 
