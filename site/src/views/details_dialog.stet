@@ -1,9 +1,9 @@
 // The tender's title and currency, and each bidder's name and stated total.
-import widgets/dialog
 import ../desk
 import ../reading/drafts { money_text, read_names }
-import ../reading/numbers { Unreadable, read_money }
+import ../reading/numbers { read_money }
 import ../rules/tender { Currency, Pair, Side, Tender }
+import ./edit_dialog { EditDialog, check_unchanged }
 
 data Details { title: Text, currency: Currency, names: Pair<Text>, totals: Pair<Text> }
 
@@ -22,11 +22,8 @@ pub view DetailsDialog(on.close) {
   var draft = details_of(desk.tender)
   var problem = ""
 
-  fn save() {
-    if details_of(desk.tender) != @opened {
-      fail Unreadable { why: "These were changed in another tab. Cancel, and open them again." }
-    }
-
+  fn submit() {
+    check_unchanged(:details, @opened, details_of(desk.tender))
     named = read_names(@draft.names)
     stated = Pair { a: read_money(@draft.totals.a), b: read_money(@draft.totals.b) }
     desk.change(tender => {
@@ -46,27 +43,24 @@ pub view DetailsDialog(on.close) {
     on.close()
   }
 
-  <dialog.AlertDialog class="roomy" aria-label="Tender details" on.close={on.close()}>
-    <form on.submit={save() catch e { @problem = e.why }}>
-      <h2>"Tender details"</h2>
-      <div class="field-row">
-        <label class="double">"Title" <input value={edit @draft.title}/></label>
-        <label>
-          "Currency"
-          <select value={edit @draft.currency}>
-            for choice in Currency.all { <option value={choice.name}>{choice.symbol}</option> }
-          </select>
-        </label>
-      </div>
-      <BidderFields which="First" name={edit @draft.names.a} total={edit @draft.totals.a}/>
-      <BidderFields which="Second" name={edit @draft.names.b} total={edit @draft.totals.b}/>
-      if not @problem.is_empty() { <p class="alert danger" role="alert">{@problem}</p> }
-      <footer>
-        <button type="button" on.click={on.close()}>"Cancel"</button>
-        <button class="primary">"Save"</button>
-      </footer>
-    </form>
-  </dialog.AlertDialog>
+  <EditDialog
+    title="Tender details"
+    problem={@problem}
+    on.save={submit() catch e { @problem = e.why }}
+    on.close={on.close()}
+  >
+    <div class="field-row">
+      <label class="double">"Title" <input value={edit @draft.title}/></label>
+      <label>
+        "Currency"
+        <select value={edit @draft.currency}>
+          for choice in Currency.all { <option value={choice.name}>{choice.symbol}</option> }
+        </select>
+      </label>
+    </div>
+    <BidderFields which="First" name={edit @draft.names.a} total={edit @draft.totals.a}/>
+    <BidderFields which="Second" name={edit @draft.names.b} total={edit @draft.totals.b}/>
+  </EditDialog>
 }
 
 view BidderFields(which: Str, edit name: Text, edit total: Text) {

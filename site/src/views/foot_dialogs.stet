@@ -1,5 +1,4 @@
 // Adds a markup or a discount, or changes one. Nothing is stored until the whole form can be read.
-import widgets/dialog
 import widgets/toasts
 import ../desk
 import ../reading/foot_drafts {
@@ -8,18 +7,15 @@ import ../reading/foot_drafts {
 import ../reading/numbers { Unreadable }
 import ../rules/tender { Discount, Markup, Name, Side, max_markups }
 import ../words/format
+import ./edit_dialog { EditDialog, check_unchanged }
 
 // A markup as it was when its dialog opened.
 pub data OpenedMarkup { at: Int, markup: Markup }
 
-const changed_elsewhere = Unreadable {
-  why: "This was changed in another tab. Cancel, and open it again.",
-}
-
 fn save_markup(draft: MarkupDraft, opened: OpenedMarkup?) {
   markup = read_markup(draft, opened?.markup, desk.tender)
   if opened is some(earlier) {
-    if desk.tender.markups.get(earlier.at) != earlier.markup { fail changed_elsewhere }
+    check_unchanged(:foot_row, some(earlier.markup), desk.tender.markups.get(earlier.at))
     desk.change(tender => tender.markups[earlier.at] = markup)
   } else {
     if desk.tender.markups.size == max_markups {
@@ -31,7 +27,7 @@ fn save_markup(draft: MarkupDraft, opened: OpenedMarkup?) {
 }
 
 fn remove_markup(opened: OpenedMarkup) {
-  if desk.tender.markups.get(opened.at) != opened.markup { fail changed_elsewhere }
+  check_unchanged(:foot_row, some(opened.markup), desk.tender.markups.get(opened.at))
   desk.change(tender => _ = tender.markups.remove(opened.at))
   toasts.show(
     "Removed {format.foot_label(opened.markup.name)} from both bids. Undo brings it back."
@@ -53,36 +49,32 @@ pub view MarkupDialog(opened: OpenedMarkup?, on.close) {
     on.close()
   }
 
-  title = if opened is none { "New markup" } else { "Edit markup" }
-
-  <dialog.AlertDialog class="roomy" aria-label={title} on.close={on.close()}>
-    <form on.submit={submit() catch e { @problem = e.why }}>
-      <h2>{title}</h2>
-      <NameFields name={edit @draft.name}/>
-      <div class="field-row">
-        <label>
-          "Engineer's percentage"
-          <input inputmode="decimal" placeholder="Optional" value={edit @draft.engineer_percent}/>
-        </label>
-      </div>
-      <FigureFields side={:a} figures={edit @draft.quotes.a}/>
-      <FigureFields side={:b} figures={edit @draft.quotes.b}/>
-      <p class="muted">
-        "Copy each figure as the bidder wrote it, slips and all. Leave a blank empty."
-        if opened is none { " A new markup goes last in both bids." }
-      </p>
-      <Ending
-        problem={@problem}
-        can_remove={opened is not none}
-        on.remove={remove() catch e { @problem = e.why }}
-        on.cancel={on.close()}
-      />
-    </form>
-  </dialog.AlertDialog>
+  <EditDialog
+    title={if opened is none { "New markup" } else { "Edit markup" }}
+    problem={@problem}
+    can_remove={opened is not none}
+    on.save={submit() catch e { @problem = e.why }}
+    on.remove={remove() catch e { @problem = e.why }}
+    on.close={on.close()}
+  >
+    <NameFields name={edit @draft.name}/>
+    <div class="field-row">
+      <label>
+        "Engineer's percentage"
+        <input inputmode="decimal" placeholder="Optional" value={edit @draft.engineer_percent}/>
+      </label>
+    </div>
+    <FigureFields side={:a} figures={edit @draft.quotes.a}/>
+    <FigureFields side={:b} figures={edit @draft.quotes.b}/>
+    <p class="muted">
+      "Copy each figure as the bidder wrote it, slips and all. Leave a blank empty."
+      if opened is none { " A new markup goes last in both bids." }
+    </p>
+  </EditDialog>
 }
 
 fn set_discount(side: Side, opened: Discount?, discount: Discount?) {
-  if desk.tender.bidders.of(side).discount != opened { fail changed_elsewhere }
+  check_unchanged(:foot_row, opened, desk.tender.bidders.of(side).discount)
   desk.change(tender => tender.bidders.of(side).discount = discount)
 }
 
@@ -102,25 +94,21 @@ pub view DiscountDialog(side: Side, opened: Discount?, on.close) {
     on.close()
   }
 
-  title = if opened is none { "New discount" } else { "Edit discount" }
-
-  <dialog.AlertDialog class="roomy" aria-label={title} on.close={on.close()}>
-    <form on.submit={submit() catch e { @problem = e.why }}>
-      <h2>{title}</h2>
-      <NameFields name={edit @draft.name}/>
-      <FigureFields side={side} figures={edit @draft.figures}/>
-      <p class="muted">
-        "For a fixed discount, give just the amount."
-        if opened is none { " A new discount goes last in the bid." }
-      </p>
-      <Ending
-        problem={@problem}
-        can_remove={opened is not none}
-        on.remove={remove() catch e { @problem = e.why }}
-        on.cancel={on.close()}
-      />
-    </form>
-  </dialog.AlertDialog>
+  <EditDialog
+    title={if opened is none { "New discount" } else { "Edit discount" }}
+    problem={@problem}
+    can_remove={opened is not none}
+    on.save={submit() catch e { @problem = e.why }}
+    on.remove={remove() catch e { @problem = e.why }}
+    on.close={on.close()}
+  >
+    <NameFields name={edit @draft.name}/>
+    <FigureFields side={side} figures={edit @draft.figures}/>
+    <p class="muted">
+      "For a fixed discount, give just the amount."
+      if opened is none { " A new discount goes last in the bid." }
+    </p>
+  </EditDialog>
 }
 
 view NameFields(edit name: Name) {
@@ -150,15 +138,4 @@ view FigureFields(side: Side, edit figures: Figures) {
       </label>
     </div>
   </fieldset>
-}
-
-view Ending(problem: Str, can_remove: Bool, on.remove, on.cancel) {
-  if not problem.is_empty() { <p class="alert danger" role="alert">{problem}</p> }
-  <footer>
-    if can_remove {
-      <button type="button" class="ghost danger apart" on.click={on.remove()}>"Remove"</button>
-    }
-    <button type="button" on.click={on.cancel()}>"Cancel"</button>
-    <button class="primary">"Save"</button>
-  </footer>
 }
