@@ -2,6 +2,7 @@
 // schedule's. A row's place in its bid is its position below the last item.
 import unicode
 import ../rules/tender { Discount, Markup, Markups, Name, Origin, Pair, Side, max_markups }
+import ../words/limits { one_markup_too_many }
 import ./foot_names { markup_key }
 import ./numbers { Unreadable }
 import ./row { Row }
@@ -25,10 +26,8 @@ fn listed_twice(whose: Str, row: Row) -> Unreadable {
   Unreadable { why: "{whose} lists “{row.label}” twice. Give every markup a number of its own." }
 }
 
-fn fifth(whose: Str, row: Row) -> Unreadable {
-  Unreadable {
-    why: "{whose} has “{row.label}”, which would be the tender's fifth markup. It can have four.",
-  }
+fn too_many(whose: Str, row: Row) -> Unreadable {
+  Unreadable { why: "{whose} has “{row.label}”, which would be {one_markup_too_many}" }
 }
 
 // Until a bid is found to list it, it's a blank that comes after all of that bid's rows.
@@ -87,7 +86,7 @@ pub fn line_up_markups(names: Pair<Text>, feet: Pair<List<Row>>, scheduled: [Row
   for row in scheduled {
     :markup(name, written) = row.content else continue
     if find_markup(markups, name) is not none { fail listed_twice("The schedule", row) }
-    if markups.size == max_markups { fail fifth("The schedule", row) }
+    if markups.size == max_markups { fail too_many("The schedule", row) }
     markup = unlisted(name, :schedule, feet, markups.size)
     markups.push(Markup { ..markup, engineer_percent: written?.percent })
   }
@@ -113,7 +112,7 @@ fn add_bid(edit markups: Markups, side: Side, whose: Str, feet: Pair<List<Row>>,
 
     :markup(name, written) = row.content else continue
     at = find_markup(markups, name) else markups.size
-    if at == max_markups { fail fifth(whose, row) }
+    if at == max_markups { fail too_many(whose, row) }
     if at == markups.size {
       markups.push(unlisted(name, :bids(Pair { a: none, b: none }), feet, at))
     }

@@ -8,6 +8,7 @@ import ../rules/figures { Cents, Money, Quantity }
 import ../rules/markups { FootRow }
 import ../rules/tender { Discount, Item, Policy, Side, max_markups }
 import ../words/format
+import ../words/limits { markup_limit }
 import ./details_dialog { DetailsDialog }
 import ./foot_dialogs { DiscountDialog, MarkupDialog, OpenedMarkup }
 import ./foot_table { FootTable }
@@ -167,7 +168,7 @@ view Feet(on.open: Editor) {
         <h2>"Markups and discounts"</h2>
         <p>
           "Each percentage is taken on the running total, in that bid's own order. Click a row to edit it."
-          if desk.tender.markups.size == max_markups { " A tender can have only four markups." }
+          if desk.tender.markups.size == max_markups { " {markup_limit}" }
         </p>
       </hgroup>
       <button disabled={desk.tender.markups.size == max_markups} on.click={on.open(:markup(none))}>

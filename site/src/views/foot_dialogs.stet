@@ -7,6 +7,7 @@ import ../reading/foot_drafts {
 import ../reading/numbers { Unreadable }
 import ../rules/tender { Discount, Markup, Name, Side, max_markups }
 import ../words/format
+import ../words/limits { markup_limit }
 import ./edit_dialog { EditDialog, check_unchanged }
 
 // A markup as it was when its dialog opened.
@@ -18,9 +19,7 @@ fn save_markup(draft: MarkupDraft, opened: OpenedMarkup?) {
     check_unchanged(:foot_row, some(earlier.markup), desk.tender.markups.get(earlier.at))
     desk.change(tender => tender.markups[earlier.at] = markup)
   } else {
-    if desk.tender.markups.size == max_markups {
-      fail Unreadable { why: "A tender can have only four markups." }
-    }
+    if desk.tender.markups.size == max_markups { fail Unreadable { why: markup_limit } }
 
     desk.change(tender => tender.markups.push(markup))
   }

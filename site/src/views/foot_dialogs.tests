@@ -67,6 +67,8 @@ test "there's no way to add a fifth markup or a second discount, even from two t
   first.click("Save")
   second.click("Save")
   expect second.has_text(role(:alert), refusal)
+  expect first.screen().contains("edit it. A tender can have only four markups.")
+    == (opener == "Add a markup")
   expect first.count(opener) == 0 or first.is_disabled(opener)
 }
 
