@@ -39,8 +39,23 @@ fn sum_in(row: Row) -> Sum? {
   Sum { at: row.at, label: row.label, amount }
 }
 
+// No markup, discount or tax is above an item.
+pub spec fn has_foot_last(rows: [Row]) -> Bool {
+  every at, row in rows {
+    if row.content is :item(_) {
+      every above in rows[..at] { not above.content.kind().is_foot_only }
+    }
+  }
+}
+
 // `rows` are all that are below the headings.
 pub fn foot_of(rows: [Row]) -> SheetFoot {
+  claim if has_foot_last(rows) {
+    every row in rows {
+      if row.content.kind().is_foot_only { result.rows.has(row) }
+    }
+  }
+
   last_item = rows.find_last_where(row => row.content is :item(_)) else -1
   last_charge = rows.find_last_where(row => row.content.kind() is :markup | :discount) else -1
   tax = rows.find_where(row => row.content is :tax) else rows.size

@@ -8,7 +8,7 @@ import ./foot { SheetFoot }
 import ./line_up_feet { discount_in, has_markups, line_up_markups }
 import ./matching { ByKey, Matching, key_of, match_rows }
 import ./notes { import_notes }
-import ./numbering { check_item_numbers, check_markup_numbers, keeps_numbers }
+import ./numbering { check_item_numbers, check_markup_numbers, keeps_item_numbers }
 import ./numbers { Unreadable }
 import ./row { SheetItem }
 import ./sheet { Bid, Sheet }
@@ -222,8 +222,8 @@ pub fn line_up(bids: Pair<Bid>, council: Sheet?) -> LinedUp {
   }
 
   claim if succeeds {
-    keeps_numbers(bids.a.sheet.item_names(), (council else bids.b.sheet).item_names())
-      and keeps_numbers(bids.b.sheet.item_names(), (council else bids.a.sheet).item_names())
+    keeps_item_numbers(bids.a.sheet, council else bids.b.sheet)
+      and keeps_item_numbers(bids.b.sheet, council else bids.a.sheet)
   }
 
   matching = match_rows(bids.a.sheet, bids.b.sheet, council)

@@ -9,7 +9,7 @@ import ./sheet { Bid, Sheet }
 spec fn is_alike(one: Str, other: Str) -> Bool { unicode.name_key(one) == unicode.name_key(other) }
 
 // No row has one item's number and another's description, unless that's a real item too.
-pub spec fn keeps_numbers(rows: [Name], standard: [Name]) -> Bool {
+spec fn keeps_numbers(rows: [Name], standard: [Name]) -> Bool {
   opaque
 
   every row in rows {
@@ -21,17 +21,32 @@ pub spec fn keeps_numbers(rows: [Name], standard: [Name]) -> Bool {
   }
 }
 
+pub spec fn keeps_item_numbers(bid: Sheet, standard: Sheet) -> Bool {
+  keeps_numbers(
+    bid.items.map(it => Name { code: it.code, description: it.description }),
+    standard.items.map(it => Name { code: it.code, description: it.description }),
+  )
+}
+
 // `standard` is from the schedule or the other bid, and `whose` is what to call that.
 fn check_numbers(bidder: Str, rows: [Name], standard: [Name], whose: Str) {
   claim if succeeds { keeps_numbers(rows, standard) }
 
   numbered = standard.filter(it => not it.code.is_empty())
-  labelled = numbered.map(it => (label_of(it.code, it.description), it.code))
-  labels = Set.of(labelled.map(((label, _)) => label))
-  numbers = Set.of(labelled.map(((label, _)) => label.number))
-  number_of = Map.of(labelled, ((label, code)) => (label.wording, code))
+  labels = Set.of(numbered.map(it => label_of(it.code, it.description)))
+  numbers = Set.of(numbered.map(it => unicode.name_key(it.code)))
+  number_of = Map.of(numbered, it => (unicode.name_key(it.description), it.code))
   for row in rows {
     label = label_of(row.code, row.description)
+    prove if numbered.any(it => is_alike(it.code, row.code)) { numbers.has(label.number) }
+    prove if numbered.any(it => is_alike(it.description, row.description)) {
+      number_of.has(label.wording)
+    }
+
+    prove if labels.has(label) {
+      numbered.any(it => is_alike(it.code, row.code) and is_alike(it.description, row.description))
+    }
+
     if numbers.has(label.number)
         and not labels.has(label)
         and number_of.get(label.wording) is some(other) {
@@ -45,8 +60,8 @@ fn check_numbers(bidder: Str, rows: [Name], standard: [Name], whose: Str) {
 // Each bid's items are held to the schedule's, or to the other bid's if there's none.
 pub fn check_item_numbers(bids: Pair<Bid>, council: Sheet?) {
   claim if succeeds {
-    keeps_numbers(bids.a.sheet.item_names(), (council else bids.b.sheet).item_names())
-      and keeps_numbers(bids.b.sheet.item_names(), (council else bids.a.sheet).item_names())
+    keeps_item_numbers(bids.a.sheet, council else bids.b.sheet)
+      and keeps_item_numbers(bids.b.sheet, council else bids.a.sheet)
   }
 
   (a, b) = (bids.a.sheet.item_names(), bids.b.sheet.item_names())

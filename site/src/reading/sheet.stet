@@ -3,7 +3,9 @@ import csv
 import unicode
 import ../rules/tender { Currency, Name }
 import ./cells { Cells }
-import ./foot { SheetFoot, check_above_item, check_fixed_discount, check_order, foot_of }
+import ./foot {
+  SheetFoot, check_above_item, check_fixed_discount, check_order, foot_of, has_foot_last,
+}
 import ./foot_names { letters, words_in }
 import ./numbers { Unreadable, has_digit, is_figure }
 import ./row { Row, SheetItem, read_content }
@@ -23,8 +25,6 @@ pub data Sheet {
 }
 
 pub fn Sheet.item_names(self) -> List<Name> {
-  claim result == @items.map(item => Name { code: item.code, description: item.description })
-
   @items.map(item => Name { code: item.code, description: item.description })
 }
 
@@ -169,11 +169,38 @@ fn read_row(at: Int, header: Header, cells: [Text]) -> Row {
 
 fn row_name(cells: [Text]) -> Text { "“{cells.join(" ").trim().first_bytes(40)}”" }
 
-// There's a row for each of those below the headings. The first fault that's met is the one that's
-// reported, so each item is checked against the rows above it as it's read.
+spec fn are_readings_of(
+  rows: [Row],
+  header: Header,
+  headings: [Text],
+  below: [List<Text>],
+) -> Bool {
+  rows.size == below.size and every at, row in rows {
+    if below[at] == headings {
+      row.content is :heading
+    } else {
+      is_reading_of(row, header, below[at])
+    }
+  }
+}
+
+// The first fault that's met is the one that's reported, so each item is checked against the rows
+// above it as it's read.
 fn read_rows(header: Header, headings: [Text], below: [List<Text>]) -> List<Row> {
+  claim if succeeds { are_readings_of(result, header, headings, below) }
+  claim if succeeds { has_foot_last(result) }
+
   var rows = List<Row>(), after_item = 0
   for at, cells in below {
+    invariant are_readings_of(rows, header, headings, below[..at])
+    invariant 0 <= after_item <= at and every done, it in rows {
+      if done < after_item {
+        not it.content.kind().is_foot_only
+      } else {
+        it.content is not :item(_)
+      }
+    }
+
     // A long schedule repeats its headings on each page.
     row = if cells == headings {
       heading_row(at, header, cells)

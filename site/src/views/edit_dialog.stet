@@ -3,9 +3,9 @@ import widgets/dialog
 import ../reading/numbers { Unreadable }
 
 pub table Edited | changed_elsewhere: Str {
-  item | "This item was changed in another tab. Cancel, and open it again."
-  details | "These were changed in another tab. Cancel, and open them again."
-  foot_row | "This was changed in another tab. Cancel, and open it again."
+  item           | "This item was changed in another tab. Cancel, and open it again."
+  details        | "These were changed in another tab. Cancel, and open them again."
+  foot_row       | "This was changed in another tab. Cancel, and open it again."
 }
 
 // Another tab may have changed or moved what a dialog was opened on, and saving would undo that.
