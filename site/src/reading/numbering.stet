@@ -2,7 +2,7 @@
 // number would price the wrong work.
 import unicode
 import ../rules/tender { Name, Pair, Side }
-import ./matching { label_of }
+import ./matching { Label, label_of }
 import ./numbers { Unreadable }
 import ./sheet { Bid, Sheet }
 
@@ -33,16 +33,27 @@ fn check_numbers(bidder: Str, rows: [Name], standard: [Name], whose: Str) {
   claim if succeeds { keeps_numbers(rows, standard) }
 
   numbered = standard.filter(it => not it.code.is_empty())
-  labels = Set.of(numbered.map(it => label_of(it.code, it.description)))
-  numbers = Set.of(numbered.map(it => unicode.name_key(it.code)))
-  number_of = Map.of(numbered, it => (unicode.name_key(it.description), it.code))
-  for row in rows {
-    label = label_of(row.code, row.description)
-    prove if numbered.any(it => is_alike(it.code, row.code)) { numbers.has(label.number) }
-    prove if numbered.any(it => is_alike(it.description, row.description)) {
-      number_of.has(label.wording)
+  var labels = Set<Label>(), numbers = Set<Text>(), number_of = Map<Text, Text>()
+  for at, name in numbered {
+    invariant every it in numbered[..at] {
+      numbers.has(unicode.name_key(it.code)) and number_of.has(unicode.name_key(it.description))
     }
 
+    invariant every known in labels {
+      numbered.any(
+        it => (unicode.name_key(it.code), unicode.name_key(it.description))
+          == (known.number, known.wording)
+      )
+    }
+
+    label = label_of(name.code, name.description)
+    numbers.add(label.number)
+    number_of[label.wording] = name.code
+    labels.add(label)
+  }
+
+  for row in rows {
+    label = label_of(row.code, row.description)
     prove if labels.has(label) {
       numbered.any(it => is_alike(it.code, row.code) and is_alike(it.description, row.description))
     }

@@ -192,6 +192,7 @@ fn read_rows(header: Header, headings: [Text], below: [List<Text>]) -> List<Row>
 
   var rows = List<Row>(), after_item = 0
   for at, cells in below {
+    // Each row so far has been read, and no markup, discount or tax is above the latest item.
     invariant are_readings_of(rows, header, headings, below[..at])
     invariant 0 <= after_item <= at and every done, it in rows {
       if done < after_item {
