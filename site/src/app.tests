@@ -1,6 +1,7 @@
 import json
 import test_tabs { css, open_tab }
-import ./pages { go_to, open_step, open_tender, totals }
+import ./pages { go_to, headline, open_import, open_step, open_tender, totals }
+import ./reading/samples { with_only }
 import ./rules/figures { Estimate, Money }
 import ./rules/findings { findings, settle }
 import ./rules/helpers { discount, item, markup, percentage, quote, ranged, tender_of }
@@ -137,4 +138,19 @@ test "a tender that was saved earlier keeps its items and its totals" {
   tab.store(:local, "tender", saved_before_markups)
   tab.reload()
   expect totals(tab) == ["$130.00", "$70.00"]
+}
+
+test "the example in README.md gives the result that's shown there" {
+  set_time_limit(120s)
+  tab = open_import(
+    with_only(
+      "1,Dig,m3,100,10,1000\n2,Rock,m3,10,30,250\n,Total,,,,1250",
+      "1,Dig,m3,100,12,1200\n2,Rock,m3,10,20,200\n,Total,,,,1400",
+    )
+  )
+  expect totals(tab) == ["$1,300.00", "$1,400.00"]
+  expect headline(tab) == "Ash is $100.00 cheaper, until Dig shrinks by 50.1%."
+  expect tab.is_visible("Provisional: 1 to settle")
+  tab.click("Settle 2 Rock for Ash")
+  expect tab.count(css(".provisional")) == 0
 }
