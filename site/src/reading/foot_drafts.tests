@@ -22,7 +22,7 @@ test "a new markup goes last in each bid, and has no percentage in its name" {
   expect foot_rows(tender, :b) == [:markup(0), :discount, :markup(1)]
 }
 
-test "the forms refuse what an import would" {
+test "the forms refuse a figure or a name that an import would" {
   tender = dig_and_rock()
   (description, figures) = each(
     ("Bond", Figures { amount: "5" }),
